@@ -1,0 +1,141 @@
+// Ranges of positions, and sets of positions that are stored as ranges.
+
+// No list is longer than this, so every position is less than it.
+pub const max_length: Size = 1 << 56
+
+// The positions from `start` up to but not including `end`.
+pub data Span { start: Size, end: Size } where start <= end
+
+pub fn Span.new(start: Size, end: Size) -> Span {
+  require start <= end
+
+  Span { start, end }
+}
+
+pub fn Span.size(self) -> Size { @end - @start }
+
+pub fn Span.has(self, position: Int) -> Bool { @start <= position < @end }
+
+Span is Shown {
+  fn text(self) -> Text { "{@start}..{@end}" }
+}
+
+// A set of positions, whose cost depends on how many spans it has and not on how long they are.
+pub type SpanSet { pub readonly spans: List<Span> = [] }
+  claim are_apart(@spans)
+
+// Whether the spans are in order, and none is empty or touches another.
+pub spec fn are_apart(spans: [Span]) -> Bool {
+  (every span in spans { span.start < span.end }) and every j in 0..spans.size {
+    every i in 0..j { spans[i].end < spans[j].start }
+  }
+}
+
+// Claims use this in place of `has`, so that they don't rely on its search.
+pub spec fn SpanSet.covers(self, position: Int) -> Bool { any_covers(@spans, position) }
+
+pub spec fn any_covers(spans: [Span], position: Int) -> Bool {
+  any span in spans { span.start <= position < span.end }
+}
+
+// The spans may overlap, and be in any order.
+pub fn SpanSet.of(spans: [Span]) -> SpanSet {
+  claim every p: Int { result.covers(p) == any_covers(spans, p) }
+
+  var set = SpanSet {}
+  for at, span in spans {
+    invariant every p: Int { set.covers(p) == any_covers(spans[..at], p) }
+
+    set.add(span)
+  }
+
+  set
+}
+
+pub fn SpanSet.is_empty(self) -> Bool { @spans.is_empty() }
+
+// Returns the number of positions.
+pub fn SpanSet.size(self) -> Int { @spans.sum(span => span.end - span.start) }
+
+pub fn SpanSet.has(self, position: Int) -> Bool {
+  claim result == @covers(position)
+
+  @spans.get(@count_ending_by(position)) is some(span) and span.start <= position
+}
+
+pub fn SpanSet.add(edit self, span: Span) {
+  claim every p: Int { @covers(p) == ((old self).covers(p) or span.has(p)) }
+
+  if span.size() == 0 { return }
+
+  // The spans from `first` up to `past` overlap or touch the new one, and merge with it.
+  first = @count_ending_by(span.start - 1)
+  past = @count_starting_before(span.end + 1)
+  merged = if first < past {
+    Span(min(span.start, @spans[first].start), max(span.end, @spans[past - 1].end))
+  } else {
+    span
+  }
+
+  @spans.replace_range(first, past, [merged])
+}
+
+pub fn SpanSet.remove(edit self, span: Span) {
+  claim every p: Int { @covers(p) == ((old self).covers(p) and not span.has(p)) }
+
+  first = @count_ending_by(span.start)
+  past = @count_starting_before(span.end)
+  if span.size() == 0 or first >= past { return }
+
+  var rest = List<Span>()
+  if @spans[first].start < span.start { rest.push(Span(@spans[first].start, span.start)) }
+  if span.end < @spans[past - 1].end { rest.push(Span(span.end, @spans[past - 1].end)) }
+  @spans.replace_range(first, past, rest)
+}
+
+pub fn SpanSet.add_all(edit self, other: SpanSet) {
+  claim every p: Int { @covers(p) == ((old self).covers(p) or other.covers(p)) }
+
+  for at, span in other.spans {
+    invariant every p: Int {
+      @covers(p) == ((old self).covers(p) or any_covers(other.spans[..at], p))
+    }
+
+    @add(span)
+  }
+}
+
+pub fn SpanSet.remove_all(edit self, other: SpanSet) {
+  claim every p: Int { @covers(p) == ((old self).covers(p) and not other.covers(p)) }
+
+  for at, span in other.spans {
+    invariant every p: Int {
+      @covers(p) == ((old self).covers(p) and not any_covers(other.spans[..at], p))
+    }
+
+    @remove(span)
+  }
+}
+
+pub fn SpanSet.without(take self, other: SpanSet) -> SpanSet {
+  claim every p: Int {
+    result.covers(p) == ((old self).covers(p) and not other.covers(p))
+  }
+
+  @remove_all(other)
+  self
+}
+
+fn SpanSet.count_ending_by(self, position: Int) -> Int {
+  claim 0 <= result <= @spans.size
+  claim every i, span in @spans { (i < result) == (span.end <= position) }
+
+  @spans.partition_point(span => span.end <= position)
+}
+
+fn SpanSet.count_starting_before(self, position: Int) -> Int {
+  claim 0 <= result <= @spans.size
+  claim every i, span in @spans { (i < result) == (span.start < position) }
+
+  @spans.partition_point(span => span.start < position)
+}

@@ -1,0 +1,26 @@
+test "spans that overlap or touch are merged, and empty ones are left out" {
+  set = SpanSet.of([Span(8, 9), Span(0, 3), Span(3, 5), Span(6, 6), Span(1, 2)])
+  expect set.spans == [Span(0, 5), Span(8, 9)]
+  expect set.size() == 6
+}
+
+test "removing the middle of a span splits it" {
+  var set = SpanSet.of([Span(0, max_length)])
+  set.remove(Span(4, 6))
+  expect set.spans == [Span(0, 4), Span(6, max_length)]
+}
+
+type Small = Int where 0 <= it <= 12
+data Change { is_added: Bool, start: Small, size: Small }
+
+test "a set agrees with a flag for each position" (changes: List<Change>) {
+  var set = SpanSet {}, flags = [false; 25]
+  for change in changes {
+    span = Span(change.start, change.start + change.size)
+    if change.is_added { set.add(span) } else { set.remove(span) }
+    flags[span.start..span.end].fill(change.is_added)
+  }
+
+  for position, flag in flags { expect set.has(position) == flag }
+  expect set.size() == flags.count(flag => flag)
+}
