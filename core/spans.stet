@@ -21,7 +21,7 @@ Span is Shown {
 }
 
 // A set of positions, whose cost depends on how many spans it has and not on how long they are.
-pub type SpanSet { pub readonly spans: List<Span> = [] }
+pub type SpanSet { pub readonly spans: List<Span> }
   claim are_apart(@spans)
 
 // Whether the spans are in order, and none is empty or touches another.
@@ -38,11 +38,17 @@ pub spec fn any_covers(spans: [Span], position: Int) -> Bool {
   any span in spans { span.start <= position < span.end }
 }
 
+pub fn SpanSet.new() -> SpanSet {
+  claim result.spans == []
+
+  SpanSet { spans: [] }
+}
+
 // The spans may overlap, and be in any order.
 pub fn SpanSet.of(spans: [Span]) -> SpanSet {
   claim every p: Int { result.covers(p) == any_covers(spans, p) }
 
-  var set = SpanSet {}
+  var set = SpanSet()
   for at, span in spans {
     invariant every p: Int { set.covers(p) == any_covers(spans[..at], p) }
 

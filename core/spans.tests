@@ -14,7 +14,7 @@ type Small = Int where 0 <= it <= 12
 data Change { is_added: Bool, start: Small, size: Small }
 
 test "a set agrees with a flag for each position" (changes: List<Change>) {
-  var set = SpanSet {}, flags = [false; 25]
+  var set = SpanSet(), flags = [false; 25]
   for change in changes {
     span = Span(change.start, change.start + change.size)
     if change.is_added { set.add(span) } else { set.remove(span) }
