@@ -1,0 +1,195 @@
+// The loaded items, by position.
+
+import ./edits { Edit, origin, shifted }
+import ./spans { Span, SpanSet, max_length }
+
+// Neighboring chunks are joined up to this many items. Scrolling a row at a time then doesn't leave
+// a chunk for each row, and splitting a chunk stays cheap however long its stretch is.
+const joined_chunk_size = 256
+
+// Items at consecutive positions. A stretch is one chunk, or several that touch.
+type Chunk<T: Owned> { start: Size, items: List<T> }
+
+fn Chunk.end(self) -> Int { @start + @items.size }
+
+// `positions` says the same as `chunks`, in one span for each stretch, which is quicker to plan
+// with.
+pub type Stretches<T: Owned> { chunks: List<Chunk<T>>, pub readonly positions: SpanSet }
+  claim are_in_order(@chunks)
+  claim every p: Int { @positions.covers(p) == (item_in(@chunks, p) is not none) }
+
+spec fn are_in_order<T: Owned>(chunks: [Chunk<T>]) -> Bool {
+  (every chunk in chunks { chunk.start < chunk.end() <= max_length })
+    and every j in 0..chunks.size {
+      every i in 0..j { chunks[i].end() <= chunks[j].start }
+    }
+}
+
+spec fn item_in<T: Owned>(chunks: [Chunk<T>], position: Int) -> T? {
+  chunk = try chunks.first_where(chunk => chunk.start <= position < chunk.end())
+  chunk.items[position - chunk.start]
+}
+
+// Claims use this in place of `get`, so that they don't rely on its search.
+pub spec fn Stretches.item(self, position: Int) -> T? { item_in(@chunks, position) }
+
+pub fn Stretches.new() -> Stretches<T> {
+  claim every p: Int { result.item(p) is none }
+
+  Stretches { chunks: [], positions: SpanSet() }
+}
+
+pub fn Stretches.of(start: Size, take items: List<T>) -> Stretches<T> {
+  require start + items.size <= max_length
+
+  claim every p in 0..max_length { identical(result.item(p), (old items).get(p - start)) }
+
+  if items.is_empty() { return Stretches.new() }
+  positions = SpanSet.of([Span(start, start + items.size)])
+  Stretches { chunks: [Chunk { start, items }], positions }
+}
+
+pub fn Stretches.get(self, position: Int) -> read T? {
+  claim identical(result, @item(position))
+
+  chunk = try @chunks.get(count_ending_by(@chunks, position))
+  if chunk.start <= position { chunk.items[position - chunk.start] } else { none }
+}
+
+// Moves in the items of `other`, which replace any at the same positions.
+pub fn Stretches.put_all(edit self, take other: Stretches<T>) {
+  claim every p: Int {
+    identical(@item(p), (old other).item(p) else (old self).item(p))
+  }
+
+  Stretches { chunks, positions } = take other
+  for at, chunk in take chunks {
+    invariant are_in_order(@chunks)
+    invariant every p: Int {
+      identical(item_in(@chunks, p), item_in((old other).chunks[..at], p) else (old self).item(p))
+    }
+
+    put(edit @chunks, chunk)
+  }
+
+  @positions.add_all(positions)
+}
+
+pub fn Stretches.remove(edit self, span: Span) {
+  claim every p: Int {
+    identical(@item(p), if span.has(p) { none } else { (old self).item(p) })
+  }
+
+  _ = clear(edit @chunks, span)
+  @positions.remove(span)
+}
+
+pub fn Stretches.remove_all(edit self, positions: SpanSet) {
+  claim every p: Int {
+    identical(@item(p), if positions.covers(p) { none } else { (old self).item(p) })
+  }
+
+  for span in positions.spans { @remove(span) }
+}
+
+// Drops the items that an edit deletes, and moves those that follow it.
+pub fn Stretches.apply(edit self, change: Edit) {
+  require change.at + change.deleted <= max_length, change.at + change.inserted <= max_length
+  require if @chunks.last() is some(last) {
+    last.end() - change.deleted + change.inserted <= max_length
+  }
+
+  claim every p: Int {
+    identical(@item(p), if change.source(p) is some(q) { (old self).item(q) } else { none })
+  }
+
+  first_moved = clear(edit @chunks, Span(change.at, change.at + change.deleted))
+  move_from(edit @chunks, first_moved, change.inserted - change.deleted)
+  @positions = shifted(@positions, change)
+}
+
+fn count_ending_by<T: Owned>(chunks: [Chunk<T>], position: Int) -> Int {
+  proved require are_in_order(chunks)
+
+  claim 0 <= result <= chunks.size
+  claim every i, chunk in chunks { (i < result) == (chunk.end() <= position) }
+
+  chunks.partition_point(chunk => chunk.end() <= position)
+}
+
+// Whether the chunks before `index` end by `span`, and the rest begin after it.
+spec fn is_gap_at<T: Owned>(chunks: [Chunk<T>], index: Int, span: Span) -> Bool {
+  0 <= index <= chunks.size and every i, chunk in chunks {
+    if i < index { chunk.end() <= span.start } else { span.end <= chunk.start }
+  }
+}
+
+// Splits any chunk that lies across `position`, and returns the number of chunks before it.
+fn split<T: Owned>(edit chunks: List<Chunk<T>>, position: Size) -> Int {
+  proved require are_in_order(chunks)
+
+  claim are_in_order(chunks) and is_gap_at(chunks, result, Span(position, position))
+  claim every p: Int { identical(item_in(chunks, p), item_in(old chunks, p)) }
+
+  at = count_ending_by(chunks, position)
+  if at == chunks.size or position <= chunks[at].start { return at }
+
+  items = chunks[at].items.split_off(position - chunks[at].start)
+  chunks.insert(at + 1, Chunk { start: position, items })
+  at + 1
+}
+
+// Drops the items in `span`, and returns the number of chunks before it.
+fn clear<T: Owned>(edit chunks: List<Chunk<T>>, span: Span) -> Int {
+  proved require are_in_order(chunks)
+
+  claim are_in_order(chunks) and is_gap_at(chunks, result, span)
+  claim every p: Int {
+    identical(item_in(chunks, p), if span.has(p) { none } else { item_in(old chunks, p) })
+  }
+
+  first = split(edit chunks, span.start)
+  past = split(edit chunks, span.end)
+  chunks.remove_range(first, past)
+  first
+}
+
+fn move_from<T: Owned>(edit chunks: List<Chunk<T>>, first: Int, distance: Int) {
+  claim chunks.size == old chunks.size
+  claim every i, was in old chunks {
+    identical(chunks[i].items, was.items)
+      and chunks[i].start == was.start + if i < first { 0 } else { distance }
+  }
+
+  for at in first..chunks.size { chunks[at].start += distance }
+}
+
+fn put<T: Owned>(edit chunks: List<Chunk<T>>, take chunk: Chunk<T>) {
+  proved require are_in_order(chunks), chunk.start < chunk.end() <= max_length
+
+  claim are_in_order(chunks)
+  claim every p in 0..max_length {
+    identical(
+      item_in(chunks, p),
+      (old chunk).items.get(p - (old chunk).start) else item_in(old chunks, p),
+    )
+  }
+
+  at = clear(edit chunks, Span(chunk.start, chunk.end()))
+  chunks.insert(at, chunk)
+  join_if_small(edit chunks, at)
+  join_if_small(edit chunks, at - 1)
+}
+
+// Joins the chunk at `at` with the next, if both exist and they touch.
+fn join_if_small<T: Owned>(edit chunks: List<Chunk<T>>, at: Int) {
+  proved require are_in_order(chunks)
+
+  claim are_in_order(chunks)
+  claim every p: Int { identical(item_in(chunks, p), item_in(old chunks, p)) }
+
+  if at < 0 or at >= chunks.size - 1 or chunks[at].end() != chunks[at + 1].start { return }
+  if chunks[at].items.size + chunks[at + 1].items.size > joined_chunk_size { return }
+  next = chunks.remove(at + 1)
+  chunks[at].items.append(take next.items)
+}
