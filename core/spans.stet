@@ -69,6 +69,18 @@ pub fn SpanSet.has(self, position: Int) -> Bool {
   @spans.get(@count_ending_by(position)) is some(span) and span.start <= position
 }
 
+pub fn SpanSet.has_all(self, span: Span) -> Bool {
+  require span.start < span.end
+
+  claim if result {
+    every p in span.start..span.end { @covers(p) }
+  }
+
+  @spans.get(@count_ending_by(span.start)) is some(found)
+    and found.start <= span.start
+    and span.end <= found.end
+}
+
 pub fn SpanSet.add(edit self, span: Span) {
   claim every p: Int { @covers(p) == ((old self).covers(p) or span.has(p)) }
 
@@ -130,6 +142,12 @@ pub fn SpanSet.without(take self, other: SpanSet) -> SpanSet {
 
   @remove_all(other)
   self
+}
+
+pub fn SpanSet.intersection(self, other: SpanSet) -> SpanSet {
+  claim every p: Int { result.covers(p) == (@covers(p) and other.covers(p)) }
+
+  @without(@without(other))
 }
 
 fn SpanSet.count_ending_by(self, position: Int) -> Int {

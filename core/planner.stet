@@ -1,0 +1,67 @@
+// Chooses the ranges to request.
+
+import ./spans { Span, SpanSet, any_covers }
+
+pub type PageSize = Size where it >= 1
+
+// Returns pages that cover all that's both in view and missing, in order. A page also crosses holes
+// of up to `max_hole` positions that are missing but out of view, where that joins two ranges.
+pub fn plan(view: SpanSet, missing: SpanSet, page_size: PageSize, max_hole: Size) -> List<Span> {
+  claim are_pages(result, page_size)
+  claim every p: Int {
+    if any_covers(result, p) { missing.covers(p) }
+  }
+
+  claim every p: Int {
+    if view.covers(p) and missing.covers(p) { any_covers(result, p) }
+  }
+
+  claim every page in result { view.covers(page.start) and view.covers(page.end - 1) }
+
+  wanted = view.intersection(missing)
+  var pages = List<Span>()
+  for at, span in wanted.spans {
+    invariant are_pages(pages, page_size)
+    invariant every page in pages { at > 0 and page.end <= wanted.spans[at - 1].end }
+    invariant every p: Int {
+      if any_covers(pages, p) { missing.covers(p) }
+    }
+
+    invariant every p: Int {
+      if any_covers(wanted.spans[..at], p) { any_covers(pages, p) }
+    }
+
+    invariant every page in pages { view.covers(page.start) and view.covers(page.end - 1) }
+
+    var start = span.start
+    if pages.last() is some(last) and span.start - last.start < page_size {
+      hole = Span(last.end, span.start)
+      if hole.size() <= max_hole and missing.has_all(hole) {
+        start = last.start
+        pages.pop()
+      }
+    }
+
+    add_pages(edit pages, Span(start, span.end), page_size)
+  }
+
+  pages
+}
+
+// Whether the spans are in order and don't overlap, and each has from 1 to `page_size` positions.
+pub spec fn are_pages(spans: [Span], page_size: Int) -> Bool {
+  (every span in spans { 1 <= span.end - span.start <= page_size }) and every j in 0..spans.size {
+    every i in 0..j { spans[i].end <= spans[j].start }
+  }
+}
+
+fn add_pages(edit pages: List<Span>, span: Span, page_size: PageSize) {
+  var start = span.start
+  while start < span.end {
+    decreases span.end - start
+
+    end = min(start + page_size, span.end)
+    pages.push(Span(start, end))
+    start = end
+  }
+}
