@@ -1,16 +1,20 @@
 // A partly loaded list, for an app that shows a remote list far too long to download.
 //
 // The app says which positions are in view, sends the requests that it gets back, and passes in
-// each reply or failure as it comes. This package does no input or output of its own.
+// replies, failures and notices of remote edits as they come. This package does no input or output
+// of its own.
 
 pub module
 
 import sorted { SortedMap }
+import ./core/edits { origin, shifted_through }
+import ./core/history { History }
 import ./core/length { Length }
 import ./core/planner { are_pages, plan }
 import ./core/spans { SpanSet, any_covers, max_length }
 import ./core/stretches { Stretches }
 
+pub type Edit = edits.Edit
 pub type PageSize = planner.PageSize
 pub type Span = spans.Span
 
@@ -19,17 +23,23 @@ pub data Options {
   page_size: PageSize = 100,
   // Two ranges in view share a request if at most this many positions, all missing, lie between.
   max_hole: Size = 10,
+  // How many revisions older than its request a reply is sure to be accepted, as from a cache or a
+  // replica that lags. The edits made since the request are always kept, however many.
+  max_reply_lag: Size = 1000,
 }
 
 // What's at a position.
 pub type Entry<T> = item(read T) | pending | failed | missing | past_end
 
-// A range to fetch. Each request has to be ended, by `receive` or `report_failure`.
-pub data Request { id: Int, span: Span }
+// A range to fetch, as of the revision that the list had reached. Each request has to be ended, by
+// `receive` or `report_failure`.
+pub data Request { id: Int, span: Span, revision: Size }
 
 // The server's answer to a request. The items begin at the start of the request's span. There may
 // be fewer or more than were asked for, and none means that the list doesn't reach that far.
 pub data Reply<T: Owned> {
+  // The revision that the server read the items at. The other fields are as of that revision too.
+  revision: Size,
   items: List<T>,
   // The length of the whole list, if the server gave it.
   length: Size? = none,
@@ -37,17 +47,33 @@ pub data Reply<T: Owned> {
   is_last: Bool = false,
 }
 
-// What became of a reply. One is ignored if its request has already ended.
+// What became of a reply or a notice. A repeat is ignored, as is a reply whose request has ended.
 pub type Outcome = applied | ignored
 
-pub type BadReply = wrong_length
+pub type BadReply = wrong_length | too_old
 
 BadReply is Shown {
-  fn text(self) -> Text { "the reply contradicts the list's length" }
+  fn text(self) -> Text {
+    match self {
+      :wrong_length => "the reply contradicts the list's length"
+      :too_old => "the reply is from before the edits that are kept (see max_reply_lag)"
+    }
+  }
 }
 
+// A notice with an edit that's past the end of the list.
+pub data BadNotice { revision: Size }
+
+BadNotice is Shown {
+  fn text(self) -> Text {
+    "the edits of revision {@revision} don't fit the list's length"
+  }
+}
+
+// All positions in here are as of the latest revision in `history`, except those in `open`.
 pub type PartList<T: Owned> {
   pub readonly options: Options,
+  history: History,
   bounds: Length,
   loaded: Stretches<T>,
   // The positions that the open requests are for.
@@ -57,10 +83,15 @@ pub type PartList<T: Owned> {
   next_id: Int,
 }
 
-// Returns a list with nothing loaded. Leave out `known_length` if there's none.
-pub fn PartList.new(known_length: Size? = none, options: Options = Options {}) -> PartList<T> {
+// Returns a list with nothing loaded, which expects a notice for each revision after this one.
+pub fn PartList.new(
+  revision: Size,
+  known_length: Size? = none,
+  options: Options = Options {},
+) -> PartList<T> {
   PartList {
     options,
+    history: History(revision),
     bounds: Length { at_least: known_length else 0, at_most: known_length },
     loaded: Stretches.new(),
     pending: SpanSet(),
@@ -94,6 +125,9 @@ pub spec fn PartList.is_missing(self, position: Int) -> Bool {
     and not @pending.covers(position)
     and not @failed.covers(position)
 }
+
+// Returns the revision that positions are as of.
+pub fn PartList.revision(self) -> Size { @history.revision }
 
 // Returns the length of the remote list, or none if that isn't known yet.
 pub fn PartList.length(self) -> Size? { @bounds.exact() }
@@ -132,7 +166,12 @@ pub fn PartList.view(edit self, ranges: [Span]) -> List<Request> {
     .without(@failed)
 
   pages = plan(SpanSet.of(ranges), missing, @options.page_size, @options.max_hole)
-  requests = List.filled_by(pages.size, at => Request { id: @next_id + at, span: pages[at] })
+  requests = List.filled_by(pages.size, at => Request {
+    id: @next_id + at,
+    span: pages[at],
+    revision: @revision(),
+  })
+
   for request in requests { _ = @open.put(request.id, request) }
   @next_id += requests.size
   @pending.add_all(SpanSet.of(pages))
@@ -143,41 +182,111 @@ pub spec fn asks_for(requests: [Request], position: Int) -> Bool {
   any request in requests { request.span.has(position) }
 }
 
-// Ends a request with its reply. Positions that the reply leaves out are missing again. A reply
-// that can't be right stores nothing, and counts as a failure of its request.
+// Ends a request with its reply, whose items are shifted through the edits made since its revision.
+// Positions that it leaves unfilled are missing again. A reply that can't be used stores nothing,
+// and counts as a failure of its request.
 pub fn PartList.receive(edit self, id: Int, take reply: Reply<T>) -> ignorable Outcome
     fails BadReply {
-  request = @open.remove(id) else return :ignored
-  @fill(request.span.start, reply) catch problem {
-    @give_up(request)
-    fail problem
-  }
+  require reply.revision <= @revision()
 
-  @pending.remove(request.span)
+  request = @open.get(id) else return :ignored
+  @settle(request, reply)
   :applied
 }
 
 // Ends a request that has failed or timed out. Its positions read as failed, and aren't requested
 // again until `retry`.
 pub fn PartList.report_failure(edit self, id: Int) {
-  if @open.remove(id) is some(request) { @give_up(request) }
+  if @open.get(id) is some(request) { @close(request, has_failed: true) }
 }
 
 // Makes all failed positions missing, so that `view` requests them again.
 pub fn PartList.retry(edit self) { @failed = SpanSet() }
 
+// Passes in the edits that made a revision. Each edit's position is as of the edit before it.
+pub fn PartList.notify(edit self, revision: Size, changes: [Edit]) -> ignorable Outcome
+    fails BadNotice {
+  require revision <= @revision() + 1
+
+  if revision <= @revision() { return :ignored }
+  @advance(changes)
+  :applied
+}
+
+// Moves on to the next revision.
+fn PartList.advance(edit self, changes: [Edit]) fails BadNotice {
+  claim if succeeds { @has_followed(old self, changes) } else { identical(self, old self) }
+
+  @bounds = @bounds.after_all(changes) else fail BadNotice { revision: @revision() + 1 }
+  @loaded.apply_all(changes)
+  @pending = shifted_through(@pending, changes)
+  @failed = shifted_through(@failed, changes)
+  @history.record(changes)
+
+  // Ids and revisions both go up, so the first request is the oldest.
+  earliest = @open.first()?.value.revision else @revision()
+  @history.forget_before(earliest - @options.max_reply_lag)
+}
+
+// Whether each position is now just as the one that it came from was, and inserted ones are empty.
+pub spec fn PartList.has_followed(self, before: PartList<T>, changes: [Edit]) -> Bool {
+  every p: Int {
+    if origin(changes, p) is some(q) {
+      identical(@loaded.item(p), before.loaded.item(q))
+        and @pending.covers(p) == before.pending.covers(q)
+        and @failed.covers(p) == before.failed.covers(q)
+    } else {
+      @loaded.item(p) is none and not @pending.covers(p) and not @failed.covers(p)
+    }
+  }
+}
+
+fn PartList.settle(edit self, request: Request, take reply: Reply<T>) fails BadReply {
+  // A source that lags would leave the same positions unfilled each time that it's asked, so they
+  // fail, and the app chooses when to try again.
+  lags = reply.revision < request.revision
+  @fill(request.span.start, reply) catch problem {
+    @close(request, has_failed: true)
+    fail problem
+  }
+
+  @close(request, has_failed: lags)
+}
+
 fn PartList.fill(edit self, start: Size, take reply: Reply<T>) fails BadReply {
-  stated = reply.stated_length(start) else fail :wrong_length
+  claim if succeeds {
+    every p: Int {
+      identical(
+        @loaded.item(p),
+        (old self).item_from(old reply, start, p) else (old self).loaded.item(p),
+      )
+    }
+  } else {
+    identical(self, old self)
+  }
+
+  if reply.revision < @history.oldest { fail :too_old }
+  changes = @history.since(reply.revision)
+  stated = reply.stated_length(start)?.after_all(changes) else fail :wrong_length
   @bounds = @bounds.combined(stated) else fail :wrong_length
 
-  page = Stretches.of(start, take reply.items)
+  var page = Stretches.of(start, take reply.items)
+  page.apply_all(changes)
   @failed.remove_all(page.positions)
   @loaded.put_all(page)
 }
 
-fn PartList.give_up(edit self, request: Request) {
-  @pending.remove(request.span)
-  @failed.add_all(SpanSet.of([request.span]).without(@loaded.positions))
+// The item of a reply that has since moved to `position`, if any has.
+pub spec fn PartList.item_from(self, reply: Reply<T>, start: Int, position: Int) -> T? {
+  was_at = try origin(@history.edits_since(reply.revision), position)
+  reply.items.get(was_at - start)
+}
+
+fn PartList.close(edit self, request: Request, has_failed: Bool) {
+  positions = shifted_through(SpanSet.of([request.span]), @history.since(request.revision))
+  @pending.remove_all(positions)
+  if has_failed { @failed.add_all(positions.without(@loaded.positions)) }
+  _ = @open.remove(request.id)
 }
 
 // Returns what a reply says about the length, or none if it contradicts itself.

@@ -25,10 +25,12 @@ fn PartList.ask(edit self, start: Size, end: Size) -> Int {
   request.id
 }
 
-fn page(text: Str) -> Reply<Char> { Reply { items: text.char_list() } }
+fn page(text: Str, revision: Size = 0) -> Reply<Char> {
+  Reply { revision, items: text.char_list() }
+}
 
 test "a position goes from missing to pending to loaded" {
-  var list = Letters.new(6, small)
+  var list = Letters.new(0, 6, small)
   expect list.picture(7) == "......#"
   id = list.ask(1, 4)
   expect list.picture(7) == ".???..#"
@@ -37,7 +39,7 @@ test "a position goes from missing to pending to loaded" {
 }
 
 test "what's loaded, pending or past the end isn't requested" {
-  var list = Letters.new(12, small)
+  var list = Letters.new(0, 12, small)
   list.receive(list.ask(1, 3), page("bc"))
   _ = list.ask(4, 5)
   expect list.spans_for([Span(0, 99)]) == [Span(0, 1), Span(3, 4), Span(5, 9), Span(9, 12)]
@@ -45,12 +47,12 @@ test "what's loaded, pending or past the end isn't requested" {
 }
 
 test "ranges in any order are joined across a small hole" {
-  var list = Letters.new(none, small)
+  var list = Letters.new(0, none, small)
   expect list.spans_for([Span(7, 8), Span(3, 4), Span(0, 1)]) == [Span(0, 4), Span(7, 8)]
 }
 
 test "failed positions are requested again only after a retry" {
-  var list = Letters.new(4, small)
+  var list = Letters.new(0, 4, small)
   list.report_failure(list.ask(0, 2))
   expect list.picture(4) == "!!.." and list.spans_for([Span(0, 2)]) == []
   list.retry()
@@ -58,7 +60,7 @@ test "failed positions are requested again only after a retry" {
 }
 
 test "a request ends only once" {
-  var list = Letters.new(2, small)
+  var list = Letters.new(0, 2, small)
   first = list.ask(0, 2)
   list.report_failure(first)
   list.retry()
@@ -69,7 +71,7 @@ test "a request ends only once" {
 }
 
 test "a short reply isn't taken for the end, and a long one is kept" {
-  var list = Letters.new(none, small)
+  var list = Letters.new(0, none, small)
   list.receive(list.ask(0, 4), page("ab"))
   expect list.picture(6) == "ab...."
   list.receive(list.ask(0, 4), page("cde"))
@@ -77,7 +79,7 @@ test "a short reply isn't taken for the end, and a long one is kept" {
 }
 
 test "a reply can give the length, or say that it's the last" {
-  var list = Letters.new(none, small)
+  var list = Letters.new(0, none, small)
   var other = copy list
   list.receive(list.ask(0, 4), Reply { ..page("ab"), length: 3 })
   expect list.picture(5) == "ab.##"
@@ -86,7 +88,7 @@ test "a reply can give the length, or say that it's the last" {
 }
 
 test "an empty reply says only that the list doesn't reach that far" {
-  var list = Letters.new(none, small)
+  var list = Letters.new(0, none, small)
   list.receive(list.ask(3, 5), page(""))
   expect list.picture(5) == "...##" and list.length() is none
   list.receive(list.ask(0, 5), page("abc"))
@@ -94,7 +96,7 @@ test "an empty reply says only that the list doesn't reach that far" {
 }
 
 test "a reply that contradicts the length stores nothing, and fails its request" {
-  var list = Letters.new(3, small)
+  var list = Letters.new(0, 3, small)
   reply = match each(0..5) {
     0 => page("abcd")
     1 => page("")
@@ -105,4 +107,91 @@ test "a reply that contradicts the length stores nothing, and fails its request"
 
   expect list.receive(list.ask(0, 2), reply) fails :wrong_length
   expect list.picture(4) == "!!.#"
+}
+
+test "loaded, pending and failed positions all follow an edit" {
+  var list = Letters.new(0, 8, small)
+  list.receive(list.ask(0, 3), page("abc"))
+  list.report_failure(list.ask(6, 8))
+  _ = list.ask(3, 6)
+  expect list.notify(1, [Edit { at: 4, inserted: 2 }]) == :applied
+  expect list.picture(11) == "abc?..??!!#"
+  list.notify(2, [Edit { at: 1, deleted: 1 }, Edit { at: 6, deleted: 2 }])
+  expect list.picture(8) == "ac?..?!#" and list.length() == 7 and list.revision() == 2
+  expect list.spans_for([Span(0, 7)]) == [Span(3, 5)]
+}
+
+test "a late reply is shifted, and fills no deleted position" {
+  var list = Letters.new(0, 6, small)
+  id = list.ask(1, 5)
+  list.notify(1, [Edit { at: 2, deleted: 1 }])
+  list.notify(2, [Edit { at: 2, inserted: 2 }])
+  list.notify(3, [Edit { at: 0, inserted: 1 }])
+  list.receive(id, Reply { ..page("bcde"), length: 6 })
+  expect list.picture(9) == "..b..de.#"
+}
+
+test "a reply whose items have all been deleted fills nothing" {
+  var list = Letters.new(0, 4, small)
+  id = list.ask(0, 2)
+  list.notify(1, [Edit { at: 0, deleted: 2 }])
+  expect list.receive(id, page("ab")) == :applied
+  expect list.picture(3) == "..#"
+}
+
+test "a reply that was read after an edit isn't shifted through it" {
+  var list = Letters.new(0, 4, small)
+  id = list.ask(0, 3)
+  list.notify(1, [Edit { at: 0, inserted: 1 }])
+  list.receive(id, page("Xab", 1))
+  expect list.picture(6) == "Xab..#"
+}
+
+test "a late reply's length is shifted too" {
+  var list = Letters.new(0, none, small)
+  id = list.ask(0, 4)
+  list.notify(1, [Edit { at: 0, inserted: 1 }])
+  list.receive(id, Reply { ..page("ab"), is_last: true })
+  expect list.picture(5) == ".ab##"
+}
+
+test "a request's failure leaves what another reply has filled" {
+  var list = Letters.new(0, 4, small)
+  first = list.ask(0, 2)
+  second = list.ask(2, 4)
+  list.receive(first, page("abc"))
+  list.report_failure(second)
+  expect list.picture(4) == "abc!"
+}
+
+test "a repeated notice is ignored, and one past the end changes nothing" {
+  var list = Letters.new(0, 2, small)
+  list.receive(list.ask(0, 2), page("ab"))
+  list.notify(1, [Edit { at: 0, inserted: 1 }])
+  expect list.notify(1, [Edit { at: 0, inserted: 1 }]) == :ignored
+  too_far = [Edit { at: 1, deleted: 1 }, Edit { at: 2, deleted: 1 }]
+  expect list.notify(2, too_far) fails BadNotice { revision: 2 }
+  expect list.picture(4) == ".ab#" and list.revision() == 1
+}
+
+test "a reply that's older than its request is shifted, and what it leaves unfilled fails" {
+  var list = Letters.new(0, 4, Options { ..small, max_reply_lag: 1 })
+  list.notify(1, [Edit { at: 0, inserted: 1 }])
+  list.receive(list.ask(0, 3), page("abc", 0))
+  expect list.picture(5) == "!abc."
+
+  list.notify(2, [])
+  expect list.receive(list.ask(4, 5), page("", 0)) fails :too_old
+  expect list.picture(5) == "!abc!"
+}
+
+test "edits are kept for as long as a request needs them, and no longer" {
+  var list = Letters.new(0, 1, Options { max_reply_lag: 0 })
+  id = list.ask(0, 1)
+  for revision in 1..=2000 { list.notify(revision, [Edit { at: 0, inserted: 1 }]) }
+  list.receive(id, page("a"))
+  expect list.get(2000) is :item('a')
+
+  list.notify(2001, [])
+  expect list.history.oldest == 2001
 }

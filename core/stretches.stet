@@ -108,6 +108,23 @@ pub fn Stretches.apply(edit self, change: Edit) {
   @positions = shifted(@positions, change)
 }
 
+pub fn Stretches.apply_all(edit self, changes: [Edit]) {
+  claim every p: Int {
+    identical(@item(p), if origin(changes, p) is some(q) { (old self).item(q) } else { none })
+  }
+
+  for at, change in changes {
+    invariant every p: Int {
+      identical(
+        @item(p),
+        if origin(changes[..at], p) is some(q) { (old self).item(q) } else { none },
+      )
+    }
+
+    @apply(change)
+  }
+}
+
 fn count_ending_by<T: Owned>(chunks: [Chunk<T>], position: Int) -> Int {
   proved require are_in_order(chunks)
 
