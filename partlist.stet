@@ -47,8 +47,9 @@ pub data Reply<T: Owned> {
   is_last: Bool = false,
 }
 
-// What became of a reply or a notice. A repeat is ignored, as is a reply whose request has ended.
-pub type Outcome = applied | ignored
+// What became of a reply or a notice. One that has overtaken a notice is held until that comes. A
+// notice that's repeated is ignored, as is a reply whose request has ended.
+pub type Outcome = applied | held | ignored
 
 pub type BadReply = wrong_length | too_old
 
@@ -70,7 +71,8 @@ BadNotice is Shown {
   }
 }
 
-// All positions in here are as of the latest revision in `history`, except those in `open`.
+// All positions in here are as of the latest revision in `history`, except in `open` and what's
+// held.
 pub type PartList<T: Owned> {
   pub readonly options: Options,
   history: History,
@@ -81,6 +83,10 @@ pub type PartList<T: Owned> {
   failed: SpanSet,
   open: SortedMap<Int, Request>,
   next_id: Int,
+  // By revision.
+  held_notices: Map<Int, List<Edit>>,
+  // By the id of a request, which stays open meanwhile.
+  held_replies: Map<Int, Reply<T>>,
 }
 
 // Returns a list with nothing loaded, which expects a notice for each revision after this one.
@@ -98,7 +104,15 @@ pub fn PartList.new(
     failed: SpanSet(),
     open: SortedMap.new(),
     next_id: 1,
+    held_notices: Map(),
+    held_replies: Map(),
   }
+}
+
+// Starts over, as when a notice has been lost. Replies to earlier requests will be ignored, which a
+// new list couldn't do, since it would use their ids again.
+pub fn PartList.reset(edit self, revision: Size, known_length: Size? = none) {
+  self = PartList { ..PartList<T>.new(revision, known_length, @options), next_id: @next_id }
 }
 
 pub fn PartList.get(self, position: Size) -> Entry<T> {
@@ -128,6 +142,12 @@ pub spec fn PartList.is_missing(self, position: Int) -> Bool {
 
 // Returns the revision that positions are as of.
 pub fn PartList.revision(self) -> Size { @history.revision }
+
+// Returns the revision whose notice is holding up later notices or replies, if there is one. If it
+// doesn't come, fetch it or call `reset`.
+pub fn PartList.awaited_revision(self) -> Int? {
+  if @held_notices.is_empty() and @held_replies.is_empty() { none } else { @revision() + 1 }
+}
 
 // Returns the length of the remote list, or none if that isn't known yet.
 pub fn PartList.length(self) -> Size? { @bounds.exact() }
@@ -187,9 +207,12 @@ pub spec fn asks_for(requests: [Request], position: Int) -> Bool {
 // and counts as a failure of its request.
 pub fn PartList.receive(edit self, id: Int, take reply: Reply<T>) -> ignorable Outcome
     fails BadReply {
-  require reply.revision <= @revision()
-
   request = @open.get(id) else return :ignored
+  if reply.revision > @revision() {
+    @held_replies[id] = reply
+    return :held
+  }
+
   @settle(request, reply)
   :applied
 }
@@ -204,13 +227,47 @@ pub fn PartList.report_failure(edit self, id: Int) {
 pub fn PartList.retry(edit self) { @failed = SpanSet() }
 
 // Passes in the edits that made a revision. Each edit's position is as of the edit before it.
+//
+// If this notice or one that it releases is bad, that one is discarded, and the list stays at the
+// revision before it.
 pub fn PartList.notify(edit self, revision: Size, changes: [Edit]) -> ignorable Outcome
     fails BadNotice {
-  require revision <= @revision() + 1
+  if revision <= @revision() or @held_notices.has(revision) { return :ignored }
+  if revision > @revision() + 1 {
+    @held_notices[revision] = copy changes
+    return :held
+  }
 
-  if revision <= @revision() { return :ignored }
   @advance(changes)
+  @advance_through_held() catch problem {
+    @settle_held()
+    fail problem
+  }
+
+  @settle_held()
   :applied
+}
+
+fn PartList.advance_through_held(edit self) fails BadNotice {
+  while @held_notices.swap_remove(@revision() + 1) is some(changes) {
+    decreases @held_notices.size
+
+    @advance(changes)
+  }
+}
+
+// Settles the held replies whose revisions have now been reached.
+fn PartList.settle_held(edit self) {
+  ready =
+    @held_replies.filter_map((id, reply) => if reply.revision <= @revision() { id } else { none })
+  for id in ready {
+    request = @open.get(id) else panic("a held reply's request is open")
+    reply = @held_replies.swap_remove(id) else panic("the id came from this map")
+
+    // This is no fault of the notice that's being passed in. The request has failed, as `get`
+    // shows.
+    @settle(request, reply) catch _ {}
+  }
 }
 
 // Moves on to the next revision.
@@ -287,6 +344,7 @@ fn PartList.close(edit self, request: Request, has_failed: Bool) {
   @pending.remove_all(positions)
   if has_failed { @failed.add_all(positions.without(@loaded.positions)) }
   _ = @open.remove(request.id)
+  _ = @held_replies.swap_remove(request.id)
 }
 
 // Returns what a reply says about the length, or none if it contradicts itself.

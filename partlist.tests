@@ -195,3 +195,63 @@ test "edits are kept for as long as a request needs them, and no longer" {
   list.notify(2001, [])
   expect list.history.oldest == 2001
 }
+
+test "notices that come out of order are applied in order" {
+  var list = Letters.new(0, 2, small)
+  list.receive(list.ask(0, 2), page("ab"))
+  expect list.notify(3, [Edit { at: 3, inserted: 1 }]) == :held
+  expect list.notify(2, [Edit { at: 2, deleted: 1 }]) == :held
+  expect list.notify(2, [Edit { at: 2, deleted: 1 }]) == :ignored
+  expect list.picture(3) == "ab#" and list.awaited_revision() == 1
+  expect list.notify(1, [Edit { at: 0, inserted: 2 }]) == :applied
+  expect list.picture(5) == "..b.#" and list.awaited_revision() is none
+}
+
+test "a reply that overtakes a notice is pending until the notice comes" {
+  var list = Letters.new(0, 3, small)
+  expect list.receive(list.ask(0, 3), page("Xab", 1)) == :held
+  expect list.picture(4) == "???#" and list.awaited_revision() == 1
+  list.notify(2, [Edit { at: 1, deleted: 1 }])
+  list.notify(1, [Edit { at: 0, inserted: 1 }])
+  expect list.picture(4) == "Xb.#" and list.awaited_revision() is none
+}
+
+test "a held reply is forgotten if its request times out" {
+  var list = Letters.new(0, 2, small)
+  id = list.ask(0, 2)
+  list.receive(id, page("ab", 1))
+  list.report_failure(id)
+  expect list.awaited_revision() is none
+  list.notify(1, [])
+  expect list.picture(2) == "!!"
+}
+
+test "a bad reply that was held fails its request, and not the notice" {
+  var list = Letters.new(0, 2, small)
+  list.receive(list.ask(0, 2), page("abc", 1))
+  expect list.notify(1, []) == :applied
+  expect list.picture(3) == "!!#"
+}
+
+test "a bad notice that was held stops the list just before it" {
+  var list = Letters.new(0, 2, small)
+  list.receive(list.ask(0, 2), page("ab", 1))
+  list.notify(3, [Edit { at: 0, inserted: 1 }])
+  list.notify(2, [Edit { at: 5, deleted: 1 }])
+  expect list.notify(1, []) fails BadNotice { revision: 2 }
+  expect list.picture(3) == "ab#" and list.awaited_revision() == 2
+  list.notify(2, [Edit { at: 0, deleted: 1 }])
+  expect list.picture(3) == ".b#"
+}
+
+test "a reset forgets everything, and an earlier reply can't answer a new request" {
+  var list = Letters.new(0, 4, small)
+  stale = list.ask(0, 2)
+  list.receive(list.ask(2, 4), page("cd"))
+  list.notify(5, [])
+  list.reset(0, 3)
+  expect list.picture(4) == "...#" and list.awaited_revision() is none
+  _ = list.ask(0, 2)
+  expect list.receive(stale, page("ab")) == :ignored
+  expect list.picture(4) == "??.#"
+}
