@@ -7,6 +7,7 @@
 pub module
 
 import sorted { SortedMap }
+import ./core/budget { are_nearest, fits, to_keep }
 import ./core/edits { origin, shifted_through }
 import ./core/history { History }
 import ./core/length { Length }
@@ -23,6 +24,8 @@ pub data Options {
   page_size: PageSize = 100,
   // Two ranges in view share a request if at most this many positions, all missing, lie between.
   max_hole: Size = 10,
+  // The most items to keep. It's exceeded only when more than this are in view.
+  budget: Size = 10_000,
   // How many revisions older than its request a reply is sure to be accepted, as from a cache or a
   // replica that lags. The edits made since the request are always kept, however many.
   max_reply_lag: Size = 1000,
@@ -81,12 +84,21 @@ pub type PartList<T: Owned> {
   // The positions that the open requests are for.
   pending: SpanSet,
   failed: SpanSet,
+  // The latest view that wasn't empty, so that hiding the list doesn't lose the reader's place.
+  focus: SpanSet,
   open: SortedMap<Int, Request>,
   next_id: Int,
   // By revision.
   held_notices: Map<Int, List<Edit>>,
   // By the id of a request, which stays open meanwhile.
   held_replies: Map<Int, Reply<T>>,
+}
+  claim every pub method {
+    if (old self).is_within_budget() { @is_within_budget() }
+  }
+
+pub spec fn PartList.is_within_budget(self) -> Bool {
+  fits(@loaded.positions, @focus, @options.budget)
 }
 
 // Returns a list with nothing loaded, which expects a notice for each revision after this one.
@@ -95,6 +107,8 @@ pub fn PartList.new(
   known_length: Size? = none,
   options: Options = Options {},
 ) -> PartList<T> {
+  claim result.is_within_budget()
+
   PartList {
     options,
     history: History(revision),
@@ -102,6 +116,7 @@ pub fn PartList.new(
     loaded: Stretches.new(),
     pending: SpanSet(),
     failed: SpanSet(),
+    focus: SpanSet(),
     open: SortedMap.new(),
     next_id: 1,
     held_notices: Map(),
@@ -180,12 +195,13 @@ pub fn PartList.view(edit self, ranges: [Span]) -> List<Request> {
     @pending.covers(p) == ((old self).pending.covers(p) or asks_for(result, p))
   }
 
+  in_view = SpanSet.of(ranges)
   missing = SpanSet.of([Span(0, @bounds.limit())])
     .without(@loaded.positions)
     .without(@pending)
     .without(@failed)
 
-  pages = plan(SpanSet.of(ranges), missing, @options.page_size, @options.max_hole)
+  pages = plan(in_view, missing, @options.page_size, @options.max_hole)
   requests = List.filled_by(pages.size, at => Request {
     id: @next_id + at,
     span: pages[at],
@@ -195,6 +211,9 @@ pub fn PartList.view(edit self, ranges: [Span]) -> List<Request> {
   for request in requests { _ = @open.put(request.id, request) }
   @next_id += requests.size
   @pending.add_all(SpanSet.of(pages))
+
+  if not in_view.is_empty() { @focus = in_view }
+  @trim()
   requests
 }
 
@@ -214,6 +233,7 @@ pub fn PartList.receive(edit self, id: Int, take reply: Reply<T>) -> ignorable O
   }
 
   @settle(request, reply)
+  @trim()
   :applied
 }
 
@@ -241,10 +261,12 @@ pub fn PartList.notify(edit self, revision: Size, changes: [Edit]) -> ignorable 
   @advance(changes)
   @advance_through_held() catch problem {
     @settle_held()
+    @trim()
     fail problem
   }
 
   @settle_held()
+  @trim()
   :applied
 }
 
@@ -345,6 +367,20 @@ fn PartList.close(edit self, request: Request, has_failed: Bool) {
   if has_failed { @failed.add_all(positions.without(@loaded.positions)) }
   _ = @open.remove(request.id)
   _ = @held_replies.swap_remove(request.id)
+}
+
+// Drops what's farthest from view, if the list is over budget.
+fn PartList.trim(edit self) {
+  claim @is_within_budget()
+  claim are_nearest(@loaded.positions, old @loaded.positions, @focus)
+  claim every p: Int {
+    identical(@loaded.item(p), (old self).loaded.item(p))
+      or (@loaded.item(p) is none
+        and not @focus.covers(p)
+        and (old self).loaded_count() > @options.budget)
+  }
+
+  @loaded.retain(to_keep(@loaded.positions, @focus, @options.budget))
 }
 
 // Returns what a reply says about the length, or none if it contradicts itself.

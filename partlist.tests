@@ -255,3 +255,45 @@ test "a reset forgets everything, and an earlier reply can't answer a new reques
   expect list.receive(stale, page("ab")) == :ignored
   expect list.picture(4) == "??.#"
 }
+
+test "over budget, what's farthest from view is dropped, and can be requested again" {
+  var list = Letters.new(0, 12, Options { ..small, budget: 5 })
+  list.receive(list.ask(0, 2), page("ab"))
+  list.receive(list.ask(9, 12), page("jkl"))
+  list.receive(list.ask(6, 9), page("ghi"))
+  expect list.picture(12) == "......ghijk." and list.loaded_count() == 5
+  expect list.spans_for([Span(0, 2)]) == [Span(0, 2)]
+}
+
+test "a reply for where the view used to be doesn't push out what's near it now" {
+  var list = Letters.new(0, 12, Options { ..small, budget: 4 })
+  slow = list.ask(0, 4)
+  list.receive(list.ask(8, 11), page("ijk"))
+  list.receive(slow, page("abcd"))
+  expect list.picture(12) == "...d....ijk."
+}
+
+test "a view that's over budget is kept whole until it shrinks, or an edit moves items out of it" {
+  var list = Letters.new(0, 4, Options { ..small, budget: 1 })
+  list.receive(list.ask(0, 4), page("abcd"))
+  expect list.picture(4) == "abcd" and list.spans_for([Span(0, 4)]) == []
+  list.notify(1, [Edit { at: 0, inserted: 1 }])
+  expect list.picture(5) == ".abc."
+  expect list.spans_for([Span(1, 3)]) == [] and list.picture(5) == ".ab.."
+}
+
+test "hiding the list keeps what was near the last view" {
+  var list = Letters.new(0, 8, Options { ..small, budget: 4 })
+  slow = list.ask(0, 4)
+  list.receive(list.ask(4, 7), page("efg"))
+  expect list.spans_for([]) == []
+  list.receive(slow, page("abcd"))
+  expect list.picture(8) == "...defg."
+}
+
+test "a position that was filled after it failed is missing once it's dropped" {
+  var list = Letters.new(0, 3, Options { ..small, budget: 0 })
+  list.report_failure(list.ask(1, 3))
+  list.receive(list.ask(0, 1), page("ab"))
+  expect list.picture(3) == "a.!"
+}

@@ -1,7 +1,7 @@
 // The loaded items, by position.
 
 import ./edits { Edit, origin, shifted }
-import ./spans { Span, SpanSet, max_length }
+import ./spans { Span, SpanSet, any_covers, max_length }
 
 // Neighboring chunks are joined up to this many items. Scrolling a row at a time then doesn't leave
 // a chunk for each row, and splitting a chunk stays cheap however long its stretch is.
@@ -75,21 +75,31 @@ pub fn Stretches.put_all(edit self, take other: Stretches<T>) {
   @positions.add_all(positions)
 }
 
-pub fn Stretches.remove(edit self, span: Span) {
-  claim every p: Int {
-    identical(@item(p), if span.has(p) { none } else { (old self).item(p) })
+// Drops all the items but those at `kept`.
+pub fn Stretches.retain(edit self, take kept: SpanSet) {
+  proved require every p: Int {
+    if kept.covers(p) { @positions.covers(p) }
   }
 
-  _ = clear(edit @chunks, span)
-  @positions.remove(span)
-}
-
-pub fn Stretches.remove_all(edit self, positions: SpanSet) {
+  claim @positions == old kept
   claim every p: Int {
-    identical(@item(p), if positions.covers(p) { none } else { (old self).item(p) })
+    identical(@item(p), if (old kept).covers(p) { (old self).item(p) } else { none })
   }
 
-  for span in positions.spans { @remove(span) }
+  dropped = @positions.without(kept)
+  for at, span in dropped.spans {
+    invariant are_in_order(@chunks)
+    invariant every p: Int {
+      identical(
+        item_in(@chunks, p),
+        if any_covers(dropped.spans[..at], p) { none } else { (old self).item(p) },
+      )
+    }
+
+    _ = clear(edit @chunks, span)
+  }
+
+  @positions = kept
 }
 
 // Drops the items that an edit deletes, and moves those that follow it.

@@ -13,9 +13,9 @@ test "new items fill holes, and replace the items that were there" {
   expect loaded.positions.spans == [Span(2, 7), Span(8, 9)]
 }
 
-test "removing items leaves a hole, and moves nothing" {
+test "dropping items leaves a hole, and moves nothing" {
   var loaded = letters(0, "abcdef")
-  loaded.remove_all(SpanSet.of([Span(1, 3), Span(5, 9)]))
+  loaded.retain(SpanSet.of([Span(0, 1), Span(3, 5)]))
   expect picture(loaded, 7) == "a..de.."
 }
 

@@ -1,0 +1,31 @@
+fn kept(loaded: [Span], view: [Span], budget: Size) -> List<Span> {
+  to_keep(SpanSet.of(loaded), SpanSet.of(view), budget).spans
+}
+
+test "the farthest stretch goes first, on whichever side it is" {
+  loaded = [Span(0, 5), Span(40, 45), Span(60, 65)]
+  expect kept(loaded, [Span(40, 45)], 15) == loaded.list()
+  expect kept(loaded, [Span(40, 45)], 10) == [Span(40, 45), Span(60, 65)]
+  expect kept(loaded, [Span(10, 15)], 10) == [Span(0, 5), Span(40, 45)]
+}
+
+test "a stretch is trimmed from its far end" {
+  expect kept([Span(0, 100)], [Span(90, 100)], 25) == [Span(75, 100)]
+}
+
+test "distance is to the nearest range in view" {
+  expect kept([Span(0, 100)], [Span(0, 2), Span(98, 100)], 10) == [Span(0, 5), Span(95, 100)]
+}
+
+test "positions that are equally far are dropped together" {
+  expect kept([Span(0, 9)], [Span(4, 5)], 4) == [Span(3, 6)]
+}
+
+test "what's in view is kept, even over budget" {
+  expect kept([Span(0, 100)], [Span(20, 60)], 0) == [Span(20, 60)]
+}
+
+test "the far end of the longest list is within reach" {
+  far = Span(max_length - 3, max_length)
+  expect kept([far], [Span(0, 1)], 2) == [Span(max_length - 3, max_length - 1)]
+}
