@@ -380,6 +380,7 @@ fn PartList.trim(edit self) {
         and (old self).loaded_count() > @options.budget)
   }
 
+  if @loaded_count() <= @options.budget { return }
   @loaded.retain(to_keep(@loaded.positions, @focus, @options.budget))
 }
 

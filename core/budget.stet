@@ -13,20 +13,19 @@ pub fn to_keep(loaded: SpanSet, view: SpanSet, budget: Size) -> SpanSet {
     if loaded.covers(p) and view.covers(p) { result.covers(p) }
   }
 
-  claim if loaded.size() <= budget { result == loaded }
   claim fits(result, view, budget)
   claim are_nearest(result, loaded, view)
 
-  if loaded.size() <= budget { return loaded }
-
   var reach: Size = 0, too_far: Size = max_length
   var kept = near(loaded, view, reach)
+  if kept.size() > budget { return kept }
+
   while too_far - reach > 1 {
     invariant every p: Int {
       kept.covers(p) == (loaded.covers(p) and is_within(view, reach, p))
     }
 
-    invariant reach == 0 or kept.size() <= budget
+    invariant kept.size() <= budget
     decreases too_far - reach
 
     middle = (reach + too_far) / 2

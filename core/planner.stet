@@ -56,8 +56,13 @@ pub spec fn are_pages(spans: [Span], page_size: Int) -> Bool {
 }
 
 fn add_pages(edit pages: List<Span>, span: Span, page_size: PageSize) {
+  proved require are_pages(pages, page_size), every page in pages { page.end <= span.start }
+
+  claim are_pages(pages, page_size) and every page in pages { page.end <= span.end }
+
   var start = span.start
   while start < span.end {
+    invariant are_pages(pages, page_size) and every page in pages { page.end <= start }
     decreases span.end - start
 
     end = min(start + page_size, span.end)

@@ -86,6 +86,12 @@ pub fn SpanSet.add(edit self, span: Span) {
 
   if span.size() == 0 { return }
 
+  // Most sets are built in order, which needs no search.
+  if (@spans.last()?.end else -1) < span.start {
+    @spans.push(span)
+    return
+  }
+
   // The spans from `first` up to `past` overlap or touch the new one, and merge with it.
   first = @count_ending_by(span.start - 1)
   past = @count_starting_before(span.end + 1)
@@ -135,19 +141,57 @@ pub fn SpanSet.remove_all(edit self, other: SpanSet) {
   }
 }
 
-pub fn SpanSet.without(take self, other: SpanSet) -> SpanSet {
-  claim every p: Int {
-    result.covers(p) == ((old self).covers(p) and not other.covers(p))
-  }
+// This takes one pass over each set. `remove_all` is quicker only if `other` has few spans.
+pub fn SpanSet.without(self, other: SpanSet) -> SpanSet {
+  claim every p: Int { result.covers(p) == (@covers(p) and not other.covers(p)) }
 
-  @remove_all(other)
-  self
+  @intersection(other.complement())
 }
 
 pub fn SpanSet.intersection(self, other: SpanSet) -> SpanSet {
   claim every p: Int { result.covers(p) == (@covers(p) and other.covers(p)) }
 
-  @without(@without(other))
+  var common = List<Span>(), mine = 0, theirs = 0
+  while mine < @spans.size and theirs < other.spans.size {
+    invariant are_apart(common)
+    invariant every span in common {
+      if mine < @spans.size and theirs < other.spans.size {
+        span.end < max(@spans[mine].start, other.spans[theirs].start)
+      }
+    }
+
+    invariant every p: Int {
+      (@covers(p) and other.covers(p))
+        == (any_covers(common, p)
+          or (any_covers(@spans[mine..], p) and any_covers(other.spans[theirs..], p)))
+    }
+
+    decreases @spans.size - mine + other.spans.size - theirs
+
+    start = max(@spans[mine].start, other.spans[theirs].start)
+    end = min(@spans[mine].end, other.spans[theirs].end)
+    if start < end { common.push(Span(start, end)) }
+    if @spans[mine].end == end { mine += 1 } else { theirs += 1 }
+  }
+
+  SpanSet { spans: common }
+}
+
+fn SpanSet.complement(self) -> SpanSet {
+  claim every p: Int { result.covers(p) == (0 <= p < max_length and not @covers(p)) }
+
+  var gaps = List<Span>(), start: Size = 0
+  for at, span in @spans {
+    invariant start == if at == 0 { 0 } else { @spans[at - 1].end }
+    invariant are_apart(gaps) and every gap in gaps { gap.end < start }
+    invariant every p: Int { any_covers(gaps, p) == (0 <= p < start and not @covers(p)) }
+
+    if start < span.start { gaps.push(Span(start, span.start)) }
+    start = span.end
+  }
+
+  if start < max_length { gaps.push(Span(start, max_length)) }
+  SpanSet { spans: gaps }
 }
 
 fn SpanSet.count_ending_by(self, position: Int) -> Int {

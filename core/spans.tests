@@ -24,3 +24,15 @@ test "a set agrees with a flag for each position" (changes: List<Change>) {
   for position, flag in flags { expect set.has(position) == flag }
   expect set.size() == flags.count(flag => flag)
 }
+
+test "intersection and difference agree with has" (
+  a: List<(Small, Small)>,
+  b: List<(Small, Small)>,
+) {
+  left = SpanSet.of(a.map(((start, size)) => Span(start * 4, start * 4 + size)))
+  right = SpanSet.of(b.map(((start, size)) => Span(start * 4, start * 4 + size)))
+  for p in 0..64 {
+    expect left.intersection(right).has(p) == (left.has(p) and right.has(p))
+    expect left.without(right).has(p) == (left.has(p) and not right.has(p))
+  }
+}

@@ -162,6 +162,7 @@ fn split<T: Owned>(edit chunks: List<Chunk<T>>, position: Size) -> Int {
   if at == chunks.size or position <= chunks[at].start { return at }
 
   items = chunks[at].items.split_off(position - chunks[at].start)
+  chunks[at].items.shrink_to_fit()  // Or each piece of a long page could keep room for all of it.
   chunks.insert(at + 1, Chunk { start: position, items })
   at + 1
 }

@@ -1,0 +1,62 @@
+// Times the package on a list of a trillion items, with a million of them loaded.
+
+import partlist { Edit, Options, PartList, Reply, Request, Span }
+import random
+
+const length = 1_000_000_000_000
+const options = Options { budget: 1_000_000 }
+
+fn answer(edit list: PartList<Int>, requests: [Request]) {
+  for request in requests {
+    items = List.filled_by(request.span.size(), n => request.span.start + n)
+    list.receive(request.id, Reply { revision: request.revision, items })
+  }
+}
+
+fn show(edit list: PartList<Int>, start: Size, size: Size) {
+  requests = list.view([Span(start, start + size)])
+  answer(edit list, requests)
+}
+
+fn timed<E>(name: Str, count: Size, step: fn(Size) fails E) fails E {
+  start = Clock.monotonic()
+  for n in 0..count { step(n) }
+  micros = F64((Clock.monotonic() - start).micros()) / F64(count)
+  Console.print("{micros.to_fixed(2).pad_start(9)} us  {name}")
+}
+
+fn main() {
+  var rng = random.new(1), found = 0
+  var list = PartList<Int>.new(0, length, options)
+  timed("scroll by a page", 50_000, n => show(edit list, n * 100, 100))
+  timed("scroll by a row", 200_000, n => show(edit list, 5_000_000 + n, 100))
+  timed("read", 5_000_000, _ => {
+    if list.get(4_200_100 + rng.below(1_000_000)) is :item(_) { found += 1 }
+  })
+
+  timed("edit, in one stretch", 20_000, _ => {
+    list.notify(list.revision() + 1, [Edit { at: 4_200_100 + rng.below(900_000), deleted: 1 }])
+  })
+
+  timed("jump, among 10,000 stretches", 20_000, _ => show(edit list, rng.below(length / 2), 100))
+  timed("same view, among 10,000 stretches", 20_000, _ => show(edit list, 0, 100))
+  timed("edit, among 10,000 stretches", 2_000, _ => {
+    list.notify(list.revision() + 1, [Edit { at: rng.below(length / 2), inserted: 1 }])
+  })
+
+  list.reset(0, length)
+  var requests = list.view([Span(0, 5_000_000)])
+  rng.shuffle(edit requests)
+  timed("reply, in any order to a view of 5,000,000", requests.size, n => {
+    answer(edit list, requests[n..n + 1])
+  })
+
+  list.reset(0, length)
+  late = list.view([Span(0, 100)])
+  for revision in 1..=100_000 {
+    list.notify(revision, [Edit { at: rng.below(99), inserted: 1 }])
+  }
+
+  timed("reply, 100,000 edits late", 1, _ => answer(edit list, late))
+  Console.print("{found} reads found an item, and {list.loaded_count()} late items were kept")
+}
