@@ -195,6 +195,13 @@ pub fn PartList.view(edit self, ranges: [Span]) -> List<Request> {
     @pending.covers(p) == ((old self).pending.covers(p) or asks_for(result, p))
   }
 
+  // Nothing in view is dropped, now or until the next view.
+  claim every p: Int {
+    if any_covers(ranges, p) {
+      @focus.covers(p) and identical(@loaded.item(p), (old self).loaded.item(p))
+    }
+  }
+
   in_view = SpanSet.of(ranges)
   missing = SpanSet.of([Span(0, @bounds.limit())])
     .without(@loaded.positions)
@@ -226,6 +233,25 @@ pub spec fn asks_for(requests: [Request], position: Int) -> Bool {
 // and counts as a failure of its request.
 pub fn PartList.receive(edit self, id: Int, take reply: Reply<T>) -> ignorable Outcome
     fails BadReply {
+  // The reply's surviving items are where they've moved to, and all else is as it was, except that
+  // the budget may drop what's out of view.
+  claim if succeeds and result == :applied and (old self).open.get(id) is some(request) {
+    every p: Int {
+      identical(
+        @loaded.item(p),
+        (old self).item_from(old reply, request.span.start, p) else (old self).loaded.item(p),
+      ) or (@loaded.item(p) is none and not @focus.covers(p))
+    }
+  }
+
+  claim if fails or result != :applied { identical(@loaded, old @loaded) }
+
+  // Unless the reply is held, what was pending for this request no longer is, and the rest still
+  // is.
+  claim if (old self).open.get(id) is some(request) and (old reply).revision <= @revision() {
+    @has_released(old self, request)
+  }
+
   request = @open.get(id) else return :ignored
   if reply.revision > @revision() {
     @held_replies[id] = reply
@@ -240,6 +266,8 @@ pub fn PartList.receive(edit self, id: Int, take reply: Reply<T>) -> ignorable O
 // Ends a request that has failed or timed out. Its positions read as failed, and aren't requested
 // again until `retry`.
 pub fn PartList.report_failure(edit self, id: Int) {
+  claim if (old self).open.get(id) is some(request) { @has_released(old self, request) }
+
   if @open.get(id) is some(request) { @close(request, has_failed: true) }
 }
 
@@ -295,6 +323,11 @@ fn PartList.settle_held(edit self) {
 // Moves on to the next revision.
 fn PartList.advance(edit self, changes: [Edit]) fails BadNotice {
   claim if succeeds { @has_followed(old self, changes) } else { identical(self, old self) }
+  claim if succeeds {
+    every r in @history.oldest..@revision() {
+      @history.edits_since(r) == (old self).history.edits_since(r) + changes
+    }
+  }
 
   @bounds = @bounds.after_all(changes) else fail BadNotice { revision: @revision() + 1 }
   @loaded.apply_all(changes)
@@ -361,7 +394,18 @@ pub spec fn PartList.item_from(self, reply: Reply<T>, start: Int, position: Int)
   reply.items.get(was_at - start)
 }
 
+// Whether just the positions that a request's span has moved to have stopped being pending.
+pub spec fn PartList.has_released(self, before: PartList<T>, request: Request) -> Bool {
+  changes = before.history.edits_since(request.revision)
+  every p: Int {
+    was_requested = origin(changes, p) is some(q) and request.span.has(q)
+    @pending.covers(p) == (before.pending.covers(p) and not was_requested)
+  }
+}
+
 fn PartList.close(edit self, request: Request, has_failed: Bool) {
+  claim @has_released(old self, request)
+
   positions = shifted_through(SpanSet.of([request.span]), @history.since(request.revision))
   @pending.remove_all(positions)
   if has_failed { @failed.add_all(positions.without(@loaded.positions)) }
