@@ -19,3 +19,18 @@
    position.
 5. When over budget, what's farthest from view is dropped first, and nothing in view is dropped.
 6. No position stays pending once its request has been answered or has failed.
+
+## Other rules that a user would notice
+- Positions that are equally far from view are dropped together, so the list may end up a few items
+  under its budget.
+- An empty view requests nothing, and the budget goes on treating the last view that wasn't empty as
+  what's in view.
+- A request starts and ends in view, and is never joined across a failed position.
+- A position that's loaded reads as its item, even while a request for it is open.
+- A reply may have more items than were asked for. They're kept, and replace any already there.
+- Positions that a reply leaves unfilled become missing. If the reply is older than its request they
+  fail instead, since a source that lags would leave them unfilled each time.
+- A held reply isn't counted against the budget. If it turns out to be bad, its request fails, and
+  the notice that released it doesn't.
+- A bad notice changes nothing and is discarded, so a right one for that revision is still accepted.
+- `reset` also forgets held notices, since a server that has started over may reuse their numbers.
