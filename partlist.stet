@@ -202,6 +202,12 @@ pub fn PartList.view(edit self, ranges: [Span]) -> List<Request> {
     }
   }
 
+  claim if ranges.any(range => range.start < range.end) {
+    every p: Int { @focus.covers(p) == any_covers(ranges, p) }
+  } else {
+    @focus == old @focus
+  }
+
   in_view = SpanSet.of(ranges)
   missing = SpanSet.of([Span(0, @bounds.limit())])
     .without(@loaded.positions)
@@ -219,6 +225,11 @@ pub fn PartList.view(edit self, ranges: [Span]) -> List<Request> {
   @next_id += requests.size
   @pending.add_all(SpanSet.of(pages))
 
+  prove every range in ranges {
+    if range.start < range.end { in_view.covers(range.start) }
+  }
+
+  prove every span in in_view.spans { any_covers(ranges, span.start) }
   if not in_view.is_empty() { @focus = in_view }
   @trim()
   requests
@@ -229,8 +240,8 @@ pub spec fn asks_for(requests: [Request], position: Int) -> Bool {
 }
 
 // Ends a request with its reply, whose items are shifted through the edits made since its revision.
-// Positions that it leaves unfilled are missing again. A reply that can't be used stores nothing,
-// and counts as a failure of its request.
+// Positions that it leaves unfilled are missing again, or fail if it's older than its request. A
+// reply that can't be used stores nothing, and counts as a failure of its request.
 pub fn PartList.receive(edit self, id: Int, take reply: Reply<T>) -> ignorable Outcome
     fails BadReply {
   // The reply's surviving items are where they've moved to, and all else is as it was, except that
