@@ -21,11 +21,11 @@ pub fn to_keep(loaded: SpanSet, view: SpanSet, budget: Size) -> SpanSet {
   if kept.size() > budget { return kept }
 
   while too_far - reach > 1 {
-    invariant every p: Int {
+    // This is a binary search on the distance, and `kept` is the best answer so far.
+    invariant kept.size() <= budget and every p: Int {
       kept.covers(p) == (loaded.covers(p) and is_within(view, reach, p))
     }
 
-    invariant kept.size() <= budget
     decreases too_far - reach
 
     middle = (reach + too_far) / 2

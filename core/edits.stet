@@ -40,11 +40,7 @@ pub fn shifted(set: SpanSet, change: Edit) -> SpanSet {
 
   growth = change.inserted - change.deleted
   var moved = SpanSet()
-  for at, span in set.spans {
-    invariant every p: Int {
-      moved.covers(p) == (change.source(p) is some(q) and any_covers(set.spans[..at], q))
-    }
-
+  for span in set.spans {
     if span.start < change.at { moved.add(Span(span.start, min(span.end, change.at))) }
 
     // A request may reach past the end of a list of unknown length. What's pushed beyond
@@ -62,13 +58,7 @@ pub fn shifted_through(take set: SpanSet, changes: [Edit]) -> SpanSet {
     result.covers(p) == (origin(changes, p) is some(q) and (old set).covers(q))
   }
 
-  for at, change in changes {
-    invariant every p: Int {
-      set.covers(p) == (origin(changes[..at], p) is some(q) and (old set).covers(q))
-    }
-
-    set = shifted(set, change)
-  }
+  for change in changes { set = shifted(set, change) }
 
   set
 }

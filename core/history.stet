@@ -34,11 +34,7 @@ pub fn History.since(self, revision: Size) -> List<Edit> {
   claim result == @edits_since(revision)
 
   var changes = List<Edit>()
-  for last in revision..@revision {
-    invariant changes == @edits_between(revision, last)
-
-    changes.extend(@notices[last - @oldest])
-  }
+  for last in revision..@revision { changes.extend(@notices[last - @oldest]) }
 
   changes
 }

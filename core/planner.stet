@@ -21,8 +21,6 @@ pub fn plan(view: SpanSet, missing: SpanSet, page_size: PageSize, max_hole: Size
   wanted = view.intersection(missing)
   var pages = List<Span>()
   for at, span in wanted.spans {
-    invariant are_pages(pages, page_size)
-    invariant every page in pages { at > 0 and page.end <= wanted.spans[at - 1].end }
     invariant every p: Int {
       if any_covers(pages, p) { missing.covers(p) }
     }
@@ -62,7 +60,6 @@ fn add_pages(edit pages: List<Span>, span: Span, page_size: PageSize) {
 
   var start = span.start
   while start < span.end {
-    invariant are_pages(pages, page_size) and every page in pages { page.end <= start }
     decreases span.end - start
 
     end = min(start + page_size, span.end)

@@ -49,11 +49,7 @@ pub fn SpanSet.of(spans: [Span]) -> SpanSet {
   claim every p: Int { result.covers(p) == any_covers(spans, p) }
 
   var set = SpanSet()
-  for at, span in spans {
-    invariant every p: Int { set.covers(p) == any_covers(spans[..at], p) }
-
-    set.add(span)
-  }
+  for span in spans { set.add(span) }
 
   set
 }
@@ -120,25 +116,13 @@ pub fn SpanSet.remove(edit self, span: Span) {
 pub fn SpanSet.add_all(edit self, other: SpanSet) {
   claim every p: Int { @covers(p) == ((old self).covers(p) or other.covers(p)) }
 
-  for at, span in other.spans {
-    invariant every p: Int {
-      @covers(p) == ((old self).covers(p) or any_covers(other.spans[..at], p))
-    }
-
-    @add(span)
-  }
+  for span in other.spans { @add(span) }
 }
 
 pub fn SpanSet.remove_all(edit self, other: SpanSet) {
   claim every p: Int { @covers(p) == ((old self).covers(p) and not other.covers(p)) }
 
-  for at, span in other.spans {
-    invariant every p: Int {
-      @covers(p) == ((old self).covers(p) and not any_covers(other.spans[..at], p))
-    }
-
-    @remove(span)
-  }
+  for span in other.spans { @remove(span) }
 }
 
 // This takes one pass over each set. `remove_all` is quicker only if `other` has few spans.
@@ -153,7 +137,6 @@ pub fn SpanSet.intersection(self, other: SpanSet) -> SpanSet {
 
   var common = List<Span>(), mine = 0, theirs = 0
   while mine < @spans.size and theirs < other.spans.size {
-    invariant are_apart(common)
     invariant every span in common {
       if mine < @spans.size and theirs < other.spans.size {
         span.end < max(@spans[mine].start, other.spans[theirs].start)

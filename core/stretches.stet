@@ -64,7 +64,6 @@ pub fn Stretches.put_all(edit self, take other: Stretches<T>) {
 
   Stretches { chunks, positions } = take other
   for at, chunk in take chunks {
-    invariant are_in_order(@chunks)
     invariant every p: Int {
       identical(item_in(@chunks, p), item_in((old other).chunks[..at], p) else (old self).item(p))
     }
@@ -88,7 +87,6 @@ pub fn Stretches.retain(edit self, take kept: SpanSet) {
 
   dropped = @positions.without(kept)
   for at, span in dropped.spans {
-    invariant are_in_order(@chunks)
     invariant every p: Int {
       identical(
         item_in(@chunks, p),
@@ -123,16 +121,7 @@ pub fn Stretches.apply_all(edit self, changes: [Edit]) {
     identical(@item(p), if origin(changes, p) is some(q) { (old self).item(q) } else { none })
   }
 
-  for at, change in changes {
-    invariant every p: Int {
-      identical(
-        @item(p),
-        if origin(changes[..at], p) is some(q) { (old self).item(q) } else { none },
-      )
-    }
-
-    @apply(change)
-  }
+  for change in changes { @apply(change) }
 }
 
 fn count_ending_by<T: Owned>(chunks: [Chunk<T>], position: Int) -> Int {
