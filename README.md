@@ -58,7 +58,7 @@ demo/main.stet is a longer example, with a pretend server.
 | `page_size` | 100 | The most positions in one request. |
 | `max_hole` | 10 | Two ranges in view share a request if at most this many positions, all missing, lie between them. |
 | `budget` | 10,000 | The most items to keep, unless more than that are in view. |
-| `max_reply_lag` | 1,000 | How many revisions older than its request a reply is sure to be accepted, as from a replica. |
+| `max_reply_lag` | 1,000 | A reply up to this many revisions older than its request, as from a replica, is never too old, unless it's from before the revision given to `new` or the last `reset`. The edits before that aren't known. |
 
 ## What your app has to do
 - **End every request,** with `receive` or, after a timeout, `report_failure`. Until then its

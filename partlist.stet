@@ -26,8 +26,9 @@ pub data Options {
   max_hole: Size = 10,
   // The most items to keep. It's exceeded only when more than this are in view.
   budget: Size = 10_000,
-  // How many revisions older than its request a reply is sure to be accepted, as from a cache or a
-  // replica that lags. The edits made since the request are always kept, however many.
+  // A reply up to this many revisions older than its request, as from a cache or a replica that
+  // lags, is never too old, unless it's from before the revision given to `new` or the last
+  // `reset`. The edits made since the request are always kept, however many.
   max_reply_lag: Size = 1000,
 }
 
@@ -60,7 +61,7 @@ BadReply is Shown {
   fn text(self) -> Text {
     match self {
       :wrong_length => "the reply contradicts the list's length"
-      :too_old => "the reply is from before the edits that are kept (see max_reply_lag)"
+      :too_old => "the reply lags by more than max_reply_lag, or is from before new or reset"
     }
   }
 }

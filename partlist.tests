@@ -185,6 +185,19 @@ test "a reply that's older than its request is shifted, and what it leaves unfil
   expect list.picture(5) == "!abc!"
 }
 
+test "a reply from before new or reset is too old, however little it lags" {
+  var list = Letters.new(7, 10)
+  expect list.receive(list.ask(0, 4), page("abcd", 6)) fails :too_old
+  expect list.picture(5) == "!!!!."
+
+  list.notify(8, [])
+  expect list.receive(list.ask(4, 5), page("e", 7)) == :applied
+
+  list.reset(8, 10)
+  expect list.receive(list.ask(4, 5), page("e", 7)) fails :too_old
+  expect list.picture(5) == "....!"
+}
+
 test "edits are kept for as long as a request needs them, and no longer" {
   var list = Letters.new(0, 1, Options { max_reply_lag: 0 })
   id = list.ask(0, 1)
