@@ -1,9 +1,10 @@
 // Compares the package with a slow model, over a network that delays, reorders and repeats.
 //
 // The model does no shifting. Each item is a number that's never used again, the server remembers
-// every revision, and the model tracks which items are loaded, pending or failed.
+// every revision, and the model tracks which items are loaded, pending or failed. What it knows of
+// the length is counted from the true end, so that needs no shifting either.
 
-import partlist { Edit, Options, PartList, Reply, Request, Span }
+import partlist { BadNotice, Edit, Options, PartList, Reply, Request, Span }
 import random
 
 // Views stay below this, and reads go a little further.
@@ -37,11 +38,17 @@ fn Server.change(edit self, edit rng: random.Rng) {
   @notices.push(changes)
 }
 
-data Answer { request: Request, reply: Reply<Int> }
+data Answer { request: Request, reply: Reply<Int>, is_bad: Bool = false }
+data Notice { revision: Size, changes: List<Edit>, is_bad: Bool = false }
 
 // The answer may lag, be short or long, and may or may not say where the list ends.
 fn Server.answer(self, request: Request, edit rng: random.Rng) -> Answer {
-  revision = if rng.below(4) == 0 { rng.below(@latest() + 1) } else { @latest() }
+  revision = match rng.below(8) {
+    0 | 1 => rng.below(@latest() + 1)
+    2 => max(request.revision - rng.below(5), 0)
+    else => @latest()
+  }
+
   all = @revisions[revision]
   count = if rng.below(4) == 0 { 1 + rng.below(8) } else { request.span.size() }
   items = copy all[min(request.span.start, all.size)..].first_items(count)
@@ -50,25 +57,43 @@ fn Server.answer(self, request: Request, edit rng: random.Rng) -> Answer {
   Answer { request, reply: Reply { revision, items, length, is_last } }
 }
 
+// When a request was made, and the items that it's for.
+data Asked { revision: Size, items: List<Int> }
+
 data Model {
   options: Options,
   revision: Size = 0,
-  heard: Set<Int> = Set(),
+  // The revision given to `new` or `reset`, and the oldest that a reply may have.
+  first: Size = 0,
+  oldest: Size = 0,
+  heard: Map<Int, Notice> = Map(),
   loaded: Set<Int> = Set(),
   failed: Set<Int> = Set(),
-  // The items that each open request is for.
-  open: Map<Int, List<Int>> = Map(),
+  open: Map<Int, Asked> = Map(),
   held: Map<Int, Answer> = Map(),
   // A place that's known to be past the end, as is every later one.
   end: Int? = none,
+  // How many of the last items aren't known to exist.
+  unseen: Int,
   in_view: List<Int> = [],
+}
+
+fn Model.new(server: Server, revision: Size, is_known: Bool, options: Options) -> Model {
+  Model {
+    options,
+    revision,
+    first: revision,
+    oldest: revision,
+    end: if is_known { -1 } else { none },
+    unseen: if is_known { 0 } else { server.revisions[revision].size },
+  }
 }
 
 fn Model.state(self, server: Server, position: Int) -> Text {
   item = server.item(@revision, position)
   if @end is some(end) and item <= end { return "past_end" }
   if @loaded.has(item) { return "item {item}" }
-  if @open.any((_, items) => items.has(item)) { return "pending" }
+  if @open.any((_, asked) => asked.items.has(item)) { return "pending" }
   if @failed.has(item) { "failed" } else { "missing" }
 }
 
@@ -91,12 +116,17 @@ fn Model.view(edit self, server: Server, ranges: [Span]) -> List<Span> {
   pages
 }
 
-fn Model.receive(edit self, server: Server, answer: Answer) {
-  Answer { request, reply } = answer
-  if not @open.has(request.id) { return }
+fn Model.receive(edit self, server: Server, answer: Answer) -> Text {
+  Answer { request, reply, is_bad } = answer
+  if not @open.has(request.id) { return "ignored" }
   if reply.revision > @revision {
     @held[request.id] = answer
-    return
+    return "held"
+  }
+
+  if reply.revision < @oldest or is_bad {
+    @close(request.id, true)
+    return if reply.revision < @oldest { "too_old" } else { "wrong_length" }
   }
 
   for item in reply.items {
@@ -106,24 +136,87 @@ fn Model.receive(edit self, server: Server, answer: Answer) {
 
   if reply.length is not none or (reply.is_last and not reply.items.is_empty()) {
     @end = -1
+    @unseen = 0
   } else if reply.items.is_empty() {
     place = server.item(reply.revision, request.span.start)
     @end = max(place, @end else place)
+  } else {
+    end = request.span.start + reply.items.size
+    @unseen = min(@unseen, server.revisions[reply.revision].size - end)
   }
 
   @close(request.id, reply.revision < request.revision)
+  "applied"
 }
 
 fn Model.close(edit self, id: Int, has_failed: Bool) {
   _ = @held.swap_remove(id)
-  items = @open.swap_remove(id) else return
-  if has_failed { @failed.extend(items.filter(item => not @loaded.has(item))) }
+  asked = @open.swap_remove(id) else return
+  if has_failed {
+    @failed.extend(asked.items.filter(item => not @loaded.has(item)))
+  }
 }
 
-fn Model.notify(edit self, server: Server, revision: Size) {
-  @heard.add(revision)
-  while @heard.has(@revision + 1) { @revision += 1 }
-  for answer in @held.values() { @receive(server, answer) }
+fn Model.notify(edit self, server: Server, notice: Notice) -> Text {
+  if notice.revision <= @revision or @heard.has(notice.revision) { return "ignored" }
+  @heard[notice.revision] = notice
+
+  var outcome = "held"
+  while @heard.swap_remove(@revision + 1) is some(next) {
+    outcome = if next.is_bad { "bad {next.revision}" } else { "applied" }
+    if not next.is_bad { @advance(server) }
+  }
+
+  for answer in @held.values() { _ = @receive(server, answer) }
+  outcome
+}
+
+fn Model.advance(edit self, server: Server) {
+  var length: Int = server.revisions[@revision].size
+  for change in server.notices[@revision] {
+    @unseen = min(@unseen, length - change.at - change.deleted)
+    length += change.inserted - change.deleted
+  }
+
+  @revision += 1
+  earliest = @open.map((_, asked) => asked.revision).min() else @revision
+  @oldest = max(@oldest, earliest - @options.max_reply_lag)
+}
+
+// Returns an answer that's just wrong enough for the list to tell, if it knows enough for the kind
+// that's drawn. It only learns more until a reset, so it can still tell whenever the answer comes.
+fn Model.bad_answer(self, server: Server, request: Request, edit rng: random.Rng) -> Answer? {
+  revision = server.answer(request, edit rng).reply.revision
+  start = request.span.start
+  too_short = server.revisions[revision].size - @unseen - 1
+  too_long = @end.map(end => server.revisions[revision].size - end)
+  reply: Reply<Int> = match rng.below(7) {
+    0 => Reply { revision, items: junk(2), length: start + 1 }
+    1 => Reply { revision, items: junk(2), length: start + 3, is_last: true }
+    2 => Reply { revision, items: [], length: start + 1 }
+    3 => Reply { revision, items: junk(min(too_short - start, 1)), length: try Size.of(too_short) }
+    4 => Reply { revision, items: junk(1), length: try Size.of(try too_long) }
+    5 => Reply { revision, items: junk(max((try too_long) - start, 1)) }
+    else => Reply { revision, items: junk(try Size.of(too_short - start)), is_last: true }
+  }
+
+  Answer { request, reply, is_bad: true }
+}
+
+// Returns items that the server never has.
+fn junk(count: Int) -> List<Int> { List.filled(max(count, 0), Int.max_value()) }
+
+// Returns a revision's real edits, and then one that can't fit.
+fn Model.bad_notice(self, server: Server, revision: Size, edit rng: random.Rng) -> Notice {
+  change = if @end is some(end) {
+    reach = server.revisions[revision].size - end
+    deleted = rng.below(reach + 1)
+    Edit { at: reach - deleted, deleted, inserted: rng.below(3) }
+  } else {
+    Edit { at: 1 << 56, inserted: 1 }
+  }
+
+  Notice { revision, changes: server.notices[revision - 1] + [change], is_bad: true }
 }
 
 fn Model.distance(self, server: Server, item: Int) -> Int {
@@ -163,71 +256,184 @@ fn deliver<T: Owned + Copy>(edit in_flight: List<T>, edit rng: random.Rng) -> T?
   if rng.below(8) == 0 { in_flight[at] } else { in_flight.remove(at) }
 }
 
-test "the list agrees with a model that tracks items and not positions" (seed: u64) {
-  var rng = random.new(seed)
+// The list and its model, their server, and the messages in flight.
+data World {
+  server: Server,
+  list: PartList<Int>,
+  model: Model,
+  requests: List<Request> = [],
+  answers: List<Answer> = [],
+  notices: List<Size> = [],
+  used_ids: Set<Int> = Set(),
+  // The kinds of thing that have happened.
+  reached: Set<Text> = Set(),
+}
+
+fn World.new(edit rng: random.Rng) -> World {
   length = rng.below(horizon)
   is_known = rng.below(2) == 0
-  options = Options { page_size: 1 + rng.below(8), max_hole: rng.below(4), budget: rng.below(24) }
-
-  var server = Server {
-    revisions: [List.filled_by(length, n => n)],
-    notices: [],
-    next_item: length,
+  options = Options {
+    page_size: 1 + rng.below(8),
+    max_hole: rng.below(4),
+    budget: rng.below(24),
+    max_reply_lag: if rng.below(3) == 0 { 1000 } else { rng.below(4) },
   }
 
-  var list = PartList<Int>.new(0, if is_known { length } else { none }, options)
-  var model = Model { options, end: if is_known { -1 } else { none } }
-  var requests = List<Request>(), answers = List<Answer>(), notices = List<Size>()
+  server = Server { revisions: [List.filled_by(length, n => n)], notices: [], next_item: length }
+  list = PartList<Int>.new(0, if is_known { length } else { none }, options)
+  model = Model(server, 0, is_known, options)
+  World { server, list, model }
+}
 
+fn World.view(edit self, ranges: [Span]) {
+  sent = @list.view(ranges)
+  expect sent.map(request => request.span) == @model.view(@server, ranges)
+  for request in sent {
+    expect request.revision == @model.revision and not @used_ids.has(request.id)
+    @used_ids.add(request.id)
+    items = List.filled_by(request.span.size(), n => {
+      @server.item(request.revision, request.span.start + n)
+    })
+
+    @model.open[request.id] = Asked { revision: request.revision, items }
+  }
+
+  @requests.extend(sent)
+}
+
+fn World.receive(edit self, answer: Answer) {
+  outcome = @list.receive(answer.request.id, answer.reply).name catch problem { problem.name }
+  expect outcome == @model.receive(@server, answer)
+  @reached.add(if answer.is_bad { "bad reply {outcome}" } else { "reply {outcome}" })
+
+  // This is README.md's promise, whichever edits the model thinks are kept.
+  excess = answer.request.revision - answer.reply.revision - @model.options.max_reply_lag
+  if answer.reply.revision < @model.first {
+    @reached.add("reply from before a reset {outcome}")
+  } else if excess <= 0 {
+    expect outcome != "too_old"
+    if excess == 0 and @model.options.max_reply_lag > 0 { @reached.add("longest lag {outcome}") }
+  } else if excess == 1 {
+    @reached.add("longer lag {outcome}")
+  }
+}
+
+fn World.notify(edit self, notice: Notice) {
+  outcome = "{@list.notify(notice.revision, notice.changes).name}" catch problem {
+    is_own = problem.revision == notice.revision
+    @reached.add(if is_own { "bad notice refused" } else { "bad notice released" })
+    "bad {problem.revision}"
+  }
+
+  expect outcome == @model.notify(@server, notice)
+  @reached.add("notice {outcome}")
+}
+
+// What's in flight still arrives, and the revision may go back.
+fn World.reset(edit self, edit rng: random.Rng) {
+  revision = max(@server.latest() - rng.below(3), 0)
+  is_known = rng.below(2) == 0
+  @list.reset(revision, if is_known { @server.revisions[revision].size } else { none })
+  @model = Model(@server, revision, is_known, @model.options)
+}
+
+fn World.step(edit self, edit rng: random.Rng) {
+  match rng.below(16) {
+    0..=2 => @view(List.filled_by(rng.below(4), _ => random_range(edit rng)))
+    3..=6 => if deliver(edit @requests, edit rng) is some(request) {
+      @answers.push(@server.answer(request, edit rng))
+    }
+    7..=9 => if deliver(edit @answers, edit rng) is some(answer) { @receive(answer) }
+    10 | 11 => {
+      @server.change(edit rng)
+      @notices.push(@server.latest())
+    }
+    12..=14 => if deliver(edit @notices, edit rng) is some(revision) {
+      @notify(Notice { revision, changes: @server.notices[revision - 1] })
+    }
+    else => if rng.below(3) == 0 {
+      @list.retry()
+      @model.failed.clear()
+    } else if rng.choice(@model.open.keys()) is some(id) {
+      @list.report_failure(id)
+      @model.close(id, true)
+    }
+  }
+}
+
+// Sends something bad, or does what an app would to recover.
+fn World.disrupt(edit self, edit rng: random.Rng) {
+  match rng.below(12) {
+    0 => @reset(edit rng)
+    1..=5 => if deliver(edit @requests, edit rng) is some(request) {
+      if @model.bad_answer(@server, request, edit rng) is some(answer) { @answers.push(answer) }
+    }
+    6..=8 => {
+      revision = @model.revision + 1 + rng.below(2)
+      if revision <= @server.latest() { @notify(@model.bad_notice(@server, revision, edit rng)) }
+    }
+    else => if @server.notices.get(@model.revision) is some(changes) {
+      @notify(Notice { revision: @model.revision + 1, changes })
+    }
+  }
+}
+
+fn World.compare(self) {
+  for position in 0..horizon + 5 {
+    expect state(@list, position) == @model.state(@server, position)
+  }
+
+  expect @list.revision() == @model.revision and @list.loaded_count() == @model.loaded.size
+
+  true_length = @server.revisions[@model.revision].size
+  expect @list.min_length() <= true_length and (@list.length() else true_length) == true_length
+  expect @list.min_length() == true_length - @model.unseen
+  expect (@list.length() is not none) == (@model.end == -1 and @model.unseen == 0)
+
+  is_waiting = not @model.held.is_empty() or not @model.heard.is_empty()
+  expect @list.awaited_revision() == if is_waiting { @model.revision + 1 } else { none }
+}
+
+// Returns the kinds of thing that happened.
+fn run(seed: u64, is_disrupted: Bool) -> Set<Text> {
+  var rng = random.new(seed)
+  var world = World(edit rng)
   for _ in 0..150 {
-    match rng.below(16) {
-      0..=2 => {
-        ranges = List.filled_by(rng.below(4), _ => random_range(edit rng))
-        sent = list.view(ranges)
-        expect sent.map(request => request.span) == model.view(server, ranges)
-        for request in sent {
-          expect request.revision == model.revision and not model.open.has(request.id)
-          model.open[request.id] = List.filled_by(request.span.size(), n => {
-            server.item(model.revision, request.span.start + n)
-          })
-        }
-
-        requests.extend(sent)
-      }
-      3..=6 => if deliver(edit requests, edit rng) is some(request) {
-        answers.push(server.answer(request, edit rng))
-      }
-      7..=9 => if deliver(edit answers, edit rng) is some(answer) {
-        list.receive(answer.request.id, answer.reply)
-        model.receive(server, answer)
-      }
-      10 | 11 => {
-        server.change(edit rng)
-        notices.push(server.latest())
-      }
-      12..=14 => if deliver(edit notices, edit rng) is some(revision) {
-        list.notify(revision, server.notices[revision - 1])
-        model.notify(server, revision)
-      }
-      else => if rng.below(3) == 0 {
-        list.retry()
-        model.failed.clear()
-      } else if rng.choice(model.open.keys()) is some(id) {
-        list.report_failure(id)
-        model.close(id, true)
-      }
-    }
-
-    model.trim(server)
-    for position in 0..horizon + 5 {
-      expect state(list, position) == model.state(server, position)
-    }
-
-    expect list.revision() == model.revision and list.loaded_count() == model.loaded.size
-
-    true_length = server.revisions[model.revision].size
-    expect list.min_length() <= true_length and (list.length() else true_length) == true_length
-    is_waiting = not model.held.is_empty() or model.heard.any(heard => heard > model.revision)
-    expect (list.awaited_revision() is not none) == is_waiting
+    if is_disrupted and rng.below(6) == 0 { world.disrupt(edit rng) } else { world.step(edit rng) }
+    world.model.trim(world.server)
+    world.compare()
   }
+
+  world.reached
+}
+
+test "the list agrees with a model that tracks items and not positions" (seed: u64) {
+  _ = run(seed, is_disrupted: false)
+}
+
+test "it still agrees through resets, bad replies and bad notices" (seed: u64) {
+  _ = run(seed, is_disrupted: true)
+}
+
+test "the runs reach each outcome, and both sides of max_reply_lag" {
+  var reached = Set<Text>()
+  for seed in 0..100 { reached.add_all(run(u64(seed), is_disrupted: true)) }
+
+  wanted: List<Text> = [
+    "reply applied",
+    "reply held",
+    "reply ignored",
+    "bad reply wrong_length",
+    "bad reply held",
+    "reply from before a reset too_old",
+    "longest lag applied",
+    "longer lag too_old",
+    "notice applied",
+    "notice held",
+    "notice ignored",
+    "bad notice refused",
+    "bad notice released",
+  ]
+
+  expect wanted.filter(kind => not reached.has(kind)) == []
 }
