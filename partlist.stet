@@ -7,7 +7,7 @@
 pub module
 
 import sorted { SortedMap }
-import ./core/budget { are_nearest, fits, to_keep }
+import ./core/budget { fits, is_trimmed, to_keep }
 import ./core/edits { origin, shifted_through }
 import ./core/history { History }
 import ./core/length { Length }
@@ -97,6 +97,8 @@ pub type PartList<T: Owned> {
   claim every pub method {
     if (old self).is_within_budget() { @is_within_budget() }
   }
+  claim every method { @options == old @options }
+  claim every method except [view, reset] { @focus == old @focus }
 
 pub spec fn PartList.is_within_budget(self) -> Bool {
   fits(@loaded.positions, @focus, @options.budget)
@@ -172,7 +174,11 @@ pub fn PartList.length(self) -> Size? { @bounds.exact() }
 pub fn PartList.min_length(self) -> Size { @bounds.at_least }
 
 // Returns the number of items that are loaded.
-pub fn PartList.loaded_count(self) -> Int { @loaded.positions.size() }
+pub fn PartList.loaded_count(self) -> Int {
+  claim result == range_list(0, max_length).count(p => @loaded.item(p) is not none)
+
+  @loaded.positions.size()
+}
 
 // Says which positions are in view, and returns the requests to send for those that are missing.
 // The ranges may overlap, be in any order and reach past the end.
@@ -208,6 +214,8 @@ pub fn PartList.view(edit self, ranges: [Span]) -> List<Request> {
   } else {
     @focus == old @focus
   }
+
+  claim is_trimmed(@loaded, old @loaded, @focus, @options.budget)
 
   in_view = SpanSet.of(ranges)
   missing = SpanSet.of([Span(0, @bounds.limit())])
@@ -245,14 +253,16 @@ pub spec fn asks_for(requests: [Request], position: Int) -> Bool {
 // reply that can't be used stores nothing, and counts as a failure of its request.
 pub fn PartList.receive(edit self, id: Int, take reply: Reply<T>) -> ignorable Outcome
     fails BadReply {
-  // The reply's surviving items are where they've moved to, and all else is as it was, except that
-  // the budget may drop what's out of view.
+  // The reply's surviving items are where they've moved to, and all else is as it was. The budget
+  // then drops only what it has to.
   claim if succeeds and result == :applied and (old self).open.get(id) is some(request) {
-    every p: Int {
-      identical(
-        @loaded.item(p),
-        (old self).item_from(old reply, request.span.start, p) else (old self).loaded.item(p),
-      ) or (@loaded.item(p) is none and not @focus.covers(p))
+    any all: Stretches<T> {
+      is_trimmed(@loaded, all, @focus, @options.budget) and every p: Int {
+        identical(
+          all.item(p),
+          (old self).item_from(old reply, request.span.start, p) else (old self).loaded.item(p),
+        )
+      }
     }
   }
 
@@ -427,14 +437,7 @@ fn PartList.close(edit self, request: Request, has_failed: Bool) {
 
 // Drops what's farthest from view, if the list is over budget.
 fn PartList.trim(edit self) {
-  claim @is_within_budget()
-  claim are_nearest(@loaded.positions, old @loaded.positions, @focus)
-  claim every p: Int {
-    identical(@loaded.item(p), (old self).loaded.item(p))
-      or (@loaded.item(p) is none
-        and not @focus.covers(p)
-        and (old self).loaded_count() > @options.budget)
-  }
+  claim is_trimmed(@loaded, old @loaded, @focus, @options.budget)
 
   if @loaded_count() <= @options.budget { return }
   @loaded.retain(to_keep(@loaded.positions, @focus, @options.budget))

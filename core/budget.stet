@@ -1,6 +1,7 @@
 // Chooses which loaded positions to keep when there are too many.
 
 import ./spans { Span, SpanSet, max_length }
+import ./stretches { Stretches }
 
 // Returns the loaded positions within the greatest distance of the view that the budget allows.
 // Those in view are kept even if they're over it.
@@ -15,6 +16,7 @@ pub fn to_keep(loaded: SpanSet, view: SpanSet, budget: Size) -> SpanSet {
 
   claim fits(result, view, budget)
   claim are_nearest(result, loaded, view)
+  claim had_no_room(result, loaded, view, budget)
 
   var reach: Size = 0, too_far: Size = max_length
   var kept = near(loaded, view, reach)
@@ -22,10 +24,11 @@ pub fn to_keep(loaded: SpanSet, view: SpanSet, budget: Size) -> SpanSet {
 
   while too_far - reach > 1 {
     // This is a binary search on the distance, and `kept` is the best answer so far.
-    invariant kept.size() <= budget and every p: Int {
+    invariant kept.count() <= budget and every p: Int {
       kept.covers(p) == (loaded.covers(p) and is_within(view, reach, p))
     }
 
+    invariant too_far == max_length or count_within(loaded, view, too_far) > budget
     decreases too_far - reach
 
     middle = (reach + too_far) / 2
@@ -41,8 +44,24 @@ pub fn to_keep(loaded: SpanSet, view: SpanSet, budget: Size) -> SpanSet {
   kept
 }
 
+// Whether `kept` has just those items of `all` that the budget has room for.
+pub spec fn is_trimmed<T: Owned>(
+  kept: Stretches<T>,
+  all: Stretches<T>,
+  view: SpanSet,
+  budget: Int,
+) -> Bool {
+  fits(kept.positions, view, budget)
+    and are_nearest(kept.positions, all.positions, view)
+    and had_no_room(kept.positions, all.positions, view, budget)
+    and every p: Int {
+      identical(kept.item(p), all.item(p))
+        or (kept.item(p) is none and not view.covers(p) and all.positions.count() > budget)
+    }
+}
+
 pub spec fn fits(loaded: SpanSet, view: SpanSet, budget: Int) -> Bool {
-  loaded.size() <= budget or every p: Int {
+  loaded.count() <= budget or every p: Int {
     if loaded.covers(p) { view.covers(p) }
   }
 }
@@ -56,6 +75,27 @@ pub spec fn are_nearest(kept: SpanSet, loaded: SpanSet, view: SpanSet) -> Bool {
   }
 }
 
+// Whether each position that was dropped would have been over budget, along with those that are
+// at least as near the view.
+pub spec fn had_no_room(kept: SpanSet, loaded: SpanSet, view: SpanSet, budget: Int) -> Bool {
+  every dropped: Int, distance: Int {
+    if loaded.covers(dropped) and not kept.covers(dropped) and is_within(view, distance, dropped) {
+      count_within(loaded, view, distance) > budget
+    }
+  }
+}
+
+spec fn count_within(loaded: SpanSet, view: SpanSet, distance: Int) -> Int {
+  range_list(0, max_length).count(p => loaded.covers(p) and is_within(view, distance, p))
+}
+
+proof fn wider_holds_more(loaded: SpanSet, view: SpanSet, narrow: Int, wide: Int) {
+  about count_within(loaded, view, narrow), count_within(loaded, view, wide)
+  claim if narrow <= wide {
+    count_within(loaded, view, narrow) <= count_within(loaded, view, wide)
+  }
+}
+
 spec fn is_within(view: SpanSet, distance: Int, position: Int) -> Bool {
   any span in view.spans { span.start - distance <= position < span.end + distance }
 }
@@ -64,6 +104,8 @@ fn near(loaded: SpanSet, view: SpanSet, distance: Size) -> SpanSet {
   claim every p: Int {
     result.covers(p) == (loaded.covers(p) and is_within(view, distance, p))
   }
+
+  claim result.count() == count_within(loaded, view, distance)
 
   widened = view.spans.map(span => {
     Span(max(span.start - distance, 0), min(span.end + distance, max_length))

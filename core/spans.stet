@@ -57,7 +57,37 @@ pub fn SpanSet.of(spans: [Span]) -> SpanSet {
 pub fn SpanSet.is_empty(self) -> Bool { @spans.is_empty() }
 
 // Returns the number of positions.
-pub fn SpanSet.size(self) -> Int { @spans.sum(span => span.end - span.start) }
+pub fn SpanSet.size(self) -> Int {
+  claim result == @count() by { sizes_add_up(@spans, max_length) }
+
+  @spans.sum(span => span.end - span.start)
+}
+
+// Claims use this in place of `size`, so that they don't rely on its sum.
+pub spec fn SpanSet.count(self) -> Int { count_below(@spans, max_length) }
+
+spec fn count_below(spans: [Span], end: Int) -> Int {
+  range_list(0, end).count(p => any_covers(spans, p))
+}
+
+proof fn sizes_add_up(spans: [Span], end: Int) {
+  require are_apart(spans), end >= 0
+  decreases end
+
+  claim count_below(spans, end) == spans.sum(span => min(span.end, end) - min(span.start, end))
+
+  if end > 0 {
+    sizes_add_up(spans, end - 1)
+    if spans.find_where(span => span.start < end <= span.end) is some(at) {
+      sum_differs_at(
+        spans,
+        at,
+        span => min(span.end, end) - min(span.start, end),
+        span => min(span.end, end - 1) - min(span.start, end - 1),
+      )
+    }
+  }
+}
 
 pub fn SpanSet.has(self, position: Int) -> Bool {
   claim result == @covers(position)
