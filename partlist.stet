@@ -6,6 +6,8 @@
 
 pub module
 
+part proofs/requests
+
 import sorted { SortedMap }
 import ./core/budget { fits, is_trimmed, to_keep }
 import ./core/edits { origin, shifted_through }
@@ -94,11 +96,63 @@ pub type PartList<T: Owned> {
   // By the id of a request, which stays open meanwhile.
   held_replies: Map<Int, Reply<T>>,
 }
+  // A position is pending just while an open request is for it, and no two are for the same one.
+  claim is_pending_for(@pending, @open, @history)
+  claim are_disjoint(@open, @history)
+  claim @open.is_valid() and are_in_order(@open, @next_id)
+  // The edits that an open request needs are never forgotten.
+  claim every id: Int {
+    if @open.get(id) is some(request) { @history.oldest <= request.revision <= @history.revision }
+  }
+  claim every id: Int {
+    if @held_replies.get(id) is some(reply) {
+      @open.get(id) is some(request) and request.revision < reply.revision
+    }
+  }
+  claim every p: Int {
+    if @failed.covers(p) { @loaded.item(p) is none and not @pending.covers(p) }
+  }
+  claim every method { @next_id >= old @next_id }
   claim every pub method {
     if (old self).is_within_budget() { @is_within_budget() }
   }
   claim every method { @options == old @options }
   claim every method except [view, reset] { @focus == old @focus }
+  claim every pub method except [notify, reset] {
+    identical(@history, old @history) and identical(@held_notices, old @held_notices)
+  }
+
+// Whether one of the positions that a request asked for has since moved to `position`.
+spec fn Request.is_for(self, history: History, position: Int) -> Bool {
+  origin(history.edits_since(@revision), position) is some(asked) and @span.has(asked)
+}
+
+spec fn is_pending_for(pending: SpanSet, open: SortedMap<Int, Request>, history: History) -> Bool {
+  every p: Int {
+    pending.covers(p)
+      == any id: Int { open.get(id) is some(request) and request.is_for(history, p) }
+  }
+}
+
+spec fn are_disjoint(open: SortedMap<Int, Request>, history: History) -> Bool {
+  every a: Int, b: Int, p: Int {
+    if a != b and open.get(a) is some(one) and open.get(b) is some(other) {
+      not (one.is_for(history, p) and other.is_for(history, p))
+    }
+  }
+}
+
+// Whether each request is filed under its own id, and a later id never has an earlier revision.
+spec fn are_in_order(open: SortedMap<Int, Request>, next_id: Int) -> Bool {
+  (every id: Int {
+    if open.get(id) is some(request) { request.id == id and id < next_id }
+  })
+    and every a: Int, b: Int {
+      if a < b and open.get(a) is some(earlier) and open.get(b) is some(later) {
+        earlier.revision <= later.revision
+      }
+    }
+}
 
 pub spec fn PartList.is_within_budget(self) -> Bool {
   fits(@loaded.positions, @focus, @options.budget)
@@ -111,6 +165,7 @@ pub fn PartList.new(
   options: Options = Options {},
 ) -> PartList<T> {
   claim result.is_within_budget()
+  claim result.is_fresh(revision, known_length) and result.options == options
 
   PartList {
     options,
@@ -130,7 +185,23 @@ pub fn PartList.new(
 // Starts over, as when a notice has been lost. Replies to earlier requests will be ignored, which a
 // new list couldn't do, since it would use their ids again.
 pub fn PartList.reset(edit self, revision: Size, known_length: Size? = none) {
+  claim @is_fresh(revision, known_length)
+
   self = PartList { ..PartList<T>.new(revision, known_length, @options), next_id: @next_id }
+}
+
+// Whether the list knows nothing but this revision and length.
+pub spec fn PartList.is_fresh(self, revision: Int, known_length: Size?) -> Bool {
+  @history.oldest == revision
+    and @history.revision == revision
+    and @bounds.at_least == (known_length else 0)
+    and @bounds.at_most == known_length
+    and @held_notices.is_empty()
+    and @held_replies.is_empty()
+    and (every id: Int { @open.get(id) is none })
+    and every p: Int {
+      @loaded.item(p) is none and not @pending.covers(p) and not @failed.covers(p)
+    }
 }
 
 pub fn PartList.get(self, position: Size) -> Entry<T> {
@@ -202,6 +273,8 @@ pub fn PartList.view(edit self, ranges: [Span]) -> List<Request> {
     @pending.covers(p) == ((old self).pending.covers(p) or asks_for(result, p))
   }
 
+  claim @has_opened(old self, result)
+
   // Nothing in view is dropped, now or until the next view.
   claim every p: Int {
     if any_covers(ranges, p) {
@@ -224,15 +297,7 @@ pub fn PartList.view(edit self, ranges: [Span]) -> List<Request> {
     .without(@failed)
 
   pages = plan(in_view, missing, @options.page_size, @options.max_hole)
-  requests = List.filled_by(pages.size, at => Request {
-    id: @next_id + at,
-    span: pages[at],
-    revision: @revision(),
-  })
-
-  for request in requests { _ = @open.put(request.id, request) }
-  @next_id += requests.size
-  @pending.add_all(SpanSet.of(pages))
+  requests = @open_requests(pages)
 
   prove every range in ranges {
     if range.start < range.end { in_view.covers(range.start) }
@@ -242,6 +307,69 @@ pub fn PartList.view(edit self, ranges: [Span]) -> List<Request> {
   if not in_view.is_empty() { @focus = in_view }
   @trim()
   requests
+}
+
+fn PartList.open_requests(edit self, pages: [Span]) -> List<Request> {
+  proved require are_pages(pages, @options.page_size)
+  proved require every p: Int {
+    if any_covers(pages, p) { @is_missing(p) }
+  }
+
+  claim result.size == pages.size and every at, request in result { request.span == pages[at] }
+  claim @has_opened(old self, result)
+  claim every p: Int { asks_for(result, p) == any_covers(pages, p) }
+  claim every p: Int {
+    @pending.covers(p) == ((old self).pending.covers(p) or any_covers(pages, p))
+  }
+
+  requests = List.filled_by(pages.size, at => Request {
+    id: @next_id + at,
+    span: pages[at],
+    revision: @revision(),
+  })
+
+  for at, request in requests {
+    invariant @open.is_valid() and every id: Int {
+      @open.get(id)
+        == if @next_id <= id < @next_id + at {
+          requests[id - @next_id]
+        } else {
+          (old self).open.get(id)
+        }
+    }
+
+    _ = @open.put(request.id, request)
+  }
+
+  prove every at, page in pages {
+    @open.get(requests[at].id) == requests[at] and requests[at].span == page
+  }
+
+  prove every request in requests {
+    every p: Int { request.is_for(@history, p) == request.span.has(p) }
+  }
+
+  prove every id: Int {
+    if (old self).open.get(id) is some(request) { @open.get(id) == request }
+  }
+
+  @next_id += requests.size
+  @pending.add_all(SpanSet.of(pages))
+  requests
+}
+
+// Whether these requests are now open, under ids that had never been used, and no other has
+// changed.
+pub spec fn PartList.has_opened(self, before: PartList<T>, requests: [Request]) -> Bool {
+  first = before.next_id
+  @next_id == first + requests.size
+    and (every at, request in requests {
+      request.id == first + at and request.revision == @revision()
+    })
+    and every id: Int {
+      @open.get(id)
+        == if first <= id < @next_id { requests[id - first] } else { before.open.get(id) }
+    }
 }
 
 pub spec fn asks_for(requests: [Request], position: Int) -> Bool {
@@ -268,10 +396,24 @@ pub fn PartList.receive(edit self, id: Int, take reply: Reply<T>) -> ignorable O
 
   claim if fails or result != :applied { identical(@loaded, old @loaded) }
 
-  // Unless the reply is held, what was pending for this request no longer is, and the rest still
-  // is.
-  claim if (old self).open.get(id) is some(request) and (old reply).revision <= @revision() {
-    @has_released(old self, request)
+  // A reply is ignored only if its request has ended, and held only if it's early. Otherwise what
+  // was pending for this request no longer is, and the rest still is.
+  claim if (old self).open.get(id) is some(request) {
+    if (old reply).revision > @revision() {
+      succeeds
+        and result == :held
+        and identical(self, PartList { ..old self, held_replies: @held_replies })
+        and every other: Int {
+          identical(
+            @held_replies.get(other),
+            if other == id { some(old reply) } else { (old self).held_replies.get(other) },
+          )
+        }
+    } else {
+      (fails or result == :applied) and @has_released(old self, request)
+    }
+  } else {
+    succeeds and result == :ignored and identical(self, old self)
   }
 
   request = @open.get(id) else return :ignored
@@ -288,13 +430,23 @@ pub fn PartList.receive(edit self, id: Int, take reply: Reply<T>) -> ignorable O
 // Ends a request that has failed or timed out. Its positions read as failed, and aren't requested
 // again until `retry`.
 pub fn PartList.report_failure(edit self, id: Int) {
-  claim if (old self).open.get(id) is some(request) { @has_released(old self, request) }
+  claim if (old self).open.get(id) is some(request) {
+    @has_released(old self, request) and @has_marked_failed(old self, request)
+  } else {
+    identical(self, old self)
+  }
+
+  claim identical(@loaded, old @loaded)
 
   if @open.get(id) is some(request) { @close(request, has_failed: true) }
 }
 
 // Makes all failed positions missing, so that `view` requests them again.
-pub fn PartList.retry(edit self) { @failed = SpanSet() }
+pub fn PartList.retry(edit self) {
+  claim @failed.spans == [] and identical(self, PartList { ..old self, failed: @failed })
+
+  @failed = SpanSet()
+}
 
 // Passes in the edits that made a revision. Each edit's position is as of the edit before it.
 //
@@ -358,8 +510,10 @@ fn PartList.advance(edit self, changes: [Edit]) fails BadNotice {
   @history.record(changes)
 
   // Ids and revisions both go up, so the first request is the oldest.
-  earliest = @open.first()?.value.revision else @revision()
+  earliest = @open.first()?.value.revision else @history.revision
+  proof first_is_earliest(@open, @next_id)
   @history.forget_before(earliest - @options.max_reply_lag)
+  proof pending_follows(@open, old @pending, old @history, @pending, @history, changes)
 }
 
 // Whether each position is now just as the one that it came from was, and inserted ones are empty.
@@ -376,6 +530,8 @@ pub spec fn PartList.has_followed(self, before: PartList<T>, changes: [Edit]) ->
 }
 
 fn PartList.settle(edit self, request: Request, take reply: Reply<T>) fails BadReply {
+  proved require @open.get(request.id) == request
+
   // A source that lags would leave the same positions unfilled each time that it's asked, so they
   // fail, and the app chooses when to try again.
   lags = reply.revision < request.revision
@@ -416,17 +572,34 @@ pub spec fn PartList.item_from(self, reply: Reply<T>, start: Int, position: Int)
   reply.items.get(was_at - start)
 }
 
-// Whether just the positions that a request's span has moved to have stopped being pending.
+// Whether just this request has ended, and just its positions have stopped being pending.
 pub spec fn PartList.has_released(self, before: PartList<T>, request: Request) -> Bool {
-  changes = before.history.edits_since(request.revision)
+  (every id: Int {
+    if id == request.id {
+      @open.get(id) is none
+    } else {
+      @open.get(id) == before.open.get(id)
+        and identical(@held_replies.get(id), before.held_replies.get(id))
+    }
+  })
+    and every p: Int {
+      @pending.covers(p) == (before.pending.covers(p) and not request.is_for(before.history, p))
+    }
+}
+
+// Whether the positions that have newly failed are just those of this request that have no item.
+pub spec fn PartList.has_marked_failed(self, before: PartList<T>, request: Request) -> Bool {
   every p: Int {
-    was_requested = origin(changes, p) is some(q) and request.span.has(q)
-    @pending.covers(p) == (before.pending.covers(p) and not was_requested)
+    @failed.covers(p)
+      == (before.failed.covers(p) or (request.is_for(@history, p) and @loaded.item(p) is none))
   }
 }
 
 fn PartList.close(edit self, request: Request, has_failed: Bool) {
+  proved require @open.get(request.id) == request
+
   claim @has_released(old self, request)
+  claim if has_failed { @has_marked_failed(old self, request) } else { @failed == old @failed }
 
   positions = shifted_through(SpanSet.of([request.span]), @history.since(request.revision))
   @pending.remove_all(positions)

@@ -32,6 +32,11 @@ pub proof fn items_keep_their_order(changes: [Edit], a: Int, b: Int) {
   claim if a < b and origin(changes, a) is some(p) and origin(changes, b) is some(q) { p < q }
 }
 
+pub proof fn origin_of_join(earlier: [Edit], later: [Edit], position: Int) {
+  claim origin(earlier + later, position)
+    == if origin(later, position) is some(p) { origin(earlier, p) } else { none }
+}
+
 // Returns where the positions in `set` are after an edit, without those that it deleted.
 pub fn shifted(set: SpanSet, change: Edit) -> SpanSet {
   claim every p: Int {
