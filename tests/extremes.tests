@@ -59,3 +59,10 @@ test "the last revision can be reached, and any options can be as large as a Siz
   expect list.view([Span(0, longest)]).size == 1
   expect list.notify(longest, []) == :applied and list.notify(longest, []) == :ignored
 }
+
+test "a reply doesn't make the list forget that it's as long as can be" {
+  var list = PartList<Int>.new(0, longest)
+  [request] = list.view([Span(0, 1)]) else panic("expected one request")
+  list.receive(request.id, Reply { revision: 0, items: [7] })
+  expect list.length() == longest
+}
