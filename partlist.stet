@@ -12,7 +12,7 @@ import sorted { SortedMap }
 import ./core/budget { fits, is_trimmed, to_keep }
 import ./core/edits { origin, shifted_through }
 import ./core/history { History }
-import ./core/length { Length }
+import ./core/length { Length, items_stay_inside, length_after, true_length_is_kept }
 import ./core/planner { are_pages, plan }
 import ./core/spans { SpanSet, any_covers, max_length }
 import ./core/stretches { Stretches }
@@ -95,14 +95,26 @@ pub type PartList<T: Owned> {
   held_notices: Map<Int, List<Edit>>,
   // By the id of a request, which stays open meanwhile.
   held_replies: Map<Int, Reply<T>>,
+  // The revision given to `new` or `reset`.
+  first_revision: ProofOnly<Size>,
 }
   // A position is pending just while an open request is for it, and no two are for the same one.
   claim is_pending_for(@pending, @open, @history)
   claim are_disjoint(@open, @history)
   claim @open.is_valid() and are_in_order(@open, @next_id)
-  // The edits that an open request needs are never forgotten.
+  // The edits are kept from `max_reply_lag` before each open request, and before the next one.
+  claim @first_revision
+    <= @history.oldest
+    <= max(@first_revision, @history.revision - @options.max_reply_lag)
   claim every id: Int {
-    if @open.get(id) is some(request) { @history.oldest <= request.revision <= @history.revision }
+    if @open.get(id) is some(request) {
+      @first_revision <= request.revision <= @history.revision
+        and @history.oldest <= max(@first_revision, request.revision - @options.max_reply_lag)
+    }
+  }
+  // No item is hidden past the end, and a position that has failed is neither loaded nor pending.
+  claim every p: Int {
+    if @loaded.item(p) is not none { p < @bounds.at_least }
   }
   claim every id: Int {
     if @held_replies.get(id) is some(reply) {
@@ -179,6 +191,7 @@ pub fn PartList.new(
     next_id: 1,
     held_notices: Map(),
     held_replies: Map(),
+    first_revision: proof_only(revision),
   }
 }
 
@@ -192,7 +205,8 @@ pub fn PartList.reset(edit self, revision: Size, known_length: Size? = none) {
 
 // Whether the list knows nothing but this revision and length.
 pub spec fn PartList.is_fresh(self, revision: Int, known_length: Size?) -> Bool {
-  @history.oldest == revision
+  @first_revision == revision
+    and @history.oldest == revision
     and @history.revision == revision
     and @bounds.at_least == (known_length else 0)
     and @bounds.at_most == known_length
@@ -381,20 +395,35 @@ pub spec fn asks_for(requests: [Request], position: Int) -> Bool {
 // reply that can't be used stores nothing, and counts as a failure of its request.
 pub fn PartList.receive(edit self, id: Int, take reply: Reply<T>) -> ignorable Outcome
     fails BadReply {
-  // The reply's surviving items are where they've moved to, and all else is as it was. The budget
-  // then drops only what it has to.
+  claim if (old self).open.get(id) is some(request) and (old reply).revision <= @revision() {
+    succeeds == (old self).accepts(request, old reply)
+      and (fails :too_old) == ((old reply).revision < @history.oldest)
+  }
+
+  // The reply is stored, and the budget then drops only what it has to.
   claim if succeeds and result == :applied and (old self).open.get(id) is some(request) {
     any all: Stretches<T> {
-      is_trimmed(@loaded, all, @focus, @options.budget) and every p: Int {
-        identical(
-          all.item(p),
-          (old self).item_from(old reply, request.span.start, p) else (old self).loaded.item(p),
-        )
-      }
+      @has_stored(old self, request, old reply, all)
+        and is_trimmed(@loaded, all, @focus, @options.budget)
     }
   }
 
-  claim if fails or result != :applied { identical(@loaded, old @loaded) }
+  claim if fails or result != :applied {
+    identical(@loaded, old @loaded) and @bounds == old @bounds
+  }
+
+  claim if fails and (old self).open.get(id) is some(request) {
+    @has_marked_failed(old self, request)
+  }
+
+  // This is the promise of `max_reply_lag`, and its exception.
+  claim if (old self).open.get(id) is some(request) {
+    if (old reply).revision < @first_revision {
+      fails :too_old
+    } else if (old reply).revision >= request.revision - @options.max_reply_lag {
+      never fails :too_old
+    }
+  }
 
   // A reply is ignored only if its request has ended, and held only if it's early. Otherwise what
   // was pending for this request no longer is, and the rest still is.
@@ -504,6 +533,12 @@ fn PartList.advance(edit self, changes: [Edit]) fails BadNotice {
   }
 
   @bounds = @bounds.after_all(changes) else fail BadNotice { revision: @revision() + 1 }
+  prove every p: Int {
+    if origin(changes, p) is some(q) and q < (old self).bounds.at_least { p < @bounds.at_least }
+  } by {
+    items_stay_inside(old @bounds, changes, p)
+  }
+
   @loaded.apply_all(changes)
   @pending = shifted_through(@pending, changes)
   @failed = shifted_through(@failed, changes)
@@ -532,6 +567,17 @@ pub spec fn PartList.has_followed(self, before: PartList<T>, changes: [Edit]) ->
 fn PartList.settle(edit self, request: Request, take reply: Reply<T>) fails BadReply {
   proved require @open.get(request.id) == request
 
+  claim succeeds == (old self).accepts(request, old reply)
+  claim (fails :too_old) == ((old reply).revision < @history.oldest)
+  claim @has_released(old self, request)
+  claim if succeeds {
+    @has_stored(old self, request, old reply, @loaded)
+  } else {
+    @has_marked_failed(old self, request)
+      and identical(@loaded, old @loaded)
+      and @bounds == old @bounds
+  }
+
   // A source that lags would leave the same positions unfilled each time that it's asked, so they
   // fail, and the app chooses when to try again.
   lags = reply.revision < request.revision
@@ -541,6 +587,60 @@ fn PartList.settle(edit self, request: Request, take reply: Reply<T>) fails BadR
   }
 
   @close(request, has_failed: lags)
+}
+
+// Whether `all` has a reply's surviving items where they've moved to, and all other items as they
+// were. The list has learned just what the reply says of the length, and what the reply left
+// unfilled has failed only if it lags.
+spec fn PartList.has_stored(
+  self,
+  before: PartList<T>,
+  request: Request,
+  reply: Reply<T>,
+  all: Stretches<T>,
+) -> Bool {
+  start = request.span.start
+  lags = reply.revision < request.revision
+  reply.length_now(start, before.history) is some(stated)
+    and before.bounds.combined(stated) == @bounds
+    and (every p: Int {
+      identical(all.item(p), before.item_from(reply, start, p) else before.loaded.item(p))
+    })
+    and every p: Int {
+      @failed.covers(p)
+        == (all.item(p) is none
+          and (before.failed.covers(p) or (lags and request.is_for(before.history, p))))
+    }
+}
+
+// Whether the edits since a reply are known, and it doesn't contradict the length.
+pub spec fn PartList.accepts(self, request: Request, reply: Reply<T>) -> Bool {
+  reply.revision >= @history.oldest
+    and reply.length_now(request.span.start, @history) is some(stated)
+    and @bounds.agrees_with(stated)
+}
+
+// A reply that's true of the real list is accepted unless it's too old, and doesn't rule out the
+// real length. That was `was` at the reply's revision.
+pub proof fn true_reply_is_accepted<T: Owned>(
+  list: PartList<T>,
+  request: Request,
+  reply: Reply<T>,
+  was: Size,
+  now: Size,
+) {
+  require reply.revision >= list.history.oldest, reply.is_true_of(request.span.start, was)
+  require length_after(list.history.edits_since(reply.revision), was) == now,
+    list.bounds.allows(now)
+
+  claim list.accepts(request, reply)
+  claim reply.length_now(request.span.start, list.history) is some(stated)
+    and list.bounds.combined(stated) is some(learned)
+    and learned.allows(now)
+
+  if reply.stated_length(request.span.start) is some(stated) {
+    true_length_is_kept(stated, list.history.edits_since(reply.revision), was)
+  }
 }
 
 fn PartList.fill(edit self, start: Size, take reply: Reply<T>) fails BadReply {
@@ -559,6 +659,16 @@ fn PartList.fill(edit self, start: Size, take reply: Reply<T>) fails BadReply {
   changes = @history.since(reply.revision)
   stated = reply.stated_length(start)?.after_all(changes) else fail :wrong_length
   @bounds = @bounds.combined(stated) else fail :wrong_length
+
+  prove every p: Int {
+    if origin(changes, p) is some(q)
+        and q < start + reply.items.size
+        and not reply.items.is_empty() {
+      p < stated.at_least
+    }
+  } by {
+    if reply.stated_length(start) is some(was) { items_stay_inside(was, changes, p) }
+  }
 
   var page = Stretches.of(start, take reply.items)
   page.apply_all(changes)
@@ -618,6 +728,11 @@ fn PartList.trim(edit self) {
 
 // Returns what a reply says about the length, or none if it contradicts itself.
 fn Reply.stated_length(self, start: Size) -> Length? {
+  claim never panics
+  claim every n: Int {
+    @is_true_of(start, n) == (result is some(stated) and stated.allows(n))
+  }
+
   end = try Size.of(start + @items.size)
   implied = if @items.is_empty() {
     Length { at_most: start }
@@ -626,4 +741,17 @@ fn Reply.stated_length(self, start: Size) -> Length? {
   }
 
   if @length is some(stated) { implied.combined(Length.exactly(stated)) } else { implied }
+}
+
+// Whether a list of this length could have given this reply to a request from `start`.
+pub spec fn Reply.is_true_of(self, start: Int, size: Int) -> Bool {
+  end = start + @items.size
+  0 <= size <= max_length
+    and (@length else size) == size
+    and if @items.is_empty() { size <= start } else if @is_last { size == end } else { size >= end }
+}
+
+// What a reply says of the length, once the edits since its revision are counted.
+spec fn Reply.length_now(self, start: Size, history: History) -> Length? {
+  @stated_length(start)?.through(history.edits_since(@revision))
 }

@@ -45,6 +45,8 @@ proof fn first_is_earliest(open: SortedMap<Int, Request>, next_id: Int) {
     }
   }
 
+  claim if open.first() is some(first) { open.get(first.key) == first.value }
+
   if open.first() is some(first) {
     prove open.get(first.key) == first.value
     prove every id: Int {
