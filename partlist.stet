@@ -6,7 +6,7 @@
 
 pub module
 
-part proofs/requests
+part proofs/notices, proofs/requests
 
 import sorted { SortedMap }
 import ./core/budget { fits, is_trimmed, to_keep }
@@ -123,6 +123,9 @@ pub type PartList<T: Owned> {
   }
   claim every p: Int {
     if @failed.covers(p) { @loaded.item(p) is none and not @pending.covers(p) }
+  }
+  claim every r: Int {
+    if @held_notices.has(r) { r > @history.revision }
   }
   claim every method { @next_id >= old @next_id }
   claim every pub method {
@@ -483,6 +486,49 @@ pub fn PartList.retry(edit self) {
 // revision before it.
 pub fn PartList.notify(edit self, revision: Size, changes: [Edit]) -> ignorable Outcome
     fails BadNotice {
+  spec is_repeat = revision <= (old self).revision() or (old self).held_notices.has(revision)
+  spec is_next = not is_repeat and revision == (old self).revision() + 1
+  spec is_applied = is_next and (old self).bounds.through(changes) is not none
+
+  claim if is_repeat {
+    succeeds and result == :ignored and identical(self, old self)
+  }
+
+  claim if not is_repeat and not is_next {
+    succeeds
+      and result == :held
+      and identical(self, PartList { ..old self, held_notices: @held_notices })
+      and every r: Int {
+        if r == revision {
+          @held_notices.get(r) is some(held) and held == changes
+        } else {
+          @held_notices.get(r) == (old self).held_notices.get(r)
+        }
+      }
+  }
+
+  claim if is_next and not is_applied {
+    identical(self, old self) and fails BadNotice { revision: bad } and bad == revision
+  }
+
+  // The list follows this notice and the held ones after it, as far as one that's absent or bad.
+  claim if is_applied {
+    any moved: PartList<T> {
+      moved.has_followed(old self, changes + held_edits(old @held_notices, revision, @revision()))
+        and moved.has_used_up(old @held_notices, revision)
+        and identical(@history, moved.history)
+        and identical(@held_notices, moved.held_notices)
+    }
+  }
+
+  claim if is_applied {
+    if (old self).held_notices.has(@revision() + 1) {
+      fails BadNotice { revision: bad } and bad == @revision() + 1
+    } else {
+      succeeds and result == :applied
+    }
+  }
+
   if revision <= @revision() or @held_notices.has(revision) { return :ignored }
   if revision > @revision() + 1 {
     @held_notices[revision] = copy changes
@@ -490,23 +536,80 @@ pub fn PartList.notify(edit self, revision: Size, changes: [Edit]) -> ignorable 
   }
 
   @advance(changes)
-  @advance_through_held() catch problem {
-    @settle_held()
-    @trim()
-    fail problem
-  }
-
+  spec first = self
+  problem = @advance_through_held()
+  proof followed_twice(
+    old self,
+    first,
+    self,
+    changes,
+    held_edits(first.held_notices, revision, @revision()),
+  )
   @settle_held()
   @trim()
+  if problem is some(bad) { fail bad }
   :applied
 }
 
-fn PartList.advance_through_held(edit self) fails BadNotice {
+// Applies the held notices that are next in turn, and returns the bad one that stopped it, if any.
+fn PartList.advance_through_held(edit self) -> BadNotice? {
+  spec held = old @held_notices
+  spec start = (old self).history.revision
+
+  claim @has_followed(old self, held_edits(held, start, @revision()))
+  claim @has_used_up(held, start)
+  claim result?.revision == if held.has(@revision() + 1) { @revision() + 1 } else { none }
+
   while @held_notices.swap_remove(@revision() + 1) is some(changes) {
+    invariant @has_followed(old self, held_edits(held, start, @revision()))
+    invariant @has_recorded(held, start)
+    invariant every r: Int {
+      @held_notices.get(r) == if r > @revision() { held.get(r) } else { none }
+    }
+
     decreases @held_notices.size
 
-    @advance(changes)
+    spec before = self
+    @advance(changes) catch problem { return problem }
+    proof followed_twice(
+      old self,
+      before,
+      self,
+      held_edits(held, start, before.revision()),
+      changes,
+    )
   }
+
+  none
+}
+
+// The edits that lead from one revision to another, in order.
+pub spec fn held_edits(held: Map<Int, List<Edit>>, first: Int, last: Int) -> [Edit] {
+  decreases last - first
+
+  if not (0 <= first < last <= max_length) { return [] }
+  held_edits(held, first, last - 1) + (held.get(last) else [])
+}
+
+// Whether each revision since `start` had a notice in `held`, and is recorded with those edits.
+spec fn PartList.has_recorded(self, held: Map<Int, List<Edit>>, start: Size) -> Bool {
+  last = @history.revision
+  start <= last
+    and (every r in start + 1..=last { held.has(r) })
+    and every r in max(start, @history.oldest)..=last {
+      @history.edits_since(r) == held_edits(held, r, last)
+    }
+}
+
+// Whether the list has gone from `start` as far as these notices lead. The next one is absent, or
+// it didn't fit and was discarded, and the later ones are still held.
+pub spec fn PartList.has_used_up(self, held: Map<Int, List<Edit>>, start: Size) -> Bool {
+  next = @history.revision + 1
+  @has_recorded(held, start)
+    and (if held.get(next) is some(changes) { @bounds.through(changes) is none })
+    and every r: Int {
+      @held_notices.get(r) == if r > next { held.get(r) } else { none }
+    }
 }
 
 // Settles the held replies whose revisions have now been reached.
@@ -525,11 +628,13 @@ fn PartList.settle_held(edit self) {
 
 // Moves on to the next revision.
 fn PartList.advance(edit self, changes: [Edit]) fails BadNotice {
-  claim if succeeds { @has_followed(old self, changes) } else { identical(self, old self) }
+  proved require not @held_notices.has(@revision() + 1)
+
+  claim succeeds == ((old self).bounds.through(changes) is not none)
   claim if succeeds {
-    every r in @history.oldest..@revision() {
-      @history.edits_since(r) == (old self).history.edits_since(r) + changes
-    }
+    @has_followed(old self, changes) and @revision() == (old self).revision() + 1
+  } else {
+    identical(self, old self) and fails BadNotice { revision: bad } and bad == @revision() + 1
   }
 
   @bounds = @bounds.after_all(changes) else fail BadNotice { revision: @revision() + 1 }
@@ -552,16 +657,27 @@ fn PartList.advance(edit self, changes: [Edit]) fails BadNotice {
 }
 
 // Whether each position is now just as the one that it came from was, and inserted ones are empty.
+// The length has followed too, the edits are recorded for late replies, and no request has ended.
 pub spec fn PartList.has_followed(self, before: PartList<T>, changes: [Edit]) -> Bool {
-  every p: Int {
-    if origin(changes, p) is some(q) {
-      identical(@loaded.item(p), before.loaded.item(q))
-        and @pending.covers(p) == before.pending.covers(q)
-        and @failed.covers(p) == before.failed.covers(q)
-    } else {
-      @loaded.item(p) is none and not @pending.covers(p) and not @failed.covers(p)
+  opaque
+
+  before.bounds.through(changes) == @bounds
+    and identical(@open, before.open)
+    and identical(@held_replies, before.held_replies)
+    and @history.oldest >= before.history.oldest
+    and @history.revision >= before.history.revision
+    and (every r in @history.oldest..=before.history.revision {
+      @history.edits_since(r) == before.history.edits_since(r) + changes
+    })
+    and every p: Int {
+      if origin(changes, p) is some(q) {
+        identical(@loaded.item(p), before.loaded.item(q))
+          and @pending.covers(p) == before.pending.covers(q)
+          and @failed.covers(p) == before.failed.covers(q)
+      } else {
+        @loaded.item(p) is none and not @pending.covers(p) and not @failed.covers(p)
+      }
     }
-  }
 }
 
 fn PartList.settle(edit self, request: Request, take reply: Reply<T>) fails BadReply {

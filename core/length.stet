@@ -125,6 +125,10 @@ pub proof fn items_stay_inside(bounds: Length, changes: [Edit], position: Int) {
   }
 }
 
+pub proof fn through_join(bounds: Length, earlier: [Edit], later: [Edit]) {
+  claim bounds.through(earlier + later) == bounds.through(earlier)?.through(later)
+}
+
 proof fn stays_refused(bounds: Length, changes: [Edit], count: Int) {
   require 0 <= count <= changes.size
 
