@@ -6,7 +6,7 @@
 
 pub module
 
-part proofs/notices, proofs/requests
+part proofs/notices, proofs/replies, proofs/requests
 
 import sorted { SortedMap }
 import ./core/budget { fits, is_trimmed, to_keep }
@@ -131,6 +131,9 @@ pub type PartList<T: Owned> {
   claim every pub method {
     if (old self).is_within_budget() { @is_within_budget() }
   }
+  claim every pub method {
+    if (old self).is_caught_up() { @is_caught_up() }
+  }
   claim every method { @options == old @options }
   claim every method except [view, reset] { @focus == old @focus }
   claim every pub method except [notify, reset] {
@@ -173,13 +176,25 @@ pub spec fn PartList.is_within_budget(self) -> Bool {
   fits(@loaded.positions, @focus, @options.budget)
 }
 
+// Whether all that's held is still waiting for a notice.
+pub spec fn PartList.is_caught_up(self) -> Bool {
+  (every r: Int {
+    if @held_notices.has(r) { r > @history.revision + 1 }
+  }) and every id: Int { not @is_ready(id) }
+}
+
+// Whether a reply is held for this request, and its revision has been reached.
+spec fn PartList.is_ready(self, id: Int) -> Bool {
+  @held_replies.get(id) is some(reply) and reply.revision <= @history.revision
+}
+
 // Returns a list with nothing loaded, which expects a notice for each revision after this one.
 pub fn PartList.new(
   revision: Size,
   known_length: Size? = none,
   options: Options = Options {},
 ) -> PartList<T> {
-  claim result.is_within_budget()
+  claim result.is_within_budget() and result.is_caught_up()
   claim result.is_fresh(revision, known_length) and result.options == options
 
   PartList {
@@ -512,12 +527,15 @@ pub fn PartList.notify(edit self, revision: Size, changes: [Edit]) -> ignorable 
   }
 
   // The list follows this notice and the held ones after it, as far as one that's absent or bad.
+  // It then settles just the held replies that it has reached, and drops only what it has to.
   claim if is_applied {
     any moved: PartList<T> {
       moved.has_followed(old self, changes + held_edits(old @held_notices, revision, @revision()))
         and moved.has_used_up(old @held_notices, revision)
-        and identical(@history, moved.history)
-        and identical(@held_notices, moved.held_notices)
+        and (every id: Int { @has_ended(moved, id) == moved.is_ready(id) })
+        and any all: Stretches<T> {
+          @has_settled(moved, all) and is_trimmed(@loaded, all, @focus, @options.budget)
+        }
     }
   }
 
@@ -614,16 +632,95 @@ pub spec fn PartList.has_used_up(self, held: Map<Int, List<Edit>>, start: Size) 
 
 // Settles the held replies whose revisions have now been reached.
 fn PartList.settle_held(edit self) {
+  claim every id: Int { @has_ended(old self, id) == (old self).is_ready(id) }
+  claim @has_settled(old self, @loaded)
+
   ready =
     @held_replies.filter_map((id, reply) => if reply.revision <= @revision() { id } else { none })
-  for id in ready {
+  prove every id: Int { ready.has(id) == @is_ready(id) }
+  for at, id in ready {
+    invariant every other: Int { @has_ended(old self, other) == ready[..at].has(other) }
+    invariant @has_settled(old self, @loaded)
+
+    spec before = self
     request = @open.get(id) else panic("a held reply's request is open")
     reply = @held_replies.swap_remove(id) else panic("the id came from this map")
+    spec held = reply
 
     // This is no fault of the notice that's being passed in. The request has failed, as `get`
     // shows.
     @settle(request, reply) catch _ {}
+    proof settled_one_more(old self, before, self, request, held)
   }
+}
+
+// Whether the requests that have ended since `before` were settled by their held replies, leaving
+// the items in `all`. This doesn't say in which order, which matters only if two replies conflict.
+spec fn PartList.has_settled(self, before: PartList<T>, all: Stretches<T>) -> Bool {
+  opaque
+
+  others_are_kept = every id: Int {
+    if @has_ended(before, id) {
+      before.held_replies.has(id)
+    } else {
+      @open.get(id) == before.open.get(id)
+        and identical(@held_replies.get(id), before.held_replies.get(id))
+    }
+  }
+
+  items_are_stored = every p: Int {
+    if any id: Int {
+      @has_accepted(before, id) and before.held_item(id, p) is not none
+    } {
+      all.item(p) is not none and any id: Int {
+        @has_accepted(before, id) and identical(all.item(p), before.held_item(id, p))
+      }
+    } else {
+      identical(all.item(p), before.loaded.item(p))
+    }
+  }
+
+  refusals_have_failed = every p: Int {
+    was_refused = any id: Int {
+      @has_ended(before, id)
+        and not @has_accepted(before, id)
+        and before.open.get(id) is some(request)
+        and request.is_for(before.history, p)
+    }
+
+    @failed.covers(p) == (all.item(p) is none and (before.failed.covers(p) or was_refused))
+  }
+
+  length_is_learned = every n: Int {
+    @bounds.allows(n)
+      == (before.bounds.allows(n) and every id: Int {
+        if @has_accepted(before, id) { before.held_length(id) is some(stated) and stated.allows(n) }
+      })
+  }
+
+  identical(@history, before.history)
+    and identical(@held_notices, before.held_notices)
+    and others_are_kept
+    and items_are_stored
+    and refusals_have_failed
+    and length_is_learned
+}
+
+spec fn PartList.has_ended(self, before: PartList<T>, id: Int) -> Bool {
+  before.open.get(id) is not none and @open.get(id) is none
+}
+
+// Whether a request has ended, and its held reply agrees with all that's now known.
+spec fn PartList.has_accepted(self, before: PartList<T>, id: Int) -> Bool {
+  @has_ended(before, id) and before.held_length(id) is some(stated) and @bounds.agrees_with(stated)
+}
+
+spec fn PartList.held_item(self, id: Int, position: Int) -> T? {
+  @item_from(try @held_replies.get(id), (try @open.get(id)).span.start, position)
+}
+
+spec fn PartList.held_length(self, id: Int) -> Length? {
+  (try @held_replies.get(id)).length_now((try @open.get(id)).span.start, @history)
 }
 
 // Moves on to the next revision.

@@ -1,0 +1,53 @@
+// Lemmas about the held replies that are settled in one call.
+
+part of partlist
+
+// What's known of the length only narrows, so settling one more reply doesn't change which of the
+// earlier ones agree with it.
+proof fn settled_one_more<T: Owned>(
+  first: PartList<T>,
+  before: PartList<T>,
+  after: PartList<T>,
+  request: Request,
+  reply: Reply<T>,
+) {
+  require before.has_settled(first, before.loaded)
+  require before.open.get(request.id) == request,
+    identical(before.held_replies.get(request.id), some(reply))
+  require identical(after.history, before.history),
+    identical(after.held_notices, before.held_notices)
+  require after.has_released(before, request)
+  require if before.accepts(request, reply) {
+    after.has_stored(before, request, reply, after.loaded)
+  } else {
+    after.has_marked_failed(before, request)
+      and identical(after.loaded, before.loaded)
+      and after.bounds == before.bounds
+  }
+
+  claim after.has_settled(first, after.loaded)
+
+  unfold before.has_settled(first, before.loaded)
+  unfold after.has_settled(first, after.loaded)
+  prove first.open.get(request.id) == request
+    and identical(first.held_replies.get(request.id), some(reply))
+  prove after.accepts(request, reply) == before.accepts(request, reply)
+  prove every n: Int {
+    if after.bounds.allows(n) { before.bounds.allows(n) }
+  }
+
+  prove after.bounds.allows(after.bounds.at_least)
+  prove every id: Int {
+    after.has_accepted(first, id)
+      == if id == request.id {
+        before.accepts(request, reply)
+      } else {
+        before.has_accepted(first, id)
+      }
+  }
+
+  prove not before.has_accepted(first, request.id)
+  prove every p: Int {
+    identical(first.held_item(request.id, p), before.item_from(reply, request.span.start, p))
+  }
+}
