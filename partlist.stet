@@ -6,7 +6,7 @@
 
 pub module
 
-part proofs/notices, proofs/replies, proofs/requests
+part terms, proofs/notices, proofs/replies, proofs/requests
 
 import sorted { SortedMap }
 import ./core/budget { fits, is_trimmed, to_keep }
@@ -116,77 +116,33 @@ pub type PartList<T: Owned> {
   claim every p: Int {
     if @loaded.item(p) is not none { p < @bounds.at_least }
   }
+  claim every p: Int {
+    if @failed.covers(p) { @loaded.item(p) is none and not @pending.covers(p) }
+  }
+  // Only what came early is held.
   claim every id: Int {
     if @held_replies.get(id) is some(reply) {
       @open.get(id) is some(request) and request.revision < reply.revision
     }
   }
-  claim every p: Int {
-    if @failed.covers(p) { @loaded.item(p) is none and not @pending.covers(p) }
-  }
   claim every r: Int {
     if @held_notices.has(r) { r > @history.revision }
   }
-  claim every method { @next_id >= old @next_id }
+  // These two hold between calls, but not partway through one.
   claim every pub method {
     if (old self).is_within_budget() { @is_within_budget() }
   }
   claim every pub method {
     if (old self).is_caught_up() { @is_caught_up() }
   }
+  // Not even a reset lets an id be used again.
+  claim every method { @next_id >= old @next_id }
+  // What each call leaves alone.
   claim every method { @options == old @options }
   claim every method except [view, reset] { @focus == old @focus }
   claim every pub method except [notify, reset] {
     identical(@history, old @history) and identical(@held_notices, old @held_notices)
   }
-
-// Whether one of the positions that a request asked for has since moved to `position`.
-spec fn Request.is_for(self, history: History, position: Int) -> Bool {
-  origin(history.edits_since(@revision), position) is some(asked) and @span.has(asked)
-}
-
-spec fn is_pending_for(pending: SpanSet, open: SortedMap<Int, Request>, history: History) -> Bool {
-  every p: Int {
-    pending.covers(p)
-      == any id: Int { open.get(id) is some(request) and request.is_for(history, p) }
-  }
-}
-
-spec fn are_disjoint(open: SortedMap<Int, Request>, history: History) -> Bool {
-  every a: Int, b: Int, p: Int {
-    if a != b and open.get(a) is some(one) and open.get(b) is some(other) {
-      not (one.is_for(history, p) and other.is_for(history, p))
-    }
-  }
-}
-
-// Whether each request is filed under its own id, and a later id never has an earlier revision.
-spec fn are_in_order(open: SortedMap<Int, Request>, next_id: Int) -> Bool {
-  (every id: Int {
-    if open.get(id) is some(request) { request.id == id and id < next_id }
-  })
-    and every a: Int, b: Int {
-      if a < b and open.get(a) is some(earlier) and open.get(b) is some(later) {
-        earlier.revision <= later.revision
-      }
-    }
-}
-
-pub spec fn PartList.is_within_budget(self) -> Bool {
-  fits(@loaded.positions, @focus, @options.budget)
-}
-
-// Whether all that's held is still waiting for a notice.
-pub spec fn PartList.is_caught_up(self) -> Bool {
-  (every r: Int {
-    if @held_notices.has(r) { r > @history.revision + 1 }
-  }) and every id: Int { not @is_ready(id) }
-}
-
-// Whether a reply is held for this request, and its revision has been reached.
-spec fn PartList.is_ready(self, id: Int) -> Bool {
-  @held_replies.get(id) is some(reply) and reply.revision <= @history.revision
-}
 
 // Returns a list with nothing loaded, which expects a notice for each revision after this one.
 pub fn PartList.new(
@@ -221,21 +177,6 @@ pub fn PartList.reset(edit self, revision: Size, known_length: Size? = none) {
   self = PartList { ..PartList<T>.new(revision, known_length, @options), next_id: @next_id }
 }
 
-// Whether the list knows nothing but this revision and length.
-pub spec fn PartList.is_fresh(self, revision: Int, known_length: Size?) -> Bool {
-  @first_revision == revision
-    and @history.oldest == revision
-    and @history.revision == revision
-    and @bounds.at_least == (known_length else 0)
-    and @bounds.at_most == known_length
-    and @held_notices.is_empty()
-    and @held_replies.is_empty()
-    and (every id: Int { @open.get(id) is none })
-    and every p: Int {
-      @loaded.item(p) is none and not @pending.covers(p) and not @failed.covers(p)
-    }
-}
-
 pub fn PartList.get(self, position: Size) -> Entry<T> {
   claim (result is :missing) == @is_missing(position)
   claim (result is :past_end) == (position >= @bounds.limit())
@@ -251,14 +192,6 @@ pub fn PartList.get(self, position: Size) -> Entry<T> {
   if @loaded.get(position) is some(item) { return :item(item) }
   if @pending.has(position) { return :pending }
   if @failed.has(position) { :failed } else { :missing }
-}
-
-// Whether `get` says that a position is missing.
-pub spec fn PartList.is_missing(self, position: Int) -> Bool {
-  0 <= position < @bounds.limit()
-    and @loaded.item(position) is none
-    and not @pending.covers(position)
-    and not @failed.covers(position)
 }
 
 // Returns the revision that positions are as of.
@@ -388,24 +321,6 @@ fn PartList.open_requests(edit self, pages: [Span]) -> List<Request> {
   @next_id += requests.size
   @pending.add_all(SpanSet.of(pages))
   requests
-}
-
-// Whether these requests are now open, under ids that had never been used, and no other has
-// changed.
-pub spec fn PartList.has_opened(self, before: PartList<T>, requests: [Request]) -> Bool {
-  first = before.next_id
-  @next_id == first + requests.size
-    and (every at, request in requests {
-      request.id == first + at and request.revision == @revision()
-    })
-    and every id: Int {
-      @open.get(id)
-        == if first <= id < @next_id { requests[id - first] } else { before.open.get(id) }
-    }
-}
-
-pub spec fn asks_for(requests: [Request], position: Int) -> Bool {
-  any request in requests { request.span.has(position) }
 }
 
 // Ends a request with its reply, whose items are shifted through the edits made since its revision.
@@ -601,35 +516,6 @@ fn PartList.advance_through_held(edit self) -> BadNotice? {
   none
 }
 
-// The edits that lead from one revision to another, in order.
-pub spec fn held_edits(held: Map<Int, List<Edit>>, first: Int, last: Int) -> [Edit] {
-  decreases last - first
-
-  if not (0 <= first < last <= max_length) { return [] }
-  held_edits(held, first, last - 1) + (held.get(last) else [])
-}
-
-// Whether each revision since `start` had a notice in `held`, and is recorded with those edits.
-spec fn PartList.has_recorded(self, held: Map<Int, List<Edit>>, start: Size) -> Bool {
-  last = @history.revision
-  start <= last
-    and (every r in start + 1..=last { held.has(r) })
-    and every r in max(start, @history.oldest)..=last {
-      @history.edits_since(r) == held_edits(held, r, last)
-    }
-}
-
-// Whether the list has gone from `start` as far as these notices lead. The next one is absent, or
-// it didn't fit and was discarded, and the later ones are still held.
-pub spec fn PartList.has_used_up(self, held: Map<Int, List<Edit>>, start: Size) -> Bool {
-  next = @history.revision + 1
-  @has_recorded(held, start)
-    and (if held.get(next) is some(changes) { @bounds.through(changes) is none })
-    and every r: Int {
-      @held_notices.get(r) == if r > next { held.get(r) } else { none }
-    }
-}
-
 // Settles the held replies whose revisions have now been reached.
 fn PartList.settle_held(edit self) {
   claim every id: Int { @has_ended(old self, id) == (old self).is_ready(id) }
@@ -652,75 +538,6 @@ fn PartList.settle_held(edit self) {
     @settle(request, reply) catch _ {}
     proof settled_one_more(old self, before, self, request, held)
   }
-}
-
-// Whether the requests that have ended since `before` were settled by their held replies, leaving
-// the items in `all`. This doesn't say in which order, which matters only if two replies conflict.
-spec fn PartList.has_settled(self, before: PartList<T>, all: Stretches<T>) -> Bool {
-  opaque
-
-  others_are_kept = every id: Int {
-    if @has_ended(before, id) {
-      before.held_replies.has(id)
-    } else {
-      @open.get(id) == before.open.get(id)
-        and identical(@held_replies.get(id), before.held_replies.get(id))
-    }
-  }
-
-  items_are_stored = every p: Int {
-    if any id: Int {
-      @has_accepted(before, id) and before.held_item(id, p) is not none
-    } {
-      all.item(p) is not none and any id: Int {
-        @has_accepted(before, id) and identical(all.item(p), before.held_item(id, p))
-      }
-    } else {
-      identical(all.item(p), before.loaded.item(p))
-    }
-  }
-
-  refusals_have_failed = every p: Int {
-    was_refused = any id: Int {
-      @has_ended(before, id)
-        and not @has_accepted(before, id)
-        and before.open.get(id) is some(request)
-        and request.is_for(before.history, p)
-    }
-
-    @failed.covers(p) == (all.item(p) is none and (before.failed.covers(p) or was_refused))
-  }
-
-  length_is_learned = every n: Int {
-    @bounds.allows(n)
-      == (before.bounds.allows(n) and every id: Int {
-        if @has_accepted(before, id) { before.held_length(id) is some(stated) and stated.allows(n) }
-      })
-  }
-
-  identical(@history, before.history)
-    and identical(@held_notices, before.held_notices)
-    and others_are_kept
-    and items_are_stored
-    and refusals_have_failed
-    and length_is_learned
-}
-
-spec fn PartList.has_ended(self, before: PartList<T>, id: Int) -> Bool {
-  before.open.get(id) is not none and @open.get(id) is none
-}
-
-// Whether a request has ended, and its held reply agrees with all that's now known.
-spec fn PartList.has_accepted(self, before: PartList<T>, id: Int) -> Bool {
-  @has_ended(before, id) and before.held_length(id) is some(stated) and @bounds.agrees_with(stated)
-}
-
-spec fn PartList.held_item(self, id: Int, position: Int) -> T? {
-  @item_from(try @held_replies.get(id), (try @open.get(id)).span.start, position)
-}
-
-spec fn PartList.held_length(self, id: Int) -> Length? {
-  (try @held_replies.get(id)).length_now((try @open.get(id)).span.start, @history)
 }
 
 // Moves on to the next revision.
@@ -753,30 +570,6 @@ fn PartList.advance(edit self, changes: [Edit]) fails BadNotice {
   proof pending_follows(@open, old @pending, old @history, @pending, @history, changes)
 }
 
-// Whether each position is now just as the one that it came from was, and inserted ones are empty.
-// The length has followed too, the edits are recorded for late replies, and no request has ended.
-pub spec fn PartList.has_followed(self, before: PartList<T>, changes: [Edit]) -> Bool {
-  opaque
-
-  before.bounds.through(changes) == @bounds
-    and identical(@open, before.open)
-    and identical(@held_replies, before.held_replies)
-    and @history.oldest >= before.history.oldest
-    and @history.revision >= before.history.revision
-    and (every r in @history.oldest..=before.history.revision {
-      @history.edits_since(r) == before.history.edits_since(r) + changes
-    })
-    and every p: Int {
-      if origin(changes, p) is some(q) {
-        identical(@loaded.item(p), before.loaded.item(q))
-          and @pending.covers(p) == before.pending.covers(q)
-          and @failed.covers(p) == before.failed.covers(q)
-      } else {
-        @loaded.item(p) is none and not @pending.covers(p) and not @failed.covers(p)
-      }
-    }
-}
-
 fn PartList.settle(edit self, request: Request, take reply: Reply<T>) fails BadReply {
   proved require @open.get(request.id) == request
 
@@ -800,60 +593,6 @@ fn PartList.settle(edit self, request: Request, take reply: Reply<T>) fails BadR
   }
 
   @close(request, has_failed: lags)
-}
-
-// Whether `all` has a reply's surviving items where they've moved to, and all other items as they
-// were. The list has learned just what the reply says of the length, and what the reply left
-// unfilled has failed only if it lags.
-spec fn PartList.has_stored(
-  self,
-  before: PartList<T>,
-  request: Request,
-  reply: Reply<T>,
-  all: Stretches<T>,
-) -> Bool {
-  start = request.span.start
-  lags = reply.revision < request.revision
-  reply.length_now(start, before.history) is some(stated)
-    and before.bounds.combined(stated) == @bounds
-    and (every p: Int {
-      identical(all.item(p), before.item_from(reply, start, p) else before.loaded.item(p))
-    })
-    and every p: Int {
-      @failed.covers(p)
-        == (all.item(p) is none
-          and (before.failed.covers(p) or (lags and request.is_for(before.history, p))))
-    }
-}
-
-// Whether the edits since a reply are known, and it doesn't contradict the length.
-pub spec fn PartList.accepts(self, request: Request, reply: Reply<T>) -> Bool {
-  reply.revision >= @history.oldest
-    and reply.length_now(request.span.start, @history) is some(stated)
-    and @bounds.agrees_with(stated)
-}
-
-// A reply that's true of the real list is accepted unless it's too old, and doesn't rule out the
-// real length. That was `was` at the reply's revision.
-pub proof fn true_reply_is_accepted<T: Owned>(
-  list: PartList<T>,
-  request: Request,
-  reply: Reply<T>,
-  was: Size,
-  now: Size,
-) {
-  require reply.revision >= list.history.oldest, reply.is_true_of(request.span.start, was)
-  require length_after(list.history.edits_since(reply.revision), was) == now,
-    list.bounds.allows(now)
-
-  claim list.accepts(request, reply)
-  claim reply.length_now(request.span.start, list.history) is some(stated)
-    and list.bounds.combined(stated) is some(learned)
-    and learned.allows(now)
-
-  if reply.stated_length(request.span.start) is some(stated) {
-    true_length_is_kept(stated, list.history.edits_since(reply.revision), was)
-  }
 }
 
 fn PartList.fill(edit self, start: Size, take reply: Reply<T>) fails BadReply {
@@ -887,35 +626,6 @@ fn PartList.fill(edit self, start: Size, take reply: Reply<T>) fails BadReply {
   page.apply_all(changes)
   @failed.remove_all(page.positions)
   @loaded.put_all(page)
-}
-
-// The item of a reply that has since moved to `position`, if any has.
-pub spec fn PartList.item_from(self, reply: Reply<T>, start: Int, position: Int) -> T? {
-  was_at = try origin(@history.edits_since(reply.revision), position)
-  reply.items.get(was_at - start)
-}
-
-// Whether just this request has ended, and just its positions have stopped being pending.
-pub spec fn PartList.has_released(self, before: PartList<T>, request: Request) -> Bool {
-  (every id: Int {
-    if id == request.id {
-      @open.get(id) is none
-    } else {
-      @open.get(id) == before.open.get(id)
-        and identical(@held_replies.get(id), before.held_replies.get(id))
-    }
-  })
-    and every p: Int {
-      @pending.covers(p) == (before.pending.covers(p) and not request.is_for(before.history, p))
-    }
-}
-
-// Whether the positions that have newly failed are just those of this request that have no item.
-pub spec fn PartList.has_marked_failed(self, before: PartList<T>, request: Request) -> Bool {
-  every p: Int {
-    @failed.covers(p)
-      == (before.failed.covers(p) or (request.is_for(@history, p) and @loaded.item(p) is none))
-  }
 }
 
 fn PartList.close(edit self, request: Request, has_failed: Bool) {
@@ -954,17 +664,4 @@ fn Reply.stated_length(self, start: Size) -> Length? {
   }
 
   if @length is some(stated) { implied.combined(Length.exactly(stated)) } else { implied }
-}
-
-// Whether a list of this length could have given this reply to a request from `start`.
-pub spec fn Reply.is_true_of(self, start: Int, size: Int) -> Bool {
-  end = start + @items.size
-  0 <= size <= max_length
-    and (@length else size) == size
-    and if @items.is_empty() { size <= start } else if @is_last { size == end } else { size >= end }
-}
-
-// What a reply says of the length, once the edits since its revision are counted.
-spec fn Reply.length_now(self, start: Size, history: History) -> Length? {
-  @stated_length(start)?.through(history.edits_since(@revision))
 }
