@@ -13,7 +13,7 @@ import ./core/budget { fits, is_trimmed, to_keep }
 import ./core/edits { origin, shifted_through }
 import ./core/history { History }
 import ./core/length { Length, items_stay_inside, length_after, true_length_is_kept }
-import ./core/planner { are_pages, plan }
+import ./core/planner { are_pages, is_in_or_between, plan }
 import ./core/spans { SpanSet, any_covers, max_length }
 import ./core/stretches { Stretches }
 
@@ -119,6 +119,8 @@ pub type PartList<T: Owned> {
   claim every p: Int {
     if @failed.covers(p) { @loaded.item(p) is none and not @pending.covers(p) }
   }
+  // There's always a view to measure an item's distance from.
+  claim @focus.spans.size > 0 or every n: Int { @open.get(n) is none and @loaded.item(n) is none }
   // Only what came early is held.
   claim every id: Int {
     if @held_replies.get(id) is some(reply) {
@@ -195,19 +197,36 @@ pub fn PartList.get(self, position: Size) -> Entry<T> {
 }
 
 // Returns the revision that positions are as of.
-pub fn PartList.revision(self) -> Size { @history.revision }
+pub fn PartList.revision(self) -> Size {
+  claim result == @history.revision
+
+  @history.revision
+}
 
 // Returns the revision whose notice is holding up later notices or replies, if there is one. If it
 // doesn't come, fetch it or call `reset`.
 pub fn PartList.awaited_revision(self) -> Int? {
+  claim (result is none) == (@held_notices.size + @held_replies.size == 0)
+  claim if result is some(next) and @is_caught_up() {
+    next == @history.revision + 1 and not @held_notices.has(next)
+  }
+
   if @held_notices.is_empty() and @held_replies.is_empty() { none } else { @revision() + 1 }
 }
 
 // Returns the length of the remote list, or none if that isn't known yet.
-pub fn PartList.length(self) -> Size? { @bounds.exact() }
+pub fn PartList.length(self) -> Size? {
+  claim result == @bounds.exact()
+
+  @bounds.exact()
+}
 
 // Returns how many items the remote list is known to have, as a scroll bar needs.
-pub fn PartList.min_length(self) -> Size { @bounds.at_least }
+pub fn PartList.min_length(self) -> Size {
+  claim @bounds.allows(result) and not @bounds.allows(result - 1)
+
+  @bounds.at_least
+}
 
 // Returns the number of items that are loaded.
 pub fn PartList.loaded_count(self) -> Int {
@@ -238,7 +257,19 @@ pub fn PartList.view(edit self, ranges: [Span]) -> List<Request> {
     @pending.covers(p) == ((old self).pending.covers(p) or asks_for(result, p))
   }
 
+  // What's out of view is requested only to cross a small hole.
+  claim every p: Int {
+    if asks_for(result, p) { is_in_or_between(@focus, @options.max_hole, p) }
+  }
+
+  claim every request in result {
+    any_covers(ranges, request.span.start) and any_covers(ranges, request.span.end - 1)
+  }
+
   claim @has_opened(old self, result)
+  claim @bounds == old @bounds
+    and @failed == old @failed
+    and identical(@held_replies, old @held_replies)
 
   // Nothing in view is dropped, now or until the next view.
   claim every p: Int {
@@ -262,7 +293,6 @@ pub fn PartList.view(edit self, ranges: [Span]) -> List<Request> {
     .without(@failed)
 
   pages = plan(in_view, missing, @options.page_size, @options.max_hole)
-  requests = @open_requests(pages)
 
   prove every range in ranges {
     if range.start < range.end { in_view.covers(range.start) }
@@ -270,12 +300,13 @@ pub fn PartList.view(edit self, ranges: [Span]) -> List<Request> {
 
   prove every span in in_view.spans { any_covers(ranges, span.start) }
   if not in_view.is_empty() { @focus = in_view }
+  requests = @open_requests(pages)
   @trim()
   requests
 }
 
 fn PartList.open_requests(edit self, pages: [Span]) -> List<Request> {
-  proved require are_pages(pages, @options.page_size)
+  proved require are_pages(pages, @options.page_size), pages.size == 0 or @focus.spans.size > 0
   proved require every p: Int {
     if any_covers(pages, p) { @is_missing(p) }
   }
@@ -398,7 +429,7 @@ pub fn PartList.report_failure(edit self, id: Int) {
     identical(self, old self)
   }
 
-  claim identical(@loaded, old @loaded)
+  claim identical(@loaded, old @loaded) and @bounds == old @bounds
 
   if @open.get(id) is some(request) { @close(request, has_failed: true) }
 }
@@ -596,6 +627,8 @@ fn PartList.settle(edit self, request: Request, take reply: Reply<T>) fails BadR
 }
 
 fn PartList.fill(edit self, start: Size, take reply: Reply<T>) fails BadReply {
+  proved require @focus.spans.size > 0
+
   claim if succeeds {
     every p: Int {
       identical(

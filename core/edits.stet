@@ -28,6 +28,15 @@ pub proof fn deleted_items_are_gone(change: Edit, position: Int) {
   claim if change.source(position) is some(p) { not (change.at <= p < change.at + change.deleted) }
 }
 
+pub proof fn other_items_survive(change: Edit, p: Int) {
+  require 0 <= p < max_length, p + change.inserted - change.deleted < max_length
+
+  claim if p < change.at { change.source(p) == p }
+  claim if p >= change.at + change.deleted {
+    change.source(p + change.inserted - change.deleted) == p
+  }
+}
+
 pub proof fn items_keep_their_order(changes: [Edit], a: Int, b: Int) {
   claim if a < b and origin(changes, a) is some(p) and origin(changes, b) is some(q) { p < q }
 }

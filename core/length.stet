@@ -14,6 +14,8 @@ pub fn Length.exact(self) -> Size? {
     every n: Int { @allows(n) == (n == length) }
   }
 
+  claim if result is none { @allows(@at_least + 1) or @at_most is none }
+
   if @at_most == @at_least { @at_least } else { none }
 }
 

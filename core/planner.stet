@@ -17,6 +17,9 @@ pub fn plan(view: SpanSet, missing: SpanSet, page_size: PageSize, max_hole: Size
   }
 
   claim every page in result { view.covers(page.start) and view.covers(page.end - 1) }
+  claim every p: Int {
+    if any_covers(result, p) { is_in_or_between(view, max_hole, p) }
+  }
 
   wanted = view.intersection(missing)
   var pages = List<Span>()
@@ -30,11 +33,17 @@ pub fn plan(view: SpanSet, missing: SpanSet, page_size: PageSize, max_hole: Size
     }
 
     invariant every page in pages { view.covers(page.start) and view.covers(page.end - 1) }
+    invariant every p: Int {
+      if any_covers(pages, p) { is_in_or_between(view, max_hole, p) }
+    }
 
+    prove every p in span.start..span.end { view.covers(p) }
     var start = span.start
     if pages.last() is some(last) and span.start - last.start < page_size {
       hole = Span(last.end, span.start)
       if hole.size() <= max_hole and missing.has_all(hole) {
+        prove view.covers(last.end - 1) and view.covers(span.start)
+        prove every p in last.start..span.end { is_in_or_between(view, max_hole, p) }
         start = last.start
         pages.pop()
       }
@@ -44,6 +53,13 @@ pub fn plan(view: SpanSet, missing: SpanSet, page_size: PageSize, max_hole: Size
   }
 
   pages
+}
+
+// Whether a position is in view, or in a hole of at most `max_hole` between two that are.
+pub spec fn is_in_or_between(view: SpanSet, max_hole: Int, position: Int) -> Bool {
+  view.covers(position) or any left: Int, right: Int {
+    view.covers(left) and view.covers(right) and left < position < right <= left + max_hole + 1
+  }
 }
 
 // Whether the spans are in order and don't overlap, and each has from 1 to `page_size` positions.
@@ -57,6 +73,9 @@ fn add_pages(edit pages: List<Span>, span: Span, page_size: PageSize) {
   proved require are_pages(pages, page_size), every page in pages { page.end <= span.start }
 
   claim are_pages(pages, page_size) and every page in pages { page.end <= span.end }
+  claim every p: Int {
+    any_covers(pages, p) == (any_covers(old pages, p) or span.has(p))
+  }
 
   var start = span.start
   while start < span.end {
