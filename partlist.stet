@@ -6,6 +6,9 @@
 
 pub module
 
+// Nothing that a server sends may crash the app, so each index and sum has to be proved safe.
+must only panic explicitly
+
 part terms, proofs/notices, proofs/replies, proofs/requests
 
 import sorted { SortedMap }
@@ -128,7 +131,7 @@ pub type PartList<T: Owned> {
     }
   }
   claim every r: Int {
-    if @held_notices.has(r) { r > @history.revision }
+    if @held_notices.has(r) { @history.revision < r <= max_length }
   }
   // These two hold between calls, but not partway through one.
   claim every pub method {
@@ -318,6 +321,7 @@ fn PartList.open_requests(edit self, pages: [Span]) -> List<Request> {
     @pending.covers(p) == ((old self).pending.covers(p) or any_covers(pages, p))
   }
 
+  next_id = @next_id.checked_add(pages.size) else panic("fewer than 2^63 requests are made")
   requests = List.filled_by(pages.size, at => Request {
     id: @next_id + at,
     span: pages[at],
@@ -349,7 +353,7 @@ fn PartList.open_requests(edit self, pages: [Span]) -> List<Request> {
     if (old self).open.get(id) is some(request) { @open.get(id) == request }
   }
 
-  @next_id += requests.size
+  @next_id = next_id
   @pending.add_all(SpanSet.of(pages))
   requests
 }
@@ -555,13 +559,20 @@ fn PartList.settle_held(edit self) {
   ready =
     @held_replies.filter_map((id, reply) => if reply.revision <= @revision() { id } else { none })
   prove every id: Int { ready.has(id) == @is_ready(id) }
+  prove every j in 0..ready.size {
+    every i in 0..j { ready[i] != ready[j] }
+  }
+
   for at, id in ready {
     invariant every other: Int { @has_ended(old self, other) == ready[..at].has(other) }
     invariant @has_settled(old self, @loaded)
 
     spec before = self
-    request = @open.get(id) else panic("a held reply's request is open")
-    reply = @held_replies.swap_remove(id) else panic("the id came from this map")
+    prove not ready[..at].has(id) and not @has_ended(old self, id)
+    prove ready.has(id) and (old self).is_ready(id)
+    prove @held_replies.has(id) by { unfold @has_settled(old self, @loaded) }
+    request = @open.get(id) else never
+    reply = @held_replies.swap_remove(id) else never
     spec held = reply
 
     // This is no fault of the notice that's being passed in. The request has failed, as `get`
@@ -573,7 +584,7 @@ fn PartList.settle_held(edit self) {
 
 // Moves on to the next revision.
 fn PartList.advance(edit self, changes: [Edit]) fails BadNotice {
-  proved require not @held_notices.has(@revision() + 1)
+  proved require @revision() < max_length, not @held_notices.has(@revision() + 1)
 
   claim succeeds == ((old self).bounds.through(changes) is not none)
   claim if succeeds {
@@ -582,6 +593,7 @@ fn PartList.advance(edit self, changes: [Edit]) fails BadNotice {
     identical(self, old self) and fails BadNotice { revision: bad } and bad == @revision() + 1
   }
 
+  spec bounds = @bounds
   @bounds = @bounds.after_all(changes) else fail BadNotice { revision: @revision() + 1 }
   prove every p: Int {
     if origin(changes, p) is some(q) and q < (old self).bounds.at_least { p < @bounds.at_least }
@@ -589,7 +601,7 @@ fn PartList.advance(edit self, changes: [Edit]) fails BadNotice {
     items_stay_inside(old @bounds, changes, p)
   }
 
-  @loaded.apply_all(changes)
+  @loaded.apply_all(changes, proof_only(bounds))
   @pending = shifted_through(@pending, changes)
   @failed = shifted_through(@failed, changes)
   @history.record(changes)
@@ -602,7 +614,7 @@ fn PartList.advance(edit self, changes: [Edit]) fails BadNotice {
 }
 
 fn PartList.settle(edit self, request: Request, take reply: Reply<T>) fails BadReply {
-  proved require @open.get(request.id) == request
+  proved require @open.get(request.id) == request, reply.revision <= @revision()
 
   claim succeeds == (old self).accepts(request, old reply)
   claim (fails :too_old) == ((old reply).revision < @history.oldest)
@@ -627,7 +639,7 @@ fn PartList.settle(edit self, request: Request, take reply: Reply<T>) fails BadR
 }
 
 fn PartList.fill(edit self, start: Size, take reply: Reply<T>) fails BadReply {
-  proved require @focus.spans.size > 0
+  proved require @focus.spans.size > 0, reply.revision <= @revision()
 
   claim if succeeds {
     every p: Int {
@@ -642,7 +654,8 @@ fn PartList.fill(edit self, start: Size, take reply: Reply<T>) fails BadReply {
 
   if reply.revision < @history.oldest { fail :too_old }
   changes = @history.since(reply.revision)
-  stated = reply.stated_length(start)?.after_all(changes) else fail :wrong_length
+  stated_then = reply.stated_length(start) else fail :wrong_length
+  stated = stated_then.after_all(changes) else fail :wrong_length
   @bounds = @bounds.combined(stated) else fail :wrong_length
 
   prove every p: Int {
@@ -652,11 +665,11 @@ fn PartList.fill(edit self, start: Size, take reply: Reply<T>) fails BadReply {
       p < stated.at_least
     }
   } by {
-    if reply.stated_length(start) is some(was) { items_stay_inside(was, changes, p) }
+    items_stay_inside(stated_then, changes, p)
   }
 
   var page = Stretches.of(start, take reply.items)
-  page.apply_all(changes)
+  page.apply_all(changes, proof_only(stated_then))
   @failed.remove_all(page.positions)
   @loaded.put_all(page)
 }

@@ -131,7 +131,7 @@ pub proof fn through_join(bounds: Length, earlier: [Edit], later: [Edit]) {
   claim bounds.through(earlier + later) == bounds.through(earlier)?.through(later)
 }
 
-proof fn stays_refused(bounds: Length, changes: [Edit], count: Int) {
+pub proof fn stays_refused(bounds: Length, changes: [Edit], count: Int) {
   require 0 <= count <= changes.size
 
   claim if bounds.through(changes[..count]) is none { bounds.through(changes) is none }

@@ -58,8 +58,9 @@ pub fn SpanSet.is_empty(self) -> Bool { @spans.is_empty() }
 
 // Returns the number of positions.
 pub fn SpanSet.size(self) -> Int {
-  claim result == @count() by { sizes_add_up(@spans, max_length) }
+  claim result == @count()
 
+  proof sizes_add_up(@spans, max_length)
   @spans.sum(span => span.end - span.start)
 }
 

@@ -1,6 +1,7 @@
 // The loaded items, by position.
 
 import ./edits { Edit, origin, shifted }
+import ./length { Length, stays_refused }
 import ./spans { Span, SpanSet, any_covers, max_length }
 
 // Neighboring chunks are joined up to this many items. Scrolling a row at a time then doesn't leave
@@ -32,6 +33,12 @@ spec fn item_in<T: Owned>(chunks: [Chunk<T>], position: Int) -> T? {
 
 // Claims use this in place of `get`, so that they don't rely on its search.
 pub spec fn Stretches.item(self, position: Int) -> T? { item_in(@chunks, position) }
+
+pub spec fn Stretches.ends_by(self, length: Int) -> Bool {
+  every p: Int {
+    if @item(p) is not none { p < length }
+  }
+}
 
 pub fn Stretches.new() -> Stretches<T> {
   claim every p: Int { result.item(p) is none }
@@ -116,12 +123,28 @@ pub fn Stretches.apply(edit self, change: Edit) {
   @positions = shifted(@positions, change)
 }
 
-pub fn Stretches.apply_all(edit self, changes: [Edit]) {
+// The edits have to fit the length of a list that these items are in, so that none is moved past
+// the longest list.
+pub fn Stretches.apply_all(edit self, changes: [Edit], bounds: ProofOnly<Length>) {
+  proved require @ends_by(bounds.at_least), bounds.through(changes) is not none
+
   claim every p: Int {
     identical(@item(p), if origin(changes, p) is some(q) { (old self).item(q) } else { none })
   }
 
-  for change in changes { @apply(change) }
+  for at, change in changes {
+    invariant bounds.through(changes[..at]) is some(now) and @ends_by(now.at_least)
+    invariant every p: Int {
+      identical(
+        @item(p),
+        if origin(changes[..at], p) is some(q) { (old self).item(q) } else { none },
+      )
+    }
+
+    proof stays_refused(bounds, changes, at + 1)
+    prove if @chunks.last() is some(last) { @item(last.end() - 1) is not none }
+    @apply(change)
+  }
 }
 
 fn count_ending_by<T: Owned>(chunks: [Chunk<T>], position: Int) -> Int {
@@ -171,7 +194,9 @@ fn clear<T: Owned>(edit chunks: List<Chunk<T>>, span: Span) -> Int {
   first
 }
 
-fn move_from<T: Owned>(edit chunks: List<Chunk<T>>, first: Int, distance: Int) {
+fn move_from<T: Owned>(edit chunks: List<Chunk<T>>, first: Size, distance: Int) {
+  proved require every at in first..chunks.size { 0 <= chunks[at].start + distance <= max_length }
+
   claim chunks.size == old chunks.size
   claim every i, was in old chunks {
     identical(chunks[i].items, was.items)
