@@ -16,7 +16,7 @@ import ./core/budget { fits, is_trimmed, to_keep }
 import ./core/edits { origin, shifted_through }
 import ./core/history { History }
 import ./core/length { Length, items_stay_inside, length_after, true_length_is_kept }
-import ./core/planner { are_pages, is_in_or_between, plan }
+import ./core/planner { are_joined, are_pages, is_in_or_between, plan }
 import ./core/spans { SpanSet, any_covers, max_length }
 import ./core/stretches { Stretches }
 
@@ -267,6 +267,17 @@ pub fn PartList.view(edit self, ranges: [Span]) -> List<Request> {
 
   claim every request in result {
     any_covers(ranges, request.span.start) and any_covers(ranges, request.span.end - 1)
+  }
+
+  // Requests are joined across a small hole wherever a page has room.
+  claim any missing: SpanSet {
+    (every p: Int { missing.covers(p) == (old self).is_missing(p) })
+      and are_joined(
+        result.map(request => request.span),
+        missing,
+        @options.page_size,
+        @options.max_hole,
+      )
   }
 
   claim @has_opened(old self, result)

@@ -21,6 +21,8 @@ pub fn plan(view: SpanSet, missing: SpanSet, page_size: PageSize, max_hole: Size
     if any_covers(result, p) { is_in_or_between(view, max_hole, p) }
   }
 
+  claim are_joined(result, missing, page_size, max_hole)
+
   wanted = view.intersection(missing)
   var pages = List<Span>()
   for at, span in wanted.spans {
@@ -36,6 +38,8 @@ pub fn plan(view: SpanSet, missing: SpanSet, page_size: PageSize, max_hole: Size
     invariant every p: Int {
       if any_covers(pages, p) { is_in_or_between(view, max_hole, p) }
     }
+
+    invariant are_joined(pages, missing, page_size, max_hole)
 
     prove every p in span.start..span.end { view.covers(p) }
     var start = span.start
@@ -62,6 +66,16 @@ pub spec fn is_in_or_between(view: SpanSet, max_hole: Int, position: Int) -> Boo
   }
 }
 
+// Whether each page goes as far as it can: the next one starts out of its reach, or beyond a hole
+// that's too large or isn't all missing.
+pub spec fn are_joined(pages: [Span], missing: SpanSet, page_size: Int, max_hole: Int) -> Bool {
+  every at in 1..pages.size {
+    pages[at].start - pages[at - 1].start >= page_size
+      or pages[at].start - pages[at - 1].end > max_hole
+      or any p in pages[at - 1].end..pages[at].start { not missing.covers(p) }
+  }
+}
+
 // Whether the spans are in order and don't overlap, and each has from 1 to `page_size` positions.
 pub spec fn are_pages(spans: [Span], page_size: Int) -> Bool {
   (every span in spans { 1 <= span.end - span.start <= page_size }) and every j in 0..spans.size {
@@ -75,6 +89,12 @@ fn add_pages(edit pages: List<Span>, span: Span, page_size: PageSize) {
   claim are_pages(pages, page_size) and every page in pages { page.end <= span.end }
   claim every p: Int {
     any_covers(pages, p) == (any_covers(old pages, p) or span.has(p))
+  }
+
+  spec first = old pages.size
+  claim pages.size >= first and pages[..first] == old pages
+  claim every at in first..pages.size {
+    pages[at].start == if at == first { span.start } else { pages[at - 1].start + page_size }
   }
 
   var start = span.start

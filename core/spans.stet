@@ -99,10 +99,11 @@ pub fn SpanSet.has(self, position: Int) -> Bool {
 pub fn SpanSet.has_all(self, span: Span) -> Bool {
   require span.start < span.end
 
-  claim if result {
-    every p in span.start..span.end { @covers(p) }
-  }
+  claim result == every p in span.start..span.end { @covers(p) }
 
+  // Spans don't touch, so the position after one isn't covered.
+  prove every found in @spans { not @covers(found.end) }
+  prove @covers(span.start) == @has(span.start)
   @spans.get(@count_ending_by(span.start)) is some(found)
     and found.start <= span.start
     and span.end <= found.end
