@@ -244,6 +244,8 @@ pub fn PartList.loaded_count(self) -> Int {
 // Call this whenever the view moves, and again after passing anything in, since that may have left
 // a hole in view.
 pub fn PartList.view(edit self, ranges: [Span]) -> List<Request> {
+  claim terminates
+
   // No position is requested while it's loaded or pending, or twice in one call.
   claim every p: Int {
     if asks_for(result, p) { (old self).is_missing(p) }
@@ -374,6 +376,7 @@ fn PartList.open_requests(edit self, pages: [Span]) -> List<Request> {
 // reply that can't be used stores nothing, and counts as a failure of its request.
 pub fn PartList.receive(edit self, id: Int, take reply: Reply<T>) -> ignorable Outcome
     fails BadReply {
+  claim terminates
   claim if (old self).open.get(id) is some(request) and (old reply).revision <= @revision() {
     succeeds == (old self).accepts(request, old reply)
       and (fails :too_old) == ((old reply).revision < @history.oldest)
@@ -438,6 +441,7 @@ pub fn PartList.receive(edit self, id: Int, take reply: Reply<T>) -> ignorable O
 // Ends a request that has failed or timed out. Its positions read as failed, and aren't requested
 // again until `retry`.
 pub fn PartList.report_failure(edit self, id: Int) {
+  claim terminates
   claim if (old self).open.get(id) is some(request) {
     @has_released(old self, request) and @has_marked_failed(old self, request)
   } else {
@@ -466,6 +470,7 @@ pub fn PartList.notify(edit self, revision: Size, changes: [Edit]) -> ignorable 
   spec is_next = not is_repeat and revision == (old self).revision() + 1
   spec is_applied = is_next and (old self).bounds.through(changes) is not none
 
+  claim terminates
   claim if is_repeat {
     succeeds and result == :ignored and identical(self, old self)
   }
