@@ -32,5 +32,7 @@
   fail instead, since a source that lags would leave them unfilled each time.
 - A held reply isn't counted against the budget. If it turns out to be bad, its request fails, and
   the notice that released it doesn't.
-- A bad notice changes nothing and is discarded, so a right one for that revision is still accepted.
+- Another reply to the same request replaces one that's held.
+- A bad notice changes nothing and is discarded, so a right one for that revision is then accepted.
+  One that's held isn't checked until its turn, and until then another for its revision is ignored.
 - `reset` also forgets held notices, since a server that has started over may reuse their numbers.

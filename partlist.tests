@@ -257,6 +257,32 @@ test "a bad notice that was held stops the list just before it" {
   expect list.picture(3) == ".b#"
 }
 
+test "a held notice isn't checked until its turn, so a right one is ignored until then" {
+  var list = Letters.new(0, 2, small)
+  right = [Edit { at: 0, deleted: 1 }]
+  expect list.notify(2, [Edit { at: 5, deleted: 1 }]) == :held
+  expect list.notify(2, right) == :ignored
+  expect list.notify(1, []) fails BadNotice { revision: 2 }
+  expect list.notify(2, right) == :applied and list.length() == 1
+}
+
+test "another reply to the same request replaces the one that's held" {
+  var list = Letters.new(0, 2, small)
+  id = list.ask(0, 2)
+  expect list.receive(id, page("xy", 2)) == :held
+  expect list.receive(id, page("ab", 1)) == :held
+  list.notify(1, [])
+  expect list.picture(2) == "ab" and list.awaited_revision() is none
+}
+
+test "failures say what was wrong, and a span prints as a range" {
+  expect "{BadReply.wrong_length}" == "the reply contradicts the list's length"
+  expect "{BadReply.too_old}"
+    == "the reply lags by more than max_reply_lag, or is from before new or reset"
+  expect "{BadNotice { revision: 8 }}" == "the edits of revision 8 don't fit the list's length"
+  expect "{Span(3, 7)}" == "3..7"
+}
+
 test "a reset forgets everything, and an earlier reply can't answer a new request" {
   var list = Letters.new(0, 4, small)
   stale = list.ask(0, 2)
