@@ -1,6 +1,7 @@
 // The edits of recent revisions, which late replies are shifted through.
 
 import ./edits { Edit }
+import ./spans { max_length }
 
 // There's one notice for each revision after `oldest`, up to and including `revision`.
 pub type History {
@@ -41,6 +42,8 @@ pub fn History.since(self, revision: Size) -> List<Edit> {
 
 // Adds the next revision.
 pub fn History.record(edit self, changes: [Edit]) {
+  require @revision < max_length
+
   claim @revision == old @revision + 1 and @oldest == old @oldest
   claim every r in @oldest..@revision { @edits_since(r) == (old self).edits_since(r) + changes }
 
