@@ -76,27 +76,65 @@ Positions, lengths and revisions are `Size`s, from 0 to 2^56. Check a number fro
 `Size.of` first.
 
 ## What's proved
-The proofs are checked for the item types that this package's own code uses.
-- No position is requested while it's loaded, pending, failed or known to be past the end, or twice
-  in one call. All that's in view and missing is requested, in requests of at most a page, and is
-  then pending.
-- Short of the known end, `get` returns the item that's stored at a position, and says "missing"
-  just where `view` could request it.
-- The step that applies a notice moves each loaded, pending and failed position with its item.
-  Deleted ones are gone, and inserted ones have no item and aren't pending or failed.
-- When a reply is applied, its items are shifted through the edits recorded since its revision.
-  Deleted ones are stored nowhere, and no other position gains or changes an item.
-- When a reply that isn't early is received, or a failure is reported, the positions that its
-  request has moved to stop being pending, and no others do.
-- After every call, the list is within its budget or holds only what's in the last view that wasn't
-  empty. The step that drops items acts only over budget, takes nothing in that view, and takes
-  nothing that's nearer to it than something that it keeps.
+These hold for every state that a list can be in, and for whatever a server sends.
 
-The rest is only tested, by examples and against a model that tracks items and not positions, over
-a network that delays, reorders and repeats messages. That includes joining across holes, keeping
-track of the open requests, when each notice and early reply is applied, which of them are refused,
-marking failures, learning the length, and dropping no more than is needed. Some indexes and sums
-are checked at run time.
+**Requests**
+- No position is requested while it's loaded, pending, failed or known to be past the end, or twice
+  in one call. All that's in view and missing is requested, in requests of at most a page.
+- A request starts and ends in view, and leaves it only to cross a hole of at most `max_hole`. It
+  does cross such a hole, if that's all missing and the page has room.
+- A position is pending just while an open request is for it, wherever edits have moved it, and no
+  two requests are for the same one. `view` opens each request that it returns, under a new id.
+- A request ends only by its own reply or failure, or by `reset`. Its positions then stop being
+  pending, and no others do. If it failed, those without an item are marked failed.
+- `get` returns the item that's stored at a position, or else says rightly why there's none. No item
+  is hidden past the end.
+
+**Replies**
+- A reply is ignored just if its request has ended, and held just if it's early. Otherwise it's
+  applied, unless it's too old or contradicts the length, and then it stores nothing.
+- A reply within `max_reply_lag` of its request is never too old, unless it's from before the
+  revision given to `new` or the last `reset`, and then it always is. A reply that's true of the
+  real list is never refused for its length, so long as what the list was told before is true too.
+- A reply's items are shifted through the edits made since its revision. Deleted ones are stored
+  nowhere, and no other position gains or changes an item.
+
+**Notices**
+- A notice is ignored just if it's a repeat, and held just if it's early. A bad one changes nothing.
+  Edits that fit the real list are never refused, so long as what the list was told before is true,
+  and once the length is known, those that don't fit it always are.
+- `notify` applies its notice and then the held ones, in order, as far as one that's absent or bad.
+  Each loaded, pending and failed position moves with its item, and a known length follows too.
+  Deleted positions are gone, and inserted ones have no item and aren't pending or failed.
+- It then ends just the requests whose held replies it has reached. Each of those replies is shifted
+  and stored, or fails its request if it contradicts the length.
+
+**The budget**
+- After every call, the list is within its budget or holds only what's in the last view that wasn't
+  empty. Nothing in that view is dropped, and `view` changes no item.
+- `view`, `receive` and `notify` drop items only when over budget, and farthest first. An item goes
+  only if it wouldn't fit along with all those that are at least as near the view.
+
+**Crashes and hangs**
+- No index, sum or lookup in the package can panic. The one panic left is for running out of ids,
+  after 2^63 requests. `view`, `receive`, `report_failure` and `notify` always finish.
+
+### Where the proofs stop
+- They're checked for the item types that this package's own code uses, and assume the claims of
+  Stet's libraries, and that memory doesn't run out.
+- Each is about one call. That a long run of calls shows the server's own item at each position is
+  only tested. The list takes the server's word for its items, edits and revisions.
+- If one notice releases two held replies that contradict each other, they don't say which wins.
+- They don't say how far beyond `max_reply_lag` a reply is still accepted, or that old edits are
+  ever forgotten. Both are only tested. Speed is only measured.
+- Your own arguments are checked at run time, unless your program proves them: a number that isn't a
+  `Size`, a `page_size` of 0 or a `Span` that ends before it starts will panic.
+
+### What's tested
+Besides examples, tests/model.tests compares every call's outcome and every position with a model
+that tracks items and not positions. Its network delays, reorders and repeats messages, and its runs
+include resets, replies on both sides of `max_reply_lag`, bad replies and bad notices.
+tests/extremes.tests tries numbers near 0 and near 2^56.
 
 ## Speed
 Costs depend on what's loaded and how scattered it is, and not on the list's length. With a million
