@@ -53,7 +53,14 @@ pub fn plan(view: SpanSet, missing: SpanSet, page_size: PageSize, max_hole: Size
       }
     }
 
+    spec first = pages.size
+    prove view.covers(start) and start <= span.start < start + page_size
     add_pages(edit pages, Span(start, span.end), page_size)
+
+    // The first page reaches over the hole, so no page starts or ends in it.
+    prove every page in pages[first..] {
+      (page.start == start or span.has(page.start)) and span.has(page.end - 1)
+    }
   }
 
   pages
@@ -61,8 +68,8 @@ pub fn plan(view: SpanSet, missing: SpanSet, page_size: PageSize, max_hole: Size
 
 // Whether a position is in view, or in a hole of at most `max_hole` between two that are.
 pub spec fn is_in_or_between(view: SpanSet, max_hole: Int, position: Int) -> Bool {
-  view.covers(position) or any left: Int, right: Int {
-    view.covers(left) and view.covers(right) and left < position < right <= left + max_hole + 1
+  view.covers(position) or any left in position - max_hole..position {
+    view.covers(left) and any right in position + 1..=left + max_hole + 1 { view.covers(right) }
   }
 }
 
@@ -95,6 +102,11 @@ fn add_pages(edit pages: List<Span>, span: Span, page_size: PageSize) {
   claim pages.size >= first and pages[..first] == old pages
   claim every at in first..pages.size {
     pages[at].start == if at == first { span.start } else { pages[at - 1].start + page_size }
+  }
+
+  claim every page in pages[first..] {
+    (page.start == span.start or page.start >= span.start + page_size)
+      and (page.end == span.end or page.end >= span.start + page_size)
   }
 
   var start = span.start
