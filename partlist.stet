@@ -315,6 +315,9 @@ pub fn PartList.view(edit self, ranges: [Span]) -> List<Request> {
   }
 
   prove every span in in_view.spans { any_covers(ranges, span.start) }
+
+  // A page starts in view, so there's a view to measure its items from.
+  prove if pages.size > 0 { in_view.covers(pages[0].start) and in_view.spans.size > 0 }
   if not in_view.is_empty() { @focus = in_view }
   requests = @open_requests(pages)
   @trim()
