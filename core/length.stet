@@ -79,7 +79,6 @@ pub fn Length.after_all(self, changes: [Edit]) -> Length? {
   for at, change in changes {
     invariant @through(changes[..at]) == length
 
-    proof stays_refused(self, changes, at + 1)
     length = try length.after(change)
   }
 

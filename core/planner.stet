@@ -34,6 +34,7 @@ pub fn plan(view: SpanSet, missing: SpanSet, page_size: PageSize, max_hole: Size
       if any_covers(wanted.spans[..at], p) { any_covers(pages, p) }
     }
 
+    // The pages so far leave the view only to cross a small hole, and cross each one that they can.
     invariant every page in pages { view.covers(page.start) and view.covers(page.end - 1) }
     invariant every p: Int {
       if any_covers(pages, p) { is_in_or_between(view, max_hole, p) }
@@ -46,6 +47,7 @@ pub fn plan(view: SpanSet, missing: SpanSet, page_size: PageSize, max_hole: Size
     if pages.last() is some(last) and span.start - last.start < page_size {
       hole = Span(last.end, span.start)
       if hole.size() <= max_hole and missing.has_all(hole) {
+        // The hole lies between two positions that are in view.
         prove view.covers(last.end - 1) and view.covers(span.start)
         prove every p in last.start..span.end { is_in_or_between(view, max_hole, p) }
         start = last.start
@@ -54,7 +56,6 @@ pub fn plan(view: SpanSet, missing: SpanSet, page_size: PageSize, max_hole: Size
     }
 
     spec first = pages.size
-    prove view.covers(start) and start <= span.start < start + page_size
     add_pages(edit pages, Span(start, span.end), page_size)
 
     // The first page reaches over the hole, so no page starts or ends in it.

@@ -80,6 +80,7 @@ proof fn sizes_add_up(spans: [Span], end: Int) {
   if end > 0 {
     sizes_add_up(spans, end - 1)
     if spans.find_where(span => span.start < end <= span.end) is some(at) {
+      // The position before `end` adds one to the span that it's in, and nothing to the others.
       sum_differs_at(
         spans,
         at,
@@ -103,7 +104,6 @@ pub fn SpanSet.has_all(self, span: Span) -> Bool {
 
   // Spans don't touch, so the position after one isn't covered.
   prove every found in @spans { not @covers(found.end) }
-  prove @covers(span.start) == @has(span.start)
   @spans.get(@count_ending_by(span.start)) is some(found)
     and found.start <= span.start
     and span.end <= found.end

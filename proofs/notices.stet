@@ -13,9 +13,6 @@ proof fn followed_twice<T: Owned>(
 
   claim c.has_followed(a, earlier + later)
 
-  unfold b.has_followed(a, earlier)
-  unfold c.has_followed(b, later)
-  unfold c.has_followed(a, earlier + later)
   length.through_join(a.bounds, earlier, later)
   prove every p: Int {
     origin(earlier + later, p)

@@ -27,8 +27,6 @@ proof fn settled_one_more<T: Owned>(
 
   claim after.has_settled(first, after.loaded)
 
-  unfold before.has_settled(first, before.loaded)
-  unfold after.has_settled(first, after.loaded)
   prove first.open.get(request.id) == request
     and identical(first.held_replies.get(request.id), some(reply))
   prove after.accepts(request, reply) == before.accepts(request, reply)
@@ -36,7 +34,6 @@ proof fn settled_one_more<T: Owned>(
     if after.bounds.allows(n) { before.bounds.allows(n) }
   }
 
-  prove after.bounds.allows(after.bounds.at_least)
   prove every id: Int {
     after.has_accepted(first, id)
       == if id == request.id {

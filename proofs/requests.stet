@@ -47,10 +47,5 @@ proof fn first_is_earliest(open: SortedMap<Int, Request>, next_id: Int) {
 
   claim if open.first() is some(first) { open.get(first.key) == first.value }
 
-  if open.first() is some(first) {
-    prove open.get(first.key) == first.value
-    prove every id: Int {
-      if open.get(id) is not none { first.key <= id }
-    }
-  }
+  if open.first() is some(first) { prove open.get(first.key) == first.value }
 }
