@@ -16,7 +16,7 @@ import ./core/budget { fits, is_trimmed, to_keep }
 import ./core/edits { origin, shifted_through }
 import ./core/history { History }
 import ./core/length { Length, items_stay_inside, length_after, true_length_is_kept }
-import ./core/planner { are_joined, are_pages, is_in_or_between, plan }
+import ./core/planner { are_pages, is_in_or_between, plan }
 import ./core/spans { SpanSet, any_covers, max_length }
 import ./core/stretches { Stretches }
 
@@ -272,14 +272,8 @@ pub fn PartList.view(edit self, ranges: [Span]) -> List<Request> {
   }
 
   // Requests are joined across a small hole wherever a page has room.
-  claim any missing: SpanSet {
-    (every p: Int { missing.covers(p) == (old self).is_missing(p) })
-      and are_joined(
-        result.map(request => request.span),
-        missing,
-        @options.page_size,
-        @options.max_hole,
-      )
+  claim every at in 1..result.size {
+    not (old self).could_join(result[at - 1].span, result[at].span)
   }
 
   claim @has_opened(old self, result)
@@ -310,6 +304,11 @@ pub fn PartList.view(edit self, ranges: [Span]) -> List<Request> {
 
   pages = plan(in_view, missing, @options.page_size, @options.max_hole)
 
+  // The planner joins across the set `missing`, which has just the positions that are missing.
+  prove every p: Int { missing.covers(p) == @is_missing(p) }
+
+  // So it leaves no two pages that could be joined.
+  prove every at in 1..pages.size { not @could_join(pages[at - 1], pages[at]) }
   prove every range in ranges {
     if range.start < range.end { in_view.covers(range.start) }
   }

@@ -73,6 +73,13 @@ pub spec fn asks_for(requests: [Request], position: Int) -> Bool {
   any request in requests { request.span.has(position) }
 }
 
+// Whether a page could reach from one span to the next, across a small hole that's all missing.
+pub spec fn PartList.could_join(self, first: Span, next: Span) -> Bool {
+  next.start - first.start < @options.page_size
+    and next.start - first.end <= @options.max_hole
+    and every p in first.end..next.start { @is_missing(p) }
+}
+
 // Whether these requests are now open, under ids that had never been used, and no other has
 // changed.
 pub spec fn PartList.has_opened(self, before: PartList<T>, requests: [Request]) -> Bool {
