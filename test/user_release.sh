@@ -1,6 +1,7 @@
 #!/bin/sh
 # Adds the package to a new program as README.md says, and releases and runs that program. A user's
-# release proves things that the package's own doesn't, so only this shows that they can ship.
+# release proves parts of the package again, for their item types and the calls that they make, so
+# only this shows that they can ship.
 set -eu
 
 package=$PWD
@@ -14,3 +15,27 @@ stet add "$package" local/partlist
 sed -n '/^```stet$/,/^```$/p' "$package/README.md" | grep -v '^```' > src/main.stet
 stet release
 test "$(out/main)" = "$(printf 'ant\ncat\n(end)')"
+
+# This makes every call, with items that can't be copied or compared and that hold their own type.
+cat > src/main.stet <<'STET'
+import local/partlist { Edit, Options, PartList, Reply, Span }
+
+unique type Post { title: Text, score: F64, replies: List<Post> = [] }
+
+fn main() {
+  var list = PartList<Post>.new(0, 9, Options { page_size: 2 })
+  list.reset(7)
+  [first, second] = list.view([Span(0, 4)]) else panic("expected two requests")
+  list.notify(8, [Edit { at: 0, inserted: 1 }])
+  list.report_failure(second.id)
+  list.retry()
+  items: List<Post> = [Post { title: "hello", score: 1.5 }]
+  list.receive(first.id, Reply { revision: 7, items, is_last: true })
+
+  :item(post) = list.get(1) else panic("expected an item")
+  Console.print("{post.title}, {list.loaded_count()} of {list.length() else 0}")
+  Console.print("{list.min_length()} {list.revision()} {list.awaited_revision() is none}")
+}
+STET
+stet release
+test "$(out/main)" = "$(printf 'hello, 1 of 2\n2 8 true')"
