@@ -134,7 +134,8 @@ These hold for every state that a list can be in, and for whatever a server send
 Besides examples, tests/model.tests compares every call's outcome and every position with a model
 that tracks items and not positions. Its network delays, reorders and repeats messages, and its runs
 include resets, replies on both sides of `max_reply_lag`, bad replies and bad notices.
-tests/extremes.tests tries numbers near 0 and near 2^56.
+tests/extremes.tests tries numbers near 0 and near 2^56. test/user_release.sh adds the package to a
+new program, and releases and runs the example above and one that makes every call.
 
 ## Speed
 Costs depend on what's loaded and how scattered it is, and not on the list's length. With a million

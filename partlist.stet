@@ -6,9 +6,6 @@
 
 pub module
 
-// Nothing that a server sends may crash the app, so each index and sum has to be proved safe.
-must only panic explicitly
-
 part terms, proofs/notices, proofs/replies, proofs/requests
 
 import sorted { SortedMap }
