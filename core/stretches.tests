@@ -38,3 +38,21 @@ test "items that come one at a time share chunks, in either direction" {
   expect loaded.chunks.size == 5
   for position in 0..1024 { expect loaded.get(position) == position }
 }
+
+// Loads the numbers up to `pages * 100`, a hundred at a time.
+fn paged_numbers(pages: Size) -> Stretches<Int> {
+  var loaded = Stretches<Int>.new()
+  for page in 0..pages {
+    loaded.put_all(Stretches.of(page * 100, List.filled_by(100, n => page * 100 + n)))
+  }
+
+  loaded
+}
+
+test "deleting every other item doesn't leave a chunk for each" {
+  var loaded = paged_numbers(40)
+  for n in reverse 0..2000 { loaded.apply(Edit { at: 2 * n, deleted: 1 }) }
+
+  for position in 0..2000 { expect loaded.get(position) == 2 * position + 1 }
+  expect loaded.chunks.size <= 16
+}
