@@ -18,12 +18,21 @@ fn Chunk.end(self) -> Int { @start + @items.size }
 pub type Stretches<T: Owned> { chunks: List<Chunk<T>>, pub readonly positions: SpanSet }
   claim are_in_order(@chunks)
   claim every p: Int { @positions.covers(p) == (item_in(@chunks, p) is not none) }
+  // An edit visits each later chunk, so their number mustn't grow with the edits that came before.
+  claim every at: Int { not can_join(@chunks, at) }
 
 spec fn are_in_order<T: Owned>(chunks: [Chunk<T>]) -> Bool {
   (every chunk in chunks { chunk.start < chunk.end() <= max_length })
     and every j in 0..chunks.size {
       every i in 0..j { chunks[i].end() <= chunks[j].start }
     }
+}
+
+// Whether the chunk at `at` touches the next, and the two would fit in one.
+spec fn can_join<T: Owned>(chunks: [Chunk<T>], at: Int) -> Bool {
+  0 <= at < chunks.size - 1
+    and chunks[at].end() == chunks[at + 1].start
+    and chunks[at].items.size + chunks[at + 1].items.size <= joined_chunk_size
 }
 
 spec fn item_in<T: Owned>(chunks: [Chunk<T>], position: Int) -> T? {
