@@ -52,6 +52,12 @@ fn main() {
   })
 
   list.reset(0, length)
+  show(edit list, 0, 1_000_000)
+  timed("edit, while half of the items are deleted", 500_000, n => {
+    list.notify(list.revision() + 1, [Edit { at: rng.below(1_000_000 - n), deleted: 1 }])
+  })
+
+  list.reset(0, length)
   late = list.view([Span(0, 100)])
   for revision in 1..=100_000 {
     list.notify(revision, [Edit { at: rng.below(99), inserted: 1 }])

@@ -19,7 +19,7 @@ pub type Stretches<T: Owned> { chunks: List<Chunk<T>>, pub readonly positions: S
   claim are_in_order(@chunks)
   claim every p: Int { @positions.covers(p) == (item_in(@chunks, p) is not none) }
   // An edit visits each later chunk, so their number mustn't grow with the edits that came before.
-  claim every at: Int { not can_join(@chunks, at) }
+  claim are_joined(@chunks)
 
 spec fn are_in_order<T: Owned>(chunks: [Chunk<T>]) -> Bool {
   (every chunk in chunks { chunk.start < chunk.end() <= max_length })
@@ -33,6 +33,17 @@ spec fn can_join<T: Owned>(chunks: [Chunk<T>], at: Int) -> Bool {
   0 <= at < chunks.size - 1
     and chunks[at].end() == chunks[at + 1].start
     and chunks[at].items.size + chunks[at + 1].items.size <= joined_chunk_size
+}
+
+spec fn are_joined<T: Owned>(chunks: [Chunk<T>]) -> Bool {
+  every at: Int { not can_join(chunks, at) }
+}
+
+// The same, except for the chunks from `first` to `last`.
+spec fn are_joined_except<T: Owned>(chunks: [Chunk<T>], first: Int, last: Int) -> Bool {
+  every at: Int {
+    if can_join(chunks, at) { first <= at <= last }
+  }
 }
 
 spec fn item_in<T: Owned>(chunks: [Chunk<T>], position: Int) -> T? {
@@ -80,6 +91,7 @@ pub fn Stretches.put_all(edit self, take other: Stretches<T>) {
 
   Stretches { chunks, positions } = take other
   for at, chunk in take chunks {
+    invariant are_joined(@chunks)
     invariant every p: Int {
       identical(item_in(@chunks, p), item_in((old other).chunks[..at], p) else (old self).item(p))
     }
@@ -103,6 +115,7 @@ pub fn Stretches.retain(edit self, take kept: SpanSet) {
 
   dropped = @positions.without(kept)
   for at, span in dropped.spans {
+    invariant are_joined(@chunks)
     invariant every p: Int {
       identical(
         item_in(@chunks, p),
@@ -110,7 +123,8 @@ pub fn Stretches.retain(edit self, take kept: SpanSet) {
       )
     }
 
-    _ = clear(edit @chunks, span)
+    gap = clear(edit @chunks, span)
+    join_around(edit @chunks, gap)
   }
 
   @positions = kept
@@ -129,6 +143,14 @@ pub fn Stretches.apply(edit self, change: Edit) {
 
   first_moved = clear(edit @chunks, Span(change.at, change.at + change.deleted))
   move_from(edit @chunks, first_moved, change.inserted - change.deleted)
+  prove every p: Int {
+    identical(
+      item_in(@chunks, p),
+      if change.source(p) is some(q) { (old self).item(q) } else { none },
+    )
+  }
+
+  join_around(edit @chunks, first_moved)
   @positions = shifted(@positions, change)
 }
 
@@ -193,6 +215,7 @@ fn clear<T: Owned>(edit chunks: List<Chunk<T>>, span: Span) -> Int {
   proved require are_in_order(chunks)
 
   claim are_in_order(chunks) and is_gap_at(chunks, result, span)
+  claim if are_joined(old chunks) { are_joined_except(chunks, result - 2, result) }
   claim every p: Int {
     identical(item_in(chunks, p), if span.has(p) { none } else { item_in(old chunks, p) })
   }
@@ -219,6 +242,7 @@ fn put<T: Owned>(edit chunks: List<Chunk<T>>, take chunk: Chunk<T>) {
   proved require are_in_order(chunks), chunk.start < chunk.end() <= max_length
 
   claim are_in_order(chunks)
+  claim if are_joined(old chunks) { are_joined(chunks) }
   claim every p in 0..max_length {
     identical(
       item_in(chunks, p),
@@ -228,8 +252,22 @@ fn put<T: Owned>(edit chunks: List<Chunk<T>>, take chunk: Chunk<T>) {
 
   at = clear(edit chunks, Span(chunk.start, chunk.end()))
   chunks.insert(at, chunk)
+  join_if_small(edit chunks, at + 1)
+  join_around(edit chunks, at)
+}
+
+// Joins what can be joined after a cut just before the chunk at `at`. The chunks on each side of
+// the cut may have shrunk, so each may now fit with either of its neighbors.
+fn join_around<T: Owned>(edit chunks: List<Chunk<T>>, at: Size) {
+  proved require are_in_order(chunks)
+
+  claim are_in_order(chunks)
+  claim if are_joined_except(old chunks, at - 2, at) { are_joined(chunks) }
+  claim every p: Int { identical(item_in(chunks, p), item_in(old chunks, p)) }
+
   join_if_small(edit chunks, at)
   join_if_small(edit chunks, at - 1)
+  join_if_small(edit chunks, at - 2)
 }
 
 // Joins the chunk at `at` with the next, if both exist and they touch.
@@ -237,6 +275,10 @@ fn join_if_small<T: Owned>(edit chunks: List<Chunk<T>>, at: Int) {
   proved require are_in_order(chunks)
 
   claim are_in_order(chunks)
+  claim every first: Int {
+    if are_joined_except(old chunks, first, at) { are_joined_except(chunks, first, at - 1) }
+  }
+
   claim every p: Int { identical(item_in(chunks, p), item_in(old chunks, p)) }
 
   if at < 0 or at >= chunks.size - 1 or chunks[at].end() != chunks[at + 1].start { return }
