@@ -56,3 +56,13 @@ test "deleting every other item doesn't leave a chunk for each" {
   for position in 0..2000 { expect loaded.get(position) == 2 * position + 1 }
   expect loaded.chunks.size <= 16
 }
+
+test "a long reply is stored in chunks that are cheap to split" {
+  count = each(256, 257, 512, 10_000)
+  var loaded = Stretches<Int>.new()
+  loaded.put_all(Stretches.of(7, List.filled_by(count, n => 7 + n)))
+
+  for position in 7..7 + count { expect loaded.get(position) == position }
+  expect loaded.positions.spans == [Span(7, 7 + count)]
+  expect loaded.chunks.map(chunk => chunk.items.size).max() == 256
+}
