@@ -20,12 +20,18 @@ pub type Stretches<T: Owned> { chunks: List<Chunk<T>>, pub readonly positions: S
   claim every p: Int { @positions.covers(p) == (item_in(@chunks, p) is not none) }
   // An edit visits each later chunk, so their number mustn't grow with the edits that came before.
   claim are_joined(@chunks)
+  // Splitting a chunk copies its items, so none may be long.
+  claim are_small(@chunks)
 
 spec fn are_in_order<T: Owned>(chunks: [Chunk<T>]) -> Bool {
   (every chunk in chunks { chunk.start < chunk.end() <= max_length })
     and every j in 0..chunks.size {
       every i in 0..j { chunks[i].end() <= chunks[j].start }
     }
+}
+
+spec fn are_small<T: Owned>(chunks: [Chunk<T>]) -> Bool {
+  every chunk in chunks { chunk.items.size <= joined_chunk_size }
 }
 
 // Whether the chunk at `at` touches the next, and the two would fit in one.
