@@ -4,9 +4,8 @@ import ./edits { Edit, origin, shifted }
 import ./length { Length, stays_refused }
 import ./spans { Span, SpanSet, any_covers, max_length }
 
-// Neighboring chunks are joined up to this many items. Scrolling a row at a time then doesn't leave
-// a chunk for each row, and splitting a chunk stays cheap however long its stretch is.
-const joined_chunk_size = 256
+// A long reply is cut into chunks of this many items, and neighbors are joined up to it.
+const max_chunk_size = 256
 
 // Items at consecutive positions. A stretch is one chunk, or several that touch.
 type Chunk<T: Owned> { start: Size, items: List<T> }
@@ -31,14 +30,14 @@ spec fn are_in_order<T: Owned>(chunks: [Chunk<T>]) -> Bool {
 }
 
 spec fn are_small<T: Owned>(chunks: [Chunk<T>]) -> Bool {
-  every chunk in chunks { chunk.items.size <= joined_chunk_size }
+  every chunk in chunks { chunk.items.size <= max_chunk_size }
 }
 
 // Whether the chunk at `at` touches the next, and the two would fit in one.
 spec fn can_join<T: Owned>(chunks: [Chunk<T>], at: Int) -> Bool {
   0 <= at < chunks.size - 1
     and chunks[at].end() == chunks[at + 1].start
-    and chunks[at].items.size + chunks[at + 1].items.size <= joined_chunk_size
+    and chunks[at].items.size + chunks[at + 1].items.size <= max_chunk_size
 }
 
 spec fn are_joined<T: Owned>(chunks: [Chunk<T>]) -> Bool {
@@ -77,9 +76,23 @@ pub fn Stretches.of(start: Size, take items: List<T>) -> Stretches<T> {
 
   claim every p in 0..max_length { identical(result.item(p), (old items).get(p - start)) }
 
-  if items.is_empty() { return Stretches.new() }
   positions = SpanSet.of([Span(start, start + items.size)])
-  Stretches { chunks: [Chunk { start, items }], positions }
+  var chunks = List<Chunk<T>>()
+  for at, item in take items {
+    invariant are_in_order(chunks) and are_joined(chunks) and are_small(chunks)
+    invariant if chunks.last() is some(last) { last.end() == start + at } else { at == 0 }
+    invariant every p: Int {
+      identical(item_in(chunks, p), (old items)[..at].get(p - start))
+    }
+
+    if edit chunks.last() is some(last) and last.items.size < max_chunk_size {
+      last.items.push(item)
+    } else {
+      chunks.push(Chunk { start: start + at, items: [item] })
+    }
+  }
+
+  Stretches { chunks, positions }
 }
 
 pub fn Stretches.get(self, position: Int) -> read T? {
@@ -97,7 +110,7 @@ pub fn Stretches.put_all(edit self, take other: Stretches<T>) {
 
   Stretches { chunks, positions } = take other
   for at, chunk in take chunks {
-    invariant are_joined(@chunks)
+    invariant are_joined(@chunks) and are_small(@chunks)
     invariant every p: Int {
       identical(item_in(@chunks, p), item_in((old other).chunks[..at], p) else (old self).item(p))
     }
@@ -121,7 +134,7 @@ pub fn Stretches.retain(edit self, take kept: SpanSet) {
 
   dropped = @positions.without(kept)
   for at, span in dropped.spans {
-    invariant are_joined(@chunks)
+    invariant are_joined(@chunks) and are_small(@chunks)
     invariant every p: Int {
       identical(
         item_in(@chunks, p),
@@ -211,7 +224,7 @@ fn split<T: Owned>(edit chunks: List<Chunk<T>>, position: Size) -> Int {
   if at == chunks.size or position <= chunks[at].start { return at }
 
   items = chunks[at].items.split_off(position - chunks[at].start)
-  chunks[at].items.shrink_to_fit()  // Or each piece of a long page could keep room for all of it.
+  chunks[at].items.shrink_to_fit()  // Or each piece could keep room for the whole chunk.
   chunks.insert(at + 1, Chunk { start: position, items })
   at + 1
 }
@@ -222,6 +235,7 @@ fn clear<T: Owned>(edit chunks: List<Chunk<T>>, span: Span) -> Int {
 
   claim are_in_order(chunks) and is_gap_at(chunks, result, span)
   claim if are_joined(old chunks) { are_joined_except(chunks, result - 2, result) }
+  claim if are_small(old chunks) { are_small(chunks) }
   claim every p: Int {
     identical(item_in(chunks, p), if span.has(p) { none } else { item_in(old chunks, p) })
   }
@@ -249,6 +263,7 @@ fn put<T: Owned>(edit chunks: List<Chunk<T>>, take chunk: Chunk<T>) {
 
   claim are_in_order(chunks)
   claim if are_joined(old chunks) { are_joined(chunks) }
+  claim if are_small(old chunks) and (old chunk).items.size <= max_chunk_size { are_small(chunks) }
   claim every p in 0..max_length {
     identical(
       item_in(chunks, p),
@@ -269,6 +284,7 @@ fn join_around<T: Owned>(edit chunks: List<Chunk<T>>, at: Size) {
 
   claim are_in_order(chunks)
   claim if are_joined_except(old chunks, at - 2, at) { are_joined(chunks) }
+  claim if are_small(old chunks) { are_small(chunks) }
   claim every p: Int { identical(item_in(chunks, p), item_in(old chunks, p)) }
 
   join_if_small(edit chunks, at)
@@ -281,6 +297,7 @@ fn join_if_small<T: Owned>(edit chunks: List<Chunk<T>>, at: Int) {
   proved require are_in_order(chunks)
 
   claim are_in_order(chunks)
+  claim if are_small(old chunks) { are_small(chunks) }
   claim every first: Int {
     if are_joined_except(old chunks, first, at) { are_joined_except(chunks, first, at - 1) }
   }
@@ -288,7 +305,7 @@ fn join_if_small<T: Owned>(edit chunks: List<Chunk<T>>, at: Int) {
   claim every p: Int { identical(item_in(chunks, p), item_in(old chunks, p)) }
 
   if at < 0 or at >= chunks.size - 1 or chunks[at].end() != chunks[at + 1].start { return }
-  if chunks[at].items.size + chunks[at + 1].items.size > joined_chunk_size { return }
+  if chunks[at].items.size + chunks[at + 1].items.size > max_chunk_size { return }
   next = chunks.remove(at + 1)
   chunks[at].items.append(take next.items)
 }
