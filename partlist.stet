@@ -142,6 +142,7 @@ pub type PartList<T: Owned> {
   // What each call leaves alone.
   claim every method { @options == old @options }
   claim every method except [view, reset] { @focus == old @focus }
+  claim every method except [reset] { @first_revision == old @first_revision }
   claim every pub method except [notify, reset] {
     identical(@history, old @history) and identical(@held_notices, old @held_notices)
   }
