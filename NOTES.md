@@ -18,7 +18,8 @@
 4. A late reply is shifted through the edits made since its revision, and never fills a deleted
    position.
 5. When over budget, what's farthest from view is dropped first, and nothing in view is dropped.
-6. No position stays pending once its request has been answered or has failed.
+6. No position stays pending once its request's reply has been applied or the request has failed. A
+   reply that's held hasn't been applied.
 
 ## Other rules that a user would notice
 - Positions that are equally far from view are dropped together, so the list may end up a few items

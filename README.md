@@ -45,7 +45,7 @@ demo/main.stet is a longer example, with a pretend server.
 | `PartList<T>.new(revision, known_length, options)` | Makes a list with nothing loaded. The last two can be left out. |
 | `view(ranges)` | Says what's in view, and returns the requests to send. Each has an `id`, a `span` and a `revision`. |
 | `get(position)` | Returns `:item(x)`, `:pending`, `:failed`, `:missing` or `:past_end`. |
-| `receive(id, reply)` | Ends a request with its reply. It fails with `BadReply` if the reply is too old or contradicts the length, and the request has then failed. |
+| `receive(id, reply)` | Ends a request with its reply, unless that came early and is `:held`. It fails with `BadReply` if the reply is too old or contradicts the length, and the request has then failed. |
 | `report_failure(id)` | Ends a request that failed or timed out. |
 | `retry()` | Lets `view` request the failed positions again. |
 | `notify(revision, edits)` | Passes in the edits that made a revision. It fails with `BadNotice` if one is past the end. |
@@ -62,7 +62,9 @@ demo/main.stet is a longer example, with a pretend server.
 
 ## What your app has to do
 - **End every request,** with `receive` or, after a timeout, `report_failure`. Until then its
-  positions are pending, and all the edits since it was made are kept.
+  positions are pending, and all the edits since it was made are kept. If `receive` returns `:held`,
+  the request is still open, so keep its timeout running. `report_failure` does nothing to a request
+  that has ended meanwhile.
 - **Pass in a notice for each revision.** Revisions go up by one. A notice has any number of edits,
   and an item that changed in place is one deleted and one inserted. A notice or a reply that comes
   early is held. If `awaited_revision()` stays the same for long, fetch that notice or `reset`.

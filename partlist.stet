@@ -374,6 +374,9 @@ fn PartList.open_requests(edit self, pages: [Span]) -> List<Request> {
 // Ends a request with its reply, whose items are shifted through the edits made since its revision.
 // Positions that it leaves unfilled are missing again, or fail if it's older than its request. A
 // reply that can't be used stores nothing, and counts as a failure of its request.
+//
+// A reply that's `:held` leaves its request open until the notices reach its revision, which they
+// may never do. So keep that request's timeout running.
 pub fn PartList.receive(edit self, id: Int, take reply: Reply<T>) -> ignorable Outcome
     fails BadReply {
   claim terminates

@@ -239,6 +239,21 @@ test "a held reply is forgotten if its request times out" {
   expect list.picture(2) == "!!"
 }
 
+test "a reply that's far ahead leaves its request open on a busy list, until it times out" {
+  var list = Letters.new(0, 2, Options { ..small, max_reply_lag: 0 })
+  id = list.ask(0, 2)
+  expect list.receive(id, page("xy", 1_000_000)) == :held
+  for revision in 1..=100 {
+    list.notify(revision, [])
+    expect list.picture(2) == "??" and list.awaited_revision() == revision + 1
+  }
+
+  list.report_failure(id)
+  expect list.picture(2) == "!!" and list.awaited_revision() is none
+  list.notify(101, [])
+  expect list.history.oldest == 101
+}
+
 test "a bad reply that was held fails its request, and not the notice" {
   var list = Letters.new(0, 2, small)
   list.receive(list.ask(0, 2), page("abc", 1))
