@@ -123,12 +123,15 @@ These hold for every state that a list can be in, and for whatever a server send
 
 ### Where the proofs stop
 - They're checked for the item types that this package's own code uses, and assume the claims of
-  Stet's libraries, and that memory doesn't run out.
+  Stet's libraries, and that memory doesn't run out. Your own release proves a few of them again for
+  each of your item types, which takes about 15 seconds the first time.
 - Each is about one call. That a long run of calls shows the server's own item at each position is
   only tested. The list takes the server's word for its items, edits and revisions.
 - If one notice releases two held replies that contradict each other, they don't say which wins.
 - They don't say how far beyond `max_reply_lag` a reply is still accepted, or that old edits are
-  ever forgotten. Both are only tested. Speed is only measured.
+  ever forgotten. Both are only tested.
+- Speed is only measured. It's proved that items are stored in chunks of at most 256, and that no
+  two that touch would fit in one, whatever replies and edits came before.
 - Your own arguments are checked at run time, unless your program proves them: a number that isn't a
   `Size`, a `page_size` of 0 or a `Span` that ends before it starts will panic.
 
@@ -141,6 +144,10 @@ new program, and releases and runs the example above and one that makes every ca
 
 ## Speed
 Costs depend on what's loaded and how scattered it is, and not on the list's length. With a million
-items loaded from a list of a trillion, bench/main.stet measured 40 ns for a read, 8 µs to scroll
-(a view, its reply and the dropping) and 25 µs for an edit. With those items scattered over 10,000
-stretches, a view took 80 µs, and a jump with its reply took 1 ms.
+items loaded from a list of a trillion, bench/main.stet measured 60 ns for a read, 10 µs to scroll
+(a view, its reply and the dropping) and 15 µs for an edit. With those items scattered over 10,000
+stretches, an edit took 70 µs, a view 180 µs, and a jump with its reply 2 ms.
+
+Each edit in a notice costs that much, and one that inserts among loaded items adds a stretch. So a
+notice that changed every other item in place took under 0.1 s with 10,000 loaded, but 7 s with
+100,000. For a change of that size, send one edit that covers it all, or `reset`.
