@@ -110,7 +110,6 @@ pub fn Stretches.put_all(edit self, take other: Stretches<T>) {
 
   Stretches { chunks, positions } = take other
   for at, chunk in take chunks {
-    invariant are_joined(@chunks) and are_small(@chunks)
     invariant every p: Int {
       identical(item_in(@chunks, p), item_in((old other).chunks[..at], p) else (old self).item(p))
     }
@@ -134,7 +133,6 @@ pub fn Stretches.retain(edit self, take kept: SpanSet) {
 
   dropped = @positions.without(kept)
   for at, span in dropped.spans {
-    invariant are_joined(@chunks) and are_small(@chunks)
     invariant every p: Int {
       identical(
         item_in(@chunks, p),
