@@ -48,7 +48,7 @@ demo/main.stet is a longer example, with a pretend server.
 | `receive(id, reply)` | Ends a request with its reply, unless that came early and is `:held`. It fails with `BadReply` if the reply is too old or contradicts the length, and the request has then failed. |
 | `report_failure(id)` | Ends a request that failed or timed out. |
 | `retry()` | Lets `view` request the failed positions again. |
-| `notify(revision, edits)` | Passes in the edits that made a revision. It fails with `BadNotice` if one is past the end. |
+| `notify(revision, edits)` | Passes in the edits that made a revision. It fails with a `BadNotice`, whose `reason` is `:past_end` if an edit is past the end, or `:conflict` if the list has other edits for that `revision`. |
 | `awaited_revision()` | Returns the revision whose notice is overdue, if any. |
 | `reset(revision, known_length)` | Starts over, as after a lost notice. |
 | `length()`, `min_length()`, `revision()`, `loaded_count()` | Say what's known. |
@@ -58,7 +58,7 @@ demo/main.stet is a longer example, with a pretend server.
 | `page_size` | 100 | The most positions in one request. |
 | `max_hole` | 10 | Two ranges in view share a request if at most this many positions, all missing, lie between them. |
 | `budget` | 10,000 | The most items to keep, unless more than that are in view. |
-| `max_reply_lag` | 1,000 | A reply up to this many revisions older than its request, as from a replica, is never too old, unless it's from before the revision given to `new` or the last `reset`. The edits before that aren't known. |
+| `max_reply_lag` | 1,000 | A reply up to this many revisions older than its request, as from a replica, is never too old, unless it's from before the revision given to `new` or the last `reset`. The edits before that aren't known. It's also how many revisions back a conflicting notice is seen. |
 
 ## What your app has to do
 - **End every request,** with `receive` or, after a timeout, `report_failure`. Until then its
@@ -68,6 +68,11 @@ demo/main.stet is a longer example, with a pretend server.
 - **Pass in a notice for each revision.** Revisions go up by one. A notice has any number of edits,
   and an item that changed in place is one deleted and one inserted. A notice or a reply that comes
   early is held. If `awaited_revision()` stays the same for long, fetch that notice or `reset`.
+- **Call `reset` after a `:conflict`.** Two notices for one revision differ, as when a stale one
+  arrives after the server has started over. The first stays, but the list can't know which is true,
+  so it may be showing wrong items. A conflict is seen while the first notice is held, or is among
+  the last `max_reply_lag` applied since `new` or the last `reset`. A notice for an older revision
+  is ignored, and so is a repeat, which has to list equal edits in the same order.
 - **Give each reply the revision that the server read it at.** Its items start at the request's
   `span.start`, as of that revision. A short reply isn't taken for the end of the list, unless it's
   empty or says so with `is_last` or `length`.

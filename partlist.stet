@@ -30,7 +30,8 @@ pub data Options {
   budget: Size = 10_000,
   // A reply up to this many revisions older than its request, as from a cache or a replica that
   // lags, is never too old, unless it's from before the revision given to `new` or the last
-  // `reset`. The edits made since the request are always kept, however many.
+  // `reset`. The edits made since the request are always kept, however many. It's also how many of
+  // the last notices applied are checked for a conflict.
   max_reply_lag: Size = 1000,
 }
 
@@ -54,7 +55,7 @@ pub data Reply<T: Owned> {
 }
 
 // What became of a reply or a notice. One that has overtaken a notice is held until that comes. A
-// notice that's repeated is ignored, as is a reply whose request has ended.
+// notice that's repeated or too old to compare is ignored, as is a reply whose request has ended.
 pub type Outcome = applied | held | ignored
 
 pub type BadReply = wrong_length | too_old
@@ -68,12 +69,18 @@ BadReply is Shown {
   }
 }
 
-// A notice with an edit that's past the end of the list.
-pub data BadNotice { revision: Size }
+// A notice's edits differ from those that the list already has for its revision, or one of them is
+// past the end of the list.
+pub type NoticeProblem = conflict | past_end
+
+pub data BadNotice { revision: Size, reason: NoticeProblem }
 
 BadNotice is Shown {
   fn text(self) -> Text {
-    "the edits of revision {@revision} don't fit the list's length"
+    match @reason {
+      :conflict => "the edits of revision {@revision} differ from those already passed in for it"
+      :past_end => "the edits of revision {@revision} don't fit the list's length"
+    }
   }
 }
 
@@ -465,20 +472,28 @@ pub fn PartList.retry(edit self) {
 
 // Passes in the edits that made a revision. Each edit's position is as of the edit before it.
 //
-// If this notice or one that it releases is bad, that one is discarded, and the list stays at the
-// revision before it.
+// If this notice or one that it releases is `:past_end`, that one is discarded, and the list stays
+// at the revision before it.
+//
+// It's a `:conflict` if it differs from a notice for its revision that's held, or that's among the
+// last `max_reply_lag` applied. That changes nothing, but either could be the true one, so `reset`.
 pub fn PartList.notify(edit self, revision: Size, changes: [Edit]) -> ignorable Outcome
     fails BadNotice {
-  spec is_repeat = revision <= (old self).revision() or (old self).held_notices.has(revision)
-  spec is_next = not is_repeat and revision == (old self).revision() + 1
+  spec is_new = revision > (old self).revision() and not (old self).held_notices.has(revision)
+  spec is_next = is_new and revision == (old self).revision() + 1
   spec is_applied = is_next and (old self).bounds.through(changes) is not none
 
   claim terminates
-  claim if is_repeat {
-    succeeds and result == :ignored and identical(self, old self)
+  claim if not is_new {
+    identical(self, old self)
+      and if (old self).conflicts_with(revision, changes) {
+        fails BadNotice { revision: bad, reason: :conflict } and bad == revision
+      } else {
+        succeeds and result == :ignored
+      }
   }
 
-  claim if not is_repeat and not is_next {
+  claim if is_new and not is_next {
     succeeds
       and result == :held
       and identical(self, PartList { ..old self, held_notices: @held_notices })
@@ -492,7 +507,9 @@ pub fn PartList.notify(edit self, revision: Size, changes: [Edit]) -> ignorable 
   }
 
   claim if is_next and not is_applied {
-    identical(self, old self) and fails BadNotice { revision: bad } and bad == revision
+    identical(self, old self)
+      and fails BadNotice { revision: bad, reason: :past_end }
+      and bad == revision
   }
 
   // The list follows this notice and the held ones after it, as far as one that's absent or bad.
@@ -510,13 +527,20 @@ pub fn PartList.notify(edit self, revision: Size, changes: [Edit]) -> ignorable 
 
   claim if is_applied {
     if (old self).held_notices.has(@revision() + 1) {
-      fails BadNotice { revision: bad } and bad == @revision() + 1
+      fails BadNotice { revision: bad, reason: :past_end } and bad == @revision() + 1
     } else {
       succeeds and result == :applied
     }
   }
 
-  if revision <= @revision() or @held_notices.has(revision) { return :ignored }
+  if revision <= @revision() or @held_notices.has(revision) {
+    if @held_or_recent(revision) is some(known) and known != changes {
+      fail BadNotice { revision, reason: :conflict }
+    }
+
+    return :ignored
+  }
+
   if revision > @revision() + 1 {
     @held_notices[revision] = copy changes
     return :held
@@ -538,6 +562,15 @@ pub fn PartList.notify(edit self, revision: Size, changes: [Edit]) -> ignorable 
   :applied
 }
 
+// Returns the notice that another for this revision has to match, if there is one.
+fn PartList.held_or_recent(self, revision: Size) -> [Edit]? {
+  if revision > @revision() { return @held_notices.get(revision) }
+
+  // The history goes further back while a request is open, which mustn't change the answer.
+  if revision <= @revision() - @options.max_reply_lag { return none }
+  @history.notice(revision)
+}
+
 // Applies the held notices that are next in turn, and returns the bad one that stopped it, if any.
 fn PartList.advance_through_held(edit self) -> BadNotice? {
   spec held = old @held_notices
@@ -546,6 +579,7 @@ fn PartList.advance_through_held(edit self) -> BadNotice? {
   claim @has_followed(old self, held_edits(held, start, @revision()))
   claim @has_used_up(held, start)
   claim result?.revision == if held.has(@revision() + 1) { @revision() + 1 } else { none }
+  claim if result is some(bad) { bad.reason == :past_end }
 
   while @held_notices.swap_remove(@revision() + 1) is some(changes) {
     invariant @has_followed(old self, held_edits(held, start, @revision()))
@@ -609,11 +643,14 @@ fn PartList.advance(edit self, changes: [Edit]) fails BadNotice {
   claim if succeeds {
     @has_followed(old self, changes) and @revision() == (old self).revision() + 1
   } else {
-    identical(self, old self) and fails BadNotice { revision: bad } and bad == @revision() + 1
+    identical(self, old self)
+      and fails BadNotice { revision: bad, reason: :past_end }
+      and bad == @revision() + 1
   }
 
   spec bounds = @bounds
-  @bounds = @bounds.after_all(changes) else fail BadNotice { revision: @revision() + 1 }
+  @bounds = @bounds.after_all(changes)
+    else fail BadNotice { revision: @revision() + 1, reason: :past_end }
   prove every p: Int {
     if origin(changes, p) is some(q) and q < (old self).bounds.at_least { p < @bounds.at_least }
   } by {

@@ -29,6 +29,8 @@ fn page(text: Str, revision: Size = 0) -> Reply<Char> {
   Reply { revision, items: text.char_list() }
 }
 
+fn splice(at: Size, deleted: Size, inserted: Size) -> Edit { Edit { at, deleted, inserted } }
+
 test "a position goes from missing to pending to loaded" {
   var list = Letters.new(0, 6, small)
   expect list.picture(7) == "......#"
@@ -170,7 +172,7 @@ test "a repeated notice is ignored, and one past the end changes nothing" {
   list.notify(1, [Edit { at: 0, inserted: 1 }])
   expect list.notify(1, [Edit { at: 0, inserted: 1 }]) == :ignored
   too_far = [Edit { at: 1, deleted: 1 }, Edit { at: 2, deleted: 1 }]
-  expect list.notify(2, too_far) fails BadNotice { revision: 2 }
+  expect list.notify(2, too_far) fails BadNotice { revision: 2, reason: :past_end }
   expect list.picture(4) == ".ab#" and list.revision() == 1
 }
 
@@ -266,19 +268,79 @@ test "a bad notice that was held stops the list just before it" {
   list.receive(list.ask(0, 2), page("ab", 1))
   list.notify(3, [Edit { at: 0, inserted: 1 }])
   list.notify(2, [Edit { at: 5, deleted: 1 }])
-  expect list.notify(1, []) fails BadNotice { revision: 2 }
+  expect list.notify(1, []) fails BadNotice { revision: 2, reason: :past_end }
   expect list.picture(3) == "ab#" and list.awaited_revision() == 2
   list.notify(2, [Edit { at: 0, deleted: 1 }])
   expect list.picture(3) == ".b#"
 }
 
-test "a held notice isn't checked until its turn, so a right one is ignored until then" {
+test "a held notice isn't checked until its turn, so a right one conflicts until then" {
   var list = Letters.new(0, 2, small)
   right = [Edit { at: 0, deleted: 1 }]
   expect list.notify(2, [Edit { at: 5, deleted: 1 }]) == :held
-  expect list.notify(2, right) == :ignored
-  expect list.notify(1, []) fails BadNotice { revision: 2 }
+  expect list.notify(2, right) fails BadNotice { revision: 2, reason: :conflict }
+  expect list.notify(1, []) fails BadNotice { revision: 2, reason: :past_end }
   expect list.notify(2, right) == :applied and list.length() == 1
+}
+
+test "a notice that differs from the first for its revision is a conflict, held or applied" {
+  var list = Letters.new(0, 5)
+  list.receive(list.ask(0, 5), page("abcde"))
+  expect list.notify(2, [splice(0, 1, 0)]) == :held
+  expect list.notify(2, [splice(4, 1, 0)]) fails BadNotice { revision: 2, reason: :conflict }
+  expect list.notify(2, [splice(0, 1, 0)]) == :ignored
+
+  expect list.notify(1, [splice(5, 0, 1)]) == :applied
+  expect list.notify(2, [splice(4, 1, 0)]) fails BadNotice { revision: 2, reason: :conflict }
+  expect list.notify(2, [splice(0, 1, 0)]) == :ignored
+  expect list.revision() == 2 and list.picture(6) == "bcde.#"
+}
+
+test "conflicts are seen for max_reply_lag notices since new or reset, whatever is open" {
+  var list = Letters.new(5, 10, Options { max_reply_lag: 2 })
+  if each(true, false) { _ = list.ask(0, 3) }
+  other = [splice(0, 1, 0)]
+  expect list.notify(5, other) == :ignored
+  for revision in 6..=8 { expect list.notify(revision, [splice(9, 1, 1)]) == :applied }
+  expect list.notify(6, other) == :ignored
+  expect list.notify(7, other) fails BadNotice { revision: 7, reason: :conflict }
+
+  same_effect = [splice(9, 1, 0), splice(9, 0, 1)]
+  expect list.notify(8, same_effect) fails BadNotice { revision: 8, reason: :conflict }
+
+  list.reset(8, 10)
+  expect list.notify(8, other) == :ignored
+}
+
+test "a notice that's discarded as past the end no longer conflicts" {
+  var list = Letters.new(0, 5)
+  expect list.notify(2, [splice(50, 1, 0)]) == :held
+  expect list.notify(2, [splice(4, 1, 0)]) fails BadNotice { revision: 2, reason: :conflict }
+  expect list.notify(1, [splice(5, 0, 1)]) fails BadNotice { revision: 2, reason: :past_end }
+  expect list.notify(2, [splice(4, 1, 0)]) == :applied and list.length() == 5
+}
+
+test "notices are the same only if they list equal edits in the same order" {
+  var list = Letters.new(0, 5)
+  revision: Size = each(1, 2)
+  a = splice(0, 1, 1)
+  b = splice(3, 1, 1)
+  list.notify(revision, [a, b])
+
+  others: List<List<Edit>> = [[b, a], [a], [], [a, b, splice(0, 0, 0)], [splice(50, 1, 0)]]
+  for other in others {
+    expect list.notify(revision, other) fails BadNotice { reason: :conflict, .. }
+  }
+
+  expect list.notify(revision, [a, b]) == :ignored
+}
+
+test "with a max_reply_lag of 0, only a held notice is compared, even one with no edits" {
+  var list = Letters.new(0, 5, Options { max_reply_lag: 0 })
+  list.notify(2, [])
+  expect list.notify(2, [splice(0, 1, 0)]) fails BadNotice { revision: 2, reason: :conflict }
+  list.notify(1, [])
+  expect list.notify(2, [splice(0, 1, 0)]) == :ignored
 }
 
 test "another reply to the same request replaces the one that's held" {
@@ -294,7 +356,10 @@ test "failures say what was wrong, and a span prints as a range" {
   expect "{BadReply.wrong_length}" == "the reply contradicts the list's length"
   expect "{BadReply.too_old}"
     == "the reply lags by more than max_reply_lag, or is from before new or reset"
-  expect "{BadNotice { revision: 8 }}" == "the edits of revision 8 don't fit the list's length"
+  expect "{BadNotice { revision: 8, reason: :past_end }}"
+    == "the edits of revision 8 don't fit the list's length"
+  expect "{BadNotice { revision: 8, reason: :conflict }}"
+    == "the edits of revision 8 differ from those already passed in for it"
   expect "{Span(3, 7)}" == "3..7"
 }
 

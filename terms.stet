@@ -190,6 +190,14 @@ spec fn PartList.has_stored(
     }
 }
 
+// Whether the list has other edits for this revision, in a notice that's held or is among the last
+// `max_reply_lag` applied since `new` or `reset`.
+pub spec fn PartList.conflicts_with(self, revision: Int, changes: [Edit]) -> Bool {
+  if @held_notices.get(revision) is some(held) { return held != changes }
+  max(@first_revision, @history.revision - @options.max_reply_lag) < revision <= @history.revision
+    and not (@history.edits_of(revision) is some(applied) and applied == changes)
+}
+
 // Whether each position is now just as the one that it came from was, and inserted ones are empty.
 // The length has followed too, the edits are recorded for late replies, and no request has ended.
 pub spec fn PartList.has_followed(self, before: PartList<T>, changes: [Edit]) -> Bool {

@@ -1,4 +1,5 @@
-// The edits of recent revisions, which late replies are shifted through.
+// The edits of recent revisions, which late replies are shifted through and repeated notices are
+// compared with.
 
 import ./edits { Edit }
 import ./spans { max_length }
@@ -22,6 +23,11 @@ spec fn History.edits_between(self, first: Int, last: Int) -> [Edit] {
   @edits_between(first, last - 1) + @notices[last - 1 - @oldest]
 }
 
+// The edits that made a revision, if they're still kept.
+pub spec fn History.edits_of(self, revision: Int) -> List<Edit>? {
+  @notices.get(revision - 1 - @oldest)
+}
+
 pub fn History.new(revision: Size) -> History {
   claim result.revision == revision and result.oldest == revision
 
@@ -38,6 +44,14 @@ pub fn History.since(self, revision: Size) -> List<Edit> {
   for last in revision..@revision { changes.extend(@notices[last - @oldest]) }
 
   changes
+}
+
+// Returns the edits that made a revision, or none if they aren't kept.
+pub fn History.notice(self, revision: Size) -> [Edit]? {
+  claim result == @edits_of(revision)
+  claim (result is not none) == (@oldest < revision <= @revision)
+
+  @notices.get(revision - 1 - @oldest)
 }
 
 // Adds the next revision.

@@ -67,6 +67,7 @@ data Model {
   first: Size = 0,
   oldest: Size = 0,
   heard: Map<Int, Notice> = Map(),
+  applied: List<Notice> = [],
   loaded: Set<Int> = Set(),
   failed: Set<Int> = Set(),
   open: Map<Int, Asked> = Map(),
@@ -158,13 +159,21 @@ fn Model.close(edit self, id: Int, has_failed: Bool) {
 }
 
 fn Model.notify(edit self, server: Server, notice: Notice) -> Text {
+  known = @heard.values() + @applied.last_items(@options.max_reply_lag)
+  if known.any(other => other.revision == notice.revision and other.changes != notice.changes) {
+    return "conflict {notice.revision}"
+  }
+
   if notice.revision <= @revision or @heard.has(notice.revision) { return "ignored" }
   @heard[notice.revision] = notice
 
   var outcome = "held"
   while @heard.swap_remove(@revision + 1) is some(next) {
-    outcome = if next.is_bad { "bad {next.revision}" } else { "applied" }
-    if not next.is_bad { @advance(server) }
+    outcome = if next.is_bad { "past_end {next.revision}" } else { "applied" }
+    if not next.is_bad {
+      @advance(server)
+      @applied.push(next)
+    }
   }
 
   for answer in @held.values() { _ = @receive(server, answer) }
@@ -320,13 +329,26 @@ fn World.receive(edit self, answer: Answer) {
 
 fn World.notify(edit self, notice: Notice) {
   outcome = "{@list.notify(notice.revision, notice.changes).name}" catch problem {
-    is_own = problem.revision == notice.revision
-    @reached.add(if is_own { "bad notice refused" } else { "bad notice released" })
-    "bad {problem.revision}"
+    @reached.add(match problem.reason {
+      :conflict if problem.revision > @model.revision => "conflict with a held notice"
+      :conflict => "conflict with an applied notice"
+      :past_end if problem.revision == notice.revision => "bad notice refused"
+      :past_end => "bad notice released"
+    })
+
+    "{problem.reason.name} {problem.revision}"
   }
 
   expect outcome == @model.notify(@server, notice)
   @reached.add("notice {outcome}")
+}
+
+// Sends some revision's edits as those of one that the list has already heard of.
+fn World.send_stale_notice(edit self, edit rng: random.Rng) {
+  revision = max(@model.revision + 2 - rng.below(7), 0)
+  if revision > @model.revision and not @model.heard.has(revision) { return }
+  changes = rng.choice(@server.notices) else return
+  @notify(Notice { revision, changes })
 }
 
 // What's in flight still arrives, and the revision may go back.
@@ -363,7 +385,7 @@ fn World.step(edit self, edit rng: random.Rng) {
 
 // Sends something bad, or does what an app would to recover.
 fn World.disrupt(edit self, edit rng: random.Rng) {
-  match rng.below(12) {
+  match rng.below(15) {
     0 => @reset(edit rng)
     1..=5 => if deliver(edit @requests, edit rng) is some(request) {
       if @model.bad_answer(@server, request, edit rng) is some(answer) { @answers.push(answer) }
@@ -372,6 +394,7 @@ fn World.disrupt(edit self, edit rng: random.Rng) {
       revision = @model.revision + 1 + rng.below(2)
       if revision <= @server.latest() { @notify(@model.bad_notice(@server, revision, edit rng)) }
     }
+    9..=11 => @send_stale_notice(edit rng)
     else => if @server.notices.get(@model.revision) is some(changes) {
       @notify(Notice { revision: @model.revision + 1, changes })
     }
@@ -433,6 +456,8 @@ test "the runs reach each outcome, and both sides of max_reply_lag" {
     "notice ignored",
     "bad notice refused",
     "bad notice released",
+    "conflict with a held notice",
+    "conflict with an applied notice",
   ]
 
   expect wanted.filter(kind => not reached.has(kind)) == []
