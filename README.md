@@ -75,7 +75,9 @@ demo/main.stet is a longer example, with a pretend server.
   is ignored, and so is a repeat, which has to list equal edits in the same order.
 - **Give each reply the revision that the server read it at.** Its items start at the request's
   `span.start`, as of that revision. A short reply isn't taken for the end of the list, unless it's
-  empty or says so with `is_last` or `length`.
+  empty or says so with `is_last` or `length`. What it leaves unfilled is missing again. But if it's
+  older than its request, the unfilled positions before the last one that it fills fail, and all do
+  if it fills none of them, since asking again would bring the same answer.
 - **Keep the view to what you want loaded.** All of it is requested at once, a page to a request. To
   load ahead, widen it. Edits don't move it.
 

@@ -379,8 +379,9 @@ fn PartList.open_requests(edit self, pages: [Span]) -> List<Request> {
 }
 
 // Ends a request with its reply, whose items are shifted through the edits made since its revision.
-// Positions that it leaves unfilled are missing again, or fail if it's older than its request. A
-// reply that can't be used stores nothing, and counts as a failure of its request.
+// Positions that it leaves unfilled are missing again. If it's older than its request, that's only
+// so for those after the last one that it fills, and the others fail. A reply that can't be used
+// stores nothing, and counts as a failure of its request.
 //
 // A reply that's `:held` leaves its request open until the notices reach its revision, which they
 // may never do. So keep that request's timeout running.
@@ -397,6 +398,18 @@ pub fn PartList.receive(edit self, id: Int, take reply: Reply<T>) -> ignorable O
     any all: Stretches<T> {
       @has_stored(old self, request, old reply, all)
         and is_trimmed(@loaded, all, @focus, @options.budget)
+    }
+  }
+
+  // A source that stays behind isn't asked the same thing forever, since the first position that's
+  // left of the request isn't missing again, unless the budget has dropped the reply's item for it.
+  claim if succeeds
+      and (old self).open.get(id) is some(request)
+      and (old reply).revision < request.revision {
+    every p: Int {
+      if request.starts_at(@history, p) and @is_missing(p) {
+        @item_from(old reply, request.span.start, p) is not none and not @focus.covers(p)
+      }
     }
   }
 
@@ -684,17 +697,19 @@ fn PartList.settle(edit self, request: Request, take reply: Reply<T>) fails BadR
   }
 
   // A source that lags would leave the same positions unfilled each time that it's asked, so they
-  // fail, and the app chooses when to try again.
+  // fail, and the app chooses when to try again. But those after the last that it filled make a
+  // different request, so `close` leaves them missing.
   lags = reply.revision < request.revision
-  @fill(request.span.start, reply) catch problem {
+  filled = @fill(request.span.start, reply) catch problem {
     @close(request, has_failed: true)
     fail problem
   }
 
-  @close(request, has_failed: lags)
+  @close(request, has_failed: lags, filled: filled)
 }
 
-fn PartList.fill(edit self, start: Size, take reply: Reply<T>) fails BadReply {
+// Stores a reply's items, and returns the positions that they went to.
+fn PartList.fill(edit self, start: Size, take reply: Reply<T>) -> SpanSet fails BadReply {
   proved require @focus.spans.size > 0, reply.revision <= @revision()
 
   claim if succeeds {
@@ -706,6 +721,12 @@ fn PartList.fill(edit self, start: Size, take reply: Reply<T>) fails BadReply {
     }
   } else {
     identical(self, old self)
+  }
+
+  claim if succeeds {
+    every p: Int {
+      result.covers(p) == ((old self).item_from(old reply, start, p) is not none)
+    }
   }
 
   if reply.revision < @history.oldest { fail :too_old }
@@ -726,19 +747,39 @@ fn PartList.fill(edit self, start: Size, take reply: Reply<T>) fails BadReply {
 
   var page = Stretches.of(start, take reply.items)
   page.apply_all(changes, proof_only(stated_then))
-  @failed.remove_all(page.positions)
+  filled = page.positions
+  @failed.remove_all(filled)
   @loaded.put_all(page)
+  filled
 }
 
-fn PartList.close(edit self, request: Request, has_failed: Bool) {
+// Ends a request. If it has failed, so have its positions without an item, except those after the
+// last of them that its reply `filled`.
+fn PartList.close(edit self, request: Request, has_failed: Bool, filled: SpanSet = SpanSet()) {
   proved require @open.get(request.id) == request
 
   claim @has_released(old self, request)
-  claim if has_failed { @has_marked_failed(old self, request) } else { @failed == old @failed }
+  claim if has_failed {
+    every p: Int {
+      is_spared = (any q: Int { request.is_for(@history, q) and filled.covers(q) })
+        and every q: Int {
+          if request.is_for(@history, q) and filled.covers(q) { q < p }
+        }
 
-  positions = shifted_through(SpanSet.of([request.span]), @history.since(request.revision))
+      is_unfilled = request.is_for(@history, p) and @loaded.item(p) is none
+      @failed.covers(p) == ((old self).failed.covers(p) or (is_unfilled and not is_spared))
+    }
+  } else {
+    @failed == old @failed
+  }
+
+  var positions = shifted_through(SpanSet.of([request.span]), @history.since(request.revision))
   @pending.remove_all(positions)
-  if has_failed { @failed.add_all(positions.without(@loaded.positions)) }
+  if has_failed {
+    positions.cut_after_last_shared(filled)
+    @failed.add_all(positions.without(@loaded.positions))
+  }
+
   _ = @open.remove(request.id)
   _ = @held_replies.swap_remove(request.id)
 }

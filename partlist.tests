@@ -176,7 +176,7 @@ test "a repeated notice is ignored, and one past the end changes nothing" {
   expect list.picture(4) == ".ab#" and list.revision() == 1
 }
 
-test "a reply that's older than its request is shifted, and what it leaves unfilled fails" {
+test "a reply that's older than its request is shifted, and what it skips fails" {
   var list = Letters.new(0, 4, Options { ..small, max_reply_lag: 1 })
   list.notify(1, [Edit { at: 0, inserted: 1 }])
   list.receive(list.ask(0, 3), page("abc", 0))
@@ -185,6 +185,77 @@ test "a reply that's older than its request is shifted, and what it leaves unfil
   list.notify(2, [])
   expect list.receive(list.ask(4, 5), page("", 0)) fails :too_old
   expect list.picture(5) == "!abc!"
+}
+
+test "a short reply that lags leaves the rest of its request missing" {
+  var list = Letters.new(0, 1000)
+  list.notify(1, [splice(900, 1, 1)])
+  list.receive(list.ask(0, 10), page("abcd", 0))
+  expect list.picture(10) == "abcd......" and list.spans_for([Span(0, 10)]) == [Span(4, 10)]
+}
+
+test "a short reply that lags still fails what was inserted among its items" {
+  var list = Letters.new(0, 1000)
+  list.notify(1, [splice(1, 0, 2)])
+  list.receive(list.ask(0, 10), page("abcd", 0))
+  expect list.picture(10) == "a!!bcd...." and list.spans_for([Span(0, 10)]) == [Span(6, 10)]
+}
+
+test "a lagging reply whose items all land before its request fails all of it" {
+  var list = Letters.new(0, 1000)
+  list.notify(1, [splice(0, 5, 0)])
+  list.receive(list.ask(10, 20), page("abcd", 0))
+  expect list.picture(21) == ".....abcd.!!!!!!!!!!." and list.spans_for([Span(10, 20)]) == []
+}
+
+test "a lagging reply is compared with where its request has moved to" {
+  var list = Letters.new(0, 1000)
+  list.notify(1, [splice(1, 0, 1)])
+  id = list.ask(0, 6)
+  list.notify(2, [splice(3, 1, 0), splice(0, 0, 2)])
+  list.receive(id, page("abc", 0))
+  expect list.picture(8) == "..a!b..."
+}
+
+test "only a lagging reply's own items count as filling its request" {
+  var list = Letters.new(0, 1000)
+  list.notify(1, [splice(0, 0, 5)])
+  other = list.ask(0, 1)
+  id = list.ask(1, 4)
+  list.receive(other, page("VW", 1))
+  list.receive(id, page("b", 0))
+  expect list.picture(8) == "VW!!..b."
+}
+
+data SmallEdit { at: u8, deleted: u8, inserted: u8 }
+
+test "a replica that stays behind and caps its pages is asked at most once for each position" (
+  changes: List<SmallEdit>,
+  start: u8,
+  cap: u8,
+  budget: u8,
+) {
+  var list = Letters.new(0, 30, Options { ..small, budget: budget % 16 })
+  list.notify(1, [])
+  for SmallEdit { at, deleted, inserted } in changes {
+    change = splice(at % 30, deleted % 4, inserted % 4)
+    if change.at + change.deleted <= list.min_length() {
+      list.notify(list.revision() + 1, [change])
+    }
+  }
+
+  window = Span(start % 25, start % 25 + 10)
+  var count = 0
+  loop {
+    requests = list.view([window])
+    if requests.is_empty() { break }
+    count += requests.size
+    expect count <= window.size()
+    for request in requests {
+      size = min(1 + Int(cap % 5), max(30 - request.span.start, 0))
+      expect list.receive(request.id, page("x".repeat(size), 0)) == :applied
+    }
+  }
 }
 
 test "a reply from before new or reset is too old, however little it lags" {

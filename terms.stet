@@ -42,6 +42,13 @@ spec fn Request.is_for(self, history: History, position: Int) -> Bool {
   origin(history.edits_since(@revision), position) is some(asked) and @span.has(asked)
 }
 
+// Whether `position` is the first of the request's positions that the edits have left.
+spec fn Request.starts_at(self, history: History, position: Int) -> Bool {
+  @is_for(history, position) and every q: Int {
+    if @is_for(history, q) { position <= q }
+  }
+}
+
 spec fn is_pending_for(pending: SpanSet, open: SortedMap<Int, Request>, history: History) -> Bool {
   every p: Int {
     pending.covers(p)
@@ -166,9 +173,21 @@ pub spec fn PartList.item_from(self, reply: Reply<T>, start: Int, position: Int)
   reply.items.get(was_at - start)
 }
 
+// Whether `position` is one of a request's, and its reply has an item for it.
+spec fn PartList.is_answered(self, request: Request, reply: Reply<T>, position: Int) -> Bool {
+  request.is_for(@history, position) and @item_from(reply, request.span.start, position) is not none
+}
+
+// Whether a reply has items for some of its request's positions, all of them before `position`.
+spec fn PartList.stops_before(self, request: Request, reply: Reply<T>, position: Int) -> Bool {
+  (any q: Int { @is_answered(request, reply, q) }) and every q: Int {
+    if @is_answered(request, reply, q) { q < position }
+  }
+}
+
 // Whether `all` has a reply's surviving items where they've moved to, and all other items as they
 // were. The list has learned just what the reply says of the length, and what the reply left
-// unfilled has failed only if it lags.
+// unfilled has failed just if it lags, and didn't merely stop short of it.
 spec fn PartList.has_stored(
   self,
   before: PartList<T>,
@@ -184,9 +203,9 @@ spec fn PartList.has_stored(
       identical(all.item(p), before.item_from(reply, start, p) else before.loaded.item(p))
     })
     and every p: Int {
+      is_skipped = request.is_for(before.history, p) and not before.stops_before(request, reply, p)
       @failed.covers(p)
-        == (all.item(p) is none
-          and (before.failed.covers(p) or (lags and request.is_for(before.history, p))))
+        == (all.item(p) is none and (before.failed.covers(p) or (lags and is_skipped)))
     }
 }
 

@@ -192,6 +192,22 @@ pub fn SpanSet.intersection(self, other: SpanSet) -> SpanSet {
   SpanSet { spans: common }
 }
 
+// Drops the positions after the last one that's also in `other`. If there's none, all are kept.
+pub fn SpanSet.cut_after_last_shared(edit self, other: SpanSet) {
+  claim every p: Int {
+    @covers(p) == ((old self).covers(p) and not (old self).is_after_last_shared(other, p))
+  }
+
+  if @intersection(other).spans.last() is some(last) { @remove(Span(last.end, max_length)) }
+}
+
+// Whether the two sets share some positions, and all of those are before `position`.
+pub spec fn SpanSet.is_after_last_shared(self, other: SpanSet, position: Int) -> Bool {
+  (any q: Int { @covers(q) and other.covers(q) }) and every q: Int {
+    if @covers(q) and other.covers(q) { q < position }
+  }
+}
+
 fn SpanSet.complement(self) -> SpanSet {
   claim every p: Int { result.covers(p) == (0 <= p < max_length and not @covers(p)) }
 

@@ -146,6 +146,14 @@ fn Model.receive(edit self, server: Server, answer: Answer) -> Text {
     @unseen = min(@unseen, server.revisions[reply.revision].size - end)
   }
 
+  // What comes after the last surviving item that was both asked for and sent doesn't fail.
+  if edit @open.get(request.id) is some(asked) {
+    sent = reply.items.filter(item => server.position(@revision, item) is not none)
+    if asked.items.find_last_where(item => sent.has(item)) is some(last) {
+      asked.items.truncate(last + 1)
+    }
+  }
+
   @close(request.id, reply.revision < request.revision)
   "applied"
 }
