@@ -617,18 +617,12 @@ fn PartList.advance_through_held(edit self) -> BadNotice? {
   none
 }
 
-// Settles the held replies whose revisions have now been reached.
+// Settles the held replies whose revisions have now been reached, by revision and then by id.
 fn PartList.settle_held(edit self) {
   claim every id: Int { @has_ended(old self, id) == (old self).is_ready(id) }
   claim @has_settled(old self, @loaded)
 
-  ready =
-    @held_replies.filter_map((id, reply) => if reply.revision <= @revision() { id } else { none })
-  prove every id: Int { ready.has(id) == @is_ready(id) }
-  prove every j in 0..ready.size {
-    every i in 0..j { ready[i] != ready[j] }
-  }
-
+  ready = @ready_ids()
   for at, id in ready {
     invariant every other: Int { @has_ended(old self, other) == ready[..at].has(other) }
     invariant @has_settled(old self, @loaded)
@@ -646,6 +640,21 @@ fn PartList.settle_held(edit self) {
     @settle(request, reply) catch _ {}
     proof settled_one_more(old self, before, self, request, held)
   }
+}
+
+// Returns the requests whose held replies can now be settled, in the order to do that.
+fn PartList.ready_ids(self) -> List<Int> {
+  claim every id: Int { result.has(id) == @is_ready(id) }
+  claim every j in 0..result.size {
+    every i in 0..j { @goes_before(result[i], result[j]) }
+  }
+
+  var ready = @held_replies.filter_map((id, reply) => {
+    if reply.revision <= @revision() { (reply.revision, id) } else { none }
+  })
+
+  ready.sort()
+  ready.map(((_, id)) => id)
 }
 
 // Moves on to the next revision.

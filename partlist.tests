@@ -334,6 +334,72 @@ test "a bad reply that was held fails its request, and not the notice" {
   expect list.picture(3) == "!!#"
 }
 
+test "a newer held reply replaces an older one's items, whether or not another request has ended" {
+  var list = Letters.new(0, 10, Options { page_size: 2 })
+  expect list.view([Span(0, 6)]).map(request => request.id) == [1, 2, 3]
+  expect list.receive(3, page("ef", 2)) == :held
+  expect list.receive(1, page("abx", 1)) == :held
+  expect list.receive(2, page("cd", 2)) == :held
+  has_failed = each(true, false)
+  if has_failed { list.report_failure(3) }
+  list.notify(2, [splice(9, 1, 1)])
+  list.notify(1, [splice(9, 1, 1)])
+  expect list.picture(6) == if has_failed { "abcd!!" } else { "abcdef" }
+}
+
+test "of two held replies at one revision, the lower request's length stands" {
+  var list = Letters.new(0, none, Options { page_size: 2 })
+  expect list.view([Span(0, 4)]).map(request => request.id) == [1, 2]
+  expect list.receive(2, Reply { ..page("cd", 1), length: 20 }) == :held
+  expect list.receive(1, Reply { ..page("ab", 1), length: 10 }) == :held
+  expect list.notify(1, []) == :applied
+  expect list.length() == 10 and list.picture(4) == "ab!!"
+}
+
+test "replies that aren't held are applied as they come, even if the later is older" {
+  var list = Letters.new(0, 10, Options { page_size: 2 })
+  _ = list.view([Span(0, 4)])
+  list.notify(1, [])
+  list.receive(2, page("cd", 1))
+  list.receive(1, page("abx", 0))
+  expect list.picture(4) == "abxd"
+}
+
+data EarlyReply { request: u8, revision: u8, size: u8, total: u8? }
+
+test "held replies that contradict each other end as if they'd come by revision and then by id" (
+  arrivals: List<EarlyReply>,
+  timed_out: u8,
+) {
+  var list = Letters.new(0, none, Options { page_size: 2 })
+  _ = list.view([Span(0, 10)])
+  var in_order = copy list, held = Map<Int, Reply<Char>>()
+  for EarlyReply { request, revision, size, total } in arrivals {
+    id = 1 + Int(request % 5)
+    var reply = page("{id}".repeat(size % 7), 1 + revision % 3)
+    if total is some(n) { reply.length = 9 + n % 4 }
+    expect list.receive(id, reply) == :held
+    held[id] = reply
+  }
+
+  list.report_failure(timed_out % 8)
+  in_order.report_failure(timed_out % 8)
+  for revision in reverse 1..4 {
+    list.notify(revision, [splice(revision * 2, 1, 1)])
+    in_order.notify(revision, [splice(revision * 2, 1, 1)])
+  }
+
+  for revision in 1..=3 {
+    for id in 1..=5 {
+      if held.get(id) is some(reply) and reply.revision == revision {
+        _ = in_order.receive(id, reply) catch :wrong_length { continue }
+      }
+    }
+  }
+
+  expect list.picture(16) == in_order.picture(16) and list.bounds == in_order.bounds
+}
+
 test "a bad notice that was held stops the list just before it" {
   var list = Letters.new(0, 2, small)
   list.receive(list.ask(0, 2), page("ab", 1))

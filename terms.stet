@@ -275,8 +275,15 @@ spec fn PartList.is_ready(self, id: Int) -> Bool {
   @held_replies.get(id) is some(reply) and reply.revision <= @history.revision
 }
 
-// Whether the requests that have ended since `before` were settled by their held replies, leaving
-// the items in `all`. This doesn't say in which order, which matters only if two replies conflict.
+// Whether one request's held reply is older than another's, or is as old and has the lower id.
+spec fn PartList.goes_before(self, a: Int, b: Int) -> Bool {
+  @held_replies.get(a) is some(one)
+    and @held_replies.get(b) is some(other)
+    and (one.revision < other.revision or (one.revision == other.revision and a < b))
+}
+
+// Whether the requests that have ended since `before` were settled by their held replies, in the
+// order of `goes_before`, leaving the items in `all`.
 spec fn PartList.has_settled(self, before: PartList<T>, all: Stretches<T>) -> Bool {
   opaque
 
@@ -293,8 +300,8 @@ spec fn PartList.has_settled(self, before: PartList<T>, all: Stretches<T>) -> Bo
     if any id: Int {
       @has_accepted(before, id) and before.held_item(id, p) is not none
     } {
-      all.item(p) is not none and any id: Int {
-        @has_accepted(before, id) and identical(all.item(p), before.held_item(id, p))
+      any id: Int {
+        @has_won(before, id, p) and identical(all.item(p), before.held_item(id, p))
       }
     } else {
       identical(all.item(p), before.loaded.item(p))
@@ -319,12 +326,21 @@ spec fn PartList.has_settled(self, before: PartList<T>, all: Stretches<T>) -> Bo
       })
   }
 
+  refusals_are_in_turn = every id: Int {
+    if @has_ended(before, id)
+        and not @has_accepted(before, id)
+        and before.held_length(id) is some(stated) {
+      every n: Int { not (stated.allows(n) and @allowed_by_then(before, id, n)) }
+    }
+  }
+
   identical(@history, before.history)
     and identical(@held_notices, before.held_notices)
     and others_are_kept
     and items_are_stored
     and refusals_have_failed
     and length_is_learned
+    and refusals_are_in_turn
 }
 
 spec fn PartList.has_ended(self, before: PartList<T>, id: Int) -> Bool {
@@ -334,6 +350,24 @@ spec fn PartList.has_ended(self, before: PartList<T>, id: Int) -> Bool {
 // Whether a request has ended, and its held reply agrees with all that's now known.
 spec fn PartList.has_accepted(self, before: PartList<T>, id: Int) -> Bool {
   @has_ended(before, id) and before.held_length(id) is some(stated) and @bounds.agrees_with(stated)
+}
+
+// Whether a request's held reply is the last of the accepted ones that have an item for `position`.
+spec fn PartList.has_won(self, before: PartList<T>, id: Int, position: Int) -> Bool {
+  @has_accepted(before, id) and before.held_item(id, position) is not none and every later: Int {
+    if before.goes_before(id, later) and @has_accepted(before, later) {
+      before.held_item(later, position) is none
+    }
+  }
+}
+
+// Whether the list could still have had this length when the turn of a request's held reply came.
+spec fn PartList.allowed_by_then(self, before: PartList<T>, id: Int, size: Int) -> Bool {
+  before.bounds.allows(size) and every earlier: Int {
+    if before.goes_before(earlier, id) and @has_accepted(before, earlier) {
+      before.held_length(earlier) is some(stated) and stated.allows(size)
+    }
+  }
 }
 
 spec fn PartList.held_item(self, id: Int, position: Int) -> T? {

@@ -16,6 +16,10 @@ proof fn settled_one_more<T: Owned>(
     identical(before.held_replies.get(request.id), some(reply))
   require identical(after.history, before.history),
     identical(after.held_notices, before.held_notices)
+  require every id: Int {
+    if before.has_ended(first, id) { first.goes_before(id, request.id) }
+  }
+
   require after.has_released(before, request)
   require if before.accepts(request, reply) {
     after.has_stored(before, request, reply, after.loaded)

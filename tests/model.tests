@@ -184,7 +184,8 @@ fn Model.notify(edit self, server: Server, notice: Notice) -> Text {
     }
   }
 
-  for answer in @held.values() { _ = @receive(server, answer) }
+  held = @held.values().sorted_by(answer => (answer.reply.revision, answer.request.id))
+  for answer in held { _ = @receive(server, answer) }
   outcome
 }
 
