@@ -402,13 +402,14 @@ pub fn PartList.receive(edit self, id: Int, take reply: Reply<T>) -> ignorable O
   }
 
   // A source that stays behind isn't asked the same thing forever, since the first position that's
-  // left of the request isn't missing again, unless the budget has dropped the reply's item for it.
+  // left of the request isn't missing again, unless the budget has dropped its item.
   claim if succeeds
       and (old self).open.get(id) is some(request)
       and (old reply).revision < request.revision {
     every p: Int {
       if request.starts_at(@history, p) and @is_missing(p) {
-        @item_from(old reply, request.span.start, p) is not none and not @focus.covers(p)
+        item = @item_from(old reply, request.span.start, p) else (old self).loaded.item(p)
+        item is not none and not @focus.covers(p)
       }
     }
   }

@@ -198,14 +198,16 @@ pub fn SpanSet.cut_after_last_shared(edit self, other: SpanSet) {
     @covers(p) == ((old self).covers(p) and not (old self).is_after_last_shared(other, p))
   }
 
-  if @intersection(other).spans.last() is some(last) { @remove(Span(last.end, max_length)) }
+  if @intersection(other).spans.last() is some(last) {
+    prove @covers(last.end - 1) and other.covers(last.end - 1)
+    @remove(Span(last.end, max_length))
+  }
 }
 
 // Whether the two sets share some positions, and all of those are before `position`.
 pub spec fn SpanSet.is_after_last_shared(self, other: SpanSet, position: Int) -> Bool {
-  (any q: Int { @covers(q) and other.covers(q) }) and every q: Int {
-    if @covers(q) and other.covers(q) { q < position }
-  }
+  (any q in 0..position { @covers(q) and other.covers(q) })
+    and every q in position..max_length { not (@covers(q) and other.covers(q)) }
 }
 
 fn SpanSet.complement(self) -> SpanSet {

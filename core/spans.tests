@@ -10,6 +10,18 @@ test "removing the middle of a span splits it" {
   expect set.spans == [Span(0, 4), Span(6, max_length)]
 }
 
+fn cut(spans: [Span], other: [Span]) -> List<Span> {
+  var set = SpanSet.of(spans)
+  set.cut_after_last_shared(SpanSet.of(other))
+  set.spans
+}
+
+test "a set is cut just after the last position that it shares, if there is one" {
+  expect cut([Span(0, 6)], [Span(0, 6)]) == [Span(0, 6)]
+  expect cut([Span(0, 6), Span(8, 9)], [Span(0, 1), Span(2, 3), Span(6, 8)]) == [Span(0, 3)]
+  expect cut([Span(2, 6)], [Span(0, 2), Span(6, 8)]) == [Span(2, 6)]
+}
+
 type Small = Int where 0 <= it <= 12
 data Change { is_added: Bool, start: Small, size: Small }
 

@@ -51,4 +51,28 @@ proof fn settled_one_more<T: Owned>(
   prove every p: Int {
     identical(first.held_item(request.id, p), before.item_from(reply, request.span.start, p))
   }
+
+  // This reply is the last so far, so it wins wherever it has an item, and changes no other winner.
+  prove every id: Int {
+    if after.has_accepted(first, id) { not first.goes_before(request.id, id) }
+  }
+
+  prove every p: Int {
+    if before.accepts(request, reply) and first.held_item(request.id, p) is not none {
+      after.has_won(first, request.id, p)
+    } else {
+      every id: Int {
+        if before.has_won(first, id, p) { after.has_won(first, id, p) }
+      }
+    }
+  }
+
+  // Its turn comes after all the others', so it's judged by all of them, and none is judged by it.
+  prove every n: Int {
+    after.allowed_by_then(first, request.id, n) == before.bounds.allows(n)
+  }
+
+  prove every id: Int, n: Int {
+    if after.allowed_by_then(first, id, n) { before.allowed_by_then(first, id, n) }
+  }
 }
