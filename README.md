@@ -96,6 +96,7 @@ These hold for every state that a list can be in, and for whatever a server send
   two requests are for the same one. `view` opens each request that it returns, under a new id.
 - A request ends only by its own reply or failure, or by `reset`. Its positions then stop being
   pending, and no others do. If it failed, those without an item are marked failed.
+- After every call, a reply is still held only if its revision is ahead of the list's.
 - `get` returns the item that's stored at a position, or else says rightly why there's none. No item
   is hidden past the end.
 
@@ -107,16 +108,25 @@ These hold for every state that a list can be in, and for whatever a server send
   real list is never refused for its length, so long as what the list was told before is true too.
 - A reply's items are shifted through the edits made since its revision. Deleted ones are stored
   nowhere, and no other position gains or changes an item.
+- An applied reply fails positions only if it's older than its request. It then fails just the
+  request's unfilled ones before the last that it has an item for, or all of them if it has none. So
+  the request's first remaining position isn't missing again, unless it's out of view and the budget
+  dropped its item.
 
 **Notices**
-- A notice is ignored just if it's a repeat, and held just if it's early. A bad one changes nothing.
-  Edits that fit the real list are never refused, so long as what the list was told before is true,
-  and once the length is known, those that don't fit it always are.
+- A notice is a `:conflict` just if its edits differ from those passed in for its revision, and that
+  notice is held or is among the last `max_reply_lag` applied since `new` or the last `reset`. Any
+  other for a revision that's held or already reached is ignored. Neither changes anything.
+- A new notice is held just if it's early, and one that's `:past_end` changes nothing. It's never
+  refused if its edits fit the real list, so long as what the list was told before is true. Once the
+  length is known, it always is if they don't fit that.
 - `notify` applies its notice and then the held ones, in order, as far as one that's absent or bad.
   Each loaded, pending and failed position moves with its item, and a known length follows too.
   Deleted positions are gone, and inserted ones have no item and aren't pending or failed.
 - It then ends just the requests whose held replies it has reached. Each of those replies is shifted
-  and stored, or fails its request if it contradicts the length.
+  and stored, or fails its request if it contradicts the length known by its turn. They take turns
+  by revision and then by request id, and a position gets the item of the last accepted one that has
+  an item for it.
 
 **The budget**
 - After every call, the list is within its budget or holds only what's in the last view that wasn't
@@ -134,7 +144,7 @@ These hold for every state that a list can be in, and for whatever a server send
   each of your item types, which takes about 15 seconds the first time.
 - Each is about one call. That a long run of calls shows the server's own item at each position is
   only tested. The list takes the server's word for its items, edits and revisions.
-- If one notice releases two held replies that contradict each other, they don't say which wins.
+- That the requests to a replica that stays behind come to an end, over many calls, is only tested.
 - They don't say how far beyond `max_reply_lag` a reply is still accepted, or that old edits are
   ever forgotten. Both are only tested.
 - Speed is only measured. It's proved that items are stored in chunks of at most 256, and that no
@@ -145,7 +155,8 @@ These hold for every state that a list can be in, and for whatever a server send
 ### What's tested
 Besides examples, tests/model.tests compares every call's outcome and every position with a model
 that tracks items and not positions. Its network delays, reorders and repeats messages, and its runs
-include resets, replies on both sides of `max_reply_lag`, bad replies and bad notices.
+include resets, replies on both sides of `max_reply_lag`, bad replies, and bad and conflicting
+notices. partlist.tests generates lagging replicas, and held replies that contradict each other.
 tests/extremes.tests tries numbers near 0 and near 2^56. test/user_release.sh adds the package to a
 new program, and releases and runs the example above and one that makes every call.
 

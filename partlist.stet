@@ -539,6 +539,15 @@ pub fn PartList.notify(edit self, revision: Size, changes: [Edit]) -> ignorable 
     }
   }
 
+  // What later notices are compared with is just what was passed in for each revision.
+  claim if is_applied {
+    @history.keeps_notices_of(old @history)
+      and every r in max(revision, @history.oldest + 1)..=@revision() {
+        @history.edits_of(r) is some(kept)
+          and if r == revision { kept == changes } else { (old self).held_notices.get(r) == kept }
+      }
+  }
+
   claim if is_applied {
     if (old self).held_notices.has(@revision() + 1) {
       fails BadNotice { revision: bad, reason: :past_end } and bad == @revision() + 1
@@ -670,6 +679,8 @@ fn PartList.advance(edit self, changes: [Edit]) fails BadNotice {
       and fails BadNotice { revision: bad, reason: :past_end }
       and bad == @revision() + 1
   }
+
+  claim if succeeds and @history.edits_of(@revision()) is some(kept) { kept == changes }
 
   spec bounds = @bounds
   @bounds = @bounds.after_all(changes)

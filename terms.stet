@@ -227,6 +227,7 @@ pub spec fn PartList.has_followed(self, before: PartList<T>, changes: [Edit]) ->
     and identical(@held_replies, before.held_replies)
     and @history.oldest >= before.history.oldest
     and @history.revision >= before.history.revision
+    and @history.keeps_notices_of(before.history)
     and (every r in @history.oldest..=before.history.revision {
       @history.edits_since(r) == before.history.edits_since(r) + changes
     })
@@ -254,6 +255,7 @@ spec fn PartList.has_recorded(self, held: Map<Int, List<Edit>>, start: Size) -> 
   last = @history.revision
   start <= last
     and (every r in start + 1..=last { held.has(r) })
+    and (every r in max(start, @history.oldest) + 1..=last { @history.edits_of(r) == held.get(r) })
     and every r in max(start, @history.oldest)..=last {
       @history.edits_since(r) == held_edits(held, r, last)
     }

@@ -28,6 +28,11 @@ pub spec fn History.edits_of(self, revision: Int) -> List<Edit>? {
   @notices.get(revision - 1 - @oldest)
 }
 
+// Whether each of an earlier history's notices is unchanged, unless it has been forgotten.
+pub spec fn History.keeps_notices_of(self, before: History) -> Bool {
+  every r in @oldest + 1..=before.revision { @edits_of(r) == before.edits_of(r) }
+}
+
 pub fn History.new(revision: Size) -> History {
   claim result.revision == revision and result.oldest == revision
 
@@ -60,6 +65,8 @@ pub fn History.record(edit self, changes: [Edit]) {
 
   claim @revision == old @revision + 1 and @oldest == old @oldest
   claim every r in @oldest..@revision { @edits_since(r) == (old self).edits_since(r) + changes }
+  claim @edits_of(@revision) is some(latest) and latest == changes
+  claim @keeps_notices_of(old self)
 
   @notices.push_back(copy changes)
   @revision += 1
@@ -71,6 +78,7 @@ pub fn History.forget_before(edit self, revision: Int) {
 
   claim @revision == old @revision and @oldest == max(old @oldest, revision)
   claim every r in @oldest..=@revision { @edits_since(r) == (old self).edits_since(r) }
+  claim @keeps_notices_of(old self)
 
   while @oldest < revision {
     @notices.pop_front()
