@@ -26,6 +26,7 @@ pub fn plan(view: SpanSet, missing: SpanSet, page_size: PageSize, max_hole: Size
   wanted = view.intersection(missing)
   var pages = List<Span>()
   for at, span in wanted.spans {
+    // The pages so far ask only for what's missing.
     invariant every p: Int {
       if any_covers(pages, p) { missing.covers(p) }
     }
@@ -36,12 +37,16 @@ pub fn plan(view: SpanSet, missing: SpanSet, page_size: PageSize, max_hole: Size
 
     // The pages so far leave the view only to cross a small hole, and cross each one that they can.
     invariant every page in pages { view.covers(page.start) and view.covers(page.end - 1) }
+
+    // So what they have that's out of view is in such a hole.
     invariant every p: Int {
       if any_covers(pages, p) { is_in_or_between(view, max_hole, p) }
     }
 
+    // No two of them could be joined.
     invariant are_joined(pages, missing, page_size, max_hole)
 
+    // All of this span is in view.
     prove every p in span.start..span.end { view.covers(p) }
     var start = span.start
     if pages.last() is some(last) and span.start - last.start < page_size {
@@ -49,6 +54,8 @@ pub fn plan(view: SpanSet, missing: SpanSet, page_size: PageSize, max_hole: Size
       if hole.size() <= max_hole and missing.has_all(hole) {
         // The hole lies between two positions that are in view.
         prove view.covers(last.end - 1) and view.covers(span.start)
+
+        // So the joined page leaves the view only for small holes too.
         prove every p in last.start..span.end { is_in_or_between(view, max_hole, p) }
         start = last.start
         pages.pop()
