@@ -663,7 +663,24 @@ fn PartList.ready_ids(self) -> List<Int> {
     if reply.revision <= @revision() { (reply.revision, id) } else { none }
   })
 
+  // No id is there twice, so the order has no ties. Without these steps, a user's release may not
+  // find this proof for their own item type.
+  prove every j in 0..ready.size {
+    every i in 0..j { ready[i].1 != ready[j].1 }
+  }
+
   ready.sort()
+
+  // Sorting keeps the ids distinct.
+  prove every j in 0..ready.size {
+    every i in 0..j { ready[i].1 != ready[j].1 and ready[i] < ready[j] }
+  }
+
+  // Each id still has its own reply's revision.
+  prove every pair in ready {
+    @held_replies.get(pair.1) is some(reply) and reply.revision == pair.0
+  }
+
   ready.map(((_, id)) => id)
 }
 
