@@ -743,6 +743,12 @@ fn PartList.settle(edit self, request: Request, take reply: Reply<T>) fails BadR
     fail problem
   }
 
+  // What the request shares with `filled` is just what the reply answered.
+  prove every q: Int {
+    (request.is_for(@history, q) and filled.covers(q))
+      == (old self).is_answered(request, old reply, q)
+  }
+
   @close(request, has_failed: lags, filled: filled)
 }
 
