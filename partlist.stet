@@ -743,12 +743,8 @@ fn PartList.settle(edit self, request: Request, take reply: Reply<T>) fails BadR
     fail problem
   }
 
-  // What the request shares with `filled` is just what the reply answered.
-  prove every q: Int {
-    (request.is_for(@history, q) and filled.covers(q))
-      == (old self).is_answered(request, old reply, q)
-  }
-
+  // What `close` spares is just what the reply stopped short of.
+  proof spared_where_reply_stops(old self, request, old reply, filled)
   @close(request, has_failed: lags, filled: filled)
 }
 
@@ -805,11 +801,7 @@ fn PartList.close(edit self, request: Request, has_failed: Bool, filled: SpanSet
   claim @has_released(old self, request)
   claim if has_failed {
     every p: Int {
-      is_spared = (any q: Int { request.is_for(@history, q) and filled.covers(q) })
-        and every q: Int {
-          if request.is_for(@history, q) and filled.covers(q) { q < p }
-        }
-
+      is_spared = request.is_filled_before(@history, filled, p)
       is_unfilled = request.is_for(@history, p) and @loaded.item(p) is none
       @failed.covers(p) == ((old self).failed.covers(p) or (is_unfilled and not is_spared))
     }

@@ -49,6 +49,15 @@ spec fn Request.starts_at(self, history: History, position: Int) -> Bool {
   }
 }
 
+// Whether `filled` has some of the request's positions, all of them before `position`.
+spec fn Request.is_filled_before(self, history: History, filled: SpanSet, position: Int) -> Bool {
+  opaque
+
+  (any q: Int { @is_for(history, q) and filled.covers(q) }) and every q: Int {
+    if @is_for(history, q) and filled.covers(q) { q < position }
+  }
+}
+
 spec fn is_pending_for(pending: SpanSet, open: SortedMap<Int, Request>, history: History) -> Bool {
   every p: Int {
     pending.covers(p)
@@ -180,6 +189,8 @@ spec fn PartList.is_answered(self, request: Request, reply: Reply<T>, position: 
 
 // Whether a reply has items for some of its request's positions, all of them before `position`.
 spec fn PartList.stops_before(self, request: Request, reply: Reply<T>, position: Int) -> Bool {
+  opaque
+
   (any q: Int { @is_answered(request, reply, q) }) and every q: Int {
     if @is_answered(request, reply, q) { q < position }
   }
