@@ -5,19 +5,26 @@ None. The owner's decisions are among the rules below.
 
 ## Rules that must always hold
 1. No position is requested while it's loaded or already pending.
-2. Whatever is in view and missing gets requested, and no request is longer than a page.
+2. Whatever is in view and missing gets requested, unless `max_open` requests are open, and no
+   request is longer than a page.
 3. A position never shows the wrong item. Loaded and pending positions follow each remote edit.
 4. A late reply is shifted through the edits made since its revision, and never fills a deleted
    position.
 5. When over budget, what's farthest from view is dropped first, and nothing in view is dropped.
-6. No position stays pending once its request has been answered or has failed, except while the
-   reply's revision is ahead of the list's.
+6. No position stays pending once its request has been answered, has failed or is cancelled, except
+   while the reply's revision is ahead of the list's.
 7. A notice that differs from the held or recent one for its revision is always reported and changes
    nothing. A true repeat is never reported.
 8. Once a lagging reply is applied, its request's first remaining position has an item, has failed
    or is past the end, unless the budget dropped it. So a replica that stays behind never causes
    endless requests.
 9. Which released reply wins depends only on revisions and request ids.
+10. Nothing within the margin is dropped, so the requests for a view that stays still come to an
+    end, whatever the budget.
+11. No more than `max_open` requests are ever open, and nothing is requested ahead while a position
+    in view is left missing.
+12. A request that `view` has just returned is never unwanted, and neither is one for a position in
+    view that reads as pending.
 
 ## Other rules that a user would notice
 The owner has decided these:
@@ -28,8 +35,8 @@ The owner has decided these:
 - **A view that's over budget** is kept, since dropping it would have it requested without end.
 - **Revisions** go up by one, each with one notice.
 - **No limit on what's held, or on one view.** While a notice is lost, every later notice and early
-  reply is kept outside the budget, until the app times out or resets. A view of a million positions
-  in a list of unknown length returns 10,000 requests.
+  reply is kept outside the budget, until the app times out or resets. Without `max_open`, a view of
+  a million positions in a list of unknown length returns 10,000 requests.
 - **Two notices for one revision** are compared if the first is held, or is among the last
   `max_reply_lag` applied since `new` or the last `reset`. They're the same only if they list equal
   edits in the same order. If they differ, `notify` fails with `:conflict` and the first stays. A
@@ -40,13 +47,30 @@ The owner has decided these:
 - **Held replies that one `notify` releases** are settled by revision, oldest first, and then by
   request id, lowest first. A later one's items replace an earlier one's, and one that contradicts
   the length known by then fails its request. Replies that aren't held are applied as they come.
+- **The margin** is the greatest distance, up to `look_ahead`, at which the last view that wasn't
+  empty and every position within that distance of it would fit in the budget, or 0 if there's none.
+  A position next to the view is at distance 1, and those known to be past the end take no room.
+- **Loading ahead** comes after the requests for the view. A position is due if it's missing, out of
+  view, and no farther than half the margin, rounded up. The nearest due position goes first, and
+  the higher on a tie. Its request leads away from the nearest position in view, and stops at a
+  page, at a position that isn't missing, or where it would leave the margin.
+- **With `max_open`,** `view` makes only the first of its requests, as many as there's room for, and
+  its work doesn't grow with the others. A later `view` plans afresh. A request whose reply is held
+  is still open.
+- **A request is unwanted** if none of its positions, wherever edits have moved them, both reads as
+  pending and is in view or within the margin. It stays open until the app ends it.
+- **`cancel`** ends any open request without failing it. Its pending positions become missing, its
+  held reply is discarded, and a later reply is ignored.
 
 These are the package's own choices:
 - Positions that are equally far from view are dropped together, so the list may end up a few items
   under its budget.
 - An empty view requests nothing, and the budget goes on treating the last view that wasn't empty as
   what's in view.
-- A request starts and ends in view, and is never joined across a failed position.
+- A request starts and ends in view, unless it loads ahead, and is never joined across a failed
+  position.
+- Distance is measured from all of the view, even a part that's past the end. So a view that's just
+  past the end still loads the last items ahead.
 - A position that's loaded reads as its item, even while a request for it is open.
 - A reply may have more items than were asked for. They're kept, and replace any already there.
 - Positions that a reply leaves unfilled become missing, if it isn't older than its request.
