@@ -47,6 +47,7 @@ demo/main.stet is a longer example, with a pretend server.
 | `get(position)` | Returns `:item(x)`, `:pending`, `:failed`, `:missing` or `:past_end`. |
 | `receive(id, reply)` | Ends a request with its reply, unless that came early and is `:held`. It fails with `BadReply` if the reply is too old or contradicts the length, and the request has then failed. |
 | `report_failure(id)` | Ends a request that failed or timed out. |
+| `cancel(id)` | Ends a request without failing it. Its pending positions are missing again, and its reply is discarded, whether it's held or comes later. |
 | `retry()` | Lets `view` request the failed positions again. |
 | `notify(revision, edits)` | Passes in the edits that made a revision. It fails with a `BadNotice`, whose `reason` is `:past_end` if an edit is past the end, or `:conflict` if the list has other edits for that `revision`. |
 | `awaited_revision()` | Returns the revision whose notice is overdue, if any. |
@@ -61,10 +62,10 @@ demo/main.stet is a longer example, with a pretend server.
 | `max_reply_lag` | 1,000 | A reply up to this many revisions older than its request, as from a replica, is never too old, unless it's from before the revision given to `new` or the last `reset`. The edits before that aren't known. It's also how many revisions back a conflicting notice is seen. |
 
 ## What your app has to do
-- **End every request,** with `receive` or, after a timeout, `report_failure`. Until then its
-  positions are pending, and all the edits since it was made are kept. If `receive` returns `:held`,
-  the request is still open, so keep its timeout running. `report_failure` does nothing to a request
-  that has ended meanwhile.
+- **End every request,** with `receive`, `cancel` or, after a timeout, `report_failure`. Until then
+  its positions are pending, and all the edits since it was made are kept. If `receive` returns
+  `:held`, the request is still open, so keep its timeout running. `report_failure` and `cancel` do
+  nothing to a request that has ended meanwhile.
 - **Pass in a notice for each revision.** Revisions go up by one. A notice has any number of edits,
   and an item that changed in place is one deleted and one inserted. A notice or a reply that comes
   early is held. If `awaited_revision()` stays the same for long, fetch that notice or `reset`.

@@ -39,7 +39,7 @@ pub data Options {
 pub type Entry<T> = item(read T) | pending | failed | missing | past_end
 
 // A range to fetch, as of the revision that the list had reached. Each request has to be ended, by
-// `receive` or `report_failure`.
+// `receive`, `report_failure` or `cancel`.
 pub data Request { id: Int, span: Span, revision: Size }
 
 // The server's answer to a request. The items begin at the start of the request's span. There may
@@ -475,6 +475,21 @@ pub fn PartList.report_failure(edit self, id: Int) {
   claim identical(@loaded, old @loaded) and @bounds == old @bounds
 
   if @open.get(id) is some(request) { @close(request, has_failed: true) }
+}
+
+// Ends a request without failing it. Its pending positions are missing again, and its reply is
+// discarded if it's held, or ignored if it comes later.
+pub fn PartList.cancel(edit self, id: Int) {
+  claim terminates
+  claim if (old self).open.get(id) is some(request) {
+    @has_released(old self, request) and not @held_replies.has(id)
+  } else {
+    identical(self, old self)
+  }
+
+  claim identical(@loaded, old @loaded) and @bounds == old @bounds and @failed == old @failed
+
+  if @open.get(id) is some(request) { @close(request, has_failed: false) }
 }
 
 // Makes all failed positions missing, so that `view` requests them again.

@@ -72,6 +72,33 @@ test "a request ends only once" {
   expect list.picture(2) == "??"
 }
 
+test "a cancelled request's positions are missing, and its reply is ignored" {
+  var list = Letters.new(0, 6, small)
+  first = list.ask(0, 2)
+  second = list.ask(2, 5)
+  list.receive(first, page("abc"))
+  list.cancel(second)
+  expect list.picture(6) == "abc..." and list.spans_for([Span(0, 5)]) == [Span(3, 5)]
+
+  list.cancel(second)
+  expect list.receive(second, page("xyz")) == :ignored and list.picture(6) == "abc??."
+}
+
+test "cancelling discards a held reply, and does nothing for an id that isn't open" {
+  var list = Letters.new(0, 1000, Options { page_size: 5 })
+  expect list.view([Span(0, 15)]).map(request => request.id) == [1, 2, 3]
+  list.notify(1, [splice(5, 5, 0)])
+  expect list.receive(3, page("klmno", 2)) == :held and list.awaited_revision() == 2
+
+  for id in [3, 3, 99] {
+    list.cancel(id)
+    expect list.awaited_revision() is none and list.picture(15) == "?????.........."
+  }
+
+  list.notify(2, [])
+  expect list.picture(15) == "?????.........."
+}
+
 test "a short reply isn't taken for the end, and a long one is kept" {
   var list = Letters.new(0, none, small)
   list.receive(list.ask(0, 4), page("ab"))

@@ -369,7 +369,7 @@ fn World.reset(edit self, edit rng: random.Rng) {
 }
 
 fn World.step(edit self, edit rng: random.Rng) {
-  match rng.below(16) {
+  match rng.below(17) {
     0..=2 => @view(List.filled_by(rng.below(4), _ => random_range(edit rng)))
     3..=6 => if deliver(edit @requests, edit rng) is some(request) {
       @answers.push(@server.answer(request, edit rng))
@@ -381,6 +381,11 @@ fn World.step(edit self, edit rng: random.Rng) {
     }
     12..=14 => if deliver(edit @notices, edit rng) is some(revision) {
       @notify(Notice { revision, changes: @server.notices[revision - 1] })
+    }
+    15 => if rng.choice(@model.open.keys()) is some(id) {
+      if @model.held.has(id) { @reached.add("held reply cancelled") }
+      @list.cancel(id)
+      @model.close(id, false)
     }
     else => if rng.below(3) == 0 {
       @list.retry()
@@ -467,6 +472,7 @@ test "the runs reach each outcome, and both sides of max_reply_lag" {
     "bad notice released",
     "conflict with a held notice",
     "conflict with an applied notice",
+    "held reply cancelled",
   ]
 
   expect wanted.filter(kind => not reached.has(kind)) == []
