@@ -20,6 +20,7 @@ import ./core/stretches { Stretches }
 pub type Edit = edits.Edit
 pub type PageSize = planner.PageSize
 pub type Span = spans.Span
+pub type OpenLimit = Size where it >= 1
 
 pub data Options {
   // The most positions in one request.
@@ -33,6 +34,8 @@ pub data Options {
   // `reset`. The edits made since the request are always kept, however many. It's also how many of
   // the last notices applied are checked for a conflict.
   max_reply_lag: Size = 1000,
+  // The most requests that may be open at once, or none for no limit.
+  max_open: OpenLimit? = none,
 }
 
 // What's at a position.
@@ -109,6 +112,7 @@ pub type PartList<T: Owned> {
   claim is_pending_for(@pending, @open, @history)
   claim are_disjoint(@open, @history)
   claim @open.is_valid() and are_in_order(@open, @next_id)
+  claim if @options.max_open is some(most) { @open.size <= most }
   // The edits are kept from `max_reply_lag` before each open request, and before the next one.
   claim @first_revision
     <= @history.oldest
@@ -244,10 +248,11 @@ pub fn PartList.loaded_count(self) -> Int {
 }
 
 // Says which positions are in view, and returns the requests to send for those that are missing.
-// The ranges may overlap, be in any order and reach past the end.
+// The ranges may overlap, be in any order and reach past the end. With `max_open`, only the first
+// requests are made, and the positions of the others stay missing.
 //
-// Call this whenever the view moves, and again after passing anything in, since that may have left
-// a hole in view.
+// Call this whenever the view moves, and again after passing anything in or cancelling, since that
+// may have left a hole in view, or room for another request.
 pub fn PartList.view(edit self, ranges: [Span]) -> List<Request> {
   claim terminates
 
@@ -258,9 +263,12 @@ pub fn PartList.view(edit self, ranges: [Span]) -> List<Request> {
 
   claim are_pages(result.map(request => request.span), @options.page_size)
 
-  // All that's in view and missing is requested, and is then pending.
+  // All that's in view and missing is requested, and is then pending. Only `max_open` leaves any
+  // out, and those come after the last request, which couldn't have reached them.
   claim every p: Int {
-    if any_covers(ranges, p) and (old self).is_missing(p) { asks_for(result, p) }
+    if any_covers(ranges, p) and (old self).is_missing(p) and not asks_for(result, p) {
+      @is_full() and if result.last() is some(last) { not (old self).could_join(last.span, p) }
+    }
   }
 
   claim every p: Int {
@@ -278,7 +286,7 @@ pub fn PartList.view(edit self, ranges: [Span]) -> List<Request> {
 
   // Requests are joined across a small hole wherever a page has room.
   claim every at in 1..result.size {
-    not (old self).could_join(result[at - 1].span, result[at].span)
+    not (old self).could_join(result[at - 1].span, result[at].span.start)
   }
 
   claim @has_opened(old self, result)
@@ -307,13 +315,13 @@ pub fn PartList.view(edit self, ranges: [Span]) -> List<Request> {
     .without(@pending)
     .without(@failed)
 
-  pages = plan(in_view, missing, @options.page_size, @options.max_hole)
+  pages = plan(in_view, missing, @options.page_size, @options.max_hole, @room())
 
   // The planner joins across the set `missing`, which has just the positions that are missing.
   prove every p: Int { missing.covers(p) == @is_missing(p) }
 
   // So it leaves no two pages that could be joined.
-  prove every at in 1..pages.size { not @could_join(pages[at - 1], pages[at]) }
+  prove every at in 1..pages.size { not @could_join(pages[at - 1], pages[at].start) }
   prove every range in ranges {
     if range.start < range.end { in_view.covers(range.start) }
   }
@@ -328,7 +336,11 @@ pub fn PartList.view(edit self, ranges: [Span]) -> List<Request> {
   requests
 }
 
+// Returns how many more requests may be opened, or none if there's no limit.
+fn PartList.room(self) -> Size? { (try @options.max_open) - @open.size }
+
 fn PartList.open_requests(edit self, pages: [Span]) -> List<Request> {
+  proved require pages.size <= (@room() else pages.size)
   proved require are_pages(pages, @options.page_size), pages.size == 0 or @focus.spans.size > 0
   proved require every p: Int {
     if any_covers(pages, p) { @is_missing(p) }
@@ -357,6 +369,8 @@ fn PartList.open_requests(edit self, pages: [Span]) -> List<Request> {
           (old self).open.get(id)
         }
     }
+
+    invariant @open.size == (old self).open.size + at
 
     _ = @open.put(request.id, request)
   }

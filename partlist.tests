@@ -580,3 +580,32 @@ test "a position that was filled after it failed is missing once it's dropped" {
   list.receive(list.ask(0, 1), page("ab"))
   expect list.picture(3) == "a.!"
 }
+
+test "with max_open, the rest of a view stays missing until a request ends" {
+  var list = Letters.new(0, 20, Options { ..small, max_open: 2 })
+  view = [Span(0, 18)]
+  expect list.spans_for(view) == [Span(0, 4), Span(4, 8)] and list.spans_for(view) == []
+  expect list.picture(10) == "????????.."
+
+  list.receive(1, page("abcd"))
+  expect list.spans_for(view) == [Span(8, 12)]
+  list.report_failure(2)
+  expect list.spans_for(view) == [Span(12, 16)]
+  list.cancel(3)
+  expect list.spans_for([Span(17, 18)]) == [Span(17, 18)]
+  list.reset(0, 20)
+  expect list.spans_for(view) == [Span(0, 4), Span(4, 8)]
+}
+
+test "a request whose reply is held still counts toward max_open" {
+  var list = Letters.new(0, 20, Options { ..small, max_open: 1 })
+  expect list.receive(list.ask(0, 8), page("abcd", 1)) == :held
+  expect list.spans_for([Span(0, 8)]) == []
+  list.notify(1, [])
+  expect list.spans_for([Span(0, 8)]) == [Span(4, 8)]
+}
+
+test "with max_open, a huge view takes no work for the requests that it leaves out" {
+  var list = Letters.new(0, none, Options { page_size: 10, max_open: 2 })
+  expect list.spans_for([Span(0, 1_000_000_000_000)]) == [Span(0, 10), Span(10, 20)]
+}

@@ -89,18 +89,22 @@ pub spec fn asks_for(requests: [Request], position: Int) -> Bool {
   any request in requests { request.span.has(position) }
 }
 
-// Whether a page could reach from one span to the next, across a small hole that's all missing.
-pub spec fn PartList.could_join(self, first: Span, next: Span) -> Bool {
-  next.start - first.start < @options.page_size
-    and next.start - first.end <= @options.max_hole
-    and every p in first.end..next.start { @is_missing(p) }
+// Whether a page could reach from a span to `next`, across a small hole that's all missing.
+pub spec fn PartList.could_join(self, first: Span, next: Int) -> Bool {
+  next - first.start < @options.page_size
+    and next - first.end <= @options.max_hole
+    and every p in first.end..next { @is_missing(p) }
 }
+
+// Whether `max_open` requests are open.
+pub spec fn PartList.is_full(self) -> Bool { @open.size == @options.max_open }
 
 // Whether these requests are now open, under ids that had never been used, and no other has
 // changed.
 pub spec fn PartList.has_opened(self, before: PartList<T>, requests: [Request]) -> Bool {
   first = before.next_id
   @next_id == first + requests.size
+    and @open.size == before.open.size + requests.size
     and (every at, request in requests {
       request.id == first + at and request.revision == @revision()
     })

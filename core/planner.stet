@@ -6,14 +6,25 @@ pub type PageSize = Size where it >= 1
 
 // Returns pages that cover all that's both in view and missing, in order. A page also crosses holes
 // of up to `max_hole` positions that are missing but out of view, where that joins two ranges.
-pub fn plan(view: SpanSet, missing: SpanSet, page_size: PageSize, max_hole: Size) -> List<Span> {
-  claim are_pages(result, page_size)
+//
+// If there's only `room` for so many pages, it returns the first ones, and never makes the others.
+pub fn plan(
+  view: SpanSet,
+  missing: SpanSet,
+  page_size: PageSize,
+  max_hole: Size,
+  room: Size?,
+) -> List<Span> {
+  claim are_pages(result, page_size) and result.size <= (room else result.size)
   claim every p: Int {
     if any_covers(result, p) { missing.covers(p) }
   }
 
   claim every p: Int {
-    if view.covers(p) and missing.covers(p) { any_covers(result, p) }
+    if view.covers(p) and missing.covers(p) and not any_covers(result, p) {
+      result.size == room
+        and if result.last() is some(last) { stops_short(last, p, missing, page_size, max_hole) }
+    }
   }
 
   claim every page in result { view.covers(page.start) and view.covers(page.end - 1) }
@@ -63,12 +74,15 @@ pub fn plan(view: SpanSet, missing: SpanSet, page_size: PageSize, max_hole: Size
     }
 
     spec first = pages.size
-    add_pages(edit pages, Span(start, span.end), page_size)
+    reached = add_pages(edit pages, Span(start, span.end), page_size, room)
 
     // The first page reaches over the hole, so no page starts or ends in it.
     prove every page in pages[first..] {
       (page.start == start or span.has(page.start)) and span.has(page.end - 1)
     }
+
+    // Being out of room isn't enough to stop, since the last page may yet reach the next span.
+    if reached < span.end { break }
   }
 
   pages
@@ -81,14 +95,25 @@ pub spec fn is_in_or_between(view: SpanSet, max_hole: Int, position: Int) -> Boo
   }
 }
 
-// Whether each page goes as far as it can: the next one starts out of its reach, or beyond a hole
-// that's too large or isn't all missing.
+// Whether each page goes as far toward the next as it can.
 pub spec fn are_joined(pages: [Span], missing: SpanSet, page_size: Int, max_hole: Int) -> Bool {
   every at in 1..pages.size {
-    pages[at].start - pages[at - 1].start >= page_size
-      or pages[at].start - pages[at - 1].end > max_hole
-      or any p in pages[at - 1].end..pages[at].start { not missing.covers(p) }
+    stops_short(pages[at - 1], pages[at].start, missing, page_size, max_hole)
   }
+}
+
+// Whether a page has to end before `next`, which is out of its reach, or beyond a hole that's too
+// large or isn't all missing.
+spec fn stops_short(
+  page: Span,
+  next: Int,
+  missing: SpanSet,
+  page_size: Int,
+  max_hole: Int,
+) -> Bool {
+  next - page.start >= page_size
+    or next - page.end > max_hole
+    or any p in page.end..next { not missing.covers(p) }
 }
 
 // Whether the spans are in order and don't overlap, and each has from 1 to `page_size` positions.
@@ -98,15 +123,26 @@ pub spec fn are_pages(spans: [Span], page_size: Int) -> Bool {
   }
 }
 
-fn add_pages(edit pages: List<Span>, span: Span, page_size: PageSize) {
+// Cuts a span into pages while there's room, and returns how far it got.
+fn add_pages(edit pages: List<Span>, span: Span, page_size: PageSize, room: Size?) -> Size {
   proved require are_pages(pages, page_size), every page in pages { page.end <= span.start }
+  proved require pages.size <= (room else pages.size)
 
-  claim are_pages(pages, page_size) and every page in pages { page.end <= span.end }
+  claim are_pages(pages, page_size) and every page in pages { page.end <= result }
+  claim pages.size <= (room else pages.size)
+  claim span.start <= result <= span.end and (result == span.end or pages.size == room)
   claim every p: Int {
-    any_covers(pages, p) == (any_covers(old pages, p) or span.has(p))
+    any_covers(pages, p) == (any_covers(old pages, p) or span.start <= p < result)
   }
 
   spec first = old pages.size
+  claim result
+    == if pages.size == first {
+      span.start
+    } else {
+      min(pages[pages.size - 1].start + page_size, span.end)
+    }
+
   claim pages.size >= first and pages[..first] == old pages
   claim every at in first..pages.size {
     pages[at].start == if at == first { span.start } else { pages[at - 1].start + page_size }
@@ -114,15 +150,17 @@ fn add_pages(edit pages: List<Span>, span: Span, page_size: PageSize) {
 
   claim every page in pages[first..] {
     (page.start == span.start or page.start >= span.start + page_size)
-      and (page.end == span.end or page.end >= span.start + page_size)
+      and (page.end == span.end or page.end == page.start + page_size)
   }
 
   var start = span.start
-  while start < span.end {
+  while start < span.end and pages.size != room {
     decreases span.end - start
 
-    end = min(start + page_size, span.end)
-    pages.push(Span(start, end))
-    start = end
+    page = Span(start, min(start + page_size, span.end))
+    pages.push(page)
+    start = page.end
   }
+
+  start
 }

@@ -1,7 +1,7 @@
 // Plans with pages of 10, and joins across holes of up to 3.
-fn pages(view: [Span], taken: [Span] = []) -> List<Span> {
+fn pages(view: [Span], taken: [Span] = [], room: Size? = none) -> List<Span> {
   missing = SpanSet.of([Span(0, 100)]).without(SpanSet.of(taken))
-  plan(SpanSet.of(view), missing, 10, 3)
+  plan(SpanSet.of(view), missing, 10, 3, room)
 }
 
 test "a long range is cut into pages" {
@@ -26,4 +26,11 @@ test "a page doesn't end in a hole" {
 
 test "nothing is requested for an empty view, or one with nothing missing" {
   expect pages([]) == [] and pages([Span(4, 4)]) == [] and pages([Span(100, 200)]) == []
+}
+
+test "with room for only some pages, the last is still joined across a hole" {
+  view = [Span(0, 12), Span(14, 15), Span(17, 25), Span(40, 42)]
+  all = [Span(0, 10), Span(10, 20), Span(20, 25), Span(40, 42)]
+  room: Size = each(0..6)
+  expect pages(view, room: room) == all.first_items(room)
 }

@@ -53,6 +53,7 @@ test "the last revision can be reached, and any options can be as large as a Siz
     max_hole: longest,
     budget: longest,
     max_reply_lag: longest,
+    max_open: longest,
   }
 
   var list = PartList<Int>.new(longest - 1, none, options)

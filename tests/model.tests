@@ -114,6 +114,7 @@ fn Model.view(edit self, server: Server, ranges: [Span]) -> List<Span> {
   }
 
   if not in_view.is_empty() { @in_view = in_view }
+  if @options.max_open is some(most) { pages.truncate(most - @open.size) }
   pages
 }
 
@@ -295,6 +296,7 @@ fn World.new(edit rng: random.Rng) -> World {
     max_hole: rng.below(4),
     budget: rng.below(24),
     max_reply_lag: if rng.below(3) == 0 { 1000 } else { rng.below(4) },
+    max_open: if rng.below(2) == 0 { none } else { 1 + rng.below(6) },
   }
 
   server = Server { revisions: [List.filled_by(length, n => n)], notices: [], next_item: length }
