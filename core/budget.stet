@@ -1,4 +1,5 @@
-// Chooses which loaded positions to keep when there are too many.
+// Chooses which loaded positions to keep when there are too many, and how far ahead there's room to
+// load.
 
 import ./spans { Span, SpanSet, max_length }
 import ./stretches { Stretches }
@@ -42,6 +43,37 @@ pub fn to_keep(loaded: SpanSet, view: SpanSet, budget: Size) -> SpanSet {
   }
 
   kept
+}
+
+// Returns the greatest distance, up to `look_ahead`, at which the view and all that's within that
+// distance of it would fit in the budget, or 0 if there's none. Positions from `limit` on are past
+// the end, and take no room.
+pub fn margin(view: SpanSet, limit: Size, look_ahead: Size, budget: Size) -> Size {
+  claim result <= look_ahead
+  claim result == 0 or room_needed(view, limit, result) <= budget
+  claim every distance in result + 1..=look_ahead { room_needed(view, limit, distance) > budget }
+
+  if look_ahead == 0 { return 0 }
+
+  possible = SpanSet.of([Span(0, limit)])
+  if near(possible, view, look_ahead).size() <= budget { return look_ahead }
+
+  var reach: Size = 0, too_far = look_ahead
+  while too_far - reach > 1 {
+    invariant reach == 0 or room_needed(view, limit, reach) <= budget
+    invariant room_needed(view, limit, too_far) > budget
+    decreases too_far - reach
+
+    middle = (reach + too_far) / 2
+    if near(possible, view, middle).size() <= budget { reach = middle } else { too_far = middle }
+  }
+
+  reach
+}
+
+// The number of positions before `limit` that are in view or within `distance` of it.
+pub spec fn room_needed(view: SpanSet, limit: Int, distance: Int) -> Int {
+  range_list(0, max_length).count(p => p < limit and is_within(view, distance, p))
 }
 
 // Whether `kept` has just those items of `all` that the budget has room for.
