@@ -128,20 +128,21 @@ proof fn wider_holds_more(loaded: SpanSet, view: SpanSet, narrow: Int, wide: Int
   }
 }
 
-spec fn is_within(view: SpanSet, distance: Int, position: Int) -> Bool {
+pub spec fn is_within(view: SpanSet, distance: Int, position: Int) -> Bool {
   any span in view.spans { span.start - distance <= position < span.end + distance }
 }
 
-fn near(loaded: SpanSet, view: SpanSet, distance: Size) -> SpanSet {
+// Returns the positions of a set that are in view or within `distance` of it.
+pub fn near(set: SpanSet, view: SpanSet, distance: Size) -> SpanSet {
   claim every p: Int {
-    result.covers(p) == (loaded.covers(p) and is_within(view, distance, p))
+    result.covers(p) == (set.covers(p) and is_within(view, distance, p))
   }
 
-  claim result.count() == count_within(loaded, view, distance)
+  claim result.count() == count_within(set, view, distance)
 
   widened = view.spans.map(span => {
     Span(max(span.start - distance, 0), min(span.end + distance, max_length))
   })
 
-  loaded.intersection(SpanSet.of(widened))
+  set.intersection(SpanSet.of(widened))
 }

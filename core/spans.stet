@@ -109,6 +109,21 @@ pub fn SpanSet.has_all(self, span: Span) -> Bool {
     and span.end <= found.end
 }
 
+// Returns how far a position is from the nearest one in the set, which is 0 if it's in the set.
+pub fn SpanSet.distance_to(self, position: Size) -> Size {
+  proved require @spans.size > 0
+
+  claim any span in @spans { span.start - result <= position < span.end + result }
+  claim every span in @spans {
+    result <= max(max(span.start - position, position - span.end + 1), 0)
+  }
+
+  at = @count_ending_by(position)
+  if at == @spans.size { return position - @spans[at - 1].end + 1 }
+  to_next = max(@spans[at].start - position, 0)
+  if at == 0 { to_next } else { min(to_next, position - @spans[at - 1].end + 1) }
+}
+
 pub fn SpanSet.add(edit self, span: Span) {
   claim every p: Int { @covers(p) == ((old self).covers(p) or span.has(p)) }
 

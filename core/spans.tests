@@ -10,6 +10,11 @@ test "removing the middle of a span splits it" {
   expect set.spans == [Span(0, 4), Span(6, max_length)]
 }
 
+test "a position next to a set is at distance 1" {
+  set = SpanSet.of([Span(2, 4), Span(7, 8)])
+  expect List.filled_by(10, p => Int(set.distance_to(p))) == [2, 1, 0, 0, 1, 2, 1, 0, 1, 2]
+}
+
 fn cut(spans: [Span], other: [Span]) -> List<Span> {
   var set = SpanSet.of(spans)
   set.cut_after_last_shared(SpanSet.of(other))
