@@ -60,6 +60,7 @@ demo/main.stet is a longer example, with a pretend server.
 | `max_hole` | 10 | Two ranges in view share a request if at most this many positions, all missing, lie between them. |
 | `budget` | 10,000 | The most items to keep, unless more than that are in view. |
 | `max_reply_lag` | 1,000 | A reply up to this many revisions older than its request, as from a replica, is never too old, unless it's from before the revision given to `new` or the last `reset`. The edits before that aren't known. It's also how many revisions back a conflicting notice is seen. |
+| `look_ahead` | 0 | How far from the view to load ahead. |
 | `max_open` | none | The most requests that may be open at once, from 1 up, or none for no limit. `view` makes only the first ones that there's room for, and the others' positions stay missing. |
 
 ## What your app has to do

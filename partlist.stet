@@ -9,11 +9,12 @@ pub module
 part terms, proofs/notices, proofs/replies, proofs/requests
 
 import sorted { SortedMap }
-import ./core/budget { fits, is_trimmed, to_keep }
+import ./core/ahead { add_pages_ahead }
+import ./core/budget { fits, is_trimmed, is_within, margin, to_keep }
 import ./core/edits { origin, shifted_through }
 import ./core/history { History }
 import ./core/length { Length, items_stay_inside, length_after, true_length_is_kept }
-import ./core/planner { are_pages, is_in_or_between, plan }
+import ./core/planner { are_separate_pages, is_in_or_between, plan }
 import ./core/spans { SpanSet, any_covers, max_length }
 import ./core/stretches { Stretches }
 
@@ -34,6 +35,10 @@ pub data Options {
   // `reset`. The edits made since the request are always kept, however many. It's also how many of
   // the last notices applied are checked for a conflict.
   max_reply_lag: Size = 1000,
+  // How far from the view to load ahead. That's cut down to a margin that fits in the budget, and a
+  // missing position is requested once it's within half the margin. For whole pages, make it at
+  // least twice `page_size`.
+  look_ahead: Size = 0,
   // The most requests that may be open at once, or none for no limit.
   max_open: OpenLimit? = none,
 }
@@ -248,8 +253,9 @@ pub fn PartList.loaded_count(self) -> Int {
 }
 
 // Says which positions are in view, and returns the requests to send for those that are missing.
-// The ranges may overlap, be in any order and reach past the end. With `max_open`, only the first
-// requests are made, and the positions of the others stay missing.
+// The ranges may overlap, be in any order and reach past the end. With `look_ahead`, requests for
+// what's near the view follow, nearest first. With `max_open`, only the first requests are made,
+// and the positions of the others stay missing.
 //
 // Call this whenever the view moves, and again after passing anything in or cancelling, since that
 // may have left a hole in view, or room for another request.
@@ -261,7 +267,7 @@ pub fn PartList.view(edit self, ranges: [Span]) -> List<Request> {
     if asks_for(result, p) { (old self).is_missing(p) }
   }
 
-  claim are_pages(result.map(request => request.span), @options.page_size)
+  claim are_separate_pages(result.map(request => request.span), @options.page_size)
 
   // All that's in view and missing is requested, and is then pending. Only `max_open` leaves any
   // out, and those come after the last request, which couldn't have reached them.
@@ -275,18 +281,29 @@ pub fn PartList.view(edit self, ranges: [Span]) -> List<Request> {
     @pending.covers(p) == ((old self).pending.covers(p) or asks_for(result, p))
   }
 
-  // What's out of view is requested only to cross a small hole.
-  claim every p: Int {
-    if asks_for(result, p) { is_in_or_between(@focus, @options.max_hole, p) }
-  }
-
+  // A request starts and ends in view, and leaves it only to cross a small hole. Or else it loads
+  // ahead, and is all out of view and within the margin.
   claim every request in result {
-    any_covers(ranges, request.span.start) and any_covers(ranges, request.span.end - 1)
+    if any_covers(ranges, request.span.start) {
+      any_covers(ranges, request.span.end - 1) and every p in request.span.start..request.span.end {
+        is_in_or_between(@focus, @options.max_hole, p)
+      }
+    } else {
+      every p in request.span.start..request.span.end {
+        not any_covers(ranges, p) and is_within(@focus, @margin(), p)
+      }
+    }
   }
 
-  // Requests are joined across a small hole wherever a page has room.
+  // The view's own requests come first and in order, and are joined across a small hole wherever a
+  // page has room.
   claim every at in 1..result.size {
-    not (old self).could_join(result[at - 1].span, result[at].span.start)
+    earlier = result[at - 1].span
+    if any_covers(ranges, result[at].span.start) {
+      any_covers(ranges, earlier.start)
+        and earlier.end <= result[at].span.start
+        and not (old self).could_join(earlier, result[at].span.start)
+    }
   }
 
   claim @has_opened(old self, result)
@@ -315,7 +332,7 @@ pub fn PartList.view(edit self, ranges: [Span]) -> List<Request> {
     .without(@pending)
     .without(@failed)
 
-  pages = plan(in_view, missing, @options.page_size, @options.max_hole, @room())
+  var pages = plan(in_view, missing, @options.page_size, @options.max_hole, @room())
 
   // The planner joins across the set `missing`, which has just the positions that are missing.
   prove every p: Int { missing.covers(p) == @is_missing(p) }
@@ -330,10 +347,19 @@ pub fn PartList.view(edit self, ranges: [Span]) -> List<Request> {
 
   // A page starts in view, so there's a view to measure its items from.
   prove if pages.size > 0 { in_view.covers(pages[0].start) and in_view.spans.size > 0 }
-  if not in_view.is_empty() { @focus = in_view }
+  if not in_view.is_empty() {
+    @focus = in_view
+    add_pages_ahead(edit pages, @focus, missing, @margin(), @options.page_size, @room())
+  }
+
   requests = @open_requests(pages)
   @trim()
   requests
+}
+
+// Returns how far from the view the budget has room to load ahead.
+fn PartList.margin(self) -> Size {
+  margin(@focus, @bounds.limit(), @options.look_ahead, @options.budget)
 }
 
 // Returns how many more requests may be opened, or none if there's no limit.
@@ -341,7 +367,8 @@ fn PartList.room(self) -> Size? { (try @options.max_open) - @open.size }
 
 fn PartList.open_requests(edit self, pages: [Span]) -> List<Request> {
   proved require pages.size <= (@room() else pages.size)
-  proved require are_pages(pages, @options.page_size), pages.size == 0 or @focus.spans.size > 0
+  proved require are_separate_pages(pages, @options.page_size)
+  proved require pages.size == 0 or @focus.spans.size > 0
   proved require every p: Int {
     if any_covers(pages, p) { @is_missing(p) }
   }

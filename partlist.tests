@@ -605,7 +605,75 @@ test "a request whose reply is held still counts toward max_open" {
   expect list.spans_for([Span(0, 8)]) == [Span(4, 8)]
 }
 
-test "with max_open, a huge view takes no work for the requests that it leaves out" {
-  var list = Letters.new(0, none, Options { page_size: 10, max_open: 2 })
+test "with max_open, a huge view or margin takes no work for the requests that it leaves out" {
+  options = Options { page_size: 10, look_ahead: max_length, max_open: 2 }
+  var list = Letters.new(0, none, Options { ..options, look_ahead: each(0, max_length) })
   expect list.spans_for([Span(0, 1_000_000_000_000)]) == [Span(0, 10), Span(10, 20)]
+
+  list = Letters.new(0, none, Options { ..options, budget: max_length })
+  expect list.spans_for([Span(0, 10)]) == [Span(0, 10), Span(10, 20)]
+}
+
+const scrolling = Options { page_size: 10, look_ahead: 20 }
+
+fn PartList.show(edit self, start: Size, end: Size) -> List<Span> { @spans_for([Span(start, end)]) }
+
+fn full_reply(request: Request) -> Reply<Char> {
+  page("x".repeat(request.span.size()), request.revision)
+}
+
+test "the next page ahead is requested when it comes within half the margin" {
+  var list = Letters.new(0, 1000, scrolling)
+  requests = list.view([Span(100, 105)])
+  expect requests.map(request => request.span) == [Span(100, 105), Span(105, 115), Span(90, 100)]
+  expect requests.map(request => request.id) == [1, 2, 3]
+  expect list.show(100, 105) == []
+  expect list.show(101, 106) == [Span(115, 125)]
+  expect list.show(102, 107) == [] and list.show(110, 115) == []
+  expect list.show(111, 116) == [Span(125, 135)]
+  expect list.show(99, 104) == [Span(80, 90)]
+}
+
+test "the budget narrows the margin, and positions outside the list take no room" {
+  options = Options { ..scrolling, budget: 12 }
+  var list = Letters.new(0, 1000, options)
+  requests = list.view([Span(100, 105)])
+  expect requests.map(request => request.span) == [Span(100, 105), Span(105, 108), Span(97, 100)]
+  expect list.margin() == 3
+  for request in requests { list.receive(request.id, full_reply(request)) }
+  expect list.loaded_count() == 11 and list.show(100, 105) == []
+  expect list.show(100, 113) == [Span(108, 113)]
+
+  list = Letters.new(0, 1000, options)
+  expect list.show(0, 5) == [Span(0, 5), Span(5, 12)]
+  list = Letters.new(0, 8, options)
+  expect list.show(3, 5) == [Span(3, 5), Span(5, 8), Span(0, 3)]
+}
+
+test "each range in view loads ahead, and what fails there waits for a retry" {
+  var list = Letters.new(0, 1000, Options { ..scrolling, look_ahead: 8, max_hole: 0 })
+  view = [Span(10, 12), Span(25, 27)]
+  expect list.spans_for(view)
+    == [Span(10, 12), Span(25, 27), Span(27, 35), Span(15, 25), Span(12, 15), Span(2, 10)]
+  list.report_failure(3)
+  expect list.picture(36)[26..] == "?!!!!!!!!." and list.spans_for(view) == []
+
+  list.retry()
+  expect list.spans_for([]) == [] and list.spans_for([Span(26, 26)]) == []
+  expect list.spans_for(view) == [Span(27, 35)]
+}
+
+test "a hole that the view's own request crosses isn't requested again ahead" {
+  var list = Letters.new(0, 1000, Options { ..scrolling, look_ahead: 2 })
+  expect list.spans_for([Span(0, 2), Span(6, 8)]) == [Span(0, 8), Span(8, 10)]
+}
+
+test "with max_open, nothing is requested ahead until all that's in view is" {
+  var list = Letters.new(0, 1000, Options { ..scrolling, max_open: 2 })
+  expect list.show(100, 125) == [Span(100, 110), Span(110, 120)]
+  expect list.picture(125)[119..] == "?....." and list.show(100, 125) == []
+  list.receive(1, page("abcdefghij"))
+  expect list.show(100, 125) == [Span(120, 125)]
+  list.report_failure(2)
+  expect list.show(100, 125) == [Span(125, 135)]
 }

@@ -22,6 +22,8 @@ pub fn add_pages_ahead(
 ) {
   proved require view.spans.size > 0
 
+  if margin == 0 or pages.size == room { return }
+
   // A run is out of view, so its nearest position is one of its ends, and a page that leads away
   // from there leaves the rest of it in one piece.
   runs = near(missing, view, margin).without(view).without(SpanSet.of(pages))

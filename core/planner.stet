@@ -123,6 +123,15 @@ pub spec fn are_pages(spans: [Span], page_size: Int) -> Bool {
   }
 }
 
+// The same, but in any order.
+pub spec fn are_separate_pages(spans: [Span], page_size: Int) -> Bool {
+  (every span in spans { 1 <= span.end - span.start <= page_size }) and every j in 0..spans.size {
+    every i in 0..j {
+      spans[i].end <= spans[j].start or spans[j].end <= spans[i].start
+    }
+  }
+}
+
 // Cuts a span into pages while there's room, and returns how far it got.
 fn add_pages(edit pages: List<Span>, span: Span, page_size: PageSize, room: Size?) -> Size {
   proved require are_pages(pages, page_size), every page in pages { page.end <= span.start }

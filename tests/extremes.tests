@@ -13,8 +13,13 @@ fn Number.value(self) -> Size {
 
 type Step = view(Number) | reply(u8, Number, u8, Number?, Bool) | notice(Number, Number, Number)
 
-test "positions near 0 and near the longest list" (length: Number?, steps: List<Step>) {
-  var list = PartList<Int>.new(0, length?.value(), Options { page_size: 3, budget: 4 })
+test "positions near 0 and near the longest list" (
+  length: Number?,
+  look_ahead: Number,
+  steps: List<Step>,
+) {
+  options = Options { page_size: 3, budget: 4, look_ahead: look_ahead.value() }
+  var list = PartList<Int>.new(0, length?.value(), options)
   var ids = List<Int>()
   for step in steps {
     match step {
@@ -53,6 +58,7 @@ test "the last revision can be reached, and any options can be as large as a Siz
     max_hole: longest,
     budget: longest,
     max_reply_lag: longest,
+    look_ahead: longest,
     max_open: longest,
   }
 

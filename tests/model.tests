@@ -7,8 +7,10 @@
 import partlist { BadNotice, Edit, Options, PartList, Reply, Request, Span }
 import random
 
-// Views stay below this, and reads go a little further.
+// Views stay below `horizon`, and requests below `last_asked`. Reads go a little further.
 const horizon = 30
+const max_look_ahead = 10
+const last_asked = horizon + max_look_ahead
 
 data Server { revisions: List<List<Int>>, notices: List<List<Edit>>, next_item: Int }
 
@@ -100,7 +102,7 @@ fn Model.state(self, server: Server, position: Int) -> Text {
 
 fn Model.view(edit self, server: Server, ranges: [Span]) -> List<Span> {
   in_view = List.filled_by(horizon, p => p).filter(p => ranges.any(r => r.start <= p < r.end))
-  missing = List.filled_by(horizon, p => @state(server, p) == "missing")
+  var missing = List.filled_by(last_asked, p => @state(server, p) == "missing")
   var pages = List<Span>()
   for position in in_view.filter(p => missing[p]) {
     if edit pages.last() is some(page)
@@ -113,9 +115,55 @@ fn Model.view(edit self, server: Server, ranges: [Span]) -> List<Span> {
     }
   }
 
-  if not in_view.is_empty() { @in_view = in_view }
+  if not in_view.is_empty() {
+    @in_view = in_view
+    for page in pages { missing[page.start..page.end].fill(false) }
+    pages.extend(@load_ahead(server, missing))
+  }
+
   if @options.max_open is some(most) { pages.truncate(most - @open.size) }
   pages
+}
+
+fn Model.nearest_in_view(self, position: Int) -> Int {
+  @in_view.min_by(p => (p - position).abs()) else panic("nothing was ever in view")
+}
+
+fn Model.distance(self, position: Int) -> Int { (@nearest_in_view(position) - position).abs() }
+
+fn Model.margin(self, server: Server) -> Int {
+  distances = List
+    .filled_by(last_asked, p => p)
+    .filter(p => @state(server, p) != "past_end")
+    .map(p => @distance(p))
+
+  for margin in reverse 1..=@options.look_ahead {
+    if distances.count(distance => distance <= margin) <= @options.budget { return margin }
+  }
+
+  0
+}
+
+fn Model.load_ahead(self, server: Server, take missing: List<Bool>) -> List<Span> {
+  margin = @margin(server)
+  var pages = List<Span>()
+  loop {
+    due = List
+      .filled_by(last_asked, p => p)
+      .filter(p => missing[p] and 1 <= @distance(p) <= (margin + 1) / 2)
+    first = due.min_by(p => (@distance(p), -p)) else return pages
+    step = (first - @nearest_in_view(first)).sign()
+
+    var next = first
+    while (next - first).abs() < @options.page_size
+        and missing.get(next) == true
+        and @distance(next) <= margin {
+      missing[next] = false
+      next += step
+    }
+
+    pages.push(if step > 0 { Span(first, next) } else { Span(next + 1, first + 1) })
+  }
 }
 
 fn Model.receive(edit self, server: Server, answer: Answer) -> Text {
@@ -238,18 +286,17 @@ fn Model.bad_notice(self, server: Server, revision: Size, edit rng: random.Rng) 
   Notice { revision, changes: server.notices[revision - 1] + [change], is_bad: true }
 }
 
-fn Model.distance(self, server: Server, item: Int) -> Int {
-  position = server.position(@revision, item) else panic("the item was deleted")
-  @in_view.map(p => (p - position).abs()).min() else panic("nothing was ever in view")
+fn Model.item_distance(self, server: Server, item: Int) -> Int {
+  @distance(server.position(@revision, item) else panic("the item was deleted"))
 }
 
 fn Model.trim(edit self, server: Server) {
   @loaded.retain(item => server.position(@revision, item) is not none)
   while @loaded.size > @options.budget {
     items = @loaded.keys()
-    farthest = items.map(item => @distance(server, item)).max() else panic("nothing is loaded")
+    farthest = items.map(item => @item_distance(server, item)).max() else panic("nothing is loaded")
     if farthest == 0 { return }
-    @loaded = Set.of(items.filter(item => @distance(server, item) < farthest))
+    @loaded = Set.of(items.filter(item => @item_distance(server, item) < farthest))
   }
 }
 
@@ -296,6 +343,7 @@ fn World.new(edit rng: random.Rng) -> World {
     max_hole: rng.below(4),
     budget: rng.below(24),
     max_reply_lag: if rng.below(3) == 0 { 1000 } else { rng.below(4) },
+    look_ahead: if rng.below(2) == 0 { 0 } else { 1 + rng.below(max_look_ahead) },
     max_open: if rng.below(2) == 0 { none } else { 1 + rng.below(6) },
   }
 
@@ -311,6 +359,7 @@ fn World.view(edit self, ranges: [Span]) {
   for request in sent {
     expect request.revision == @model.revision and not @used_ids.has(request.id)
     @used_ids.add(request.id)
+    if @model.distance(request.span.start) > 0 { @reached.add("request ahead") }
     items = List.filled_by(request.span.size(), n => {
       @server.item(request.revision, request.span.start + n)
     })
@@ -418,7 +467,7 @@ fn World.disrupt(edit self, edit rng: random.Rng) {
 }
 
 fn World.compare(self) {
-  for position in 0..horizon + 5 {
+  for position in 0..last_asked + 5 {
     expect state(@list, position) == @model.state(@server, position)
   }
 
@@ -475,6 +524,7 @@ test "the runs reach each outcome, and both sides of max_reply_lag" {
     "conflict with a held notice",
     "conflict with an applied notice",
     "held reply cancelled",
+    "request ahead",
   ]
 
   expect wanted.filter(kind => not reached.has(kind)) == []
