@@ -47,6 +47,7 @@ demo/main.stet is a longer example, with a pretend server.
 | `get(position)` | Returns `:item(x)`, `:pending`, `:failed`, `:missing` or `:past_end`. |
 | `receive(id, reply)` | Ends a request with its reply, unless that came early and is `:held`. It fails with `BadReply` if the reply is too old or contradicts the length, and the request has then failed. |
 | `report_failure(id)` | Ends a request that failed or timed out. |
+| `unwanted()` | Returns the ids of the open requests that no longer matter, lowest first. It doesn't end them. |
 | `cancel(id)` | Ends a request without failing it. Its pending positions are missing again, and its reply is discarded, whether it's held or comes later. |
 | `retry()` | Lets `view` request the failed positions again. |
 | `notify(revision, edits)` | Passes in the edits that made a revision. It fails with a `BadNotice`, whose `reason` is `:past_end` if an edit is past the end, or `:conflict` if the list has other edits for that `revision`. |

@@ -10,7 +10,7 @@ part terms, proofs/notices, proofs/replies, proofs/requests
 
 import sorted { SortedMap }
 import ./core/ahead { add_pages_ahead }
-import ./core/budget { fits, is_trimmed, is_within, margin, to_keep }
+import ./core/budget { fits, is_trimmed, is_within, margin, near, to_keep }
 import ./core/edits { origin, shifted_through }
 import ./core/history { History }
 import ./core/length { Length, items_stay_inside, length_after, true_length_is_kept }
@@ -518,6 +518,25 @@ pub fn PartList.report_failure(edit self, id: Int) {
   if @open.get(id) is some(request) { @close(request, has_failed: true) }
 }
 
+// Returns the ids of the open requests that no longer matter, lowest first. Those have no position
+// that both reads as pending and is in view or within the margin. The view is the last that wasn't
+// empty, so call `view` first. They stay open until they're ended, as by `cancel`.
+pub fn PartList.unwanted(self) -> List<Int> {
+  claim terminates
+  claim every id: Int {
+    result.has(id) == (@open.get(id) is some(request) and not @wants(request))
+  }
+
+  claim every at in 1..result.size { result[at - 1] < result[at] }
+
+  wanted =
+    near(SpanSet.of([Span(0, @bounds.limit())]), @focus, @margin()).without(@loaded.positions)
+
+  @open.values()
+    .filter(request => not wanted.has_any(@positions_of(request)))
+    .map(request => request.id)
+}
+
 // Ends a request without failing it. Its pending positions are missing again, and its reply is
 // discarded if it's held, or ignored if it comes later.
 pub fn PartList.cancel(edit self, id: Int) {
@@ -865,7 +884,7 @@ fn PartList.close(edit self, request: Request, has_failed: Bool, filled: SpanSet
     @failed == old @failed
   }
 
-  var positions = shifted_through(SpanSet.of([request.span]), @history.since(request.revision))
+  var positions = @positions_of(request)
   @pending.remove_all(positions)
   if has_failed {
     positions.cut_after_last_shared(filled)
@@ -874,6 +893,15 @@ fn PartList.close(edit self, request: Request, has_failed: Bool, filled: SpanSet
 
   _ = @open.remove(request.id)
   _ = @held_replies.swap_remove(request.id)
+}
+
+// Returns where an open request's positions are now.
+fn PartList.positions_of(self, request: Request) -> SpanSet {
+  proved require @history.oldest <= request.revision <= @history.revision
+
+  claim every p: Int { result.covers(p) == request.is_for(@history, p) }
+
+  shifted_through(SpanSet.of([request.span]), @history.since(request.revision))
 }
 
 // Drops what's farthest from view, if the list is over budget.

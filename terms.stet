@@ -99,6 +99,16 @@ pub spec fn PartList.could_join(self, first: Span, next: Int) -> Bool {
 // Whether `max_open` requests are open.
 pub spec fn PartList.is_full(self) -> Bool { @open.size == @options.max_open }
 
+// Whether one of a request's positions both reads as pending, and is in view or within the margin.
+pub spec fn PartList.wants(self, request: Request) -> Bool {
+  any p: Int {
+    request.is_for(@history, p)
+      and p < @bounds.limit()
+      and @loaded.item(p) is none
+      and is_within(@focus, @margin(), p)
+  }
+}
+
 // Whether these requests are now open, under ids that had never been used, and no other has
 // changed.
 pub spec fn PartList.has_opened(self, before: PartList<T>, requests: [Request]) -> Bool {

@@ -109,6 +109,19 @@ pub fn SpanSet.has_all(self, span: Span) -> Bool {
     and span.end <= found.end
 }
 
+// This searches for each of `other`'s spans, so it's quick if that has few.
+pub fn SpanSet.has_any(self, other: SpanSet) -> Bool {
+  claim result == any p: Int { @covers(p) and other.covers(p) }
+
+  for span in other.spans {
+    if @spans.get(@count_ending_by(span.start)) is some(found) and found.start < span.end {
+      return true
+    }
+  }
+
+  false
+}
+
 // Returns how far a position is from the nearest one in the set, which is 0 if it's in the set.
 pub fn SpanSet.distance_to(self, position: Size) -> Size {
   proved require @spans.size > 0

@@ -42,7 +42,7 @@ test "a set agrees with a flag for each position" (changes: List<Change>) {
   expect set.size() == flags.count(flag => flag)
 }
 
-test "intersection and difference agree with has" (
+test "intersection, difference and has_any agree with has" (
   a: List<(Small, Small)>,
   b: List<(Small, Small)>,
 ) {
@@ -52,4 +52,6 @@ test "intersection and difference agree with has" (
     expect left.intersection(right).has(p) == (left.has(p) and right.has(p))
     expect left.without(right).has(p) == (left.has(p) and not right.has(p))
   }
+
+  expect left.has_any(right) == List.filled_by(64, p => left.has(p) and right.has(p)).has(true)
 }

@@ -25,7 +25,9 @@ test "positions near 0 and near the longest list" (
     match step {
       :view(start) => {
         span = Span(start.value(), min(start.value() + 4, longest))
-        ids.extend(list.view([span]).map(request => request.id))
+        sent = list.view([span]).map(request => request.id)
+        expect not list.unwanted().any(id => sent.has(id))
+        ids.extend(sent)
         for position in span.start..span.end { expect list.get(position) is not :missing }
       }
       :reply(pick, revision, count, total, is_last) => if not ids.is_empty() {

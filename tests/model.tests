@@ -166,6 +166,19 @@ fn Model.load_ahead(self, server: Server, take missing: List<Bool>) -> List<Span
   }
 }
 
+fn Model.unwanted(self, server: Server) -> List<Int> {
+  if @open.is_empty() { return [] }
+  margin = @margin(server)
+  wanted = List
+    .filled_by(last_asked, p => p)
+    .filter(p => @state(server, p) == "pending" and @distance(p) <= margin)
+    .map(p => server.item(@revision, p))
+
+  @open
+    .filter_map((id, asked) => if asked.items.any(item => wanted.has(item)) { none } else { id })
+    .sorted()
+}
+
 fn Model.receive(edit self, server: Server, answer: Answer) -> Text {
   Answer { request, reply, is_bad } = answer
   if not @open.has(request.id) { return "ignored" }
@@ -367,6 +380,9 @@ fn World.view(edit self, ranges: [Span]) {
     @model.open[request.id] = Asked { revision: request.revision, items }
   }
 
+  unwanted = @list.unwanted()
+  expect not sent.any(request => unwanted.has(request.id))
+  if not unwanted.is_empty() { @reached.add("request unwanted") }
   @requests.extend(sent)
 }
 
@@ -472,6 +488,7 @@ fn World.compare(self) {
   }
 
   expect @list.revision() == @model.revision and @list.loaded_count() == @model.loaded.size
+  expect @list.unwanted() == @model.unwanted(@server)
 
   true_length = @server.revisions[@model.revision].size
   expect @list.min_length() <= true_length and (@list.length() else true_length) == true_length
@@ -525,6 +542,7 @@ test "the runs reach each outcome, and both sides of max_reply_lag" {
     "conflict with an applied notice",
     "held reply cancelled",
     "request ahead",
+    "request unwanted",
   ]
 
   expect wanted.filter(kind => not reached.has(kind)) == []
