@@ -65,4 +65,27 @@ fn main() {
 
   timed("reply, 100,000 edits late", 1, _ => answer(edit list, late))
   Console.print("{found} reads found an item, and {list.loaded_count()} late items were kept")
+  time_looking_ahead()
+}
+
+// Makes the calls that README.md gives for each frame, and returns the requests still to answer.
+fn frame(edit list: PartList<Int>, rows: Span) -> List<Request> {
+  requests = list.view([rows])
+  for id in list.unwanted() { list.cancel(id) }
+  requests + list.view([rows])
+}
+
+fn time_looking_ahead() {
+  var list = PartList<Int>.new(0, length, Options { ..options, look_ahead: 200, max_open: 4 })
+  timed("frame, scrolling by a row", 2_000_000, n => {
+    requests = frame(edit list, Span(n, n + 100))
+    answer(edit list, requests)
+  })
+
+  timed("frame, dragging", 200_000, n => { _ = frame(edit list, Span(n * 1000, n * 1000 + 100)) })
+
+  list = PartList<Int>.new(0, none, Options { ..options, look_ahead: 1 << 56, max_open: 4 })
+  timed("frame, with a margin that the budget limits", 20_000, n => {
+    _ = frame(edit list, Span(n, n + 100))
+  })
 }
