@@ -9,8 +9,10 @@ pub module
 part terms, proofs/notices, proofs/replies, proofs/requests
 
 import sorted { SortedMap }
-import ./core/ahead { add_pages_ahead }
-import ./core/budget { fits, is_trimmed, is_within, margin, near, to_keep }
+import ./core/ahead { add_pages_ahead, is_next_ahead }
+import ./core/budget {
+  fits, is_margin, is_trimmed, is_within, keeps_margin, margin, margin_is_kept, near, to_keep,
+}
 import ./core/edits { origin, shifted_through }
 import ./core/history { History }
 import ./core/length { Length, items_stay_inside, length_after, true_length_is_kept }
@@ -306,6 +308,40 @@ pub fn PartList.view(edit self, ranges: [Span]) -> List<Request> {
     }
   }
 
+  // Each of the others begins at the first position that's still due, and they go on until none is.
+  claim every at, request in result {
+    earlier = result.map(other => other.span)[..at]
+    if not any_covers(ranges, request.span.start) {
+      is_next_ahead(
+        request.span,
+        earlier,
+        @focus,
+        (old self).missing(),
+        @margin(),
+        @options.page_size,
+      )
+    }
+  }
+
+  claim if ranges.any(range => range.start < range.end) {
+    @is_full() or every p: Int {
+      if is_within(@focus, (@margin() + 1) / 2, p) {
+        not (old self).is_missing(p) or asks_for(result, p)
+      }
+    }
+  } else {
+    result.size == 0
+  }
+
+  // Loading ahead never takes the place of what's in view, and no new request is already unwanted.
+  claim if any request in result { not any_covers(ranges, request.span.start) } {
+    every p: Int {
+      if any_covers(ranges, p) { not @is_missing(p) }
+    }
+  }
+
+  claim every request in result { @wants(request) }
+
   claim @has_opened(old self, result)
   claim @bounds == old @bounds
     and @failed == old @failed
@@ -324,14 +360,10 @@ pub fn PartList.view(edit self, ranges: [Span]) -> List<Request> {
     @focus == old @focus
   }
 
-  claim is_trimmed(@loaded, old @loaded, @focus, @options.budget)
+  claim @has_trimmed(old @loaded)
 
   in_view = SpanSet.of(ranges)
-  missing = SpanSet.of([Span(0, @bounds.limit())])
-    .without(@loaded.positions)
-    .without(@pending)
-    .without(@failed)
-
+  missing = @missing()
   var pages = plan(in_view, missing, @options.page_size, @options.max_hole, @room())
 
   // The planner joins across the set `missing`, which has just the positions that are missing.
@@ -354,11 +386,33 @@ pub fn PartList.view(edit self, ranges: [Span]) -> List<Request> {
 
   requests = @open_requests(pages)
   @trim()
+
+  // Each new request is wanted for its first position.
+  prove every request in requests {
+    first = request.span.start
+    asks_for(requests, first)
+      and request.is_for(@history, first)
+      and first < @bounds.limit()
+      and @loaded.item(first) is none
+      and is_within(@focus, @margin(), first)
+  }
+
   requests
+}
+
+fn PartList.missing(self) -> SpanSet {
+  claim every p: Int { result.covers(p) == @is_missing(p) }
+
+  SpanSet.of([Span(0, @bounds.limit())])
+    .without(@loaded.positions)
+    .without(@pending)
+    .without(@failed)
 }
 
 // Returns how far from the view the budget has room to load ahead.
 fn PartList.margin(self) -> Size {
+  claim is_margin(result, @focus, @bounds.limit(), @options.look_ahead, @options.budget)
+
   margin(@focus, @bounds.limit(), @options.look_ahead, @options.budget)
 }
 
@@ -437,8 +491,7 @@ pub fn PartList.receive(edit self, id: Int, take reply: Reply<T>) -> ignorable O
   // The reply is stored, and the budget then drops only what it has to.
   claim if succeeds and result == :applied and (old self).open.get(id) is some(request) {
     any all: Stretches<T> {
-      @has_stored(old self, request, old reply, all)
-        and is_trimmed(@loaded, all, @focus, @options.budget)
+      @has_stored(old self, request, old reply, all) and @has_trimmed(all)
     }
   }
 
@@ -529,12 +582,36 @@ pub fn PartList.unwanted(self) -> List<Int> {
 
   claim every at in 1..result.size { result[at - 1] < result[at] }
 
+  // No request that a row in view is waiting for is ever given up.
+  claim every id: Int, p: Int {
+    if result.has(id) and @open.get(id) is some(request) and request.is_for(@history, p) {
+      not @focus.covers(p) or p >= @bounds.limit() or @loaded.item(p) is not none
+    }
+  }
+
   wanted =
     near(SpanSet.of([Span(0, @bounds.limit())]), @focus, @margin()).without(@loaded.positions)
 
-  @open.values()
-    .filter(request => not wanted.has_any(@positions_of(request)))
-    .map(request => request.id)
+  requests = @open.values()
+  proof requests_are_listed(@open, @next_id, requests)
+
+  var ids = List<Int>()
+  for at, request in requests {
+    invariant every id: Int {
+      ids.has(id) == any earlier in requests[..at] { earlier.id == id and not @wants(earlier) }
+    }
+
+    invariant every i in 1..ids.size { ids[i - 1] < ids[i] }
+    invariant every id in ids {
+      every later in requests[at..] { id < later.id }
+    }
+
+    is_wanted = wanted.has_any(@positions_of(request))
+    prove is_wanted == @wants(request)
+    if not is_wanted { ids.push(request.id) }
+  }
+
+  ids
 }
 
 // Ends a request without failing it. Its pending positions are missing again, and its reply is
@@ -608,9 +685,7 @@ pub fn PartList.notify(edit self, revision: Size, changes: [Edit]) -> ignorable 
       moved.has_followed(old self, changes + held_edits(old @held_notices, revision, @revision()))
         and moved.has_used_up(old @held_notices, revision)
         and (every id: Int { @has_ended(moved, id) == moved.is_ready(id) })
-        and any all: Stretches<T> {
-          @has_settled(moved, all) and is_trimmed(@loaded, all, @focus, @options.budget)
-        }
+        and any all: Stretches<T> { @has_settled(moved, all) and @has_trimmed(all) }
     }
   }
 
@@ -906,10 +981,11 @@ fn PartList.positions_of(self, request: Request) -> SpanSet {
 
 // Drops what's farthest from view, if the list is over budget.
 fn PartList.trim(edit self) {
-  claim is_trimmed(@loaded, old @loaded, @focus, @options.budget)
+  claim @has_trimmed(old @loaded)
 
   if @loaded_count() <= @options.budget { return }
   @loaded.retain(to_keep(@loaded.positions, @focus, @options.budget))
+  proof margin_is_kept(@loaded, old @loaded, @focus, @bounds.limit(), @options.budget)
 }
 
 // Returns what a reply says about the length, or none if it contradicts itself.

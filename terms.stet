@@ -30,6 +30,13 @@ pub spec fn PartList.is_within_budget(self) -> Bool {
   fits(@loaded.positions, @focus, @options.budget)
 }
 
+// Whether the list has just those items of `all` that the budget has room for. That includes all
+// that are in view or within the margin.
+spec fn PartList.has_trimmed(self, all: Stretches<T>) -> Bool {
+  is_trimmed(@loaded, all, @focus, @options.budget)
+    and keeps_margin(@loaded, all, @focus, @bounds.limit(), @options.budget)
+}
+
 // Whether all that's held is still waiting for a notice.
 pub spec fn PartList.is_caught_up(self) -> Bool {
   (every r: Int {

@@ -49,9 +49,7 @@ pub fn to_keep(loaded: SpanSet, view: SpanSet, budget: Size) -> SpanSet {
 // distance of it would fit in the budget, or 0 if there's none. Positions from `limit` on are past
 // the end, and take no room.
 pub fn margin(view: SpanSet, limit: Size, look_ahead: Size, budget: Size) -> Size {
-  claim result <= look_ahead
-  claim result == 0 or room_needed(view, limit, result) <= budget
-  claim every distance in result + 1..=look_ahead { room_needed(view, limit, distance) > budget }
+  claim is_margin(result, view, limit, look_ahead, budget)
 
   if look_ahead == 0 { return 0 }
 
@@ -71,8 +69,20 @@ pub fn margin(view: SpanSet, limit: Size, look_ahead: Size, budget: Size) -> Siz
   reach
 }
 
+pub spec fn is_margin(
+  distance: Int,
+  view: SpanSet,
+  limit: Int,
+  look_ahead: Int,
+  budget: Int,
+) -> Bool {
+  distance <= look_ahead
+    and (distance == 0 or room_needed(view, limit, distance) <= budget)
+    and every wider in distance + 1..=look_ahead { room_needed(view, limit, wider) > budget }
+}
+
 // The number of positions before `limit` that are in view or within `distance` of it.
-pub spec fn room_needed(view: SpanSet, limit: Int, distance: Int) -> Int {
+spec fn room_needed(view: SpanSet, limit: Int, distance: Int) -> Int {
   range_list(0, max_length).count(p => p < limit and is_within(view, distance, p))
 }
 
@@ -90,6 +100,41 @@ pub spec fn is_trimmed<T: Owned>(
       identical(kept.item(p), all.item(p))
         or (kept.item(p) is none and not view.covers(p) and all.positions.count() > budget)
     }
+}
+
+// Whether `kept` has each item of `all` that's within any margin that the budget has room for.
+pub spec fn keeps_margin<T: Owned>(
+  kept: Stretches<T>,
+  all: Stretches<T>,
+  view: SpanSet,
+  limit: Int,
+  budget: Int,
+) -> Bool {
+  opaque
+
+  every distance: Int, p: Int {
+    if is_within(view, distance, p)
+        and (distance == 0 or room_needed(view, limit, distance) <= budget) {
+      identical(kept.item(p), all.item(p))
+    }
+  }
+}
+
+// What's loaded within a margin needs no more room than the whole of it, so it's never dropped.
+pub proof fn margin_is_kept<T: Owned>(
+  kept: Stretches<T>,
+  all: Stretches<T>,
+  view: SpanSet,
+  limit: Int,
+  budget: Int,
+) {
+  require is_trimmed(kept, all, view, budget), all.ends_by(limit)
+
+  claim keeps_margin(kept, all, view, limit, budget)
+
+  prove every distance: Int {
+    count_within(all.positions, view, distance) <= room_needed(view, limit, distance)
+  }
 }
 
 pub spec fn fits(loaded: SpanSet, view: SpanSet, budget: Int) -> Bool {

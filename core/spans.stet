@@ -115,6 +115,7 @@ pub fn SpanSet.has_any(self, other: SpanSet) -> Bool {
 
   for span in other.spans {
     if @spans.get(@count_ending_by(span.start)) is some(found) and found.start < span.end {
+      prove @covers(max(span.start, found.start)) and other.covers(max(span.start, found.start))
       return true
     }
   }

@@ -49,3 +49,26 @@ proof fn first_is_earliest(open: SortedMap<Int, Request>, next_id: Int) {
 
   if open.first() is some(first) { prove open.get(first.key) == first.value }
 }
+
+proof fn requests_are_listed(open: SortedMap<Int, Request>, next_id: Int, requests: [Request]) {
+  require open.is_valid(), are_in_order(open, next_id)
+  require requests == open.entries().map(entry => entry.value)
+
+  claim every request in requests { open.get(request.id) == request }
+  claim every id: Int {
+    if open.get(id) is some(request) { requests.has(request) }
+  }
+
+  claim every j in 0..requests.size {
+    every i in 0..j { requests[i].id < requests[j].id }
+  }
+
+  prove every entry in open.entries() { open.get(entry.key) == entry.value }
+  prove every at, entry in open.entries() {
+    requests[at] == entry.value and requests[at].id == entry.key
+  }
+
+  prove every j in 0..open.entries().size {
+    every i in 0..j { open.entries()[i].key < open.entries()[j].key }
+  }
+}
