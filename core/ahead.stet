@@ -48,25 +48,18 @@ pub fn add_pages_ahead(
   var queue = Queue.new()
   runs = near(missing, view, margin).without(view).without(SpanSet.of(pages))
   for at, run in runs.spans {
-    invariant is_ranked(queue, view)
     invariant every p: Int { holds(queue, p) == any_covers(runs.spans[..at], p) }
 
-    prove every p in run.start..run.end { runs.covers(p) }
     enqueue(edit queue, view, run)
   }
 
   while pages.size != room {
-    invariant pages.size >= first and pages[..first] == old pages
-    invariant are_separate_pages(pages, page_size) and pages.size <= (room else pages.size)
-    invariant is_ranked(queue, view)
-    invariant every p: Int {
+    // The queue has just what's missing in the margin and isn't in a page yet.
+    invariant is_ranked(queue, view) and every p: Int {
       holds(queue, p) == (is_ahead(view, missing, margin, p) and not any_covers(pages, p))
     }
 
-    invariant every at in first..pages.size {
-      every p in pages[at].start..pages[at].end { is_ahead(view, missing, margin, p) }
-    }
-
+    // So each page so far was the next in turn.
     invariant every at in first..pages.size {
       is_next_ahead(pages[at], pages[..at], view, missing, margin, page_size)
     }
@@ -75,6 +68,8 @@ pub fn add_pages_ahead(
 
     page = take_page(edit queue, view, (margin + 1) / 2, page_size) else return
     prove is_next_ahead(page, pages, view, missing, margin, page_size)
+
+    // If two pages overlapped, both would have the later start.
     prove every other in pages {
       not (page.has(max(page.start, other.start)) and other.has(max(page.start, other.start)))
     }
@@ -162,16 +157,15 @@ fn take_page(edit queue: Queue, view: SpanSet, reach: Size, page_size: PageSize)
     queue.get(rank) == if rank == next.key { none } else { (old queue).get(rank) }
   }
 
-  prove every rank: Rank {
-    if (old queue).get(rank) is not none { next.key <= rank }
-  }
-
+  // The first run's rank is the lowest, so no position in the queue comes before its nearer end.
   first = -next.key.1
   prove every p: Int {
     if holds(old queue, p) { is_no_sooner(view, p, first, distance) }
   }
 
   prove every p: Int { holds(queue, p) == (holds(old queue, p) and not run.has(p)) }
+
+  // Runs don't touch, so a page that takes all of one can go no further.
   prove not holds(old queue, run.start - 1) and not holds(old queue, run.end)
   if distance > reach { return none }
 
@@ -197,8 +191,9 @@ fn enqueue(edit queue: Queue, view: SpanSet, run: Span) {
 
   if run.size() == 0 { return }
   rank = rank_of(run, view)
+
+  // A rank names a position in its run, so no other run has this one, or touches this run.
   prove run.has(-rank.1) and not holds(queue, -rank.1)
-  prove if queue.get(rank) is some(held) { is_rank_of(rank, held, view) and held.has(-rank.1) }
   prove queue.get(rank) is none
   prove every other: Rank {
     if queue.get(other) is some(held) {
@@ -223,9 +218,7 @@ fn rank_of(run: Span, view: SpanSet) -> Rank {
 
   prove every span in view.spans { span.end <= run.start or run.end <= span.start } by {
     spec shared = max(run.start, span.start)
-    prove span.start < span.end
     prove if shared < run.end { not view.covers(shared) }
-    prove if shared < span.end { view.covers(shared) }
   }
 
   low = view.distance_to(run.start)

@@ -64,9 +64,6 @@ proof fn requests_are_listed(open: SortedMap<Int, Request>, next_id: Int, reques
   }
 
   prove every entry in open.entries() { open.get(entry.key) == entry.value }
-  prove every at, entry in open.entries() {
-    requests[at] == entry.value and requests[at].id == entry.key
-  }
 
   prove every j in 0..open.entries().size {
     every i in 0..j { open.entries()[i].key < open.entries()[j].key }
