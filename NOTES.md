@@ -71,6 +71,8 @@ These are the package's own choices:
   position.
 - Distance is measured from all of the view, even a part that's past the end. So a view that's just
   past the end still loads the last items ahead.
+- With `max_open`, `view` still passes over all its ranges and the holes between loaded stretches,
+  as it does without. It does nothing for each page that it leaves out.
 - A position that's loaded reads as its item, even while a request for it is open.
 - A reply may have more items than were asked for. They're kept, and replace any already there.
 - Positions that a reply leaves unfilled become missing, if it isn't older than its request.

@@ -61,8 +61,46 @@ demo/main.stet is a longer example, with a pretend server.
 | `max_hole` | 10 | Two ranges in view share a request if at most this many positions, all missing, lie between them. |
 | `budget` | 10,000 | The most items to keep, unless more than that are in view. |
 | `max_reply_lag` | 1,000 | A reply up to this many revisions older than its request, as from a replica, is never too old, unless it's from before the revision given to `new` or the last `reset`. The edits before that aren't known. It's also how many revisions back a conflicting notice is seen. |
-| `look_ahead` | 0 | How far from the view to load ahead. |
+| `look_ahead` | 0 | How far from the view to load ahead, if the budget has room. See below. |
 | `max_open` | none | The most requests that may be open at once, from 1 up, or none for no limit. `view` makes only the first ones that there's room for, and the others' positions stay missing. |
+
+## Each frame
+First pass in whatever has arrived, with `notify`, `receive` and `report_failure`. Then make these
+calls in this order, and draw the rows with `get`.
+
+```stet
+pub fn frame(edit list: PartList<Text>, rows: Span) {
+  // This comes first, since `unwanted` goes by the last view.
+  for request in list.view([rows]) { Console.print("fetch {request.id}: {request.span}") }
+
+  for id in list.unwanted() {
+    list.cancel(id)
+    Console.print("abort {id}")
+  }
+
+  // Cancelling may have made room under `max_open`.
+  for request in list.view([rows]) { Console.print("fetch {request.id}: {request.span}") }
+}
+```
+
+A request is unwanted if none of its positions, wherever edits have moved them, both reads as
+pending and is in view or within the margin. `cancel` and `reset` free a request's place under
+`max_open` at once, so abort it in your transport too.
+
+## Loading ahead
+The *margin* is `look_ahead`, cut down until the view and all that's within that distance of it fit
+in the budget. Once a missing position is within half the margin, `view` requests a page that begins
+there and leads away from the view, as far as the margin's edge. Those requests come after the
+view's own, nearest first. Nothing within the margin is dropped.
+
+For scrolling to bring whole pages:
+- **Make `look_ahead` at least twice `page_size`,** so that a page fits in the margin's outer half.
+  So that no row is blank, also make it at least twice the rows that scroll by in one round trip.
+- **Make `budget` at least the rows in view plus twice `look_ahead`,** for each range in view. With
+  less, the margin shrinks, and so may the pages.
+
+`Options { page_size: 100, look_ahead: 200, max_open: 4 }` makes 6 requests while 600 rows scroll
+by. Without `max_open`, one call requests all of the margin's inner half, however large that is.
 
 ## What your app has to do
 - **End every request,** with `receive`, `cancel` or, after a timeout, `report_failure`. Until then
@@ -82,8 +120,8 @@ demo/main.stet is a longer example, with a pretend server.
   empty or says so with `is_last` or `length`. What it leaves unfilled is missing again. But if it's
   older than its request, the unfilled positions before the last one that it fills fail, and all do
   if it fills none of them, since asking again would bring the same answer.
-- **Keep the view to what you want loaded.** All of it is requested at once, a page to a request. To
-  load ahead, widen it. Edits don't move it.
+- **Keep the view to what's on screen.** All of it is requested at once, a page to a request, unless
+  `max_open` holds some back. To load ahead, set `look_ahead`. Edits don't move the view.
 
 Positions, lengths and revisions are `Size`s, from 0 to 2^56. Check a number from outside with
 `Size.of` first.
@@ -93,13 +131,23 @@ These hold for every state that a list can be in, and for whatever a server send
 
 **Requests**
 - No position is requested while it's loaded, pending, failed or known to be past the end, or twice
-  in one call. All that's in view and missing is requested, in requests of at most a page.
-- A request starts and ends in view, and leaves it only to cross a hole of at most `max_hole`. It
-  does cross such a hole, if that's all missing and the page has room.
+  in one call. No request is longer than a page, and an empty view makes none.
+- All that's in view and missing is requested, lowest first, unless `max_open` requests are then
+  open. No more than that are ever open.
+- A request for the view starts and ends in it, and leaves it only to cross a hole of at most
+  `max_hole`. It does cross such a hole, if that's all missing and the page has room.
+- Any other request is all out of view and within the margin. It comes after those for the view, and
+  only if nothing in view is left missing. It begins at the nearest missing position that isn't yet
+  requested, the higher on a tie, which is within half the margin, rounded up. It stops only at a
+  page, at the margin's edge or at a position that isn't missing. These go on until nothing that
+  near is missing, or `max_open` requests are open.
+- `unwanted` returns just the open requests that have no position reading as pending in view or
+  within the margin, lowest first. So it has none that `view` has just returned.
 - A position is pending just while an open request is for it, wherever edits have moved it, and no
   two requests are for the same one. `view` opens each request that it returns, under a new id.
-- A request ends only by its own reply or failure, or by `reset`. Its positions then stop being
-  pending, and no others do. If it failed, those without an item are marked failed.
+- A request ends only by its own reply, failure or `cancel`, or by `reset`. Its positions then stop
+  being pending, and no others do. If it failed, those without an item are marked failed. `cancel`
+  marks none, changes no item, and discards the request's held reply.
 - After every call, a reply is still held only if its revision is ahead of the list's.
 - `get` returns the item that's stored at a position, or else says rightly why there's none. No item
   is hidden past the end.
@@ -137,10 +185,13 @@ These hold for every state that a list can be in, and for whatever a server send
   empty. Nothing in that view is dropped, and `view` changes no item.
 - `view`, `receive` and `notify` drop items only when over budget, and farthest first. An item goes
   only if it wouldn't fit along with all those that are at least as near the view.
+- The margin is the greatest distance, up to `look_ahead`, that the budget has room for, or else 0.
+  Those calls drop nothing within it.
 
 **Crashes and hangs**
 - No index, sum or lookup in the package can panic. The one panic left is for running out of ids,
-  after 2^63 requests. `view`, `receive`, `report_failure` and `notify` always finish.
+  after 2^63 requests. `view`, `receive`, `report_failure`, `unwanted`, `cancel` and `notify` always
+  finish.
 
 ### Where the proofs stop
 - They're checked for the item types that this package's own code uses, and assume the claims of
@@ -148,21 +199,24 @@ These hold for every state that a list can be in, and for whatever a server send
   each of your item types, which takes about 15 seconds the first time.
 - Each is about one call. That a long run of calls shows the server's own item at each position is
   only tested. The list takes the server's word for its items, edits and revisions.
-- That the requests to a replica that stays behind come to an end, over many calls, is only tested.
+- That the requests for a view that stays still come to an end, over many calls and even from a
+  replica that stays behind, is only tested. So is the advice on choosing `look_ahead`.
 - They don't say how far beyond `max_reply_lag` a reply is still accepted, or that old edits are
   ever forgotten. Both are only tested.
-- Speed is only measured. It's proved that items are stored in chunks of at most 256, and that no
-  two that touch would fit in one, whatever replies and edits came before.
+- Speed is only measured, and that `view` does no work for the pages that `max_open` leaves out is
+  only tested. It's proved that items are stored in chunks of at most 256, and that no two that
+  touch would fit in one, whatever replies and edits came before.
 - Your own arguments are checked at run time, unless your program proves them: a number that isn't a
-  `Size`, a `page_size` of 0 or a `Span` that ends before it starts will panic.
+  `Size`, a `page_size` or `max_open` of 0, or a `Span` that ends before it starts will panic.
 
 ### What's tested
 Besides examples, tests/model.tests compares every call's outcome and every position with a model
 that tracks items and not positions. Its network delays, reorders and repeats messages, and its runs
-include resets, replies on both sides of `max_reply_lag`, bad replies, and bad and conflicting
-notices. partlist.tests generates lagging replicas, and held replies that contradict each other.
-tests/extremes.tests tries numbers near 0 and near 2^56. test/user_release.sh adds the package to a
-new program, and releases and runs the example above and one that makes every call.
+include loading ahead, `max_open`, cancelling, resets, replies on both sides of `max_reply_lag`, bad
+replies, and bad and conflicting notices. partlist.tests generates lagging replicas, and held
+replies that contradict each other. tests/frames.tests scrolls, drags and holds a view still over
+many frames. tests/extremes.tests tries numbers near 0 and near 2^56. test/user_release.sh adds the
+package to a new program, and releases and runs the examples above and one that makes every call.
 
 ## Speed
 Costs depend on what's loaded and how scattered it is, and not on the list's length. With a million
@@ -170,6 +224,12 @@ items loaded from a list of a trillion, bench/main.stet measured 60 ns for a rea
 (a view, its reply and the dropping) and 15 µs for an edit. With those items scattered over 10,000
 stretches, an edit took 70 µs, a view 180 µs, and a jump with its reply 2 ms.
 
-Each edit in a notice costs that much, and one that inserts among loaded items adds a stretch. So a
-notice that changed every other item in place took under 0.1 s with 10,000 loaded, but 7 s with
-100,000. For a change of that size, send one edit that covers it all, or `reset`.
+A frame that loads ahead took about 1 µs, and 8 µs when the budget limited its margin. With
+`max_open`, a view of a trillion positions costs no more than a small one, though it still passes
+over its ranges and the holes between stretches: 25,000 holes in the margin took 2 ms. `unwanted`
+shifts each open request through the edits made since, so 100 requests that were each 1,000 edits
+old took 2 ms.
+
+Each edit in a notice costs as much as one alone, and one that inserts among loaded items adds a
+stretch. So a notice that changed every other item in place took under 0.1 s with 10,000 loaded, but
+7 s with 100,000. For a change of that size, send one edit that covers it all, or `reset`.

@@ -67,4 +67,12 @@ fn main() {
   deliver(edit list, fetch(edit list, server, bottom))
   show(list, bottom, "scrolled to the end")
   show(list, top, "the top, over budget")
+
+  // The view passes the middle, and has left before those replies come.
+  middle = Span(500, 505)
+  late = fetch(edit list, server, middle)
+  deliver(edit list, fetch(edit list, server, top))
+  for id in list.unwanted() { list.cancel(id) }
+  deliver(edit list, late)
+  show(list, middle, "the middle, cancelled")
 }

@@ -12,6 +12,7 @@ test "the demo never shows the deleted song" {
     retried:                new      song0    song2    song3    song4
     scrolled to the end:    song996  song997  song998  song999  (end)
     the top, over budget:   -        song0    song2    song3    song4
+    the middle, cancelled:  -        -        -        -        -
 
     """
 }

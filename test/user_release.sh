@@ -23,19 +23,22 @@ import local/partlist { Edit, Options, PartList, Reply, Span }
 unique type Post { title: Text, score: F64, replies: List<Post> = [] }
 
 fn main() {
-  var list = PartList<Post>.new(0, 9, Options { page_size: 2 })
+  var list = PartList<Post>.new(0, 9, Options { page_size: 2, look_ahead: 2, max_open: 3 })
   list.reset(7)
-  [first, second] = list.view([Span(0, 4)]) else panic("expected two requests")
+  [first, second, ahead] = list.view([Span(0, 4)]) else panic("expected three requests")
   list.notify(8, [Edit { at: 0, inserted: 1 }])
   list.report_failure(second.id)
   list.retry()
   items: List<Post> = [Post { title: "hello", score: 1.5 }]
   list.receive(first.id, Reply { revision: 7, items, is_last: true })
+  Console.print("{ahead.span} {list.unwanted()}")
+  for id in list.unwanted() { list.cancel(id) }
 
   :item(post) = list.get(1) else panic("expected an item")
   Console.print("{post.title}, {list.loaded_count()} of {list.length() else 0}")
   Console.print("{list.min_length()} {list.revision()} {list.awaited_revision() is none}")
+  Console.print("{list.unwanted()}")
 }
 STET
 stet release
-test "$(out/main)" = "$(printf 'hello, 1 of 2\n2 8 true')"
+test "$(out/main)" = "$(printf '4..6 [3]\nhello, 1 of 2\n2 8 true\n[]')"
