@@ -196,7 +196,7 @@ These hold for every state that a list can be in, and for whatever a server send
 ### Where the proofs stop
 - They're checked for the item types that this package's own code uses, and assume the claims of
   Stet's libraries, and that memory doesn't run out. Your own release proves a few of them again for
-  each of your item types, which takes about 15 seconds the first time.
+  each of your item types, which takes about half a minute the first time.
 - Each is about one call. That a long run of calls shows the server's own item at each position is
   only tested. The list takes the server's word for its items, edits and revisions.
 - That the requests for a view that stays still come to an end, over many calls and even from a
@@ -215,8 +215,9 @@ that tracks items and not positions. Its network delays, reorders and repeats me
 include loading ahead, `max_open`, cancelling, resets, replies on both sides of `max_reply_lag`, bad
 replies, and bad and conflicting notices. partlist.tests generates lagging replicas, and held
 replies that contradict each other. tests/frames.tests scrolls, drags and holds a view still over
-many frames. tests/extremes.tests tries numbers near 0 and near 2^56. test/user_release.sh adds the
+many frames. tests/extremes.tests tries numbers near 0 and near 2^56. slow/user_release.sh adds the
 package to a new program, and releases and runs the examples above and one that makes every call.
+It takes over a minute, so `stet test --scripts` leaves it out. Run it with `sh` from this folder.
 
 ## Speed
 Costs depend on what's loaded and how scattered it is, and not on the list's length. With a million
