@@ -1,7 +1,13 @@
 # Notes
 
 ## Open questions about the spec
-None. The owner's decisions are among the rules below.
+- **Should items that are supplied ahead of their notice be held, or refused?** The ticket doesn't
+  say. They're held, as an early reply is, so that pushes which come out of order needn't be
+  fetched. The cost is that `supply` can't fail for held items that turn out to be past the end.
+  They're discarded in silence.
+- **What should the budget keep before the first view?** There's no view to measure from, so it
+  keeps the lowest positions. A screen that opens at the bottom, with more items in hand than its
+  budget, has to supply only the last ones or call `view` first.
 
 ## Rules that must always hold
 1. No position is requested while it's loaded or already pending.
@@ -9,7 +15,7 @@ None. The owner's decisions are among the rules below.
    request is longer than a page.
 3. A position never shows the wrong item. Loaded and pending positions follow each remote edit.
 4. A late reply is shifted through the edits made since its revision, and never fills a deleted
-   position.
+   position. The same goes for supplied items.
 5. When over budget, what's farthest from view is dropped first, and nothing in view is dropped.
 6. No position stays pending once its request has been answered, has failed or is cancelled, except
    while the reply's revision is ahead of the list's.
@@ -25,6 +31,8 @@ None. The owner's decisions are among the rules below.
     in view is left missing.
 12. A request that `view` has just returned is never unwanted, and neither is one for a position in
     view that reads as pending.
+13. Supplying never opens, ends or fails a request.
+14. A call to `supply` that fails changes nothing.
 
 ## Other rules that a user would notice
 The owner has decided these:
@@ -61,6 +69,15 @@ The owner has decided these:
   pending and is in view or within the margin. It stays open until the app ends it.
 - **`cancel`** ends any open request without failing it. Its pending positions become missing, its
   held reply is discarded, and a later reply is ignored.
+- **Distance** is measured from all of the view, even a part that's past the end. So a view that's
+  just past the end still loads the last items ahead.
+- **With `max_open`, `view` still passes over** all its ranges and the holes between loaded
+  stretches, as it does without. It does nothing for each page that it leaves out.
+- **Supplied items** are loaded, at any time and however many. They replace any already there, and a
+  position that had failed reads as its item. They show that the list reaches that far, but never
+  that it ends there. `supply` fails if the list can't use them, and no items change nothing.
+- **A request for supplied positions** stays open, and may now be unwanted. Its reply is still
+  applied, and replaces them.
 
 These are the package's own choices:
 - Positions that are equally far from view are dropped together, so the list may end up a few items
@@ -69,10 +86,6 @@ These are the package's own choices:
   what's in view.
 - A request starts and ends in view, unless it loads ahead, and is never joined across a failed
   position.
-- Distance is measured from all of the view, even a part that's past the end. So a view that's just
-  past the end still loads the last items ahead.
-- With `max_open`, `view` still passes over all its ranges and the holes between loaded stretches,
-  as it does without. It does nothing for each page that it leaves out.
 - A position that's loaded reads as its item, even while a request for it is open.
 - A reply may have more items than were asked for. They're kept, and replace any already there.
 - Positions that a reply leaves unfilled become missing, if it isn't older than its request.
@@ -82,4 +95,16 @@ These are the package's own choices:
 - A notice that's `:past_end` changes nothing and is discarded, so a right one for that revision is
   then accepted. The app has to pass that in, even if `awaited_revision()` is none. A held notice
   isn't checked against the length until its turn, and until then the right one is a conflict.
-- `reset` also forgets held notices, since a server that has started over may reuse their numbers.
+- `reset` also forgets held notices and held items, since a server that has started over may reuse
+  their numbers.
+- Supplied items count toward the budget like any others, so those far from view may be dropped at
+  once. Until the first view that isn't empty, since `new` or `reset`, the lowest positions stay.
+- Supplied items are `:too_old` once the edits since their revision aren't kept. Those of the last
+  `max_reply_lag` revisions always are, back to the revision given to `new` or the last `reset`.
+- Items that are supplied early are held outside the budget, and `awaited_revision()` counts them.
+  They're stored just after their revision's notice is applied, in the order of the calls, and
+  before any reply that the same `notify` releases. A call's items that are then past the end are
+  all discarded, and the notice doesn't fail.
+- A reply that says that the list ends before supplied items contradicts the length, and so fails
+  its own request, as it would if another reply had brought them.
+- Supplying no items is `:ignored`, whatever its position and revision.
