@@ -64,8 +64,9 @@ pub data Reply<T: Owned> {
   is_last: Bool = false,
 }
 
-// What became of a reply or a notice. One that has overtaken a notice is held until that comes. A
-// notice that's repeated or too old to compare is ignored, as is a reply whose request has ended.
+// What became of a reply, a notice or supplied items. What has overtaken a notice is held until
+// that comes. A notice that's repeated or too old to compare is ignored, as are a reply whose
+// request has ended and a supply of no items.
 pub type Outcome = applied | held | ignored
 
 pub type BadReply = wrong_length | too_old
@@ -75,6 +76,18 @@ BadReply is Shown {
     match self {
       :wrong_length => "the reply contradicts the list's length"
       :too_old => "the reply lags by more than max_reply_lag, or is from before new or reset"
+    }
+  }
+}
+
+// Supplied items reach past the end of the list, or the edits since their revision aren't known.
+pub type BadSupply = past_end | too_old
+
+BadSupply is Shown {
+  fn text(self) -> Text {
+    match self {
+      :past_end => "the items reach past the end of the list"
+      :too_old => "the items lag by more than max_reply_lag, or are from before new or reset"
     }
   }
 }
@@ -137,8 +150,8 @@ pub type PartList<T: Owned> {
   claim every p: Int {
     if @failed.covers(p) { @loaded.item(p) is none and not @pending.covers(p) }
   }
-  // There's always a view to measure an item's distance from.
-  claim @focus.spans.size > 0 or every n: Int { @open.get(n) is none and @loaded.item(n) is none }
+  // There's always a view to measure a request's distance from.
+  claim @focus.spans.size > 0 or every id: Int { @open.get(id) is none }
   // Only what came early is held.
   claim every id: Int {
     if @held_replies.get(id) is some(reply) {
@@ -556,6 +569,33 @@ pub fn PartList.receive(edit self, id: Int, take reply: Reply<T>) -> ignorable O
   :applied
 }
 
+// Loads items that the app already has, which the server sent as those from `start` on at this
+// revision. They're shifted through the edits made since, and replace any already there. They show
+// that the list reaches that far, but never that it ends there.
+//
+// A request for the same positions stays open, and its reply replaces them. A call that fails
+// changes nothing.
+pub fn PartList.supply(
+  edit self,
+  start: Size,
+  revision: Size,
+  take items: List<T>,
+) -> ignorable Outcome fails BadSupply {
+  require revision <= @revision()
+
+  if items.is_empty() { return :ignored }
+
+  _ = @fill(start, Reply { revision, items }) catch problem {
+    match problem {
+      :wrong_length => fail BadSupply.past_end
+      :too_old => fail BadSupply.too_old
+    }
+  }
+
+  @trim()
+  :applied
+}
+
 // Ends a request that has failed or timed out. Its positions read as failed, and aren't requested
 // again until `retry`.
 pub fn PartList.report_failure(edit self, id: Int) {
@@ -900,7 +940,7 @@ fn PartList.settle(edit self, request: Request, take reply: Reply<T>) fails BadR
 
 // Stores a reply's items, and returns the positions that they went to.
 fn PartList.fill(edit self, start: Size, take reply: Reply<T>) -> SpanSet fails BadReply {
-  proved require @focus.spans.size > 0, reply.revision <= @revision()
+  proved require reply.revision <= @revision()
 
   claim if succeeds {
     every p: Int {

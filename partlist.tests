@@ -525,6 +525,9 @@ test "failures say what was wrong, and a span prints as a range" {
     == "the edits of revision 8 don't fit the list's length"
   expect "{BadNotice { revision: 8, reason: :conflict }}"
     == "the edits of revision 8 differ from those already passed in for it"
+  expect "{BadSupply.past_end}" == "the items reach past the end of the list"
+  expect "{BadSupply.too_old}"
+    == "the items lag by more than max_reply_lag, or are from before new or reset"
   expect "{Span(3, 7)}" == "3..7"
 }
 
@@ -717,4 +720,103 @@ test "a request is wanted as far as the margin, wherever edits move it" {
   expect list.unwanted() == [2]
   list.notify(3, [splice(6, 1, 0)])
   expect list.unwanted() == []
+}
+
+const tens = Options { page_size: 10 }
+
+fn give(edit list: Letters, start: Size, text: Str, revision: Size = 0) -> ignorable Outcome {
+  list.supply(start, revision, text.char_list())
+}
+
+test "items that are supplied before any view aren't requested" {
+  var list = Letters.new(0, 1000, tens)
+  expect give(edit list, 0, "abc") == :applied
+  expect list.loaded_count() == 3 and list.picture(4) == "abc."
+  expect list.view([Span(0, 5)]) == [Request { id: 1, span: Span(3, 5), revision: 0 }]
+}
+
+test "an item that's pushed with its notice needs no request" {
+  var list = Letters.new(0, 1000, tens)
+  list.receive(list.ask(0, 3), page("abc"))
+  list.notify(1, [splice(0, 0, 1)])
+  give(edit list, 0, "x", 1)
+  expect list.picture(4) == "xabc" and list.show(0, 4) == []
+}
+
+test "a position that had failed reads as its supplied item" {
+  var list = Letters.new(0, 1000, tens)
+  list.report_failure(list.ask(0, 5))
+  give(edit list, 1, "xy")
+  expect list.picture(5) == "!xy!!"
+  list.retry()
+  expect list.show(0, 5) == [Span(0, 1), Span(3, 5)]
+}
+
+test "a request for supplied positions stays open, and its reply replaces them" {
+  var list = Letters.new(0, 1000, tens)
+  expect list.ask(0, 3) == 1
+  give(edit list, 0, "xyz")
+  expect list.picture(3) == "xyz" and list.unwanted() == [1]
+  expect list.receive(1, page("abc")) == :applied and list.picture(3) == "abc"
+}
+
+test "supplied items outlast their request's failure or cancelling" {
+  var list = Letters.new(0, 1000, tens)
+  id = list.ask(0, 4)
+  give(edit list, 1, "xy")
+  expect list.picture(4) == "?xy?" and list.unwanted() == []
+  has_failed = each(true, false)
+  if has_failed { list.report_failure(id) } else { list.cancel(id) }
+  expect list.picture(4) == if has_failed { "!xy!" } else { ".xy." }
+}
+
+test "supplied items show how far the list reaches, and follow an edit" {
+  var list = Letters.new(0, none, tens)
+  give(edit list, 20, "ab")
+  expect list.length() is none and list.min_length() == 22
+  expect give(edit list, 5, "") == :ignored
+  expect list.length() is none and list.min_length() == 22 and list.picture(23)[4..7] == "..."
+  list.notify(1, [splice(20, 1, 0)])
+  expect list.picture(22)[19..] == ".b." and list.min_length() == 21
+}
+
+test "supplied items are refused past the end, and replace those already there" {
+  var list = Letters.new(0, 3, tens)
+  expect give(edit list, 2, "ab") fails :past_end
+  expect list.loaded_count() == 0
+  give(edit list, 2, "a")
+  give(edit list, 2, "b")
+  expect list.picture(4) == "..b#" and list.loaded_count() == 1
+}
+
+test "more than a page can be supplied, and isn't loaded ahead" {
+  var list = Letters.new(0, 1000, scrolling)
+  give(edit list, 105, "abcdefghijkl")
+  expect list.show(100, 105) == [Span(100, 105), Span(90, 100)]
+}
+
+test "items that are supplied late are shifted, and fill no deleted position" {
+  var list = Letters.new(0, 6)
+  list.notify(1, [splice(2, 1, 2)])
+  list.notify(2, [splice(0, 0, 1)])
+  expect give(edit list, 4, "efg") fails :past_end
+  expect give(edit list, 1, "bcde") == :applied and list.picture(9) == "..b..de.#"
+}
+
+test "supplied items are too old once the edits since aren't known" {
+  var list = Letters.new(7, 4, Options { max_reply_lag: 1 })
+  expect give(edit list, 0, "a", 6) fails :too_old
+  list.notify(8, [])
+  list.notify(9, [])
+  expect give(edit list, 0, "a", 7) fails :too_old
+  expect give(edit list, 1, "b", 8) == :applied and list.picture(3) == ".b."
+  expect give(edit list, 99, "", 0) == :ignored
+}
+
+test "supplied items count toward the budget, and the farthest from view go first" {
+  var list = Letters.new(0, 12, Options { budget: 4 })
+  list.receive(list.ask(5, 7), page("fg"))
+  give(edit list, 1, "bcde")
+  expect list.picture(12) == "...defg....."
+  expect give(edit list, 10, "k") == :applied and list.picture(12) == "...defg....."
 }
