@@ -571,7 +571,8 @@ pub fn PartList.receive(edit self, id: Int, take reply: Reply<T>) -> ignorable O
 
 // Loads items that the app already has, which the server sent as those from `start` on at this
 // revision. They're shifted through the edits made since, and replace any already there. They show
-// that the list reaches that far, but never that it ends there.
+// that the list reaches that far, but never that it ends there. They count toward the budget, which
+// keeps the lowest positions until there has been a view.
 //
 // A request for the same positions stays open, and its reply replaces them. A call that fails
 // changes nothing.
@@ -1019,12 +1020,19 @@ fn PartList.positions_of(self, request: Request) -> SpanSet {
   shifted_through(SpanSet.of([request.span]), @history.since(request.revision))
 }
 
-// Drops what's farthest from view, if the list is over budget.
+// Drops what's farthest from view, if the list is over budget. Before the first view, that's taken
+// to be the highest positions.
 fn PartList.trim(edit self) {
   claim @has_trimmed(old @loaded)
 
   if @loaded_count() <= @options.budget { return }
-  @loaded.retain(to_keep(@loaded.positions, @focus, @options.budget))
+  kept = if @focus.is_empty() {
+    @loaded.positions.lowest(@options.budget)
+  } else {
+    to_keep(@loaded.positions, @focus, @options.budget)
+  }
+
+  @loaded.retain(kept)
   proof margin_is_kept(@loaded, old @loaded, @focus, @bounds.limit(), @options.budget)
 }
 

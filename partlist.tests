@@ -820,3 +820,25 @@ test "supplied items count toward the budget, and the farthest from view go firs
   expect list.picture(12) == "...defg....."
   expect give(edit list, 10, "k") == :applied and list.picture(12) == "...defg....."
 }
+
+test "until there's a view, the budget keeps the lowest positions" {
+  var list = Letters.new(0, 12, Options { budget: 4 })
+  if each(true, false) {
+    _ = list.ask(10, 12)
+    list.reset(0, 12)
+  }
+
+  give(edit list, 5, "fghijk")
+  expect list.spans_for([]) == [] and list.picture(12) == ".....fghi..."
+  give(edit list, 1, "b")
+  expect list.picture(12) == ".b...fgh...."
+
+  list.receive(list.ask(7, 9), page("i"))
+  expect list.picture(12) == ".....fghi..."
+}
+
+test "with a budget of 0, nothing that's supplied before a view is kept" {
+  var list = Letters.new(0, none, Options { budget: 0 })
+  give(edit list, 0, "ab")
+  expect list.loaded_count() == 0 and list.min_length() == 2
+}

@@ -221,6 +221,18 @@ pub fn SpanSet.intersection(self, other: SpanSet) -> SpanSet {
   SpanSet { spans: common }
 }
 
+// Returns the lowest `count` positions, or all of them if there are no more than that.
+pub fn SpanSet.lowest(self, count: Size) -> SpanSet {
+  var kept = List<Span>(), room = count
+  for span in @spans {
+    size = min(span.size(), room)
+    if size > 0 { kept.push(Span(span.start, span.start + size)) }
+    room -= size
+  }
+
+  SpanSet { spans: kept }
+}
+
 // Drops the positions after the last one that's also in `other`. If there's none, all are kept.
 pub fn SpanSet.cut_after_last_shared(edit self, other: SpanSet) {
   claim every p: Int {

@@ -15,6 +15,12 @@ test "a position next to a set is at distance 1" {
   expect List.filled_by(10, p => Int(set.distance_to(p))) == [2, 1, 0, 0, 1, 2, 1, 0, 1, 2]
 }
 
+test "a set's lowest positions may end inside a span, or be all of it" {
+  set = SpanSet.of([Span(2, 4), Span(7, 10)])
+  expect set.lowest(0).spans == [] and set.lowest(2).spans == [Span(2, 4)]
+  expect set.lowest(3).spans == [Span(2, 4), Span(7, 8)] and set.lowest(each(5, 6)) == set
+}
+
 fn cut(spans: [Span], other: [Span]) -> List<Span> {
   var set = SpanSet.of(spans)
   set.cut_after_last_shared(SpanSet.of(other))
