@@ -107,6 +107,9 @@ BadNotice is Shown {
   }
 }
 
+// The items of a call to `supply` that came before its revision's notice.
+type Supply<T: Owned> { start: Size, items: List<T> }
+
 // All positions in here are as of the latest revision in `history`, except in `open` and what's
 // held.
 pub type PartList<T: Owned> {
@@ -125,6 +128,8 @@ pub type PartList<T: Owned> {
   held_notices: Map<Int, List<Edit>>,
   // By the id of a request, which stays open meanwhile.
   held_replies: Map<Int, Reply<T>>,
+  // By revision, and then in the order that they came.
+  held_supplies: Map<Int, List<Supply<T>>>,
   // The revision given to `new` or `reset`.
   first_revision: ProofOnly<Size>,
 }
@@ -199,6 +204,7 @@ pub fn PartList.new(
     next_id: 1,
     held_notices: Map(),
     held_replies: Map(),
+    held_supplies: Map(),
     first_revision: proof_only(revision),
   }
 }
@@ -235,15 +241,19 @@ pub fn PartList.revision(self) -> Size {
   @history.revision
 }
 
-// Returns the revision whose notice is holding up later notices or replies, if there is one. If it
-// doesn't come, fetch it or call `reset`.
+// Returns the revision whose notice is holding up later notices, replies or supplied items, if
+// there is one. If it doesn't come, fetch it or call `reset`.
 pub fn PartList.awaited_revision(self) -> Int? {
-  claim (result is none) == (@held_notices.size + @held_replies.size == 0)
+  claim (result is none) == (@held_notices.size + @held_replies.size + @held_supplies.size == 0)
   claim if result is some(next) and @is_caught_up() {
     next == @history.revision + 1 and not @held_notices.has(next)
   }
 
-  if @held_notices.is_empty() and @held_replies.is_empty() { none } else { @revision() + 1 }
+  if @held_notices.is_empty() and @held_replies.is_empty() and @held_supplies.is_empty() {
+    return none
+  }
+
+  @revision() + 1
 }
 
 // Returns the length of the remote list, or none if that isn't known yet.
@@ -576,15 +586,20 @@ pub fn PartList.receive(edit self, id: Int, take reply: Reply<T>) -> ignorable O
 //
 // A request for the same positions stays open, and its reply replaces them. A call that fails
 // changes nothing.
+//
+// Items that are ahead of the notices are `:held`, and stored once their revision's is applied. If
+// they then turn out to be past the end, they're discarded.
 pub fn PartList.supply(
   edit self,
   start: Size,
   revision: Size,
   take items: List<T>,
 ) -> ignorable Outcome fails BadSupply {
-  require revision <= @revision()
-
   if items.is_empty() { return :ignored }
+  if revision > @revision() {
+    @held_supplies.get_or_insert(revision, []).push(Supply { start, items })
+    return :held
+  }
 
   _ = @fill(start, Reply { revision, items }) catch problem {
     match problem {
@@ -786,6 +801,7 @@ fn PartList.held_or_recent(self, revision: Size) -> [Edit]? {
 }
 
 // Applies the held notices that are next in turn, and returns the bad one that stopped it, if any.
+// Held items are stored as their revision is reached, since no request keeps the edits for them.
 fn PartList.advance_through_held(edit self) -> BadNotice? {
   spec held = old @held_notices
   spec start = (old self).history.revision
@@ -795,7 +811,7 @@ fn PartList.advance_through_held(edit self) -> BadNotice? {
   claim result?.revision == if held.has(@revision() + 1) { @revision() + 1 } else { none }
   claim if result is some(bad) { bad.reason == :past_end }
 
-  while @held_notices.swap_remove(@revision() + 1) is some(changes) {
+  loop {
     invariant @has_followed(old self, held_edits(held, start, @revision()))
     invariant @has_recorded(held, start)
     invariant every r: Int {
@@ -804,6 +820,8 @@ fn PartList.advance_through_held(edit self) -> BadNotice? {
 
     decreases @held_notices.size
 
+    @store_held_supplies()
+    changes = @held_notices.swap_remove(@revision() + 1) else return none
     spec before = self
     @advance(changes) catch problem { return problem }
     proof followed_twice(
@@ -814,8 +832,15 @@ fn PartList.advance_through_held(edit self) -> BadNotice? {
       changes,
     )
   }
+}
 
-  none
+// Stores the items that were held for the revision that the list has just reached.
+fn PartList.store_held_supplies(edit self) {
+  supplies = @held_supplies.swap_remove(@revision()) else return
+  for Supply { start, items } in take supplies {
+    // Items past the end are no fault of the notice that's being passed in.
+    _ = @fill(start, Reply { revision: @revision(), items }) catch _ { continue }
+  }
 }
 
 // Settles the held replies whose revisions have now been reached, by revision and then by id.

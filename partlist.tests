@@ -842,3 +842,59 @@ test "with a budget of 0, nothing that's supplied before a view is kept" {
   give(edit list, 0, "ab")
   expect list.loaded_count() == 0 and list.min_length() == 2
 }
+
+test "items that overtake a notice are held until it comes, and then follow the later ones" {
+  var list = Letters.new(0, 2, Options { max_reply_lag: 0 })
+  give(edit list, 0, "ab")
+  expect give(edit list, 1, "y", 2) == :held and list.awaited_revision() == 1
+  expect give(edit list, 0, "x", 1) == :held and give(edit list, 0, "z", 4) == :held
+  expect list.picture(3) == "ab#" and list.loaded_count() == 2
+
+  list.notify(3, [splice(0, 1, 0), splice(0, 0, 2)])
+  list.notify(2, [splice(1, 0, 1)])
+  list.notify(1, [splice(0, 0, 1)])
+  expect list.picture(6) == "..yab#" and list.awaited_revision() == 4
+  list.notify(4, [])
+  expect list.picture(6) == "z.yab#" and list.awaited_revision() is none
+}
+
+test "held items are stored in order, and those past the end are discarded" {
+  var list = Letters.new(0, 4)
+  list.report_failure(list.ask(0, 4))
+  give(edit list, 0, "ab", 1)
+  give(edit list, 2, "xyz", 1)
+  give(edit list, 1, "B", 1)
+  expect list.notify(1, []) == :applied
+  expect list.picture(5) == "aB!!#" and list.awaited_revision() is none
+}
+
+test "a held reply replaces the items that are released with it, whichever came first" {
+  var list = Letters.new(0, 4)
+  id = list.ask(0, 2)
+  is_reply_first = each(true, false)
+  if is_reply_first { list.receive(id, page("ab", 1)) }
+  give(edit list, 1, "xy", 1)
+  if not is_reply_first { list.receive(id, page("ab", 1)) }
+  list.notify(1, [])
+  expect list.picture(4) == "aby."
+}
+
+test "held items take no room in the budget until they're released" {
+  var list = Letters.new(0, none, Options { budget: 2 })
+  give(edit list, 4, "ef")
+  give(edit list, 0, "abc", 1)
+  expect list.picture(6) == "....ef"
+  list.notify(1, [])
+  expect list.picture(6) == "ab...."
+}
+
+test "held items outlast a bad notice, but not a reset" {
+  var list = Letters.new(0, 2)
+  give(edit list, 0, "a", 1)
+  expect list.notify(1, [splice(5, 1, 0)]) fails BadNotice { revision: 1, reason: :past_end }
+  is_reset = each(true, false)
+  if is_reset { list.reset(0, 2) }
+  expect list.awaited_revision() == if is_reset { none } else { 1 }
+  list.notify(1, [])
+  expect list.picture(2) == if is_reset { ".." } else { "a." }
+}
