@@ -11,7 +11,11 @@ fn Number.value(self) -> Size {
   if @is_high { longest - @offset % 6 } else { Int(@offset % 6) }
 }
 
-type Step = view(Number) | reply(u8, Number, u8, Number?, Bool) | notice(Number, Number, Number)
+type Step =
+  | view(Number)
+  | reply(u8, Number, u8, Number?, Bool)
+  | notice(Number, Number, Number)
+  | supply(Number, Number, u8)
 
 test "positions near 0 and near the longest list" (
   length: Number?,
@@ -39,6 +43,10 @@ test "positions near 0 and near the longest list" (
         change = Edit { at: at.value(), deleted: deleted.value(), inserted: inserted.value() }
         _ = list.notify(list.revision() + 1, [change]) catch _ { continue }
       }
+      :supply(start, revision, count) => {
+        items = List.filled(count % 6, 0)
+        _ = list.supply(start.value(), revision.value(), items) catch _ { continue }
+      }
     }
 
     expect list.loaded_count() <= 4 and list.get(list.min_length()) is not :item(_)
@@ -52,6 +60,14 @@ test "an edit that would move an item past the longest list is refused" {
   expect list.notify(1, [Edit { at: 0, inserted: 1 }]) fails _
   list.notify(1, [Edit { at: 0, deleted: longest - 1 }])
   expect list.get(0) is :item(7)
+}
+
+test "items can be supplied up to the end of the longest list, and no further" {
+  var list = PartList<Int>.new(0)
+  expect list.supply(longest - 1, 0, [7, 8]) fails :past_end
+  expect list.supply(longest, 1, [9]) == :held and list.notify(1, []) == :applied
+  expect list.supply(longest - 1, 1, [7]) == :applied
+  expect list.get(longest - 1) is :item(7) and list.loaded_count() == 1
 }
 
 test "the last revision can be reached, and any options can be as large as a Size" {

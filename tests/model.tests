@@ -42,6 +42,15 @@ fn Server.change(edit self, edit rng: random.Rng) {
 
 data Answer { request: Request, reply: Reply<Int>, is_bad: Bool = false }
 data Notice { revision: Size, changes: List<Edit>, is_bad: Bool = false }
+data Push { start: Size, revision: Size, items: List<Int>, is_bad: Bool = false }
+
+// Returns items that nobody asked for. There may be none, or more than a page.
+fn Server.push(self, edit rng: random.Rng) -> Push {
+  start = rng.below(horizon)
+  all = @revisions[@latest()]
+  items = copy all[min(start, all.size)..].first_items(rng.below(12))
+  Push { start, revision: @latest(), items }
+}
 
 // The answer may lag, be short or long, and may or may not say where the list ends.
 fn Server.answer(self, request: Request, edit rng: random.Rng) -> Answer {
@@ -74,6 +83,7 @@ data Model {
   failed: Set<Int> = Set(),
   open: Map<Int, Asked> = Map(),
   held: Map<Int, Answer> = Map(),
+  early_pushes: List<Push> = [],
   // A place that's known to be past the end, as is every later one.
   end: Int? = none,
   // How many of the last items aren't known to exist.
@@ -220,6 +230,22 @@ fn Model.receive(edit self, server: Server, answer: Answer) -> Text {
   "applied"
 }
 
+fn Model.supply(edit self, server: Server, push: Push) -> Text {
+  if push.items.is_empty() { return "ignored" }
+  if push.revision > @revision {
+    @early_pushes.push(push)
+    return "held"
+  }
+
+  if push.revision < @oldest { return "too_old" }
+  if push.is_bad { return "past_end" }
+
+  @loaded.extend(push.items)
+  @failed.retain(item => not push.items.has(item))
+  @unseen = min(@unseen, server.revisions[push.revision].size - push.start - push.items.size)
+  "applied"
+}
+
 fn Model.close(edit self, id: Int, has_failed: Bool) {
   _ = @held.swap_remove(id)
   asked = @open.swap_remove(id) else return
@@ -243,6 +269,7 @@ fn Model.notify(edit self, server: Server, notice: Notice) -> Text {
     if not next.is_bad {
       @advance(server)
       @applied.push(next)
+      for push in replace(edit @early_pushes, []) { _ = @supply(server, push) }
     }
   }
 
@@ -283,6 +310,14 @@ fn Model.bad_answer(self, server: Server, request: Request, edit rng: random.Rng
   Answer { request, reply, is_bad: true }
 }
 
+// Returns items that reach just past what's known to be past the end, if anything is.
+fn Model.bad_push(self, server: Server, edit rng: random.Rng) -> Push? {
+  revision = max(server.latest() - rng.below(4), 0)
+  reach = server.revisions[revision].size - (try @end)
+  start = rng.below(reach)
+  Push { start, revision, items: junk(reach - start), is_bad: true }
+}
+
 // Returns items that the server never has.
 fn junk(count: Int) -> List<Int> { List.filled(max(count, 0), Int.max_value()) }
 
@@ -300,7 +335,10 @@ fn Model.bad_notice(self, server: Server, revision: Size, edit rng: random.Rng) 
 }
 
 fn Model.item_distance(self, server: Server, item: Int) -> Int {
-  @distance(server.position(@revision, item) else panic("the item was deleted"))
+  position = server.position(@revision, item) else panic("the item was deleted")
+
+  // Before the first view, the lowest is the nearest, and none is in view.
+  if @in_view.is_empty() { position + 1 } else { @distance(position) }
 }
 
 fn Model.trim(edit self, server: Server) {
@@ -343,6 +381,7 @@ data World {
   requests: List<Request> = [],
   answers: List<Answer> = [],
   notices: List<Size> = [],
+  pushes: List<Push> = [],
   used_ids: Set<Int> = Set(),
   // The kinds of thing that have happened.
   reached: Set<Text> = Set(),
@@ -400,6 +439,15 @@ fn World.receive(edit self, answer: Answer) {
     if excess == 0 and @model.options.max_reply_lag > 0 { @reached.add("longest lag {outcome}") }
   } else if excess == 1 {
     @reached.add("longer lag {outcome}")
+  }
+}
+
+fn World.supply(edit self, push: Push) {
+  outcome = @list.supply(push.start, push.revision, push.items).name catch problem { problem.name }
+  expect outcome == @model.supply(@server, push)
+  @reached.add(if push.is_bad { "bad supply {outcome}" } else { "supply {outcome}" })
+  if @model.in_view.is_empty() and @model.loaded.size > @model.options.budget {
+    @reached.add("over budget before a view")
   }
 }
 
@@ -464,6 +512,15 @@ fn World.step(edit self, edit rng: random.Rng) {
   }
 }
 
+// Has the server push some items, or supplies some that are on their way.
+fn World.push(edit self, edit rng: random.Rng) {
+  match rng.below(8) {
+    0..=2 => @pushes.push(@server.push(edit rng))
+    3 => if @model.bad_push(@server, edit rng) is some(push) { @supply(push) }
+    else => if deliver(edit @pushes, edit rng) is some(push) { @supply(push) }
+  }
+}
+
 // Sends something bad, or does what an app would to recover.
 fn World.disrupt(edit self, edit rng: random.Rng) {
   match rng.below(15) {
@@ -495,16 +552,23 @@ fn World.compare(self) {
   expect @list.min_length() == true_length - @model.unseen
   expect (@list.length() is not none) == (@model.end == -1 and @model.unseen == 0)
 
-  is_waiting = not @model.held.is_empty() or not @model.heard.is_empty()
+  is_waiting = @model.held.size + @model.heard.size + @model.early_pushes.size > 0
   expect @list.awaited_revision() == if is_waiting { @model.revision + 1 } else { none }
 }
 
 // Returns the kinds of thing that happened.
-fn run(seed: u64, is_disrupted: Bool) -> Set<Text> {
+fn run(seed: u64, is_disrupted: Bool, has_pushes: Bool = false) -> Set<Text> {
   var rng = random.new(seed)
   var world = World(edit rng)
   for _ in 0..150 {
-    if is_disrupted and rng.below(6) == 0 { world.disrupt(edit rng) } else { world.step(edit rng) }
+    if has_pushes and rng.below(4) == 0 {
+      world.push(edit rng)
+    } else if is_disrupted and rng.below(6) == 0 {
+      world.disrupt(edit rng)
+    } else {
+      world.step(edit rng)
+    }
+
     world.model.trim(world.server)
     world.compare()
   }
@@ -518,6 +582,13 @@ test "the list agrees with a model that tracks items and not positions" (seed: u
 
 test "it still agrees through resets, bad replies and bad notices" (seed: u64) {
   _ = run(seed, is_disrupted: true)
+}
+
+test "it still agrees when items are supplied early, late and past the end" (
+  seed: u64,
+  is_disrupted: Bool,
+) {
+  _ = run(seed, is_disrupted, has_pushes: true)
 }
 
 test "the runs reach each outcome, and both sides of max_reply_lag" {
@@ -543,6 +614,25 @@ test "the runs reach each outcome, and both sides of max_reply_lag" {
     "held reply cancelled",
     "request ahead",
     "request unwanted",
+  ]
+
+  expect wanted.filter(kind => not reached.has(kind)) == []
+}
+
+test "the runs with pushes reach each outcome of supply" {
+  var reached = Set<Text>()
+  for seed in 0..50 {
+    reached.add_all(run(u64(seed), is_disrupted: true, has_pushes: true))
+  }
+
+  wanted: List<Text> = [
+    "supply applied",
+    "supply held",
+    "supply ignored",
+    "supply too_old",
+    "bad supply past_end",
+    "bad supply held",
+    "over budget before a view",
   ]
 
   expect wanted.filter(kind => not reached.has(kind)) == []
