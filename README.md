@@ -69,9 +69,12 @@ First pass in whatever has arrived, with `notify`, `receive` and `report_failure
 calls in this order, and draw the rows with `get`.
 
 ```stet
-pub fn frame(edit list: PartList<Text>, rows: Span) {
+pub fn frame(edit list: PartList<Text>, rows: Span, is_dragging: Bool) {
   // This comes first, since `unwanted` goes by the last view.
   for request in list.view([rows]) { Console.print("fetch {request.id}: {request.span}") }
+
+  // Cancel only once a drag of the scroll bar has stopped.
+  if is_dragging { return }
 
   for id in list.unwanted() {
     list.cancel(id)
@@ -86,6 +89,12 @@ pub fn frame(edit list: PartList<Text>, rows: Span) {
 A request is unwanted if none of its positions, wherever edits have moved them, both reads as
 pending and is in view or within the margin. `cancel` and `reset` free a request's place under
 `max_open` at once, so abort it in your transport too.
+
+**Don't cancel during a drag.** Each cancel makes room for a request that the next frame leaves
+behind too. So pass `is_dragging` while the scroll bar is moving, and let `max_open` hold the
+requests back. A drag of 120 frames, with `look_ahead` 200, `max_open` 4 and replies 12 frames late,
+makes 362 requests if each frame cancels. Cancelling only once it has stopped makes 43, with as many
+blank frames.
 
 ## Loading ahead
 The *margin* is `look_ahead`, cut down until the view and all that's within that distance of it fit

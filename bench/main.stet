@@ -68,7 +68,7 @@ fn main() {
   time_looking_ahead()
 }
 
-// Makes the calls that README.md gives for each frame, and returns the requests still to answer.
+// Makes the calls of a frame that cancels, and returns the requests still to answer.
 fn frame(edit list: PartList<Int>, rows: Span) -> List<Request> {
   requests = list.view([rows])
   for id in list.unwanted() { list.cancel(id) }

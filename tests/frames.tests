@@ -28,7 +28,7 @@ fn App.send(edit self, requests: [Request]) {
 }
 
 // Returns whether every row could be drawn.
-fn App.frame(edit self, rows: Span) -> Bool {
+fn App.frame(edit self, rows: Span, is_dragging: Bool = false) -> Bool {
   @now += 1
   while @in_flight.first() is some(first) and first.due <= @now {
     request = @in_flight.remove(0).request
@@ -38,12 +38,15 @@ fn App.frame(edit self, rows: Span) -> Bool {
   }
 
   @send(@list.view([rows]))
-  for id in @list.unwanted() {
-    @list.cancel(id)
-    @in_flight.retain(sent => sent.request.id != id)
+  if not is_dragging {
+    for id in @list.unwanted() {
+      @list.cancel(id)
+      @in_flight.retain(sent => sent.request.id != id)
+    }
+
+    @send(@list.view([rows]))
   }
 
-  @send(@list.view([rows]))
   List.filled_by(rows.size(), n => rows.start + n).all(p => @list.get(p) is :item(n) and n == p)
 }
 
@@ -66,6 +69,23 @@ test "after a drag, the rows where it stopped come in one round trip, and none t
   for _ in 0..4 { expect not app.frame(Span(96_000, 96_030)) }
   expect app.frame(Span(96_000, 96_030))
   expect app.answered == [Span(96_000, 96_030), Span(96_030, 96_130)]
+}
+
+// Drags for 120 frames and then stays still. Returns the numbers of requests and of blank frames.
+fn drag(waits_to_cancel: Bool) -> (Int, Int) {
+  var app = App(Options { look_ahead: 200, max_open: 4 }, delay: 12), blank = 0
+  for n in 0..=200 {
+    top = min(n, 120) * 800
+    if not app.frame(Span(top, top + 30), is_dragging: waits_to_cancel and n <= 120) { blank += 1 }
+  }
+
+  (app.asked.size, blank)
+}
+
+test "cancelling only once a drag has stopped makes far fewer requests" {
+  // The rows are blank for the drag's 120 frames, and then for one round trip.
+  expect drag(waits_to_cancel: false) == (362, 132)
+  expect drag(waits_to_cancel: true) == (43, 132)
 }
 
 type Small = Int where 0 <= it < 40
