@@ -66,6 +66,7 @@ fn main() {
   timed("reply, 100,000 edits late", 1, _ => answer(edit list, late))
   Console.print("{found} reads found an item, and {list.loaded_count()} late items were kept")
   time_looking_ahead()
+  time_supplying()
 }
 
 // Makes the calls of a frame that cancels, and returns the requests still to answer.
@@ -87,5 +88,26 @@ fn time_looking_ahead() {
   list = PartList<Int>.new(0, none, Options { ..options, look_ahead: 1 << 56, max_open: 4 })
   timed("frame, with a margin that the budget limits", 20_000, n => {
     _ = frame(edit list, Span(n, n + 100))
+  })
+}
+
+fn push(edit list: PartList<Int>, revision: Size, position: Size) {
+  list.notify(revision, [Edit { at: position, inserted: 1 }])
+  list.supply(position, revision, [position])
+}
+
+fn time_supplying() {
+  var list = PartList<Int>.new(0, none, options)
+  timed("supply, 1,000,000 items before any view", 1, _ => {
+    list.supply(0, 0, List.filled_by(1_000_000, n => n))
+  })
+
+  show(edit list, 999_900, 100)
+  timed("push, to a full list", 20_000, n => push(edit list, n + 1, 999_900))
+
+  list.reset(0, 0)
+  for n in 1..100_000 { push(edit list, n + 1, n) }
+  timed("notice, that releases 100,000 pushes", 1, _ => {
+    list.notify(1, [Edit { at: 0, inserted: 1 }])
   })
 }
