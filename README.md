@@ -46,6 +46,7 @@ demo/main.stet is a longer example, with a pretend server.
 | `view(ranges)` | Says what's in view, and returns the requests to send. Each has an `id`, a `span` and a `revision`. |
 | `get(position)` | Returns `:item(x)`, `:pending`, `:failed`, `:missing` or `:past_end`. |
 | `receive(id, reply)` | Ends a request with its reply, unless that came early and is `:held`. It fails with `BadReply` if the reply is too old or contradicts the length, and the request has then failed. |
+| `supply(start, revision, items)` | Loads items that the app already has, unless they came early and are `:held`. It fails with `BadSupply`, and changes nothing, if they reach `:past_end` or are `:too_old`. |
 | `report_failure(id)` | Ends a request that failed or timed out. |
 | `unwanted()` | Returns the ids of the open requests that no longer matter, lowest first. It doesn't end them. |
 | `cancel(id)` | Ends a request without failing it. Its pending positions are missing again, and its reply is discarded, whether it's held or comes later. |
@@ -60,13 +61,13 @@ demo/main.stet is a longer example, with a pretend server.
 | `page_size` | 100 | The most positions in one request. |
 | `max_hole` | 10 | Two ranges in view share a request if at most this many positions, all missing, lie between them. |
 | `budget` | 10,000 | The most items to keep, unless more than that are in view. |
-| `max_reply_lag` | 1,000 | A reply up to this many revisions older than its request, as from a replica, is never too old, unless it's from before the revision given to `new` or the last `reset`. The edits before that aren't known. It's also how many revisions back a conflicting notice is seen. |
+| `max_reply_lag` | 1,000 | A reply up to this many revisions older than its request, as from a replica, is never too old, unless it's from before the revision given to `new` or the last `reset`. The edits before that aren't known. The same goes for supplied items this much older than the list. It's also how many revisions back a conflicting notice is seen. |
 | `look_ahead` | 0 | How far from the view to load ahead, if the budget has room. See below. |
 | `max_open` | none | The most requests that may be open at once, from 1 up, or none for no limit. `view` makes only the first ones that there's room for, and the others' positions stay missing. |
 
 ## Each frame
-First pass in whatever has arrived, with `notify`, `receive` and `report_failure`. Then make these
-calls in this order, and draw the rows with `get`.
+First pass in whatever has arrived, with `notify`, `supply`, `receive` and `report_failure`. Then
+make these calls in this order, and draw the rows with `get`.
 
 ```stet
 pub fn frame(edit list: PartList<Text>, rows: Span, is_dragging: Bool) {
@@ -96,6 +97,31 @@ requests back. A drag of 120 frames, with `look_ahead` 200, `max_open` 4 and rep
 makes 362 requests if each frame cancels. Cancelling only once it has stopped makes 43, with as many
 blank frames.
 
+## Items that you already have
+`supply` loads items without a request, such as the first rows that a screen opens with, or a
+message that the server pushes along with its notice. Give it the revision that the server sent them
+with, and their first position as of that revision.
+
+```stet
+pub fn on_push(edit list: PartList<Text>, revision: Size, position: Size, take message: Text) {
+  // The notice makes room for the message, and `supply` fills it.
+  list.notify(revision, [Edit { at: position, inserted: 1 }])
+
+  // If this fails, nothing is lost, since `view` requests what's missing.
+  _ = list.supply(position, revision, [message]) catch problem { Log.line("{problem}") }
+}
+```
+
+- Call it at any time, even before the first view, and with any number of items. They replace those
+  already there, and show that the list reaches that far, but never that it ends there.
+- It never opens, ends or fails a request. One for the same positions may now be `unwanted`. If you
+  leave it open, its reply replaces the items.
+- Items from an earlier revision are shifted, as a late reply's are. Those from a later one are held
+  until its notice is applied, so pushes may come in any order. If held items then turn out to be
+  past the end, they're discarded.
+- They count toward the budget, so those far from view may be dropped at once. Before the first
+  view, the budget keeps the lowest positions.
+
 ## Loading ahead
 The *margin* is `look_ahead`, cut down until the view and all that's within that distance of it fit
 in the budget. Once a missing position is within half the margin, `view` requests a page that begins
@@ -117,8 +143,9 @@ by. Without `max_open`, one call requests all of the margin's inner half, howeve
   `:held`, the request is still open, so keep its timeout running. `report_failure` and `cancel` do
   nothing to a request that has ended meanwhile.
 - **Pass in a notice for each revision.** Revisions go up by one. A notice has any number of edits,
-  and an item that changed in place is one deleted and one inserted. A notice or a reply that comes
-  early is held. If `awaited_revision()` stays the same for long, fetch that notice or `reset`.
+  and an item that changed in place is one deleted and one inserted. A notice, a reply or supplied
+  items that come early are held. If `awaited_revision()` stays the same for long, fetch that notice
+  or `reset`.
 - **Call `reset` after a `:conflict`.** Two notices for one revision differ, as when a stale one
   arrives after the server has started over. The first stays, but the list can't know which is true,
   so it may be showing wrong items. A conflict is seen while the first notice is held, or is among

@@ -34,8 +34,9 @@ pub data Options {
   budget: Size = 10_000,
   // A reply up to this many revisions older than its request, as from a cache or a replica that
   // lags, is never too old, unless it's from before the revision given to `new` or the last
-  // `reset`. The edits made since the request are always kept, however many. It's also how many of
-  // the last notices applied are checked for a conflict.
+  // `reset`. The edits made since the request are always kept, however many. The same goes for
+  // supplied items this much older than the list. It's also how many of the last notices applied
+  // are checked for a conflict.
   max_reply_lag: Size = 1000,
   // How far from the view to load ahead. That's cut down to a margin that fits in the budget, and a
   // missing position is requested once it's within half the margin. For whole pages, make it at

@@ -38,7 +38,12 @@ fn main() {
   Console.print("{post.title}, {list.loaded_count()} of {list.length() else 0}")
   Console.print("{list.min_length()} {list.revision()} {list.awaited_revision() is none}")
   Console.print("{list.unwanted()}")
+
+  list.supply(2, 9, [Post { title: "pushed", score: 0.5 }])
+  list.notify(9, [Edit { at: 2, inserted: 1 }])
+  :item(pushed) = list.get(2) else panic("expected the pushed item")
+  Console.print(pushed.title)
 }
 STET
 stet release
-test "$(out/main)" = "$(printf '4..6 [3]\nhello, 1 of 2\n2 8 true\n[]')"
+test "$(out/main)" = "$(printf '4..6 [3]\nhello, 1 of 2\n2 8 true\n[]\npushed')"
