@@ -15,7 +15,9 @@ import ./core/budget {
 }
 import ./core/edits { origin, shifted_through }
 import ./core/history { History }
-import ./core/length { Length, items_stay_inside, length_after, true_length_is_kept }
+import ./core/length {
+  Length, items_stay_inside, length_after, open_end_stays_open, true_length_is_kept,
+}
 import ./core/planner { are_separate_pages, is_in_or_between, plan }
 import ./core/spans { SpanSet, any_covers, max_length }
 import ./core/stretches { Stretches }
@@ -110,6 +112,7 @@ BadNotice is Shown {
 
 // The items of a call to `supply` that came before its revision's notice.
 type Supply<T: Owned> { start: Size, items: List<T> }
+  claim @items.size > 0
 
 // All positions in here are as of the latest revision in `history`, except in `open` and what's
 // held.
@@ -182,6 +185,9 @@ pub type PartList<T: Owned> {
   claim every method except [reset] { @first_revision == old @first_revision }
   claim every pub method except [notify, reset] {
     identical(@history, old @history) and identical(@held_notices, old @held_notices)
+  }
+  claim every pub method except [supply, notify, reset] {
+    identical(@held_supplies, old @held_supplies)
   }
 
 // Returns a list with nothing loaded, which expects a notice for each revision after this one.
@@ -596,6 +602,73 @@ pub fn PartList.supply(
   revision: Size,
   take items: List<T>,
 ) -> ignorable Outcome fails BadSupply {
+  spec supplied = Reply { revision, items: old items }
+  spec is_due = (old items).size > 0 and revision <= (old self).revision()
+
+  claim terminates
+
+  // No request is opened, ended or failed, and the list is never taken to end at these items.
+  claim identical(@open, old @open) and identical(@held_replies, old @held_replies)
+  claim @pending == old @pending and @next_id == old @next_id
+  claim every p: Int {
+    if @failed.covers(p) { (old self).failed.covers(p) }
+  }
+
+  claim @bounds.at_most == (old self).bounds.at_most
+
+  claim if fails { identical(self, old self) }
+  claim if (old items).size == 0 {
+    succeeds and result == :ignored and identical(self, old self)
+  }
+
+  // The items are stored unless they're too old or past the end, and the budget then drops only
+  // what it has to.
+  claim if is_due {
+    if revision < @history.oldest {
+      fails :too_old
+    } else if supplied.length_now(start, @history) is some(stated)
+        and (old self).bounds.agrees_with(stated) {
+      succeeds
+        and result == :applied
+        and identical(@held_supplies, old @held_supplies)
+        and any all: Stretches<T> {
+          @has_supplied(old self, start, supplied, all) and @has_trimmed(all)
+        }
+    } else {
+      fails :past_end
+    }
+  }
+
+  // This is the promise of `max_reply_lag`, and its exception.
+  claim if is_due and revision < @first_revision { fails :too_old }
+  claim if revision >= max(@first_revision, @revision() - @options.max_reply_lag) {
+    never fails :too_old
+  }
+
+  // Items that are up to date are refused only past the end, and show at once if they're in view.
+  claim if is_due and revision == @revision() {
+    end = start + (old items).size
+    succeeds == (end <= @bounds.limit())
+      and if succeeds {
+        @min_length() == max((old self).min_length(), end) and every p in start..end {
+          if @focus.covers(p) { identical(@loaded.item(p), (old items).get(p - start)) }
+        }
+      }
+  }
+
+  claim if (old items).size > 0 and revision > @revision() {
+    succeeds
+      and result == :held
+      and identical(self, PartList { ..old self, held_supplies: @held_supplies })
+      and identical(
+        @supplies_for(revision),
+        (old self).supplies_for(revision) + [Supply { start, items: old items }],
+      )
+      and every r: Int {
+        r == revision or identical(@held_supplies.get(r), (old self).held_supplies.get(r))
+      }
+  }
+
   if items.is_empty() { return :ignored }
   if revision > @revision() {
     @held_supplies.get_or_insert(revision, []).push(Supply { start, items })
@@ -609,6 +682,10 @@ pub fn PartList.supply(
     }
   }
 
+  proof open_end_stays_open(
+    Length { at_least: start + (old items).size },
+    @history.edits_since(revision),
+  )
   @trim()
   :applied
 }
@@ -736,10 +813,19 @@ pub fn PartList.notify(edit self, revision: Size, changes: [Edit]) -> ignorable 
   }
 
   // The list follows this notice and the held ones after it, as far as one that's absent or bad.
-  // It then settles just the held replies that it has reached, and drops only what it has to.
+  // It stores each revision's held items on the way. It then settles just the held replies that it
+  // has reached, and drops only what it has to.
   claim if is_applied {
-    any moved: PartList<T> {
-      moved.has_followed(old self, changes + held_edits(old @held_notices, revision, @revision()))
+    applied = changes + held_edits(old @held_notices, revision, @revision())
+    any next: PartList<T>, moved: PartList<T> {
+      next.has_followed(old self, changes)
+        and next.revision() == revision
+        and identical(next.held_notices, old @held_notices)
+        and identical(next.held_supplies, old @held_supplies)
+        and moved.has_stored_held(next)
+        and identical(@held_supplies, moved.held_supplies)
+        and moved.has_moved(old self, applied)
+        and (if (old self).held_supplies.is_empty() { moved.has_followed(old self, applied) })
         and moved.has_used_up(old @held_notices, revision)
         and (every id: Int { @has_ended(moved, id) == moved.is_ready(id) })
         and any all: Stretches<T> { @has_settled(moved, all) and @has_trimmed(all) }
@@ -807,13 +893,23 @@ fn PartList.advance_through_held(edit self) -> BadNotice? {
   spec held = old @held_notices
   spec start = (old self).history.revision
 
-  claim @has_followed(old self, held_edits(held, start, @revision()))
+  claim @has_moved(old self, held_edits(held, start, @revision())) and @has_stored_held(old self)
+  claim if (old self).held_supplies.is_empty() {
+    @has_followed(old self, held_edits(held, start, @revision()))
+  }
+
   claim @has_used_up(held, start)
   claim result?.revision == if held.has(@revision() + 1) { @revision() + 1 } else { none }
   claim if result is some(bad) { bad.reason == :past_end }
 
-  loop {
-    invariant @has_followed(old self, held_edits(held, start, @revision()))
+  @store_held_supplies()
+  while @held_notices.swap_remove(@revision() + 1) is some(changes) {
+    invariant @has_moved(old self, held_edits(held, start, @revision()))
+    invariant @has_stored_held(old self)
+    invariant if (old self).held_supplies.is_empty() {
+      @has_followed(old self, held_edits(held, start, @revision()))
+    }
+
     invariant @has_recorded(held, start)
     invariant every r: Int {
       @held_notices.get(r) == if r > @revision() { held.get(r) } else { none }
@@ -821,10 +917,11 @@ fn PartList.advance_through_held(edit self) -> BadNotice? {
 
     decreases @held_notices.size
 
-    @store_held_supplies()
-    changes = @held_notices.swap_remove(@revision() + 1) else return none
     spec before = self
     @advance(changes) catch problem { return problem }
+    spec reached = self
+    @store_held_supplies()
+    proof followed_twice(before, reached, self, changes, [])
     proof followed_twice(
       old self,
       before,
@@ -833,12 +930,44 @@ fn PartList.advance_through_held(edit self) -> BadNotice? {
       changes,
     )
   }
+
+  none
 }
 
 // Stores the items that were held for the revision that the list has just reached.
 fn PartList.store_held_supplies(edit self) {
+  spec held = (old self).supplies_for((old self).revision())
+
+  claim @has_moved(old self, []) and @bounds == length_with(old @bounds, held)
+  claim if not (old self).held_supplies.has(@revision()) { @has_followed(old self, []) }
+  claim every p: Int {
+    identical(
+      @loaded.item(p),
+      supplied_item(held, @bounds.limit(), p) else (old self).loaded.item(p),
+    )
+  }
+
+  claim every r: Int {
+    identical(
+      @held_supplies.get(r),
+      if r == @revision() { none } else { (old self).held_supplies.get(r) },
+    )
+  }
+
   supplies = @held_supplies.swap_remove(@revision()) else return
-  for Supply { start, items } in take supplies {
+  for at, Supply { start, items } in take supplies {
+    invariant @bounds == length_with(old @bounds, held[..at])
+    invariant every p: Int {
+      identical(
+        @loaded.item(p),
+        supplied_item(held[..at], @bounds.limit(), p) else (old self).loaded.item(p),
+      )
+    }
+
+    invariant every p: Int {
+      @failed.covers(p) == ((old self).failed.covers(p) and @loaded.item(p) is none)
+    }
+
     // Items past the end are no fault of the notice that's being passed in.
     _ = @fill(start, Reply { revision: @revision(), items }) catch _ { continue }
   }

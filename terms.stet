@@ -1,5 +1,5 @@
 // The terms that the claims in partlist.stet are written in: first for the state, and then for
-// requests, replies, notices and held replies. None of this runs.
+// requests, replies, supplied items, notices and what's held. None of this runs.
 
 part of partlist
 
@@ -12,6 +12,7 @@ pub spec fn PartList.is_fresh(self, revision: Int, known_length: Size?) -> Bool 
     and @bounds.at_most == known_length
     and @held_notices.is_empty()
     and @held_replies.is_empty()
+    and @held_supplies.is_empty()
     and (every id: Int { @open.get(id) is none })
     and every p: Int {
       @loaded.item(p) is none and not @pending.covers(p) and not @failed.covers(p)
@@ -31,17 +32,22 @@ pub spec fn PartList.is_within_budget(self) -> Bool {
 }
 
 // Whether the list has just those items of `all` that the budget has room for. That includes all
-// that are in view or within the margin.
+// that are in view or within the margin. Before the first view, they're the lowest.
 spec fn PartList.has_trimmed(self, all: Stretches<T>) -> Bool {
   is_trimmed(@loaded, all, @focus, @options.budget)
     and keeps_margin(@loaded, all, @focus, @bounds.limit(), @options.budget)
+    and (@focus.spans.size > 0 or @loaded.positions.is_lowest_of(all.positions, @options.budget))
 }
 
 // Whether all that's held is still waiting for a notice.
 pub spec fn PartList.is_caught_up(self) -> Bool {
   (every r: Int {
     if @held_notices.has(r) { r > @history.revision + 1 }
-  }) and every id: Int { not @is_ready(id) }
+  })
+    and (every r: Int {
+      if @held_supplies.has(r) { r > @history.revision }
+    })
+    and every id: Int { not @is_ready(id) }
 }
 
 // Whether one of the positions that a request asked for has since moved to `position`.
@@ -241,6 +247,49 @@ spec fn PartList.has_stored(
     }
 }
 
+// Whether `all` has supplied items where they've moved to, and all other items as they were. The
+// list has learned just that it reaches that far, and those positions no longer read as failed.
+spec fn PartList.has_supplied(
+  self,
+  before: PartList<T>,
+  start: Size,
+  supplied: Reply<T>,
+  all: Stretches<T>,
+) -> Bool {
+  supplied.length_now(start, before.history) is some(stated)
+    and before.bounds.combined(stated) == @bounds
+    and (every p: Int {
+      identical(all.item(p), before.item_from(supplied, start, p) else before.loaded.item(p))
+    })
+    and every p: Int {
+      @failed.covers(p) == (before.failed.covers(p) and all.item(p) is none)
+    }
+}
+
+spec fn PartList.supplies_for(self, revision: Int) -> [Supply<T>] {
+  @held_supplies.get(revision) else []
+}
+
+// The item for `position` in the last of these supplies that has one and ends by `limit`.
+spec fn supplied_item<T: Owned>(supplies: [Supply<T>], limit: Int, position: Int) -> T? {
+  last = try supplies.last()
+  if last.start <= position < last.start + last.items.size <= limit {
+    return last.items[position - last.start]
+  }
+
+  supplied_item(supplies[..supplies.size - 1], limit, position)
+}
+
+// What's known of the length once the list reaches as far as each of these supplies that fits.
+spec fn length_with<T: Owned>(bounds: Length, supplies: [Supply<T>]) -> Length {
+  claim result.at_most == bounds.at_most
+
+  last = supplies.last() else return bounds
+  before = length_with(bounds, supplies[..supplies.size - 1])
+  end = Size.of(last.start + last.items.size) else return before
+  before.combined(Length { at_least: end }) else before
+}
+
 // Whether the list has other edits for this revision, in a notice that's held or is among the last
 // `max_reply_lag` applied since `new` or `reset`.
 pub spec fn PartList.conflicts_with(self, revision: Int, changes: [Edit]) -> Bool {
@@ -254,8 +303,20 @@ pub spec fn PartList.conflicts_with(self, revision: Int, changes: [Edit]) -> Boo
 pub spec fn PartList.has_followed(self, before: PartList<T>, changes: [Edit]) -> Bool {
   opaque
 
-  before.bounds.through(changes) == @bounds
-    and identical(@open, before.open)
+  @has_moved(before, changes) and before.bounds.through(changes) == @bounds and every p: Int {
+    identical(
+      @loaded.item(p),
+      if origin(changes, p) is some(q) { before.loaded.item(q) } else { none },
+    )
+  }
+}
+
+// The same, except that items may also have been supplied, so it leaves out the length and which
+// item a position has.
+pub spec fn PartList.has_moved(self, before: PartList<T>, changes: [Edit]) -> Bool {
+  opaque
+
+  identical(@open, before.open)
     and identical(@held_replies, before.held_replies)
     and @history.oldest >= before.history.oldest
     and @history.revision >= before.history.revision
@@ -265,11 +326,11 @@ pub spec fn PartList.has_followed(self, before: PartList<T>, changes: [Edit]) ->
     })
     and every p: Int {
       if origin(changes, p) is some(q) {
-        identical(@loaded.item(p), before.loaded.item(q))
+        (before.loaded.item(q) is none or @loaded.item(p) is not none)
           and @pending.covers(p) == before.pending.covers(q)
-          and @failed.covers(p) == before.failed.covers(q)
+          and @failed.covers(p) == (before.failed.covers(q) and @loaded.item(p) is none)
       } else {
-        @loaded.item(p) is none and not @pending.covers(p) and not @failed.covers(p)
+        not @pending.covers(p) and not @failed.covers(p)
       }
     }
 }
@@ -301,6 +362,54 @@ pub spec fn PartList.has_used_up(self, held: Map<Int, List<Edit>>, start: Size) 
     and (if held.get(next) is some(changes) { @bounds.through(changes) is none })
     and every r: Int {
       @held_notices.get(r) == if r > next { held.get(r) } else { none }
+    }
+}
+
+// What will be known of the length at a revision from this one on, if each held notice up to it is
+// applied and each revision's held items are stored before the next.
+spec fn PartList.length_at(self, revision: Int) -> Length? {
+  decreases revision
+
+  reached = if @history.revision < revision <= max_length {
+    try @length_at(revision - 1)?.through(@held_notices.get(revision) else [])
+  } else {
+    @bounds
+  }
+
+  length_with(reached, @supplies_for(revision))
+}
+
+// The item that will then be at `position`.
+spec fn PartList.item_at(self, revision: Int, position: Int) -> T? {
+  decreases revision
+
+  limit = (try @length_at(revision)).limit()
+  supplied_item(@supplies_for(revision), limit, position)
+    else if @history.revision < revision <= max_length {
+      @item_at(revision - 1, try origin(@held_notices.get(revision) else [], position))
+    } else {
+      @loaded.item(position)
+    }
+}
+
+// Whether the list has stored the items that `first` held for each revision from its own up to the
+// list's, and still holds the others.
+spec fn PartList.has_stored_held(self, first: PartList<T>) -> Bool {
+  opaque
+
+  first.length_at(@history.revision) == @bounds
+    and (every p: Int {
+      identical(@loaded.item(p), first.item_at(@history.revision, p))
+    })
+    and every r: Int {
+      identical(
+        @held_supplies.get(r),
+        if first.history.revision <= r <= @history.revision {
+          none
+        } else {
+          first.held_supplies.get(r)
+        },
+      )
     }
 }
 

@@ -113,6 +113,13 @@ pub proof fn known_length_is_kept(bounds: Length, changes: [Edit]) {
   }
 }
 
+// Edits say nothing of where the list ends.
+pub proof fn open_end_stays_open(bounds: Length, changes: [Edit]) {
+  claim if bounds.at_most is none and bounds.through(changes) is some(after) {
+    after.at_most is none
+  }
+}
+
 // A position that's known to exist still is, wherever it has moved to.
 pub proof fn items_stay_inside(bounds: Length, changes: [Edit], position: Int) {
   claim if bounds.through(changes) is some(after)

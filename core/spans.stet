@@ -223,14 +223,40 @@ pub fn SpanSet.intersection(self, other: SpanSet) -> SpanSet {
 
 // Returns the lowest `count` positions, or all of them if there are no more than that.
 pub fn SpanSet.lowest(self, count: Size) -> SpanSet {
+  claim result.is_lowest_of(self, count)
+
   var kept = List<Span>(), room = count
-  for span in @spans {
+  for at, span in @spans {
+    invariant are_apart(kept) and kept.size <= at
+    invariant every i, part in kept { part.start == @spans[i].start and part.end <= @spans[i].end }
+    invariant kept.sum(part => part.end - part.start) == count - room
+    invariant count - room <= @spans[..at].sum(part => part.end - part.start)
+    invariant room == 0 or kept == @spans[..at]
+    invariant every dropped: Int, stayed: Int {
+      if @covers(dropped) and not any_covers(kept, dropped) and any_covers(kept, stayed) {
+        stayed < dropped
+      }
+    }
+
     size = min(span.size(), room)
     if size > 0 { kept.push(Span(span.start, span.start + size)) }
     room -= size
   }
 
+  proof sizes_add_up(kept, max_length)
+  proof sizes_add_up(@spans, max_length)
   SpanSet { spans: kept }
+}
+
+// Whether this has as many of the positions in `all` as `count` allows, and lacks only higher ones.
+pub spec fn SpanSet.is_lowest_of(self, all: SpanSet, count: Int) -> Bool {
+  @count() == min(count, all.count())
+    and (every p: Int {
+      if @covers(p) { all.covers(p) }
+    })
+    and every dropped: Int, stayed: Int {
+      if all.covers(dropped) and not @covers(dropped) and @covers(stayed) { stayed < dropped }
+    }
 }
 
 // Drops the positions after the last one that's also in `other`. If there's none, all are kept.

@@ -9,9 +9,12 @@ proof fn followed_twice<T: Owned>(
   earlier: [Edit],
   later: [Edit],
 ) {
-  require b.has_followed(a, earlier), c.has_followed(b, later)
+  require b.has_moved(a, earlier), c.has_moved(b, later)
 
-  claim c.has_followed(a, earlier + later)
+  claim c.has_moved(a, earlier + later)
+  claim if b.has_followed(a, earlier) and c.has_followed(b, later) {
+    c.has_followed(a, earlier + later)
+  }
 
   length.through_join(a.bounds, earlier, later)
   prove every p: Int {
