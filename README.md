@@ -201,6 +201,18 @@ These hold for every state that a list can be in, and for whatever a server send
   the request's first remaining position isn't missing again, unless it's out of view and the budget
   dropped its item.
 
+**Supplied items**
+- `supply` never opens, ends or fails a request. A call that fails or has no items changes nothing.
+- Items are held just if they're early. Otherwise they're stored, unless they're too old or reach
+  past the end. Those within `max_reply_lag` of the list's revision are never too old, unless
+  they're from before the revision given to `new` or the last `reset`, and then they always are.
+- They're shifted as a reply's are, and replace any already there. Their positions stop being
+  failed, and no other position gains or changes an item. The list learns that it reaches that far,
+  and nothing of where it ends.
+- Held items are stored just after their revision's notice is applied, in the order of the calls,
+  except a call's that are then past the end. After every call, they're still held only if their
+  revision is ahead of the list's.
+
 **Notices**
 - A notice is a `:conflict` just if its edits differ from those passed in for its revision, and that
   notice is held or is among the last `max_reply_lag` applied since `new` or the last `reset`. Any
@@ -210,7 +222,8 @@ These hold for every state that a list can be in, and for whatever a server send
   length is known, it always is if they don't fit that.
 - `notify` applies its notice and then the held ones, in order, as far as one that's absent or bad.
   Each loaded, pending and failed position moves with its item, and a known length follows too.
-  Deleted positions are gone, and inserted ones have no item and aren't pending or failed.
+  Deleted positions are gone, and inserted ones have no item and aren't pending or failed. Only held
+  items that are stored on the way add to that.
 - It then ends just the requests whose held replies it has reached. Each of those replies is shifted
   and stored, or fails its request if it contradicts the length known by its turn. They take turns
   by revision and then by request id, and a position gets the item of the last accepted one that has
@@ -219,15 +232,16 @@ These hold for every state that a list can be in, and for whatever a server send
 **The budget**
 - After every call, the list is within its budget or holds only what's in the last view that wasn't
   empty. Nothing in that view is dropped, and `view` changes no item.
-- `view`, `receive` and `notify` drop items only when over budget, and farthest first. An item goes
-  only if it wouldn't fit along with all those that are at least as near the view.
+- `view`, `receive`, `supply` and `notify` drop items only when over budget, and farthest first. An
+  item goes only if it wouldn't fit along with all those that are at least as near the view. Before
+  the first view, they keep as many of the lowest positions as the budget allows.
 - The margin is the greatest distance, up to `look_ahead`, that the budget has room for, or else 0.
   Those calls drop nothing within it.
 
 **Crashes and hangs**
 - No index, sum or lookup in the package can panic. The one panic left is for running out of ids,
-  after 2^63 requests. `view`, `receive`, `report_failure`, `unwanted`, `cancel` and `notify` always
-  finish.
+  after 2^63 requests. `view`, `receive`, `supply`, `report_failure`, `unwanted`, `cancel` and
+  `notify` always finish.
 
 ### Where the proofs stop
 - They're checked for the item types that this package's own code uses, and assume the claims of
@@ -236,9 +250,9 @@ These hold for every state that a list can be in, and for whatever a server send
 - Each is about one call. That a long run of calls shows the server's own item at each position is
   only tested. The list takes the server's word for its items, edits and revisions.
 - That the requests for a view that stays still come to an end, over many calls and even from a
-  replica that stays behind, is only tested. So is the advice on choosing `look_ahead`.
-- They don't say how far beyond `max_reply_lag` a reply is still accepted, or that old edits are
-  ever forgotten. Both are only tested.
+  replica that stays behind, is only tested. So is the advice on `look_ahead` and on dragging.
+- They don't say how far beyond `max_reply_lag` a reply or supplied items are still accepted, or
+  that old edits are ever forgotten. Both are only tested.
 - Speed is only measured, and that `view` does no work for the pages that `max_open` leaves out is
   only tested. It's proved that items are stored in chunks of at most 256, and that no two that
   touch would fit in one, whatever replies and edits came before.
@@ -249,11 +263,12 @@ These hold for every state that a list can be in, and for whatever a server send
 Besides examples, tests/model.tests compares every call's outcome and every position with a model
 that tracks items and not positions. Its network delays, reorders and repeats messages, and its runs
 include loading ahead, `max_open`, cancelling, resets, replies on both sides of `max_reply_lag`, bad
-replies, and bad and conflicting notices. partlist.tests generates lagging replicas, and held
-replies that contradict each other. tests/frames.tests scrolls, drags and holds a view still over
-many frames. tests/extremes.tests tries numbers near 0 and near 2^56. slow/user_release.sh adds the
-package to a new program, and releases and runs the examples above and one that makes every call.
-It takes over a minute, so `stet test --scripts` leaves it out. Run it with `sh` from this folder.
+replies, bad and conflicting notices, and items that are supplied early, late or past the end.
+partlist.tests generates lagging replicas, and held replies that contradict each other.
+tests/frames.tests scrolls, drags and holds a view still over many frames. tests/extremes.tests
+tries numbers near 0 and near 2^56. slow/user_release.sh adds the package to a new program, and
+releases and runs the examples above and one that makes every call. It takes over a minute, so
+`stet test --scripts` leaves it out. Run it with `sh` from this folder.
 
 ## Speed
 Costs depend on what's loaded and how scattered it is, and not on the list's length. With a million
@@ -266,6 +281,9 @@ A frame that loads ahead took about 1 µs, and 8 µs when the budget limited its
 over its ranges and the holes between stretches: 25,000 holes in the margin took 2 ms. `unwanted`
 shifts each open request through the edits made since, so 100 requests that were each 1,000 edits
 old took 2 ms.
+
+Supplying a million items took 13 ms, and a pushed message with its notice 8 µs. A notice that
+released 100,000 held pushes took 40 ms.
 
 Each edit in a notice costs as much as one alone, and one that inserts among loaded items adds a
 stretch. So a notice that changed every other item in place took under 0.1 s with 10,000 loaded, but
