@@ -898,3 +898,12 @@ test "held items outlast a bad notice, but not a reset" {
   list.notify(1, [])
   expect list.picture(2) == if is_reset { ".." } else { "a." }
 }
+
+test "a reply that ends the list before supplied items contradicts the length" {
+  var list = Letters.new(0, none)
+  id = list.ask(0, 3)
+  give(edit list, 4, "e")
+  expect list.picture(6) == "???.e."
+  expect list.receive(id, Reply { ..page("ab"), is_last: true }) fails :wrong_length
+  expect list.picture(6) == "!!!.e."
+}
