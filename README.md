@@ -118,7 +118,8 @@ pub fn on_push(edit list: PartList<Text>, revision: Size, position: Size, take m
   leave it open, its reply replaces the items.
 - Items from an earlier revision are shifted, as a late reply's are. Those from a later one are held
   until its notice is applied, so pushes may come in any order. If held items then turn out to be
-  past the end, they're discarded.
+  past the end, they're discarded. If a push's notice releases more than `max_reply_lag` others, its
+  own message may be `:too_old` by then, and `view` requests it.
 - They count toward the budget, so those far from view may be dropped at once. Before the first
   view, the budget keeps the lowest positions.
 
