@@ -164,7 +164,9 @@ Positions, lengths and revisions are `Size`s, from 0 to 2^56. Check a number fro
 `Size.of` first.
 
 ## What's proved
-These hold for every state that a list can be in, and for whatever a server sends.
+These hold for every state that a list can be in, and for whatever a server sends. A reply or
+supplied items are *early* if their revision is ahead of the list's, and a notice is early if one
+before it hasn't been applied yet. Whatever is stored may be dropped by the budget in the same call.
 
 **Requests**
 - No position is requested while it's loaded, pending, failed or known to be past the end, or twice
@@ -173,15 +175,16 @@ These hold for every state that a list can be in, and for whatever a server send
   open. No more than that are ever open.
 - A request for the view starts and ends in it, and leaves it only to cross a hole of at most
   `max_hole`. It does cross such a hole, if that's all missing and the page has room.
-- Any other request is all out of view and within the margin. It comes after those for the view, and
-  only if nothing in view is left missing. It begins at the nearest missing position that isn't yet
-  requested, the higher on a tie, which is within half the margin, rounded up. It stops only at a
-  page, at the margin's edge or at a position that isn't missing. These go on until nothing that
-  near is missing, or `max_open` requests are open.
+- A request that loads ahead is all out of view and within the margin. It comes after those for the
+  view, and only if nothing in view is left missing.
+- Loading ahead goes on until nothing within half the margin, rounded up, is missing, or `max_open`
+  requests are open. Each request leads away from the view, from the nearest missing position, or
+  the higher on a tie. It stops only at a page, the margin's edge or a position that isn't missing.
 - `unwanted` returns just the open requests that have no position reading as pending in view or
   within the margin, lowest first. So it has none that `view` has just returned.
-- A position is pending just while an open request is for it, wherever edits have moved it, and no
-  two requests are for the same one. `view` opens each request that it returns, under a new id.
+- A position reads as pending just while an open request is for it, wherever edits have moved it,
+  unless it has an item or is past the end. No two open requests are for the same position, and
+  `view` opens each request that it returns under a new id.
 - A request ends only by its own reply, failure or `cancel`, or by `reset`. Its positions then stop
   being pending, and no others do. If it failed, those without an item are marked failed. `cancel`
   marks none, changes no item, and discards the request's held reply.
@@ -197,10 +200,10 @@ These hold for every state that a list can be in, and for whatever a server send
   real list is never refused for its length, so long as what the list was told before is true too.
 - A reply's items are shifted through the edits made since its revision. Deleted ones are stored
   nowhere, and no other position gains or changes an item.
-- An applied reply fails positions only if it's older than its request. It then fails just the
-  request's unfilled ones before the last that it has an item for, or all of them if it has none. So
-  the request's first remaining position isn't missing again, unless it's out of view and the budget
-  dropped its item.
+- An applied reply fails positions only if it's older than its request. Of the request's positions
+  that still have no item, it then fails those before the last one that it filled, or all if it
+  filled none. So the first of the request's positions that's left isn't missing again, unless it's
+  out of view and the budget dropped its item.
 
 **Supplied items**
 - `supply` never opens, ends or fails a request. A call that fails or has no items changes nothing.
@@ -210,32 +213,32 @@ These hold for every state that a list can be in, and for whatever a server send
 - They're shifted as a reply's are, and replace any already there. Their positions stop being
   failed, and no other position gains or changes an item. The list learns that it reaches that far,
   and nothing of where it ends.
-- Held items are stored just after their revision's notice is applied, in the order of the calls,
-  except a call's that are then past the end. After every call, they're still held only if their
-  revision is ahead of the list's.
+- Held items are stored just after their revision's notice is applied, in the order that they were
+  supplied, and are held no longer than that. If any of one call's items are then past the end, all
+  of that call's are discarded.
 
 **Notices**
 - A notice is a `:conflict` just if its edits differ from those passed in for its revision, and that
   notice is held or is among the last `max_reply_lag` applied since `new` or the last `reset`. Any
   other for a revision that's held or already reached is ignored. Neither changes anything.
-- A new notice is held just if it's early, and one that's `:past_end` changes nothing. It's never
-  refused if its edits fit the real list, so long as what the list was told before is true. Once the
-  length is known, it always is if they don't fit that.
-- `notify` applies its notice and then the held ones, in order, as far as one that's absent or bad.
-  Each loaded, pending and failed position moves with its item, and a known length follows too.
-  Deleted positions are gone, and inserted ones have no item and aren't pending or failed. Only held
-  items that are stored on the way add to that.
-- It then ends just the requests whose held replies it has reached. Each of those replies is shifted
-  and stored, or fails its request if it contradicts the length known by its turn. They take turns
-  by revision and then by request id, and a position gets the item of the last accepted one that has
-  an item for it.
+- A new notice is held just if it's early. When its turn comes, it's refused as `:past_end` if its
+  edits don't fit a known length, and none of them is applied. It's never refused if they fit the
+  real list, so long as what the list was told before is true.
+- `notify` applies its notice and then the held ones, in order, until one is absent or refused. If a
+  held one is refused, the call fails with that one's `revision`, and those before it stay applied.
+- Each loaded, pending and failed position moves with its item, and a known length follows too.
+  Deleted positions are gone. Inserted ones aren't pending or failed, and have no item unless a held
+  reply or held items bring one.
+- `notify` then ends just the requests whose held replies are no longer early, by revision and then
+  by request id. Each reply is shifted and stored, and replaces the items of those before it. But
+  one that contradicts the length known by its turn fails its request instead.
 
 **The budget**
 - After every call, the list is within its budget or holds only what's in the last view that wasn't
-  empty. Nothing in that view is dropped, and `view` changes no item.
+  empty. The budget drops nothing in that view, and `view` changes no item.
 - `view`, `receive`, `supply` and `notify` drop items only when over budget, and farthest first. An
-  item goes only if it wouldn't fit along with all those that are at least as near the view. Before
-  the first view, they keep as many of the lowest positions as the budget allows.
+  item goes only if it wouldn't fit along with all those that are at least as near the view. While
+  the list has no view, they keep as many of the lowest positions as the budget allows.
 - The margin is the greatest distance, up to `look_ahead`, that the budget has room for, or else 0.
   Those calls drop nothing within it.
 
@@ -249,7 +252,10 @@ These hold for every state that a list can be in, and for whatever a server send
   Stet's libraries, and that memory doesn't run out. Your own release proves a few of them again for
   each of your item types, which takes about half a minute the first time.
 - Each is about one call. That a long run of calls shows the server's own item at each position is
-  only tested. The list takes the server's word for its items, edits and revisions.
+  only tested. The list takes the server's word for its items, edits and revisions, so it stores
+  supplied items even if the notice that came with them was refused or ignored.
+- That a list has no view after `new` or `reset` is only tested. Until its first view, the budget's
+  rules rest on that.
 - That the requests for a view that stays still come to an end, over many calls and even from a
   replica that stays behind, is only tested. So is the advice on `look_ahead` and on dragging.
 - They don't say how far beyond `max_reply_lag` a reply or supplied items are still accepted, or
