@@ -1,11 +1,12 @@
 // Runs the calls that README.md gives for each frame, against a server that takes time to answer.
 
 import partlist { Edit, Options, PartList, Reply, Request, Span }
+import ./readme { frame_commands }
 
 data Sent { request: Request, due: Int }
 
 data App {
-  list: PartList<Int>,
+  list: PartList<Text>,
   // How many frames a reply takes.
   delay: Int,
   now: Int = 0,
@@ -15,15 +16,12 @@ data App {
 }
 
 fn App.new(options: Options, delay: Int) -> App {
-  App { list: PartList<Int>.new(0, 100_000, options), delay }
+  App { list: PartList<Text>.new(0, 100_000, options), delay }
 }
 
-fn App.send(edit self, requests: [Request]) {
-  for request in requests {
-    @in_flight.push(Sent { request, due: @now + @delay })
-    @asked.push(request.span)
-  }
-
+fn App.send(edit self, request: Request) {
+  @in_flight.push(Sent { request, due: @now + @delay })
+  @asked.push(request.span)
   if @list.options.max_open is some(most) { expect @in_flight.size <= most }
 }
 
@@ -32,22 +30,19 @@ fn App.frame(edit self, rows: Span, is_dragging: Bool = false) -> Bool {
   @now += 1
   while @in_flight.first() is some(first) and first.due <= @now {
     request = @in_flight.remove(0).request
-    items = List.filled_by(request.span.size(), n => request.span.start + n)
+    items = List.filled_by(request.span.size(), n => "{request.span.start + n}")
     expect @list.receive(request.id, Reply { revision: 0, items }) == :applied
     @answered.push(request.span)
   }
 
-  @send(@list.view([rows]))
-  if not is_dragging {
-    for id in @list.unwanted() {
-      @list.cancel(id)
-      @in_flight.retain(sent => sent.request.id != id)
+  for command in frame_commands(edit @list, rows, is_dragging) {
+    match command {
+      :fetch(request) => @send(request)
+      :abort(id) => @in_flight.retain(sent => sent.request.id != id)
     }
-
-    @send(@list.view([rows]))
   }
 
-  List.filled_by(rows.size(), n => rows.start + n).all(p => @list.get(p) is :item(n) and n == p)
+  List.filled_by(rows.size(), n => rows.start + n).all(p => @list.get(p) is :item(n) and n == "{p}")
 }
 
 test "with look_ahead at twice the page, scrolling brings whole pages before they're in view" {
