@@ -1,0 +1,99 @@
+// Runs README.md's calls for each frame against a server that keeps editing its list.
+
+import partlist { Edit, Options, PartList, Reply, Request, Span }
+import ./readme { frame_commands }
+
+// How many frames a request or a reply takes to arrive.
+const delay = 6
+
+// The server makes these edits once in each `period` of frames.
+data Feed { changes: List<Edit>, period: Int, notice_delay: Int = delay }
+
+// Each row is a number that's never used again.
+data Rows { revision: Size = 0, items: List<Int> = List.filled_by(4000, n => n), next: Int = 4000 }
+
+fn Rows.apply(edit self, changes: [Edit]) {
+  for Edit { at, deleted, inserted } in changes {
+    @items.replace_range(at, at + deleted, List.filled_by(inserted, n => @next + n))
+    @next += inserted
+  }
+
+  @revision += 1
+}
+
+fn Rows.read(self, span: Span) -> Reply<Text> {
+  items = @items[min(span.start, @items.size)..].first_items(span.size())
+  Reply { revision: @revision, items: items.map(n => "{n}") }
+}
+
+data Fetch { request: Request, sent: Int, reply: Reply<Text>? = none }
+
+data Run {
+  feed: Feed,
+  list: PartList<Text>,
+  now: Int = 0,
+  server: Rows = Rows {},
+  // The server's rows as of the list's revision.
+  truth: Rows = Rows {},
+  fetches: List<Fetch> = [],
+  requests: Int = 0,
+  rows_viewed: Int = 0,
+  rows_shown: Int = 0,
+}
+
+fn Run.new(take feed: Feed, options: Options = Options {}) -> Run {
+  Run { feed, list: PartList<Text>.new(0, 4000, options) }
+}
+
+fn Run.pass_in_arrivals(edit self) {
+  if @now % @feed.period == 0 { @server.apply(@feed.changes) }
+  if @now == (@truth.revision + 1) * @feed.period + @feed.notice_delay {
+    @truth.apply(@feed.changes)
+    expect @list.notify(@truth.revision, @feed.changes) == :applied
+  }
+
+  for edit fetch in @fetches {
+    if fetch.sent + delay == @now { fetch.reply = @server.read(fetch.request.span) }
+  }
+
+  while @fetches.first() is some(first) and first.sent + 2 * delay == @now {
+    Fetch { request, reply, .. } = @fetches.remove(0)
+    @list.receive(request.id, reply else panic("the server has read it"))
+  }
+}
+
+// Returns how many of the rows are blank. None may be wrong.
+fn Run.frame(edit self, rows: Span) -> Int {
+  @now += 1
+  @pass_in_arrivals()
+  for command in frame_commands(edit @list, rows, is_dragging: false) {
+    match command {
+      :fetch(request) => {
+        @fetches.push(Fetch { request, sent: @now })
+        @requests += 1
+      }
+      :abort(id) => @fetches.retain(fetch => fetch.request.id != id)
+    }
+  }
+
+  var shown = 0
+  for position in rows.start..rows.end {
+    if @list.get(position) is :item(item) {
+      expect item == "{@truth.items[position]}"
+      shown += 1
+    }
+  }
+
+  @rows_viewed += rows.size()
+  @rows_shown += shown
+  rows.size() - shown
+}
+
+test "the rows of a live feed load, whether rows are inserted or deleted above them" {
+  (rows, change) =
+    each((Span(0, 30), Edit { at: 0, inserted: 1 }), (Span(2000, 2030), Edit { at: 0, deleted: 1 }))
+
+  var run = Run(Feed { changes: [change], period: 12 })
+  for _ in 0..3600 { _ = run.frame(rows) }
+  expect (run.rows_shown * 100 / run.rows_viewed, run.requests) is (95..=100, 0..=310)
+}
