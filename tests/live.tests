@@ -39,6 +39,8 @@ data Run {
   requests: Int = 0,
   rows_viewed: Int = 0,
   rows_shown: Int = 0,
+  // For how many frames each row in view has been blank, wherever edits have moved it.
+  waits: Map<Int, Int> = Map(),
 }
 
 fn Run.new(take feed: Feed, options: Options = Options {}) -> Run {
@@ -62,8 +64,8 @@ fn Run.pass_in_arrivals(edit self) {
   }
 }
 
-// Returns how many of the rows are blank. None may be wrong.
-fn Run.frame(edit self, rows: Span) -> Int {
+// No row may ever be wrong.
+fn Run.frame(edit self, rows: Span) {
   @now += 1
   @pass_in_arrivals()
   for command in frame_commands(edit @list, rows, is_dragging: false) {
@@ -76,17 +78,18 @@ fn Run.frame(edit self, rows: Span) -> Int {
     }
   }
 
-  var shown = 0
+  before = replace(edit @waits, Map())
   for position in rows.start..rows.end {
+    row = @truth.items[position]
     if @list.get(position) is :item(item) {
-      expect item == "{@truth.items[position]}"
-      shown += 1
+      expect item == "{row}"
+    } else {
+      @waits[row] = (before.get(row) else 0) + 1
     }
   }
 
   @rows_viewed += rows.size()
-  @rows_shown += shown
-  rows.size() - shown
+  @rows_shown += rows.size() - @waits.size
 }
 
 test "the rows of a live feed load, whether rows are inserted or deleted above them" {
@@ -94,6 +97,24 @@ test "the rows of a live feed load, whether rows are inserted or deleted above t
     each((Span(0, 30), Edit { at: 0, inserted: 1 }), (Span(2000, 2030), Edit { at: 0, deleted: 1 }))
 
   var run = Run(Feed { changes: [change], period: 12 })
-  for _ in 0..3600 { _ = run.frame(rows) }
+  for _ in 0..3600 { run.frame(rows) }
   expect (run.rows_shown * 100 / run.rows_viewed, run.requests) is (95..=100, 0..=310)
+}
+
+type Place = Int where 0 <= it < 60
+type Few = Int where 0 <= it <= 3
+
+// The edits of one round trip move a row by at most nine positions.
+data SlowFeed { at: Place, deleted: Few, inserted: Few, pause: Place }
+
+test "wherever a feed edits, no row in view is blank for more than a round trip" (
+  top: Place,
+  feed: SlowFeed,
+) {
+  SlowFeed { at, deleted, inserted, pause } = feed
+  var run = Run(Feed { changes: [Edit { at, deleted, inserted }], period: 4 + pause % 20 })
+  for _ in 0..100 {
+    run.frame(Span(top, top + 30))
+    expect run.waits.all((_, frames) => frames <= 2 * delay)
+  }
 }
