@@ -123,6 +123,42 @@ pub fn on_push(edit list: PartList<Text>, revision: Size, position: Size, take m
 - They count toward the budget, so those far from view may be dropped at once. Before the first
   view, the budget keeps the lowest positions.
 
+## A list that keeps changing
+**If edits keep moving a missing row, it may never load.** A server that reads at its latest
+revision answers for whichever row has moved to the requested position by then. The missing row is
+next to that one, and a loaded position is never requested, so the next request is just as narrow.
+With a row inserted at the top five times a second and a round trip of 200 ms, only 52% of the rows
+in view are shown, and 299 new rows take 4,276 requests. Deletions above the view do the same.
+
+There are two ways round this. With either, at least 95% are shown, with at most 310 requests.
+- **Have the server read at the request's `revision`,** if it can.
+- **Or fetch ten more rows on each side, and pass those in too,** as below. That's enough if edits
+  move a row by at most ten positions in one round trip. Have the server give `is_last` or `length`
+  too, or a request that begins just past the end fails.
+
+```stet
+// Returns the rows to fetch for a request's span.
+pub fn widened(span: Span) -> Span { Span(max(span.start - 10, 0), span.end + 10) }
+
+// Passes in the server's reply for `widened(span)`.
+pub fn on_wide_reply(edit list: PartList<Text>, id: Int, span: Span, reply: Reply<Text>) {
+  start = widened(span).start
+  above = copy reply.items.first_items(span.start - start)
+  items = copy reply.items[above.size..]
+
+  // If the server merely stopped short, a reply with no items would be taken for the list's end.
+  if items.is_empty() and not above.is_empty() and not reply.is_last and reply.length is none {
+    list.report_failure(id)
+    return
+  }
+
+  // A reply may have more items than were asked for, so only the rows above need `supply`. An
+  // ignored reply may be from before a `reset`, so its rows can't be trusted.
+  if list.receive(id, Reply { ..reply, items }) == :ignored { return }
+  _ = list.supply(start, reply.revision, above) catch problem { Log.line("{problem}") }
+}
+```
+
 ## Loading ahead
 The *margin* is `look_ahead`, cut down until the view and all that's within that distance of it fit
 in the budget. Once a missing position is within half the margin, `view` requests a page that begins

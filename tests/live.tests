@@ -1,7 +1,7 @@
 // Runs README.md's calls for each frame against a server that keeps editing its list.
 
 import partlist { Edit, Options, PartList, Reply, Request, Span }
-import ./readme { frame_commands }
+import ./readme { frame_commands, on_wide_reply, widened }
 
 // How many frames a request or a reply takes to arrive.
 const delay = 6
@@ -26,10 +26,14 @@ fn Rows.read(self, span: Span) -> Reply<Text> {
   Reply { revision: @revision, items: items.map(n => "{n}") }
 }
 
+// How the server answers. The last two are README.md's ways to load a list that keeps changing.
+type Reading = latest | at_request | widened
+
 data Fetch { request: Request, sent: Int, reply: Reply<Text>? = none }
 
 data Run {
   feed: Feed,
+  reading: Reading,
   list: PartList<Text>,
   now: Int = 0,
   server: Rows = Rows {},
@@ -43,8 +47,8 @@ data Run {
   waits: Map<Int, Int> = Map(),
 }
 
-fn Run.new(take feed: Feed, options: Options = Options {}) -> Run {
-  Run { feed, list: PartList<Text>.new(0, 4000, options) }
+fn Run.new(take feed: Feed, reading: Reading, options: Options = Options {}) -> Run {
+  Run { feed, reading, list: PartList<Text>.new(0, 4000, options) }
 }
 
 fn Run.pass_in_arrivals(edit self) {
@@ -55,12 +59,20 @@ fn Run.pass_in_arrivals(edit self) {
   }
 
   for edit fetch in @fetches {
-    if fetch.sent + delay == @now { fetch.reply = @server.read(fetch.request.span) }
+    span = fetch.request.span
+    if fetch.sent + delay == @now and fetch.reply is none {
+      fetch.reply = @server.read(if @reading == :widened { widened(span) } else { span })
+    }
   }
 
   while @fetches.first() is some(first) and first.sent + 2 * delay == @now {
     Fetch { request, reply, .. } = @fetches.remove(0)
-    @list.receive(request.id, reply else panic("the server has read it"))
+    answer = reply else panic("the server has read it")
+    if @reading == :widened {
+      on_wide_reply(edit @list, request.id, request.span, answer)
+    } else {
+      @list.receive(request.id, answer)
+    }
   }
 }
 
@@ -71,7 +83,8 @@ fn Run.frame(edit self, rows: Span) {
   for command in frame_commands(edit @list, rows, is_dragging: false) {
     match command {
       :fetch(request) => {
-        @fetches.push(Fetch { request, sent: @now })
+        reply = if @reading == :at_request { some(@truth.read(request.span)) } else { none }
+        @fetches.push(Fetch { request, sent: @now, reply })
         @requests += 1
       }
       :abort(id) => @fetches.retain(fetch => fetch.request.id != id)
@@ -96,9 +109,15 @@ test "the rows of a live feed load, whether rows are inserted or deleted above t
   (rows, change) =
     each((Span(0, 30), Edit { at: 0, inserted: 1 }), (Span(2000, 2030), Edit { at: 0, deleted: 1 }))
 
-  var run = Run(Feed { changes: [change], period: 12 })
+  var run = Run(Feed { changes: [change], period: 12 }, each(Reading.at_request, :widened))
   for _ in 0..3600 { run.frame(rows) }
   expect (run.rows_shown * 100 / run.rows_viewed, run.requests) is (95..=100, 0..=310)
+}
+
+test "without either of README.md's ways, about half of them stay blank, as it says" {
+  var run = Run(Feed { changes: [Edit { at: 0, inserted: 1 }], period: 12 }, :latest)
+  for _ in 0..3600 { run.frame(Span(0, 30)) }
+  expect (run.rows_shown * 100 / run.rows_viewed, run.requests) == (52, 4276)
 }
 
 type Place = Int where 0 <= it < 60
@@ -112,7 +131,8 @@ test "wherever a feed edits, no row in view is blank for more than a round trip"
   feed: SlowFeed,
 ) {
   SlowFeed { at, deleted, inserted, pause } = feed
-  var run = Run(Feed { changes: [Edit { at, deleted, inserted }], period: 4 + pause % 20 })
+  changes: List<Edit> = [Edit { at, deleted, inserted }]
+  var run = Run(Feed { changes, period: 4 + pause % 20 }, each(Reading.at_request, :widened))
   for _ in 0..100 {
     run.frame(Span(top, top + 30))
     expect run.waits.all((_, frames) => frames <= 2 * delay)

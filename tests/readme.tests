@@ -1,6 +1,6 @@
 // README.md's examples, word for word, so that other tests can run just what an app would copy.
 
-import partlist { Edit, PartList, Request, Span }
+import partlist { Edit, PartList, Reply, Request, Span }
 import system { FakeStdout }
 
 pub fn frame(edit list: PartList<Text>, rows: Span, is_dragging: Bool) {
@@ -27,6 +27,27 @@ pub fn on_push(edit list: PartList<Text>, revision: Size, position: Size, take m
   _ = list.supply(position, revision, [message]) catch problem { Log.line("{problem}") }
 }
 
+// Returns the rows to fetch for a request's span.
+pub fn widened(span: Span) -> Span { Span(max(span.start - 10, 0), span.end + 10) }
+
+// Passes in the server's reply for `widened(span)`.
+pub fn on_wide_reply(edit list: PartList<Text>, id: Int, span: Span, reply: Reply<Text>) {
+  start = widened(span).start
+  above = copy reply.items.first_items(span.start - start)
+  items = copy reply.items[above.size..]
+
+  // If the server merely stopped short, a reply with no items would be taken for the list's end.
+  if items.is_empty() and not above.is_empty() and not reply.is_last and reply.length is none {
+    list.report_failure(id)
+    return
+  }
+
+  // A reply may have more items than were asked for, so only the rows above need `supply`. An
+  // ignored reply may be from before a `reset`, so its rows can't be trusted.
+  if list.receive(id, Reply { ..reply, items }) == :ignored { return }
+  _ = list.supply(start, reply.revision, above) catch problem { Log.line("{problem}") }
+}
+
 const readme: [u8] = embed "../README.md"
 const this_file: [u8] = embed "readme.tests"
 
@@ -50,4 +71,55 @@ pub fn frame_commands(edit list: PartList<Text>, rows: Span, is_dragging: Bool) 
       else => panic("expected a fetch or an abort")
     }
   })
+}
+
+// Shows an item as itself, pending as ?, failed as !, missing as . and past the end as #.
+fn picture(list: PartList<Text>, rows: Span) -> Text {
+  symbols: List<Text> = List.filled_by(rows.size(), n => match list.get(rows.start + n) {
+    :item(item) => item
+    :pending => "?"
+    :failed => "!"
+    :missing => "."
+    :past_end => "#"
+  })
+
+  symbols.join("")
+}
+
+fn letters(text: Str) -> List<Text> { text.char_list().map(letter => "{letter}") }
+
+// Returns a list of unknown length, whose request 1 is for 3..5.
+fn waiting_list() -> PartList<Text> {
+  var list = PartList<Text>.new(0)
+  expect list.view([Span(3, 5)]) == [Request { id: 1, span: Span(3, 5), revision: 0 }]
+  list
+}
+
+test "a wide reply loads the rows on both sides, even if it's early" {
+  var list = waiting_list()
+  revision: Size = each(0, 1)
+  on_wide_reply(edit list, 1, Span(3, 5), Reply { revision, items: letters("abcdefg") })
+  list.notify(1, [])
+  expect picture(list, Span(0, 8)) == "abcdefg." and list.awaited_revision() is none
+}
+
+test "a wide reply with only rows above its request ends the list only if it says so" {
+  short = Reply { revision: 0, items: letters("ab") }
+  (reply, expected) = each(
+    (short, "...!!."),
+    (Reply { ..short, is_last: true }, "ab.###"),
+    (Reply { ..short, length: 2 }, "ab####"),
+    (Reply { ..short, items: [] }, "...###"),
+  )
+
+  var list = waiting_list()
+  on_wide_reply(edit list, 1, Span(3, 5), reply)
+  expect picture(list, Span(0, 6)) == expected
+}
+
+test "a wide reply from before a reset loads nothing" {
+  var list = waiting_list()
+  list.reset(0)
+  on_wide_reply(edit list, 1, Span(3, 5), Reply { revision: 0, items: letters("abcdefg") })
+  expect list.loaded_count() == 0
 }
