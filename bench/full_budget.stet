@@ -2,6 +2,7 @@
 // is too slow, and test/speed.sh runs it.
 
 import partlist { Edit, PartList, Reply, Request, Span }
+import random
 
 fn answer(edit list: PartList<Int>, requests: [Request]) {
   for request in requests {
@@ -44,11 +45,48 @@ fn is_right_within_5s<E>(name: Str, work: fn() -> Bool fails E) -> Bool fails E 
   is_right and taken < 5s
 }
 
+// Returns the time of the quickest of a few rounds, since the machine may be busy.
+fn best_micros<E>(step: fn() fails E) -> F64 fails E {
+  var best = F64.infinity()
+  for _ in 0..5 {
+    start = Clock.monotonic()
+    for _ in 0..20 { step() }
+    best = min(best, F64((Clock.monotonic() - start).micros()) / 20.0)
+  }
+
+  best
+}
+
+// `view` passes over the ranges in view and the stretches. However those lie, storing some items
+// and dropping others should cost no more than a few such calls.
+fn drops_as_fast_as_it_views(seed: u64) -> Bool {
+  var rng = random.new(seed)
+  length = 1 << (20 + rng.below(36))
+  spread = max(length >> rng.below(36), 100_000)
+  lowest = rng.below(length - spread + 1)
+  var ranges = List.filled_by([0, 1, 1, 30, 3000][rng.below(5)], _ => {
+    start = rng.below(length)
+    Span(start, start + 1)
+  })
+
+  var list = PartList<Int>.new(0)
+  _ = list.view(ranges)
+  for n in 0..10_000 { list.supply(lowest + n * (spread / 10_000), 0, [n]) }
+
+  ranges.sort_by(range => range.start)
+  items = List.filled([1, 20][rng.below(2)], 0)
+  viewing = best_micros(() => { _ = list.view(ranges) })
+  dropping = best_micros(() => { list.supply(lowest + rng.below(spread), 0, items) })
+  Console.print("{ranges.size} ranges, {items.size} items: {dropping} us, and {viewing} us to view")
+  dropping <= 5.0 * viewing
+}
+
 fn main() -> u8 {
-  passes = [
+  var passes: List<Bool> = [
     is_right_within_5s("20,000 scattered pushes", () => push_to_scattered_positions()),
     is_right_within_5s("replies for 5,000 separate rows", () => answer_separate_rows()),
   ]
 
+  for seed in 0..30 { passes.push(drops_as_fast_as_it_views(u64(seed))) }
   if passes.has(false) { 1 } else { 0 }
 }
