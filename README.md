@@ -315,9 +315,9 @@ releases and runs the examples above and one that makes every call. It takes ove
 
 ## Speed
 Costs depend on what's loaded and how scattered it is, and not on the list's length. With a million
-items loaded from a list of a trillion, bench/main.stet measured 60 ns for a read, 10 µs to scroll
-(a view, its reply and the dropping) and 15 µs for an edit. With those items scattered over 10,000
-stretches, an edit took 70 µs, a view 180 µs, and a jump with its reply 2 ms.
+items loaded from a list of a trillion, bench/main.stet measured 40 ns for a read, 9 µs to scroll
+(a view, its reply and the dropping) and 10 µs for an edit. With those items scattered over 10,000
+stretches, an edit took 40 µs, and a view 100 µs, as did a jump with its reply.
 
 A frame that loads ahead took about 1 µs, and 8 µs when the budget limited its margin. With
 `max_open`, a view of a trillion positions costs no more than a small one, though it still passes
@@ -325,9 +325,15 @@ over its ranges and the holes between stretches: 25,000 holes in the margin took
 shifts each open request through the edits made since, so 100 requests that were each 1,000 edits
 old took 2 ms.
 
-Supplying a million items took 13 ms, and a pushed message with its notice 8 µs. A notice that
-released 100,000 held pushes took 40 ms.
+Supplying a million items took 13 ms, and a pushed message with its notice 8 µs. Pushes to scattered
+positions each add a stretch. With the default budget full of those, a push took 60 µs, however many
+had come before. The replies to a view of 5,000 separate rows took 0.6 s in all.
 
-Each edit in a notice costs as much as one alone, and one that inserts among loaded items adds a
-stretch. So a notice that changed every other item in place took under 0.1 s with 10,000 loaded, but
-7 s with 100,000. For a change of that size, send one edit that covers it all, or `reset`.
+Two calls can take many seconds, since each edit passes over all the stretches, and nothing is
+dropped until the end of the call.
+- **A notice that releases many held pushes.** 100,000 took 30 ms if each was at the end of the
+  list, but 30 s at scattered positions. So don't wait long for a lost notice on such a list.
+- **A notice with many edits.** Each costs as much as one alone, and one that inserts among loaded
+  items adds a stretch. Changing every other row in place took under 0.1 s in a list of 10,000 that
+  were all loaded, and 4 s in one of 100,000. With 0..10,000 loaded of a million, it took 9 s. For a
+  change of that size, send one edit that covers it all, or `reset`.

@@ -11,7 +11,7 @@ part terms, proofs/notices, proofs/replies, proofs/requests
 import sorted { SortedMap }
 import ./core/ahead { add_pages_ahead, is_next_ahead }
 import ./core/budget {
-  fits, is_margin, is_trimmed, is_within, keeps_margin, margin, margin_is_kept, near, to_keep,
+  fits, is_margin, is_trimmed, is_within, keeps_margin, margin, margin_is_kept, near, to_drop,
 }
 import ./core/edits { origin, shifted_through }
 import ./core/history { History }
@@ -1181,13 +1181,13 @@ fn PartList.trim(edit self) {
   claim @has_trimmed(old @loaded)
 
   if @loaded_count() <= @options.budget { return }
-  kept = if @focus.is_empty() {
-    @loaded.positions.lowest(@options.budget)
+  dropped = if @focus.is_empty() {
+    @loaded.positions.after_lowest(@options.budget)
   } else {
-    to_keep(@loaded.positions, @focus, @options.budget)
+    to_drop(@loaded.positions, @focus, @options.budget)
   }
 
-  @loaded.retain(kept)
+  @loaded.remove_all(dropped)
   proof margin_is_kept(@loaded, old @loaded, @focus, @bounds.limit(), @options.budget)
 }
 

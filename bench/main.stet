@@ -67,6 +67,7 @@ fn main() {
   Console.print("{found} reads found an item, and {list.loaded_count()} late items were kept")
   time_looking_ahead()
   time_supplying()
+  time_scattering()
 }
 
 // Makes the calls of a frame that cancels, and returns the requests still to answer.
@@ -110,4 +111,23 @@ fn time_supplying() {
   timed("notice, that releases 100,000 pushes", 1, _ => {
     list.notify(1, [Edit { at: 0, inserted: 1 }])
   })
+}
+
+// These have the default budget.
+fn time_scattering() {
+  var rng = random.new(1)
+  var list = PartList<Int>.new(0, 10_000_000)
+  show(edit list, 0, 50)
+  var held = copy list
+  timed("push, to 100,000 scattered positions", 100_000, n => {
+    push(edit list, n + 1, rng.below(10_000_000))
+  })
+
+  for n in 1..100_000 { push(edit held, n + 1, rng.below(10_000_000)) }
+  timed("notice, that releases 100,000 scattered pushes", 1, _ => { held.notify(1, []) })
+
+  list.reset(0, 1_000_000)
+  show(edit list, 0, 10_000)
+  changes = List.filled_by(500_000, n => Edit { at: 2 * n, deleted: 1, inserted: 1 })
+  timed("notice, that changes every other row of a million", 1, _ => { list.notify(1, changes) })
 }

@@ -1,48 +1,129 @@
-// Chooses which loaded positions to keep when there are too many, and how far ahead there's room to
+// Chooses which loaded positions to drop when there are too many, and how far ahead there's room to
 // load.
 
-import ./spans { Span, SpanSet, max_length }
+import ./spans { Span, SpanSet, any_covers, max_length }
 import ./stretches { Stretches }
 
-// Returns the loaded positions within the greatest distance of the view that the budget allows.
+// Returns the loaded positions beyond the greatest distance of the view that the budget allows.
 // Those in view are kept even if they're over it.
-pub fn to_keep(loaded: SpanSet, view: SpanSet, budget: Size) -> SpanSet {
-  claim every p: Int {
-    if result.covers(p) { loaded.covers(p) }
-  }
+pub fn to_drop(loaded: SpanSet, view: SpanSet, budget: Size) -> SpanSet {
+  proved require view.spans.size > 0
 
   claim every p: Int {
-    if loaded.covers(p) and view.covers(p) { result.covers(p) }
+    if result.covers(p) { loaded.covers(p) and not view.covers(p) }
   }
 
-  claim fits(result, view, budget)
-  claim are_nearest(result, loaded, view)
-  claim had_no_room(result, loaded, view, budget)
-
-  var reach: Size = 0, too_far: Size = max_length
-  var kept = near(loaded, view, reach)
-  if kept.size() > budget { return kept }
-
-  while too_far - reach > 1 {
-    // This is a binary search on the distance, and `kept` is the best answer so far.
-    invariant kept.count() <= budget and every p: Int {
-      kept.covers(p) == (loaded.covers(p) and is_within(view, reach, p))
+  claim every kept: SpanSet {
+    if kept.is_without(loaded, result) {
+      fits(kept, view, budget)
+        and are_nearest(kept, loaded, view)
+        and had_no_room(kept, loaded, view, budget)
     }
+  }
 
+  // A full list comes here whenever items arrive. So no step of the search passes over all the
+  // stretches, or over ranges in view that have none of them nearby.
+  excess = Size.of(loaded.size() - budget) else return SpanSet()
+  gaps = gaps_with_items(loaded, view)
+  var reach: Size = 0, too_far: Size = max_length
+  while too_far - reach > 1 {
+    // This is a binary search on the distance, and `reach` is the best answer so far.
+    invariant reach == 0 or count_within(loaded, view, reach) <= budget
     invariant too_far == max_length or count_within(loaded, view, too_far) > budget
     decreases too_far - reach
 
     middle = (reach + too_far) / 2
-    candidate = near(loaded, view, middle)
-    if candidate.size() <= budget {
-      reach = middle
-      kept = candidate
-    } else {
-      too_far = middle
+    found = loaded.intersection_by_search(beyond(proof_only(view), gaps, middle), enough: excess)
+    proof near_and_far_add_up(loaded, view, middle, max_length)
+    prove found.count() <= count_beyond(loaded, view, middle)
+    prove found.count() >= found.spans.size by { prove found.size() == found.count() }
+    prove if found.count() < excess {
+      every p: Int {
+        found.covers(p) == (loaded.covers(p) and not is_within(view, middle, p))
+      }
+    }
+
+    prove found.count() >= excess or found.count() == count_beyond(loaded, view, middle)
+    if found.size() >= excess { reach = middle } else { too_far = middle }
+  }
+
+  dropped = loaded.intersection_by_search(beyond(proof_only(view), gaps, reach))
+  prove every p: Int {
+    dropped.covers(p) == (loaded.covers(p) and not is_within(view, reach, p))
+  }
+
+  prove every kept: SpanSet {
+    if kept.is_without(loaded, dropped) {
+      kept.count() == count_within(loaded, view, reach) and every p: Int {
+        kept.covers(p) == (loaded.covers(p) and is_within(view, reach, p))
+      }
     }
   }
 
-  kept
+  dropped
+}
+
+// Returns the positions in some of the view's gaps that are farther than `distance` from it.
+fn beyond(view: ProofOnly<SpanSet>, gaps: [Span], distance: Size) -> SpanSet {
+  proved require every gap in gaps { is_gap(view, gap) }
+
+  claim every p: Int {
+    result.covers(p) == (any_covers(gaps, p) and not is_within(view, distance, p))
+  }
+
+  var far = SpanSet()
+  for at, gap in gaps {
+    invariant every p: Int {
+      far.covers(p) == (any_covers(gaps[..at], p) and not is_within(view, distance, p))
+    }
+
+    // A gap has the view on each side, except at the ends of the longest list.
+    start = if gap.start == 0 { 0 } else { gap.start + distance }
+    end = if gap.end == max_length { max_length } else { gap.end - distance }
+    prove every p in gap.start..gap.end { is_within(view, distance, p) != (start <= p < end) }
+    if start < end { far.add(Span(start, end)) }
+  }
+
+  far
+}
+
+// Whether a span is out of view, and can't be made any longer.
+spec fn is_gap(view: SpanSet, gap: Span) -> Bool {
+  (gap.start == 0 or view.covers(gap.start - 1))
+    and (gap.end == max_length or view.covers(gap.end))
+    and every span in view.spans { span.end <= gap.start or gap.end <= span.start }
+}
+
+// Returns the gaps between the ranges in view, and on each side of them, that have anything loaded.
+fn gaps_with_items(loaded: SpanSet, view: SpanSet) -> List<Span> {
+  claim every gap in result { is_gap(view, gap) }
+  claim every p: Int {
+    if loaded.covers(p) and not view.covers(p) { any_covers(result, p) }
+  }
+
+  outside = view.complement()
+  prove every gap in outside.spans {
+    not outside.covers(gap.start - 1) and not outside.covers(gap.end)
+  }
+
+  prove every gap in outside.spans {
+    every span in view.spans { span.end <= gap.start or gap.end <= span.start }
+  } by {
+    spec shared = max(gap.start, span.start)
+    prove not (outside.covers(shared) and view.covers(shared))
+  }
+
+  var gaps = List<Span>()
+  for at, gap in outside.spans {
+    invariant every kept in gaps { is_gap(view, kept) }
+    invariant every p: Int {
+      if loaded.covers(p) and any_covers(outside.spans[..at], p) { any_covers(gaps, p) }
+    }
+
+    if loaded.overlaps(gap) { gaps.push(gap) }
+  }
+
+  gaps
 }
 
 // Returns the greatest distance, up to `look_ahead`, at which the view and all that's within that
@@ -164,6 +245,21 @@ pub spec fn had_no_room(kept: SpanSet, loaded: SpanSet, view: SpanSet, budget: I
 
 spec fn count_within(loaded: SpanSet, view: SpanSet, distance: Int) -> Int {
   range_list(0, max_length).count(p => loaded.covers(p) and is_within(view, distance, p))
+}
+
+spec fn count_beyond(loaded: SpanSet, view: SpanSet, distance: Int) -> Int {
+  range_list(0, max_length).count(p => loaded.covers(p) and not is_within(view, distance, p))
+}
+
+proof fn near_and_far_add_up(loaded: SpanSet, view: SpanSet, distance: Int, end: Int) {
+  require end >= 0
+  decreases end
+
+  claim range_list(0, end).count(p => loaded.covers(p))
+    == range_list(0, end).count(p => loaded.covers(p) and is_within(view, distance, p))
+      + range_list(0, end).count(p => loaded.covers(p) and not is_within(view, distance, p))
+
+  if end > 0 { near_and_far_add_up(loaded, view, distance, end - 1) }
 }
 
 proof fn wider_holds_more(loaded: SpanSet, view: SpanSet, narrow: Int, wide: Int) {

@@ -1,5 +1,6 @@
 fn kept(loaded: [Span], view: [Span], budget: Size) -> List<Span> {
-  to_keep(SpanSet.of(loaded), SpanSet.of(view), budget).spans
+  all = SpanSet.of(loaded)
+  all.without(to_drop(all, SpanSet.of(view), budget)).spans
 }
 
 test "the farthest stretch goes first, on whichever side it is" {

@@ -58,7 +58,7 @@ pub fn SpanSet.is_empty(self) -> Bool { @spans.is_empty() }
 
 // Returns the number of positions.
 pub fn SpanSet.size(self) -> Int {
-  claim result == @count()
+  claim result == @count() and result >= @spans.size
 
   proof sizes_add_up(@spans, max_length)
   @spans.sum(span => span.end - span.start)
@@ -109,18 +109,24 @@ pub fn SpanSet.has_all(self, span: Span) -> Bool {
     and span.end <= found.end
 }
 
+pub fn SpanSet.overlaps(self, span: Span) -> Bool {
+  proved require span.start < span.end
+
+  claim result == any p: Int { @covers(p) and span.has(p) }
+
+  found = @spans.get(@count_ending_by(span.start)) else return false
+  prove if found.start < span.end {
+    @covers(max(span.start, found.start)) and span.has(max(span.start, found.start))
+  }
+
+  found.start < span.end
+}
+
 // This searches for each of `other`'s spans, so it's quick if that has few.
 pub fn SpanSet.has_any(self, other: SpanSet) -> Bool {
   claim result == any p: Int { @covers(p) and other.covers(p) }
 
-  for span in other.spans {
-    if @spans.get(@count_ending_by(span.start)) is some(found) and found.start < span.end {
-      prove @covers(max(span.start, found.start)) and other.covers(max(span.start, found.start))
-      return true
-    }
-  }
-
-  false
+  other.spans.any(span => @overlaps(span))
 }
 
 // Returns how far a position is from the nearest one in the set, which is 0 if it's in the set.
@@ -221,31 +227,91 @@ pub fn SpanSet.intersection(self, other: SpanSet) -> SpanSet {
   SpanSet { spans: common }
 }
 
-// Returns the lowest `count` positions, or all of them if there are no more than that.
-pub fn SpanSet.lowest(self, count: Size) -> SpanSet {
-  claim result.is_lowest_of(self, count)
-
-  var kept = List<Span>(), room = count
-  for at, span in @spans {
-    invariant are_apart(kept) and kept.size <= at
-    invariant every i, part in kept { part.start == @spans[i].start and part.end <= @spans[i].end }
-    invariant kept.sum(part => part.end - part.start) == count - room
-    invariant count - room <= @spans[..at].sum(part => part.end - part.start)
-    invariant room == 0 or kept == @spans[..at]
-    invariant every dropped: Int, stayed: Int {
-      if @covers(dropped) and not any_covers(kept, dropped) and any_covers(kept, stayed) {
-        stayed < dropped
-      }
-    }
-
-    size = min(span.size(), room)
-    if size > 0 { kept.push(Span(span.start, span.start + size)) }
-    room -= size
+// This searches for each of `other`'s spans, so it's quick if that has few. If `enough` is given,
+// it stops once it has found that many spans.
+pub fn SpanSet.intersection_by_search(self, other: SpanSet, enough: Size? = none) -> SpanSet {
+  claim every p: Int {
+    if result.covers(p) { @covers(p) and other.covers(p) }
   }
 
-  proof sizes_add_up(kept, max_length)
+  claim result.spans.size == enough or every p: Int {
+    if @covers(p) and other.covers(p) { result.covers(p) }
+  }
+
+  var common = SpanSet()
+  for at, span in other.spans {
+    invariant every p: Int {
+      common.covers(p) == (@covers(p) and any_covers(other.spans[..at], p))
+    }
+
+    overlapping = @spans[@count_ending_by(span.start)..@count_starting_before(span.end)]
+    prove every p in span.start..span.end { @covers(p) == any_covers(overlapping, p) }
+    for done, found in overlapping {
+      invariant every p: Int {
+        common.covers(p)
+          == ((@covers(p) and any_covers(other.spans[..at], p))
+            or (span.has(p) and any_covers(overlapping[..done], p)))
+      }
+
+      if common.spans.size == enough { return common }
+      common.add(Span(max(found.start, span.start), min(found.end, span.end)))
+    }
+  }
+
+  common
+}
+
+// Returns all the positions but the lowest `count`.
+pub fn SpanSet.after_lowest(self, count: Size) -> SpanSet {
+  claim every rest: SpanSet {
+    if rest.is_without(self, result) { rest.is_lowest_of(self, count) }
+  }
+
+  var room = count
   proof sizes_add_up(@spans, max_length)
-  SpanSet { spans: kept }
+  for at, span in @spans {
+    invariant count - room == @spans[..at].sum(part => part.end - part.start)
+
+    if room < span.size() {
+      cut = span.start + room
+      proof count_up_to(@spans, at, cut)
+      prove every rest: SpanSet {
+        if every p: Int { rest.covers(p) == (@covers(p) and p < cut) } { rest.count() == count }
+      } by {
+        count_of_cut(rest.spans, @spans, cut, max_length)
+      }
+
+      return @intersection_by_search(SpanSet.of([Span(cut, max_length)]))
+    }
+
+    room -= span.size()
+  }
+
+  SpanSet()
+}
+
+proof fn count_up_to(spans: [Span], at: Int, cut: Int) {
+  require are_apart(spans), 0 <= at < spans.size, spans[at].has(cut)
+
+  claim count_below(spans, cut)
+    == spans[..at].sum(span => span.end - span.start) + cut - spans[at].start
+
+  sizes_add_up(spans, cut)
+}
+
+proof fn count_of_cut(lower: [Span], spans: [Span], cut: Int, end: Int) {
+  require every p: Int { any_covers(lower, p) == (any_covers(spans, p) and p < cut) }
+  require 0 <= cut, 0 <= end <= max_length
+  decreases end
+
+  claim count_below(lower, end) == count_below(spans, min(cut, end))
+
+  if end > 0 { count_of_cut(lower, spans, cut, end - 1) }
+}
+
+// Whether this has just the positions of `all` that aren't in `dropped`.
+pub spec fn SpanSet.is_without(self, all: SpanSet, dropped: SpanSet) -> Bool {
+  every p: Int { @covers(p) == (all.covers(p) and not dropped.covers(p)) }
 }
 
 // Whether this has as many of the positions in `all` as `count` allows, and lacks only higher ones.
@@ -277,7 +343,7 @@ pub spec fn SpanSet.is_after_last_shared(self, other: SpanSet, position: Int) ->
     and every q in position..max_length { not (@covers(q) and other.covers(q)) }
 }
 
-fn SpanSet.complement(self) -> SpanSet {
+pub fn SpanSet.complement(self) -> SpanSet {
   claim every p: Int { result.covers(p) == (0 <= p < max_length and not @covers(p)) }
 
   var gaps = List<Span>(), start: Size = 0

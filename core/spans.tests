@@ -17,8 +17,8 @@ test "a position next to a set is at distance 1" {
 
 test "a set's lowest positions may end inside a span, or be all of it" {
   set = SpanSet.of([Span(2, 4), Span(7, 10)])
-  expect set.lowest(0).spans == [] and set.lowest(2).spans == [Span(2, 4)]
-  expect set.lowest(3).spans == [Span(2, 4), Span(7, 8)] and set.lowest(each(5, 6)) == set
+  expect set.after_lowest(0) == set and set.after_lowest(2).spans == [Span(7, 10)]
+  expect set.after_lowest(3).spans == [Span(8, 10)] and set.after_lowest(each(5, 6)).spans == []
 }
 
 fn cut(spans: [Span], other: [Span]) -> List<Span> {
@@ -60,4 +60,8 @@ test "intersection, difference and has_any agree with has" (
   }
 
   expect left.has_any(right) == List.filled_by(64, p => left.has(p) and right.has(p)).has(true)
+
+  common = left.intersection(right)
+  expect left.intersection_by_search(right) == common
+  expect left.intersection_by_search(right, enough: 2).spans == common.spans.first_items(2)
 }

@@ -120,31 +120,25 @@ pub fn Stretches.put_all(edit self, take other: Stretches<T>) {
   @positions.add_all(positions)
 }
 
-// Drops all the items but those at `kept`.
-pub fn Stretches.retain(edit self, take kept: SpanSet) {
-  proved require every p: Int {
-    if kept.covers(p) { @positions.covers(p) }
-  }
-
-  claim @positions == old kept
+// Drops the items at these positions, and moves no others.
+pub fn Stretches.remove_all(edit self, dropped: SpanSet) {
   claim every p: Int {
-    identical(@item(p), if (old kept).covers(p) { (old self).item(p) } else { none })
+    identical(@item(p), if dropped.covers(p) { none } else { (old self).item(p) })
   }
 
-  dropped = @positions.without(kept)
-  for at, span in dropped.spans {
+  // The highest go first, so that closing up after a span moves only what's kept.
+  for at, span in reverse dropped.spans {
     invariant every p: Int {
       identical(
         item_in(@chunks, p),
-        if any_covers(dropped.spans[..at], p) { none } else { (old self).item(p) },
+        if any_covers(dropped.spans[at..], p) { none } else { (old self).item(p) },
       )
     }
 
     gap = clear(edit @chunks, span)
     join_around(edit @chunks, gap)
+    @positions.remove(span)
   }
-
-  @positions = kept
 }
 
 // Drops the items that an edit deletes, and moves those that follow it.

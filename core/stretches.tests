@@ -15,7 +15,7 @@ test "new items fill holes, and replace the items that were there" {
 
 test "dropping items leaves a hole, and moves nothing" {
   var loaded = letters(0, "abcdef")
-  loaded.retain(SpanSet.of([Span(0, 1), Span(3, 5)]))
+  loaded.remove_all(SpanSet.of([Span(1, 3), Span(5, 6)]))
   expect picture(loaded, 7) == "a..de.."
 }
 
