@@ -41,6 +41,8 @@ data Run {
   truth: Rows = Rows {},
   fetches: List<Fetch> = [],
   requests: Int = 0,
+  cancels: Int = 0,
+  full_frames: Int = 0,
   rows_viewed: Int = 0,
   rows_shown: Int = 0,
   // For how many frames each row in view has been blank, wherever edits have moved it.
@@ -87,7 +89,10 @@ fn Run.frame(edit self, rows: Span) {
         @fetches.push(Fetch { request, sent: @now, reply })
         @requests += 1
       }
-      :abort(id) => @fetches.retain(fetch => fetch.request.id != id)
+      :abort(id) => {
+        @fetches.retain(fetch => fetch.request.id != id)
+        @cancels += 1
+      }
     }
   }
 
@@ -101,6 +106,7 @@ fn Run.frame(edit self, rows: Span) {
     }
   }
 
+  if @waits.is_empty() { @full_frames += 1 }
   @rows_viewed += rows.size()
   @rows_shown += rows.size() - @waits.size
 }
@@ -137,4 +143,10 @@ test "wherever a feed edits, no row in view is blank for more than a round trip"
     run.frame(Span(top, top + 30))
     expect run.waits.all((_, frames) => frames <= 2 * delay)
   }
+}
+
+test "a feed that replaces the whole view in each round trip doesn't keep it blank" {
+  var run = Run(Feed { changes: [Edit { at: 0, inserted: 30 }], period: 10 }, :latest)
+  for _ in 0..3600 { run.frame(Span(0, 30)) }
+  expect run.full_frames >= 2800 and run.cancels == 0
 }
