@@ -150,3 +150,23 @@ test "a feed that replaces the whole view in each round trip doesn't keep it bla
   for _ in 0..3600 { run.frame(Span(0, 30)) }
   expect run.full_frames >= 2800 and run.cancels == 0
 }
+
+data AnyFeed { at: Place, deleted: Place, inserted: Place, pause: Place }
+
+test "whatever a feed does, each request is answered once the view has come to rest" (
+  tops: List<Place>,
+  feed: AnyFeed,
+  look_ahead: Place,
+  max_open: Few?,
+) {
+  AnyFeed { at, deleted, inserted, pause } = feed
+  changes: List<Edit> = [Edit { at, deleted, inserted }]
+  options = Options { look_ahead, max_open: max_open.map(n => n + 1) }
+  var run = Run(Feed { changes, period: 2 + pause % 20 }, :latest, options)
+  for top in tops.first_items(20) { run.frame(Span(10 * top, 10 * top + 30)) }
+  run.frame(Span(20, 50))
+
+  cancels = run.cancels
+  for _ in 0..60 { run.frame(Span(20, 50)) }
+  expect run.cancels == cancels
+}
