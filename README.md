@@ -67,15 +67,20 @@ demo/main.stet is a longer example, with a pretend server.
 
 ## Each frame
 First pass in whatever has arrived, with `notify`, `supply`, `receive` and `report_failure`. Then
-make these calls in this order, and draw the rows with `get`.
+make these calls in this order, and draw the rows with `get`. Keep one `Scroll` from frame to frame.
 
 ```stet
-pub fn frame(edit list: PartList<Text>, rows: Span, is_dragging: Bool) {
-  // This comes first, since `unwanted` goes by the last view.
-  for request in list.view([rows]) { Console.print("fetch {request.id}: {request.span}") }
+// What was in view in the last frame, and whether that has moved since the app last cancelled.
+pub data Scroll { rows: List<Span> = [], has_moved: Bool = false }
 
-  // Cancel only once a drag of the scroll bar has stopped.
-  if is_dragging { return }
+pub fn frame(edit list: PartList<Text>, edit scroll: Scroll, rows: [Span], is_dragging: Bool) {
+  // This comes first, since `unwanted` goes by the last view.
+  for request in list.view(rows) { Console.print("fetch {request.id}: {request.span}") }
+
+  // Cancel only if the view has moved, and only once a drag of the scroll bar has stopped.
+  if rows != scroll.rows { scroll = Scroll { rows: copy rows, has_moved: true } }
+  if is_dragging or not scroll.has_moved { return }
+  scroll.has_moved = false
 
   for id in list.unwanted() {
     list.cancel(id)
@@ -83,13 +88,18 @@ pub fn frame(edit list: PartList<Text>, rows: Span, is_dragging: Bool) {
   }
 
   // Cancelling may have made room under `max_open`.
-  for request in list.view([rows]) { Console.print("fetch {request.id}: {request.span}") }
+  for request in list.view(rows) { Console.print("fetch {request.id}: {request.span}") }
 }
 ```
 
 A request is unwanted if none of its positions, wherever edits have moved them, both reads as
 pending and is in view or within the margin. `cancel` and `reset` free a request's place under
 `max_open` at once, so abort it in your transport too.
+
+**Don't cancel while the view stays still.** Edits can move a request out of view, which makes it
+unwanted, though its reply may be read after them and fill the view. With 30 rows inserted at the
+top every 10 frames, and replies 12 frames late, cancelling in each frame keeps the screen blank.
+With the calls above, it's full in over 2,800 of 3,600 frames.
 
 **Don't cancel during a drag.** Each cancel makes room for a request that the next frame leaves
 behind too. So pass `is_dragging` while the scroll bar is moving, and let `max_open` hold the

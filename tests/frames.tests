@@ -1,7 +1,7 @@
 // Runs the calls that README.md gives for each frame, against a server that takes time to answer.
 
 import partlist { Edit, Options, PartList, Reply, Request, Span }
-import ./readme { frame_commands }
+import ./readme { Scroll, frame_commands }
 
 data Sent { request: Request, due: Int }
 
@@ -9,6 +9,7 @@ data App {
   list: PartList<Text>,
   // How many frames a reply takes.
   delay: Int,
+  scroll: Scroll = Scroll {},
   now: Int = 0,
   in_flight: List<Sent> = [],
   asked: List<Span> = [],
@@ -35,7 +36,7 @@ fn App.frame(edit self, rows: Span, is_dragging: Bool = false) -> Bool {
     @answered.push(request.span)
   }
 
-  for command in frame_commands(edit @list, rows, is_dragging) {
+  for command in frame_commands(edit @list, edit @scroll, [rows], is_dragging) {
     match command {
       :fetch(request) => @send(request)
       :abort(id) => @in_flight.retain(sent => sent.request.id != id)

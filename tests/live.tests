@@ -1,7 +1,7 @@
 // Runs README.md's calls for each frame against a server that keeps editing its list.
 
 import partlist { Edit, Options, PartList, Reply, Request, Span }
-import ./readme { frame_commands, on_wide_reply, widened }
+import ./readme { Scroll, frame_commands, on_wide_reply, widened }
 
 // How many frames a request or a reply takes to arrive.
 const delay = 6
@@ -35,6 +35,7 @@ data Run {
   feed: Feed,
   reading: Reading,
   list: PartList<Text>,
+  scroll: Scroll = Scroll {},
   now: Int = 0,
   server: Rows = Rows {},
   // The server's rows as of the list's revision.
@@ -82,7 +83,7 @@ fn Run.pass_in_arrivals(edit self) {
 fn Run.frame(edit self, rows: Span) {
   @now += 1
   @pass_in_arrivals()
-  for command in frame_commands(edit @list, rows, is_dragging: false) {
+  for command in frame_commands(edit @list, edit @scroll, [rows], is_dragging: false) {
     match command {
       :fetch(request) => {
         reply = if @reading == :at_request { some(@truth.read(request.span)) } else { none }

@@ -3,12 +3,17 @@
 import partlist { Edit, PartList, Reply, Request, Span }
 import system { FakeStdout }
 
-pub fn frame(edit list: PartList<Text>, rows: Span, is_dragging: Bool) {
-  // This comes first, since `unwanted` goes by the last view.
-  for request in list.view([rows]) { Console.print("fetch {request.id}: {request.span}") }
+// What was in view in the last frame, and whether that has moved since the app last cancelled.
+pub data Scroll { rows: List<Span> = [], has_moved: Bool = false }
 
-  // Cancel only once a drag of the scroll bar has stopped.
-  if is_dragging { return }
+pub fn frame(edit list: PartList<Text>, edit scroll: Scroll, rows: [Span], is_dragging: Bool) {
+  // This comes first, since `unwanted` goes by the last view.
+  for request in list.view(rows) { Console.print("fetch {request.id}: {request.span}") }
+
+  // Cancel only if the view has moved, and only once a drag of the scroll bar has stopped.
+  if rows != scroll.rows { scroll = Scroll { rows: copy rows, has_moved: true } }
+  if is_dragging or not scroll.has_moved { return }
+  scroll.has_moved = false
 
   for id in list.unwanted() {
     list.cancel(id)
@@ -16,7 +21,7 @@ pub fn frame(edit list: PartList<Text>, rows: Span, is_dragging: Bool) {
   }
 
   // Cancelling may have made room under `max_open`.
-  for request in list.view([rows]) { Console.print("fetch {request.id}: {request.span}") }
+  for request in list.view(rows) { Console.print("fetch {request.id}: {request.span}") }
 }
 
 pub fn on_push(edit list: PartList<Text>, revision: Size, position: Size, take message: Text) {
@@ -60,9 +65,14 @@ test "each of README.md's examples after the first is in this file" {
 pub type Command = fetch(Request) | abort(Int)
 
 // Calls `frame`, and returns the commands that it prints.
-pub fn frame_commands(edit list: PartList<Text>, rows: Span, is_dragging: Bool) -> List<Command> {
+pub fn frame_commands(
+  edit list: PartList<Text>,
+  edit scroll: Scroll,
+  rows: [Span],
+  is_dragging: Bool,
+) -> List<Command> {
   var stdout = FakeStdout.new()
-  with Console = edit stdout { frame(edit list, rows, is_dragging) }
+  with Console = edit stdout { frame(edit list, edit scroll, rows, is_dragging) }
   stdout.out.utf8_lossy().lines().map(line => {
     numbers = line.split_in(ascii_set(" :.")).filter_map(word => Size.of(try word.to_int()))
     match numbers[..] {
@@ -93,6 +103,14 @@ fn waiting_list() -> PartList<Text> {
   var list = PartList<Text>.new(0)
   expect list.view([Span(3, 5)]) == [Request { id: 1, span: Span(3, 5), revision: 0 }]
   list
+}
+
+test "a drag that ends where it began still cancels what it asked for on the way" {
+  var list = PartList<Text>.new(0), scroll = Scroll {}
+  _ = frame_commands(edit list, edit scroll, [Span(0, 3)], is_dragging: false)
+  _ = frame_commands(edit list, edit scroll, [Span(50, 53)], is_dragging: true)
+  expect frame_commands(edit list, edit scroll, [Span(0, 3)], is_dragging: true) == []
+  expect frame_commands(edit list, edit scroll, [Span(0, 3)], is_dragging: false) == [:abort(2)]
 }
 
 test "a wide reply loads the rows on both sides, even if it's early" {
