@@ -618,6 +618,28 @@ test "with max_open, a huge view or margin takes no work for the requests that i
   expect list.spans_for([Span(0, 10)]) == [Span(0, 10), Span(10, 20)]
 }
 
+test "with max_open, a row that's missing again waits for the rows that were left out" {
+  var list = Letters.new(0, 1000, Options { max_open: 1 })
+  view = [Span(0, 1), Span(50, 53)]
+  expect list.view(view) == [Request { id: 1, span: Span(0, 1), revision: 0 }]
+  list.notify(1, [splice(0, 1, 1)])
+  list.receive(1, page("a"))
+  expect list.view(view) == [Request { id: 2, span: Span(50, 53), revision: 1 }]
+  list.receive(2, page("xyz", 1))
+  expect list.view(view) == [Request { id: 3, span: Span(0, 1), revision: 1 }]
+}
+
+test "with max_open, the rest of a short reply waits for its turn" {
+  var list = Letters.new(0, 1000, Options { page_size: 10, max_open: 1 })
+  expect list.show(0, 30) == [Span(0, 10)]
+  list.receive(1, page("abcde"))
+  for span in [Span(10, 20), Span(20, 30), Span(5, 10)] {
+    [request] = list.view([Span(0, 30)]) else panic("expected one request")
+    expect request.span == span
+    list.receive(request.id, full_reply(request))
+  }
+}
+
 const scrolling = Options { page_size: 10, look_ahead: 20 }
 
 fn PartList.show(edit self, start: Size, end: Size) -> List<Span> { @spans_for([Span(start, end)]) }

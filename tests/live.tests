@@ -80,10 +80,10 @@ fn Run.pass_in_arrivals(edit self) {
 }
 
 // No row may ever be wrong.
-fn Run.frame(edit self, rows: Span) {
+fn Run.frame(edit self, rows: [Span]) {
   @now += 1
   @pass_in_arrivals()
-  for command in frame_commands(edit @list, edit @scroll, [rows], is_dragging: false) {
+  for command in frame_commands(edit @list, edit @scroll, rows, is_dragging: false) {
     match command {
       :fetch(request) => {
         reply = if @reading == :at_request { some(@truth.read(request.span)) } else { none }
@@ -98,7 +98,8 @@ fn Run.frame(edit self, rows: Span) {
   }
 
   before = replace(edit @waits, Map())
-  for position in rows.start..rows.end {
+  positions = rows.flat_map(span => List.filled_by(span.size(), n => span.start + n))
+  for position in positions {
     row = @truth.items[position]
     if @list.get(position) is :item(item) {
       expect item == "{row}"
@@ -108,8 +109,8 @@ fn Run.frame(edit self, rows: Span) {
   }
 
   if @waits.is_empty() { @full_frames += 1 }
-  @rows_viewed += rows.size()
-  @rows_shown += rows.size() - @waits.size
+  @rows_viewed += positions.size
+  @rows_shown += positions.size - @waits.size
 }
 
 test "the rows of a live feed load, whether rows are inserted or deleted above them" {
@@ -117,13 +118,13 @@ test "the rows of a live feed load, whether rows are inserted or deleted above t
     each((Span(0, 30), Edit { at: 0, inserted: 1 }), (Span(2000, 2030), Edit { at: 0, deleted: 1 }))
 
   var run = Run(Feed { changes: [change], period: 12 }, each(Reading.at_request, :widened))
-  for _ in 0..3600 { run.frame(rows) }
+  for _ in 0..3600 { run.frame([rows]) }
   expect (run.rows_shown * 100 / run.rows_viewed, run.requests) is (95..=100, 0..=310)
 }
 
 test "without either of README.md's ways, about half of them stay blank, as it says" {
   var run = Run(Feed { changes: [Edit { at: 0, inserted: 1 }], period: 12 }, :latest)
-  for _ in 0..3600 { run.frame(Span(0, 30)) }
+  for _ in 0..3600 { run.frame([Span(0, 30)]) }
   expect (run.rows_shown * 100 / run.rows_viewed, run.requests) == (52, 4276)
 }
 
@@ -141,14 +142,14 @@ test "wherever a feed edits, no row in view is blank for more than a round trip"
   changes: List<Edit> = [Edit { at, deleted, inserted }]
   var run = Run(Feed { changes, period: 4 + pause % 20 }, each(Reading.at_request, :widened))
   for _ in 0..100 {
-    run.frame(Span(top, top + 30))
+    run.frame([Span(top, top + 30)])
     expect run.waits.all((_, frames) => frames <= 2 * delay)
   }
 }
 
 test "a feed that replaces the whole view in each round trip doesn't keep it blank" {
   var run = Run(Feed { changes: [Edit { at: 0, inserted: 30 }], period: 10 }, :latest)
-  for _ in 0..3600 { run.frame(Span(0, 30)) }
+  for _ in 0..3600 { run.frame([Span(0, 30)]) }
   expect run.full_frames >= 2800 and run.cancels == 0
 }
 
@@ -164,10 +165,21 @@ test "whatever a feed does, each request is answered once the view has come to r
   changes: List<Edit> = [Edit { at, deleted, inserted }]
   options = Options { look_ahead, max_open: max_open.map(n => n + 1) }
   var run = Run(Feed { changes, period: 2 + pause % 20 }, :latest, options)
-  for top in tops.first_items(20) { run.frame(Span(10 * top, 10 * top + 30)) }
-  run.frame(Span(20, 50))
+  for top in tops.first_items(20) { run.frame([Span(10 * top, 10 * top + 30)]) }
+  run.frame([Span(20, 50)])
 
   cancels = run.cancels
-  for _ in 0..60 { run.frame(Span(20, 50)) }
+  for _ in 0..60 { run.frame([Span(20, 50)]) }
   expect run.cancels == cancels
+}
+
+test "with max_open, rows that keep changing don't stop the rest of the view from loading" {
+  changes = List.filled_by(4, n => Edit { at: 2 * n, deleted: 1, inserted: 1 })
+  feed = Feed { changes, period: 6, notice_delay: 0 }
+  var run = Run(feed, :latest, Options { look_ahead: 200, max_open: 4 })
+  for now in 1..=100 {
+    run.frame([Span(0, 10), if now < 60 { Span(10, 40) } else { Span(3000, 3030) }])
+  }
+
+  expect run.list.get(3000) is :item("3000")
 }
