@@ -33,6 +33,7 @@
     view that reads as pending.
 13. Supplying never opens, ends or fails a request.
 14. A call to `supply` that fails changes nothing.
+15. While a position stays in view and missing, no other position is requested twice.
 
 ## Other rules that a user would notice
 The owner has decided these:
@@ -63,8 +64,8 @@ The owner has decided these:
   the higher on a tie. Its request leads away from the nearest position in view, and stops at a
   page, at a position that isn't missing, or where it would leave the margin.
 - **With `max_open`,** `view` makes only the first of its requests, as many as there's room for, and
-  its work doesn't grow with the others. A later `view` plans afresh. A request whose reply is held
-  is still open.
+  its work doesn't grow with the others. A later `view` plans afresh, but begins at the position
+  whose turn was next, as README.md says. A request whose reply is held is still open.
 - **A request is unwanted** if none of its positions, wherever edits have moved them, both reads as
   pending and is in view or within the margin. It stays open until the app ends it.
 - **`cancel`** ends any open request without failing it. Its pending positions become missing, its
@@ -84,6 +85,8 @@ These are the package's own choices:
   under its budget.
 - An empty view requests nothing, and the budget goes on treating the last view that wasn't empty as
   what's in view.
+- An empty view leaves nothing out, so the order is then lowest first. A view with no room for any
+  request leaves out all that's missing, so the first of those positions has the next turn.
 - A request starts and ends in view, unless it loads ahead, and is never joined across a failed
   position.
 - A position that's loaded reads as its item, even while a request for it is open.

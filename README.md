@@ -63,7 +63,7 @@ demo/main.stet is a longer example, with a pretend server.
 | `budget` | 10,000 | The most items to keep, unless more than that are in view. |
 | `max_reply_lag` | 1,000 | A reply up to this many revisions older than its request, as from a replica, is never too old, unless it's from before the revision given to `new` or the last `reset`. The edits before that aren't known. The same goes for supplied items this much older than the list. It's also how many revisions back a conflicting notice is seen. |
 | `look_ahead` | 0 | How far from the view to load ahead, if the budget has room. See below. |
-| `max_open` | none | The most requests that may be open at once, from 1 up, or none for no limit. `view` makes only the first ones that there's room for, and the others' positions stay missing. |
+| `max_open` | none | The most requests that may be open at once, from 1 up, or none for no limit. `view` makes only the first ones that there's room for, and the others' positions stay missing. Rows in view take turns. See below. |
 
 ## Each frame
 First pass in whatever has arrived, with `notify`, `supply`, `receive` and `report_failure`. Then
@@ -169,6 +169,12 @@ pub fn on_wide_reply(edit list: PartList<Text>, id: Int, span: Span, reply: Repl
 }
 ```
 
+**With `max_open`, the rows in view take turns,** so a few that keep changing can't hold up the
+rest. When `view` leaves out missing positions in view, the next call begins at the position whose
+turn was next, goes upward, and then starts again from the lowest. No request for the view crosses
+that starting point, and edits don't move it. After a call that leaves none out, or `reset`, the
+order is lowest first.
+
 ## Loading ahead
 The *margin* is `look_ahead`, cut down until the view and all that's within that distance of it fit
 in the budget. Once a missing position is within half the margin, `view` requests a page that begins
@@ -217,10 +223,16 @@ before it hasn't been applied yet. Whatever is stored may be dropped by the budg
 **Requests**
 - No position is requested while it's loaded, pending, failed or known to be past the end, or twice
   in one call. No request is longer than a page, and an empty view makes none.
-- All that's in view and missing is requested, lowest first, unless `max_open` requests are then
-  open. No more than that are ever open.
+- All that's in view and missing is requested, unless `max_open` requests are then open. No more
+  than that are ever open.
+- The view's requests go upward from the first position that the last `view` left out, and then from
+  the lowest, and none crosses that position. If none was left out, or after `reset`, they go lowest
+  first. No other call moves that starting point.
+- While a position stays in view and missing, whatever is requested goes behind it in that order and
+  stays there, and nothing behind it is requested. So no other position is requested twice.
 - A request for the view starts and ends in it, and leaves it only to cross a hole of at most
-  `max_hole`. It does cross such a hole, if that's all missing and the page has room.
+  `max_hole`. It does cross such a hole, if that's all missing, the page has room and it wouldn't
+  cross the starting point.
 - A request that loads ahead is all out of view and within the margin. It comes after those for the
   view, and only if nothing in view is left missing.
 - Loading ahead goes on until nothing within half the margin, rounded up, is missing, or `max_open`

@@ -18,7 +18,7 @@ import ./core/history { History }
 import ./core/length {
   Length, items_stay_inside, length_after, open_end_stays_open, true_length_is_kept,
 }
-import ./core/planner { are_separate_pages, is_in_or_between, plan }
+import ./core/planner { are_separate_pages, comes_before, is_in_or_between, plan_in_turn }
 import ./core/spans { SpanSet, any_covers, max_length }
 import ./core/stretches { Stretches }
 
@@ -126,6 +126,9 @@ pub type PartList<T: Owned> {
   failed: SpanSet,
   // The latest view that wasn't empty, so that hiding the list doesn't lose the reader's place.
   focus: SpanSet,
+  // Where the next view's requests begin, which is at the first position that `max_open` left out,
+  // or 0. Edits don't move it.
+  turn: Size,
   open: SortedMap<Int, Request>,
   next_id: Int,
   // By revision.
@@ -141,7 +144,7 @@ pub type PartList<T: Owned> {
   claim is_pending_for(@pending, @open, @history)
   claim are_disjoint(@open, @history)
   claim @open.is_valid() and are_in_order(@open, @next_id)
-  claim if @options.max_open is some(most) { @open.size <= most }
+  claim if @options.max_open is some(most) { @open.size <= most } else { @turn == 0 }
   // The edits are kept from `max_reply_lag` before each open request, and before the next one.
   claim @first_revision
     <= @history.oldest
@@ -181,7 +184,7 @@ pub type PartList<T: Owned> {
   claim every method { @next_id >= old @next_id }
   // What each call leaves alone.
   claim every method { @options == old @options }
-  claim every method except [view, reset] { @focus == old @focus }
+  claim every method except [view, reset] { @focus == old @focus and @turn == old @turn }
   claim every method except [reset] { @first_revision == old @first_revision }
   claim every pub method except [notify, reset] {
     identical(@history, old @history) and identical(@held_notices, old @held_notices)
@@ -207,6 +210,7 @@ pub fn PartList.new(
     pending: SpanSet(),
     failed: SpanSet(),
     focus: SpanSet(),
+    turn: 0,
     open: SortedMap.new(),
     next_id: 1,
     held_notices: Map(),
@@ -287,7 +291,8 @@ pub fn PartList.loaded_count(self) -> Int {
 // Says which positions are in view, and returns the requests to send for those that are missing.
 // The ranges may overlap, be in any order and reach past the end. With `look_ahead`, requests for
 // what's near the view follow, nearest first. With `max_open`, only the first requests are made,
-// and the positions of the others stay missing.
+// and the positions of the others stay missing. If some of those are in view, the next call begins
+// with them, so that the rows take turns.
 //
 // Call this whenever the view moves, and again after passing anything in or cancelling, since that
 // may have left a hole in view, or room for another request.
@@ -305,7 +310,25 @@ pub fn PartList.view(edit self, ranges: [Span]) -> List<Request> {
   // out, and those come after the last request, which couldn't have reached them.
   claim every p: Int {
     if any_covers(ranges, p) and (old self).is_missing(p) and not asks_for(result, p) {
-      @is_full() and if result.last() is some(last) { not (old self).could_join(last.span, p) }
+      @is_full() and if result.last() is some(last) { (old self).ends_before(last.span, p) }
+    }
+  }
+
+  // The next call begins at the first position that's left out, or else at the lowest.
+  claim @turn == 0 or (any_covers(ranges, @turn) and @is_missing(@turn))
+  claim every p: Int {
+    if any_covers(ranges, p) and (old self).is_missing(p) and not asks_for(result, p) {
+      any_covers(ranges, @turn) and @is_missing(@turn) and not comes_before(old @turn, p, @turn)
+    }
+  }
+
+  // Nothing is requested twice while a position waits in view. Whatever is requested was ahead of
+  // it in the order and is now behind it, and whatever was behind it stays there.
+  claim every waiting: Int, p: Int {
+    if any_covers(ranges, waiting) and @is_missing(waiting) {
+      was_behind = comes_before(old @turn, waiting, p)
+      not (was_behind and asks_for(result, p))
+        and if was_behind or asks_for(result, p) { comes_before(@turn, waiting, p) }
     }
   }
 
@@ -327,14 +350,18 @@ pub fn PartList.view(edit self, ranges: [Span]) -> List<Request> {
     }
   }
 
-  // The view's own requests come first and in order, and are joined across a small hole wherever a
-  // page has room.
+  // The view's own requests come first and in turn, and are joined across a small hole wherever a
+  // page has room. None crosses the position that they begin at.
+  claim every request in result {
+    if any_covers(ranges, request.span.start) {
+      not (request.span.start < old @turn < request.span.end)
+    }
+  }
+
   claim every at in 1..result.size {
     earlier = result[at - 1].span
     if any_covers(ranges, result[at].span.start) {
-      any_covers(ranges, earlier.start)
-        and earlier.end <= result[at].span.start
-        and not (old self).could_join(earlier, result[at].span.start)
+      any_covers(ranges, earlier.start) and (old self).ends_before(earlier, result[at].span.start)
     }
   }
 
@@ -394,13 +421,15 @@ pub fn PartList.view(edit self, ranges: [Span]) -> List<Request> {
 
   in_view = SpanSet.of(ranges)
   missing = @missing()
-  var pages = plan(in_view, missing, @options.page_size, @options.max_hole, @room())
+  var turn = @turn
+  var pages =
+    plan_in_turn(edit turn, in_view, missing, @options.page_size, @options.max_hole, @room())
 
   // The planner joins across the set `missing`, which has just the positions that are missing.
   prove every p: Int { missing.covers(p) == @is_missing(p) }
 
   // So it leaves no two pages that could be joined.
-  prove every at in 1..pages.size { not @could_join(pages[at - 1], pages[at].start) }
+  prove every at in 1..pages.size { @ends_before(pages[at - 1], pages[at].start) }
   prove every range in ranges {
     if range.start < range.end { in_view.covers(range.start) }
   }
@@ -414,6 +443,7 @@ pub fn PartList.view(edit self, ranges: [Span]) -> List<Request> {
     add_pages_ahead(edit pages, @focus, missing, @margin(), @options.page_size, @room())
   }
 
+  @turn = turn
   requests = @open_requests(pages)
   @trim()
 

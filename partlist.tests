@@ -640,6 +640,30 @@ test "with max_open, the rest of a short reply waits for its turn" {
   }
 }
 
+test "no request crosses the position whose turn it is, and edits don't move that" {
+  var list = Letters.new(0, 1000, Options { page_size: 10, max_open: 2 })
+  expect list.show(0, 25) == [Span(0, 10), Span(10, 20)]
+  for id in [1, 2] { list.cancel(id) }
+  list.notify(1, [splice(0, 0, 3)])
+  has_hole = each(false, true)
+  view: List<Span> = if has_hole { [Span(17, 19), Span(21, 23)] } else { [Span(17, 23)] }
+  expect list.spans_for(view)
+    == if has_hole { [Span(21, 23), Span(17, 19)] } else { [Span(20, 23), Span(17, 20)] }
+}
+
+test "the lowest go first again after a view that leaves none out, or a reset" {
+  var list = Letters.new(0, 1000, Options { page_size: 10, max_open: 1 })
+  expect list.show(0, 30) == [Span(0, 10)] and list.show(0, 30) == []
+  match each(0..3) {
+    0 => expect list.show(0, 10) == []
+    1 => expect list.spans_for([]) == []
+    else => list.reset(0, 1000)
+  }
+
+  list.cancel(1)
+  expect list.show(0, 30) == [Span(0, 10)]
+}
+
 const scrolling = Options { page_size: 10, look_ahead: 20 }
 
 fn PartList.show(edit self, start: Size, end: Size) -> List<Span> { @spans_for([Span(start, end)]) }

@@ -10,6 +10,7 @@ pub spec fn PartList.is_fresh(self, revision: Int, known_length: Size?) -> Bool 
     and @history.revision == revision
     and @bounds.at_least == (known_length else 0)
     and @bounds.at_most == known_length
+    and @turn == 0
     and @held_notices.is_empty()
     and @held_replies.is_empty()
     and @held_supplies.is_empty()
@@ -107,6 +108,12 @@ pub spec fn PartList.could_join(self, first: Span, next: Int) -> Bool {
   next - first.start < @options.page_size
     and next - first.end <= @options.max_hole
     and every p in first.end..next { @is_missing(p) }
+}
+
+// Whether the turn of `next` comes after a span's, and no page could have had both.
+pub spec fn PartList.ends_before(self, first: Span, next: Int) -> Bool {
+  comes_before(@turn, first.end - 1, next)
+    and (next < @turn <= first.start or not @could_join(first, next))
 }
 
 // Whether `max_open` requests are open.

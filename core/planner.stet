@@ -1,14 +1,117 @@
 // Chooses the ranges to request.
 
-import ./spans { Span, SpanSet, any_covers }
+import ./spans { Span, SpanSet, any_covers, max_length }
 
 pub type PageSize = Size where it >= 1
+
+// Plans as `plan_from` does, and moves `turn` to the first position that there's no room for, or to
+// 0 if none is left out.
+pub fn plan_in_turn(
+  edit turn: Size,
+  view: SpanSet,
+  missing: SpanSet,
+  page_size: PageSize,
+  max_hole: Size,
+  room: Size?,
+) -> List<Span> {
+  claim is_plan(result, old turn, view, missing, page_size, max_hole, room)
+  claim turn == 0 or is_left_out(result, view, missing, turn)
+  claim every p: Int {
+    if is_left_out(result, view, missing, p) {
+      is_left_out(result, view, missing, turn) and not comes_before(old turn, p, turn)
+    }
+  }
+
+  // One more page is planned, just to see where it would start. Room for more pages than a list has
+  // positions is the same as no limit.
+  one_more = Size.of((room else max_length) + 1)
+  var pages = plan_from(turn, view, missing, page_size, max_hole, one_more)
+  turn = 0
+  if pages.size > (room else pages.size) and pages.pop() is some(next) { turn = next.start }
+  pages
+}
+
+// Plans as `plan` does, but from `turn` upward, and then from the lowest. No page crosses `turn`.
+fn plan_from(
+  turn: Size,
+  view: SpanSet,
+  missing: SpanSet,
+  page_size: PageSize,
+  max_hole: Size,
+  room: Size?,
+) -> List<Span> {
+  claim is_plan(result, turn, view, missing, page_size, max_hole, room)
+
+  // This is the usual case, and the view needn't be split for it.
+  if turn == 0 { return plan(view, missing, page_size, max_hole, room) }
+
+  below = view.intersection(SpanSet.of([Span(0, turn)]))
+  first = plan(view.without(below), missing, page_size, max_hole, room)
+  room_left: Size? = if room is some(most) { most - first.size } else { none }
+  first + plan(below, missing, page_size, max_hole, room_left)
+}
+
+// Whether `a` comes before `b`, going upward from `turn` and then starting again from the lowest.
+pub spec fn comes_before(turn: Int, a: Int, b: Int) -> Bool {
+  if (a < turn) == (b < turn) { a < b } else { b < turn }
+}
+
+spec fn is_left_out(pages: [Span], view: SpanSet, missing: SpanSet, position: Int) -> Bool {
+  view.covers(position) and missing.covers(position) and not any_covers(pages, position)
+}
+
+// What `plan` claims, for the order that begins at `turn`.
+spec fn is_plan(
+  pages: [Span],
+  turn: Int,
+  view: SpanSet,
+  missing: SpanSet,
+  page_size: Int,
+  max_hole: Int,
+  room: Size?,
+) -> Bool {
+  are_separate_pages(pages, page_size)
+    and pages.size <= (room else pages.size)
+    and (every page in pages {
+      view.covers(page.start) and view.covers(page.end - 1) and not (page.start < turn < page.end)
+    })
+    and (every p: Int {
+      if any_covers(pages, p) { missing.covers(p) and is_in_or_between(view, max_hole, p) }
+    })
+    and (every j in 0..pages.size {
+      every i in 0..j { comes_before(turn, pages[i].end - 1, pages[j].start) }
+    })
+    and (every at in 1..pages.size {
+      ends_before(pages[at - 1], pages[at].start, turn, missing, page_size, max_hole)
+    })
+    and every p: Int {
+      if is_left_out(pages, view, missing, p) {
+        pages.size == room
+          and if pages.last() is some(last) {
+            ends_before(last, p, turn, missing, page_size, max_hole)
+          }
+      }
+    }
+}
+
+// Whether a page comes before `next`, and has to end before it.
+spec fn ends_before(
+  page: Span,
+  next: Int,
+  turn: Int,
+  missing: SpanSet,
+  page_size: Int,
+  max_hole: Int,
+) -> Bool {
+  comes_before(turn, page.end - 1, next)
+    and (next < turn <= page.start or stops_short(page, next, missing, page_size, max_hole))
+}
 
 // Returns pages that cover all that's both in view and missing, in order. A page also crosses holes
 // of up to `max_hole` positions that are missing but out of view, where that joins two ranges.
 //
 // If there's only `room` for so many pages, it returns the first ones, and never makes the others.
-pub fn plan(
+fn plan(
   view: SpanSet,
   missing: SpanSet,
   page_size: PageSize,

@@ -89,6 +89,8 @@ data Model {
   // How many of the last items aren't known to exist.
   unseen: Int,
   in_view: List<Int> = [],
+  // The position whose turn was next, if the last view left any out.
+  turn: Int? = none,
 }
 
 fn Model.new(server: Server, revision: Size, is_known: Bool, options: Options) -> Model {
@@ -114,8 +116,12 @@ fn Model.view(edit self, server: Server, ranges: [Span]) -> List<Span> {
   in_view = List.filled_by(horizon, p => p).filter(p => ranges.any(r => r.start <= p < r.end))
   var missing = List.filled_by(last_asked, p => @state(server, p) == "missing")
   var pages = List<Span>()
-  for position in in_view.filter(p => missing[p]) {
+  start = @turn else 0
+  wanted =
+    (in_view.filter(p => p >= start) + in_view.filter(p => p < start)).filter(p => missing[p])
+  for position in wanted {
     if edit pages.last() is some(page)
+        and (page.start < start) == (position < start)
         and position - page.start < @options.page_size
         and position - page.end <= @options.max_hole
         and not missing[page.end..position].has(false) {
@@ -132,6 +138,7 @@ fn Model.view(edit self, server: Server, ranges: [Span]) -> List<Span> {
   }
 
   if @options.max_open is some(most) { pages.truncate(most - @open.size) }
+  @turn = wanted.first_where(p => not pages.any(page => page.has(p)))
   pages
 }
 
@@ -408,6 +415,12 @@ fn World.new(edit rng: random.Rng) -> World {
 fn World.view(edit self, ranges: [Span]) {
   sent = @list.view(ranges)
   expect sent.map(request => request.span) == @model.view(@server, ranges)
+  if sent.size > 1 and sent.all(request => @model.distance(request.span.start) == 0) {
+    if sent[1].span.start < sent[0].span.start {
+      @reached.add("view started again from the lowest")
+    }
+  }
+
   for request in sent {
     expect request.revision == @model.revision and not @used_ids.has(request.id)
     @used_ids.add(request.id)
@@ -614,6 +627,7 @@ test "the runs reach each outcome, and both sides of max_reply_lag" {
     "held reply cancelled",
     "request ahead",
     "request unwanted",
+    "view started again from the lowest",
   ]
 
   expect wanted.filter(kind => not reached.has(kind)) == []
