@@ -945,6 +945,17 @@ test "held items outlast a bad notice, but not a reset" {
   expect list.picture(2) == if is_reset { ".." } else { "a." }
 }
 
+test "held items are discarded with their notice, if that's past the end" {
+  var list = Letters.new(0, 3)
+  list.receive(list.ask(0, 3), page("abc"))
+  list.notify(2, [splice(0, 0, 1), splice(9, 1, 0)])
+  give(edit list, 0, "x", 2)
+  expect list.notify(1, []) fails BadNotice { revision: 2, reason: :past_end }
+  expect list.awaited_revision() is none
+  list.notify(2, [splice(3, 0, 1)])
+  expect list.picture(4) == "abc."
+}
+
 test "a reply that ends the list before supplied items contradicts the length" {
   var list = Letters.new(0, none)
   id = list.ask(0, 3)

@@ -105,6 +105,14 @@ fn waiting_list() -> PartList<Text> {
   list
 }
 
+test "a push from before a reset doesn't replace a true item" {
+  var list = PartList<Text>.new(0)
+  list.reset(7, 3)
+  list.supply(0, 7, letters("abc"))
+  on_push(edit list, 7, 1, "x")
+  expect picture(list, Span(0, 3)) == "abc"
+}
+
 test "a drag that ends where it began still cancels what it asked for on the way" {
   var list = PartList<Text>.new(0), scroll = Scroll {}
   _ = frame_commands(edit list, edit scroll, [Span(0, 3)], is_dragging: false)
