@@ -814,6 +814,21 @@ pub fn PartList.notify(edit self, revision: Size, changes: [Edit]) -> ignorable 
   spec is_applied = is_next and (old self).bounds.through(changes) is not none
 
   claim terminates
+
+  // What was held for a refused notice's revision is gone before that's reached, so it's never
+  // shown. What's held for any other revision that's still ahead stays.
+  claim if fails BadNotice { revision: bad, reason: :past_end } {
+    bad == @revision() + 1 and not @held_supplies.has(bad)
+  } else {
+    identical(@held_supplies.get(@revision() + 1), (old self).held_supplies.get(@revision() + 1))
+  }
+
+  claim every r: Int {
+    if r > @revision() + 1 {
+      identical(@held_supplies.get(r), (old self).held_supplies.get(r))
+    }
+  }
+
   claim if not is_new {
     identical(self, old self)
       and if (old self).conflicts_with(revision, changes) {

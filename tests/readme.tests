@@ -113,6 +113,31 @@ test "a push from before a reset doesn't replace a true item" {
   expect picture(list, Span(0, 3)) == "abc"
 }
 
+type Small = Int where 0 <= it < 8
+type Arrival = true_notice(Small) | stale_push(Small, Small)
+
+test "no push whose notice is ignored or refused is ever shown" (arrivals: List<Arrival>) {
+  var list = PartList<Text>.new(4, 8)
+  for arrival in arrivals {
+    match arrival {
+      // This fails if it releases a stale notice, but is applied all the same.
+      :true_notice(at) => {
+        _ = list.notify(list.revision() + 1, [Edit { at, inserted: 2 }]) catch _ { :applied }
+      }
+
+      // One for a later revision is just past the end, where the true notice will make room.
+      :stale_push(offset, at) => {
+        revision = list.revision() - 4 + offset
+        ahead = revision - list.revision()
+        position = if ahead > 0 { list.min_length() + 2 * ahead - 1 } else { at }
+        on_push(edit list, revision, position, "x") catch _ {}
+      }
+    }
+
+    expect list.loaded_count() == 0
+  }
+}
+
 test "a drag that ends where it began still cancels what it asked for on the way" {
   var list = PartList<Text>.new(0), scroll = Scroll {}
   _ = frame_commands(edit list, edit scroll, [Span(0, 3)], is_dragging: false)
