@@ -1,13 +1,9 @@
 # Notes
 
 ## Open questions about the spec
-- **Should items that are supplied ahead of their notice be held, or refused?** The ticket doesn't
-  say. They're held, as an early reply is, so that pushes which come out of order needn't be
-  fetched. The cost is that `supply` can't fail for held items that turn out to be past the end.
-  They're discarded in silence.
-- **What should the budget keep before the first view?** There's no view to measure from, so it
-  keeps the lowest positions. A screen that opens at the bottom, with more items in hand than its
-  budget, has to supply only the last ones or call `view` first.
+- **Should a held reply also go when its revision's notice is refused as `:past_end`?** The ticket
+  says that of held items, which I took to mean supplied ones. A held reply stays, since it answers
+  the list's own request and didn't come with the notice. It's applied after the true notice.
 
 ## Rules that must always hold
 1. No position is requested while it's loaded or already pending.
@@ -34,6 +30,7 @@
 13. Supplying never opens, ends or fails a request.
 14. A call to `supply` that fails changes nothing.
 15. While a position stays in view and missing, no other position is requested twice.
+16. Items that are held when their revision's notice is refused as `:past_end` are never shown.
 
 ## Other rules that a user would notice
 The owner has decided these:
@@ -79,6 +76,10 @@ The owner has decided these:
   that it ends there. `supply` fails if the list can't use them, and no items change nothing.
 - **A request for supplied positions** stays open, and may now be unwanted. Its reply is still
   applied, and replaces them.
+- **Items that are supplied early** are held, and discarded in silence if they prove past the end.
+  Those held for a revision are also discarded when its notice is refused as `:past_end`.
+- **Before the first view** that isn't empty, since `new` or `reset`, the budget keeps the lowest
+  positions.
 
 These are the package's own choices:
 - Positions that are equally far from view are dropped together, so the list may end up a few items
@@ -95,13 +96,14 @@ These are the package's own choices:
 - If a held reply turns out to be bad, its request fails, and the notice that released it doesn't.
 - Another reply to the same request replaces one that's held. Rule 6 then goes by the new reply's
   revision, even if that's further ahead.
-- A notice that's `:past_end` changes nothing and is discarded, so a right one for that revision is
-  then accepted. The app has to pass that in, even if `awaited_revision()` is none. A held notice
-  isn't checked against the length until its turn, and until then the right one is a conflict.
+- A notice that's `:past_end` is discarded with none of its edits applied, so a right one for that
+  revision is then accepted. The app has to pass that in, even if `awaited_revision()` is none. A
+  held notice isn't checked against the length until its turn, and until then the right one is a
+  conflict.
 - `reset` also forgets held notices and held items, since a server that has started over may reuse
   their numbers.
 - Supplied items count toward the budget like any others, so those far from view may be dropped at
-  once. Until the first view that isn't empty, since `new` or `reset`, the lowest positions stay.
+  once.
 - Supplied items are `:too_old` once the edits since their revision aren't kept. Those of the last
   `max_reply_lag` revisions always are, back to the revision given to `new` or the last `reset`.
 - Items that are supplied early are held outside the budget, and `awaited_revision()` counts them.

@@ -115,7 +115,10 @@ with, and their first position as of that revision.
 ```stet
 pub fn on_push(edit list: PartList<Text>, revision: Size, position: Size, take message: Text) {
   // The notice makes room for the message, and `supply` fills it.
-  list.notify(revision, [Edit { at: position, inserted: 1 }])
+  outcome = list.notify(revision, [Edit { at: position, inserted: 1 }])
+
+  // An ignored notice is a repeat or is stale, and a stale message would replace a true row.
+  if outcome == :ignored { return }
 
   // If this fails, nothing is lost, since `view` requests what's missing.
   _ = list.supply(position, revision, [message]) catch problem { Log.line("{problem}") }
@@ -128,8 +131,9 @@ pub fn on_push(edit list: PartList<Text>, revision: Size, position: Size, take m
   leave it open, its reply replaces the items.
 - Items from an earlier revision are shifted, as a late reply's are. Those from a later one are held
   until its notice is applied, so pushes may come in any order. If held items then turn out to be
-  past the end, they're discarded. If a push's notice releases more than `max_reply_lag` others, its
-  own message may be `:too_old` by then, and `view` requests it.
+  past the end, or that notice is refused as `:past_end`, they're discarded. If a push's notice
+  releases more than `max_reply_lag` others, its own message may be `:too_old` by then, and `view`
+  requests it.
 - They count toward the budget, so those far from view may be dropped at once. Before the first
   view, the budget keeps the lowest positions.
 
@@ -274,6 +278,8 @@ before it hasn't been applied yet. Whatever is stored may be dropped by the budg
 - Held items are stored just after their revision's notice is applied, in the order that they were
   supplied, and are held no longer than that. If any of one call's items are then past the end, all
   of that call's are discarded.
+- When a notice is refused as `:past_end`, the items held for its revision are discarded without
+  being stored, so they're never shown. Those held for later revisions stay.
 
 **Notices**
 - A notice is a `:conflict` just if its edits differ from those passed in for its revision, and that
@@ -311,7 +317,8 @@ before it hasn't been applied yet. Whatever is stored may be dropped by the budg
   each of your item types, which takes about half a minute the first time.
 - Each is about one call. That a long run of calls shows the server's own item at each position is
   only tested. The list takes the server's word for its items, edits and revisions, so it stores
-  supplied items even if the notice that came with them was refused or ignored.
+  items that are supplied after their notice was refused or ignored. That `on_push` supplies none of
+  those is only tested.
 - That a list has no view after `new` or `reset` is only tested. Until its first view, the budget's
   rules rest on that.
 - That the requests for a view that stays still come to an end, over many calls and even from a

@@ -625,7 +625,8 @@ pub fn PartList.receive(edit self, id: Int, take reply: Reply<T>) -> ignorable O
 // changes nothing.
 //
 // Items that are ahead of the notices are `:held`, and stored once their revision's is applied. If
-// they then turn out to be past the end, they're discarded.
+// they then turn out to be past the end, or that notice is refused as `:past_end`, they're
+// discarded.
 pub fn PartList.supply(
   edit self,
   start: Size,
@@ -802,8 +803,8 @@ pub fn PartList.retry(edit self) {
 
 // Passes in the edits that made a revision. Each edit's position is as of the edit before it.
 //
-// If this notice or one that it releases is `:past_end`, that one is discarded, and the list stays
-// at the revision before it.
+// If this notice or one that it releases is `:past_end`, that one is discarded along with the items
+// that are held for its revision, and the list stays at the revision before it.
 //
 // It's a `:conflict` if it differs from a notice for its revision that's held, or that's among the
 // last `max_reply_lag` applied. That changes nothing, but either could be the true one, so `reset`.
@@ -852,7 +853,7 @@ pub fn PartList.notify(edit self, revision: Size, changes: [Edit]) -> ignorable 
   }
 
   claim if is_next and not is_applied {
-    identical(self, old self)
+    identical(self, PartList { ..old self, held_supplies: @held_supplies })
       and fails BadNotice { revision: bad, reason: :past_end }
       and bad == revision
   }
@@ -1075,7 +1076,7 @@ fn PartList.ready_ids(self) -> List<Int> {
   ready.map(((_, id)) => id)
 }
 
-// Moves on to the next revision.
+// Moves on to the next revision, or discards the items held for it if the edits don't fit.
 fn PartList.advance(edit self, changes: [Edit]) fails BadNotice {
   proved require @revision() < max_length, not @held_notices.has(@revision() + 1)
 
@@ -1083,16 +1084,29 @@ fn PartList.advance(edit self, changes: [Edit]) fails BadNotice {
   claim if succeeds {
     @has_followed(old self, changes) and @revision() == (old self).revision() + 1
   } else {
-    identical(self, old self)
+    identical(self, PartList { ..old self, held_supplies: @held_supplies })
       and fails BadNotice { revision: bad, reason: :past_end }
       and bad == @revision() + 1
   }
 
+  claim every r: Int {
+    identical(
+      @held_supplies.get(r),
+      if fails and r == @revision() + 1 { none } else { (old self).held_supplies.get(r) },
+    )
+  }
+
+  claim if succeeds { identical(@held_supplies, old @held_supplies) }
+
   claim if succeeds and @history.edits_of(@revision()) is some(kept) { kept == changes }
 
   spec bounds = @bounds
-  @bounds = @bounds.after_all(changes)
-    else fail BadNotice { revision: @revision() + 1, reason: :past_end }
+  @bounds = @bounds.after_all(changes) else {
+    // These may have come with the bad notice, and would land on other rows after the true one.
+    _ = @held_supplies.swap_remove(@revision() + 1)
+    fail BadNotice { revision: @revision() + 1, reason: :past_end }
+  }
+
   prove every p: Int {
     if origin(changes, p) is some(q) and q < (old self).bounds.at_least { p < @bounds.at_least }
   } by {

@@ -934,15 +934,17 @@ test "held items take no room in the budget until they're released" {
   expect list.picture(6) == "ab...."
 }
 
-test "held items outlast a bad notice, but not a reset" {
+test "held items outlast a bad notice for another revision, but not a reset" {
   var list = Letters.new(0, 2)
   give(edit list, 0, "a", 1)
+  give(edit list, 1, "b", 2)
   expect list.notify(1, [splice(5, 1, 0)]) fails BadNotice { revision: 1, reason: :past_end }
   is_reset = each(true, false)
   if is_reset { list.reset(0, 2) }
   expect list.awaited_revision() == if is_reset { none } else { 1 }
   list.notify(1, [])
-  expect list.picture(2) == if is_reset { ".." } else { "a." }
+  list.notify(2, [])
+  expect list.picture(2) == if is_reset { ".." } else { ".b" }
 }
 
 test "held items are discarded with their notice, if that's past the end" {

@@ -400,7 +400,7 @@ spec fn PartList.item_at(self, revision: Int, position: Int) -> T? {
 }
 
 // Whether the list has stored the items that `first` held for each revision from its own up to the
-// list's, and still holds the others.
+// list's. It still holds the others, unless it has discarded the next notice.
 spec fn PartList.has_stored_held(self, first: PartList<T>) -> Bool {
   opaque
 
@@ -409,9 +409,11 @@ spec fn PartList.has_stored_held(self, first: PartList<T>) -> Bool {
       identical(@loaded.item(p), first.item_at(@history.revision, p))
     })
     and every r: Int {
+      is_refused =
+        r == @history.revision + 1 and first.held_notices.has(r) and not @held_notices.has(r)
       identical(
         @held_supplies.get(r),
-        if first.history.revision <= r <= @history.revision {
+        if first.history.revision <= r <= @history.revision or is_refused {
           none
         } else {
           first.held_supplies.get(r)

@@ -273,7 +273,9 @@ fn Model.notify(edit self, server: Server, notice: Notice) -> Text {
   var outcome = "held"
   while @heard.swap_remove(@revision + 1) is some(next) {
     outcome = if next.is_bad { "past_end {next.revision}" } else { "applied" }
-    if not next.is_bad {
+    if next.is_bad {
+      @early_pushes.retain(push => push.revision != next.revision)
+    } else {
       @advance(server)
       @applied.push(next)
       for push in replace(edit @early_pushes, []) { _ = @supply(server, push) }
@@ -473,6 +475,11 @@ fn World.notify(edit self, notice: Notice) {
       :past_end => "bad notice released"
     })
 
+    if problem.reason == :past_end
+        and @model.early_pushes.any(push => push.revision == problem.revision) {
+      @reached.add("held items discarded with their notice")
+    }
+
     "{problem.reason.name} {problem.revision}"
   }
 
@@ -647,6 +654,7 @@ test "the runs with pushes reach each outcome of supply" {
     "bad supply past_end",
     "bad supply held",
     "over budget before a view",
+    "held items discarded with their notice",
   ]
 
   expect wanted.filter(kind => not reached.has(kind)) == []

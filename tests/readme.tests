@@ -26,7 +26,10 @@ pub fn frame(edit list: PartList<Text>, edit scroll: Scroll, rows: [Span], is_dr
 
 pub fn on_push(edit list: PartList<Text>, revision: Size, position: Size, take message: Text) {
   // The notice makes room for the message, and `supply` fills it.
-  list.notify(revision, [Edit { at: position, inserted: 1 }])
+  outcome = list.notify(revision, [Edit { at: position, inserted: 1 }])
+
+  // An ignored notice is a repeat or is stale, and a stale message would replace a true row.
+  if outcome == :ignored { return }
 
   // If this fails, nothing is lost, since `view` requests what's missing.
   _ = list.supply(position, revision, [message]) catch problem { Log.line("{problem}") }
