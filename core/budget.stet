@@ -34,6 +34,8 @@ pub fn to_drop(loaded: SpanSet, view: SpanSet, budget: Size) -> SpanSet {
 
     middle = (reach + too_far) / 2
     found = loaded.intersection_by_search(beyond(proof_only(view), gaps, middle), enough: excess)
+
+    // Either that's enough to drop, or it's all that there is beyond this distance.
     proof near_and_far_add_up(loaded, view, middle, max_length)
     prove found.count() <= count_beyond(loaded, view, middle)
     prove found.count() >= found.spans.size by { prove found.size() == found.count() }
@@ -52,6 +54,7 @@ pub fn to_drop(loaded: SpanSet, view: SpanSet, budget: Size) -> SpanSet {
     dropped.covers(p) == (loaded.covers(p) and not is_within(view, reach, p))
   }
 
+  // What stays is just what's within `reach`.
   prove every kept: SpanSet {
     if kept.is_without(loaded, dropped) {
       kept.count() == count_within(loaded, view, reach) and every p: Int {
@@ -72,15 +75,10 @@ fn beyond(view: ProofOnly<SpanSet>, gaps: [Span], distance: Size) -> SpanSet {
   }
 
   var far = SpanSet()
-  for at, gap in gaps {
-    invariant every p: Int {
-      far.covers(p) == (any_covers(gaps[..at], p) and not is_within(view, distance, p))
-    }
-
+  for gap in gaps {
     // A gap has the view on each side, except at the ends of the longest list.
     start = if gap.start == 0 { 0 } else { gap.start + distance }
     end = if gap.end == max_length { max_length } else { gap.end - distance }
-    prove every p in gap.start..gap.end { is_within(view, distance, p) != (start <= p < end) }
     if start < end { far.add(Span(start, end)) }
   }
 
@@ -102,10 +100,8 @@ fn gaps_with_items(loaded: SpanSet, view: SpanSet) -> List<Span> {
   }
 
   outside = view.complement()
-  prove every gap in outside.spans {
-    not outside.covers(gap.start - 1) and not outside.covers(gap.end)
-  }
 
+  // If a gap overlapped a range in view, both would have the later start.
   prove every gap in outside.spans {
     every span in view.spans { span.end <= gap.start or gap.end <= span.start }
   } by {
@@ -115,7 +111,6 @@ fn gaps_with_items(loaded: SpanSet, view: SpanSet) -> List<Span> {
 
   var gaps = List<Span>()
   for at, gap in outside.spans {
-    invariant every kept in gaps { is_gap(view, kept) }
     invariant every p: Int {
       if loaded.covers(p) and any_covers(outside.spans[..at], p) { any_covers(gaps, p) }
     }

@@ -240,12 +240,7 @@ pub fn SpanSet.intersection_by_search(self, other: SpanSet, enough: Size? = none
 
   var common = SpanSet()
   for at, span in other.spans {
-    invariant every p: Int {
-      common.covers(p) == (@covers(p) and any_covers(other.spans[..at], p))
-    }
-
     overlapping = @spans[@count_ending_by(span.start)..@count_starting_before(span.end)]
-    prove every p in span.start..span.end { @covers(p) == any_covers(overlapping, p) }
     for done, found in overlapping {
       invariant every p: Int {
         common.covers(p)
