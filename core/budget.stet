@@ -109,13 +109,18 @@ fn gaps_with_items(loaded: SpanSet, view: SpanSet) -> List<Span> {
     prove not (outside.covers(shared) and view.covers(shared))
   }
 
-  var gaps = List<Span>()
+  var gaps = List<Span>(), next = 0
   for at, gap in outside.spans {
     invariant every p: Int {
       if loaded.covers(p) and any_covers(outside.spans[..at], p) { any_covers(gaps, p) }
     }
 
-    if loaded.overlaps(gap) { gaps.push(gap) }
+    invariant 0 <= next <= loaded.spans.size and every passed in loaded.spans[..next] {
+      every later in outside.spans[at..] { passed.end <= later.start }
+    }
+
+    while next < loaded.spans.size and loaded.spans[next].end <= gap.start { next += 1 }
+    if loaded.spans.get(next) is some(span) and span.start < gap.end { gaps.push(gap) }
   }
 
   gaps

@@ -109,24 +109,18 @@ pub fn SpanSet.has_all(self, span: Span) -> Bool {
     and span.end <= found.end
 }
 
-pub fn SpanSet.overlaps(self, span: Span) -> Bool {
-  proved require span.start < span.end
-
-  claim result == any p: Int { @covers(p) and span.has(p) }
-
-  found = @spans.get(@count_ending_by(span.start)) else return false
-  prove if found.start < span.end {
-    @covers(max(span.start, found.start)) and span.has(max(span.start, found.start))
-  }
-
-  found.start < span.end
-}
-
 // This searches for each of `other`'s spans, so it's quick if that has few.
 pub fn SpanSet.has_any(self, other: SpanSet) -> Bool {
   claim result == any p: Int { @covers(p) and other.covers(p) }
 
-  other.spans.any(span => @overlaps(span))
+  for span in other.spans {
+    if @spans.get(@count_ending_by(span.start)) is some(found) and found.start < span.end {
+      prove @covers(max(span.start, found.start)) and other.covers(max(span.start, found.start))
+      return true
+    }
+  }
+
+  false
 }
 
 // Returns how far a position is from the nearest one in the set, which is 0 if it's in the set.
