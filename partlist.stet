@@ -1246,7 +1246,14 @@ fn PartList.trim(edit self) {
     to_drop(@loaded.positions, @focus, @options.budget)
   }
 
+  spec all = @loaded.positions
   @loaded.remove_all(dropped)
+
+  // Without these steps, a user's release may not find this proof.
+  prove @loaded.positions.is_without(all, dropped)
+  prove @focus.spans.size > 0 or @loaded.positions.is_lowest_of(all, @options.budget)
+  prove fits(@loaded.positions, @focus, @options.budget)
+  prove is_trimmed(@loaded, old @loaded, @focus, @options.budget)
   proof margin_is_kept(@loaded, old @loaded, @focus, @bounds.limit(), @options.budget)
 }
 

@@ -286,6 +286,11 @@ proof fn count_up_to(spans: [Span], at: Int, cut: Int) {
     == spans[..at].sum(span => span.end - span.start) + cut - spans[at].start
 
   sizes_add_up(spans, cut)
+
+  // The spans before `at` count in full, and those after it don't count at all.
+  prove spans[..at].sum(span => min(span.end, cut) - min(span.start, cut))
+    == spans[..at].sum(span => span.end - span.start)
+  prove spans[at + 1..].sum(span => min(span.end, cut) - min(span.start, cut)) == 0
 }
 
 proof fn count_of_cut(lower: [Span], spans: [Span], cut: Int, end: Int) {

@@ -122,6 +122,7 @@ pub fn Stretches.put_all(edit self, take other: Stretches<T>) {
 
 // Drops the items at these positions, and moves no others.
 pub fn Stretches.remove_all(edit self, dropped: SpanSet) {
+  claim @positions.is_without(old @positions, dropped)
   claim every p: Int {
     identical(@item(p), if dropped.covers(p) { none } else { (old self).item(p) })
   }
