@@ -314,7 +314,7 @@ before it hasn't been applied yet. Whatever is stored may be dropped by the budg
 ### Where the proofs stop
 - They're checked for the item types that this package's own code uses, and assume the claims of
   Stet's libraries, and that memory doesn't run out. Your own release proves a few of them again for
-  each of your item types, which takes about half a minute the first time.
+  each of your item types, which takes about a minute the first time.
 - Each is about one call. That a long run of calls shows the server's own item at each position is
   only tested. The list takes the server's word for its items, edits and revisions, so it stores
   items that are supplied after their notice was refused or ignored. That `on_push` supplies none of
@@ -322,12 +322,13 @@ before it hasn't been applied yet. Whatever is stored may be dropped by the budg
 - That a list has no view after `new` or `reset` is only tested. Until its first view, the budget's
   rules rest on that.
 - That the requests for a view that stays still come to an end, over many calls and even from a
-  replica that stays behind, is only tested. So is the advice on `look_ahead` and on dragging.
+  replica that stays behind, is only tested. So is the advice on `look_ahead`, on when to cancel and
+  on a list that keeps changing.
 - They don't say how far beyond `max_reply_lag` a reply or supplied items are still accepted, or
   that old edits are ever forgotten. Both are only tested.
-- Speed is only measured, and that `view` does no work for the pages that `max_open` leaves out is
-  only tested. It's proved that items are stored in chunks of at most 256, and that no two that
-  touch would fit in one, whatever replies and edits came before.
+- Speed is only measured. The cost of dropping items, and that `view` does no work for the pages
+  that `max_open` leaves out, are only tested. It's proved that items are stored in chunks of at
+  most 256, and that no two that touch would fit in one, whatever replies and edits came before.
 - Your own arguments are checked at run time, unless your program proves them: a number that isn't a
   `Size`, a `page_size` or `max_open` of 0, or a `Span` that ends before it starts will panic.
 
@@ -337,10 +338,15 @@ that tracks items and not positions. Its network delays, reorders and repeats me
 include loading ahead, `max_open`, cancelling, resets, replies on both sides of `max_reply_lag`, bad
 replies, bad and conflicting notices, and items that are supplied early, late or past the end.
 partlist.tests generates lagging replicas, and held replies that contradict each other.
-tests/frames.tests scrolls, drags and holds a view still over many frames. tests/extremes.tests
-tries numbers near 0 and near 2^56. slow/user_release.sh adds the package to a new program, and
-releases and runs the examples above and one that makes every call. It takes over a minute, so
-`stet test --scripts` leaves it out. Run it with `sh` from this folder.
+tests/turns.tests checks over long runs that nothing is requested twice while a row waits in view.
+tests/extremes.tests tries numbers near 0 and near 2^56.
+
+tests/readme.tests has the examples above, after the first, word for word, and sends them stale
+pushes and short replies. With those, tests/frames.tests scrolls and drags over many frames, and
+tests/live.tests watches a server that keeps editing. test/speed.sh times a built program whose
+budget is full. slow/user_release.sh adds the package to a new program, and releases and runs the
+examples above and one that makes every call. It takes over a minute, so `stet test --scripts`
+leaves it out. Run it with `sh` from this folder.
 
 ## Speed
 Costs depend on what's loaded and how scattered it is, and not on the list's length. With a million
@@ -356,7 +362,7 @@ old took 2 ms.
 
 Supplying a million items took 13 ms, and a pushed message with its notice 8 µs. Pushes to scattered
 positions each add a stretch. With the default budget full of those, a push took 60 µs, however many
-had come before. The replies to a view of 5,000 separate rows took 0.6 s in all.
+had come before. The replies to a view of 5,000 separate rows took 0.15 s in all.
 
 Two calls can take many seconds, since each edit passes over all the stretches, and nothing is
 dropped until the end of the call.
