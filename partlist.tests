@@ -362,6 +362,15 @@ test "a bad reply that was held fails its request, and not the notice" {
   expect list.picture(3) == "!!#"
 }
 
+test "a held reply stays when its revision's notice is refused, and is applied after the true one" {
+  var list = Letters.new(0, 3)
+  expect list.ask(0, 3) == 1 and list.receive(1, page("xab", 1)) == :held
+  expect list.notify(1, [splice(9, 1, 0)]) fails BadNotice { revision: 1, reason: :past_end }
+  expect list.picture(3) == "???" and list.awaited_revision() == 1
+  list.notify(1, [splice(0, 0, 1)])
+  expect list.picture(5) == "xab.#" and list.awaited_revision() is none
+}
+
 test "a newer held reply replaces an older one's items, whether or not another request has ended" {
   var list = Letters.new(0, 10, Options { page_size: 2 })
   expect list.view([Span(0, 6)]).map(request => request.id) == [1, 2, 3]
@@ -543,6 +552,28 @@ test "a reset forgets everything, and an earlier reply can't answer a new reques
   expect list.picture(4) == "??.#"
 }
 
+test "a wrong word on the length lasts until a reset" {
+  var list = Letters.new(0)
+  expect list.ask(0, 3) == 1
+  list.receive(1, page(""))
+  expect list.length() == 0 and list.show(0, 3) == []
+  expect give(edit list, 0, "a") fails :past_end
+
+  list.reset(0)
+  expect list.view([Span(0, 3)]) == [Request { id: 2, span: Span(0, 3), revision: 0 }]
+  expect list.receive(2, Reply { ..page("abc"), is_last: true }) == :applied and list.length() == 3
+}
+
+test "a reset forgets held notices, so a later one has to be passed in again" {
+  var list = Letters.new(0, 3)
+  expect list.notify(2, []) == :held and list.notify(3, [splice(0, 1, 0)]) == :held
+  list.reset(2, 3)
+  expect list.awaited_revision() is none
+  give(edit list, 0, "abc", 2)
+  expect list.picture(3) == "abc"
+  expect list.notify(3, [splice(0, 1, 0)]) == :applied and list.picture(3) == "bc#"
+}
+
 test "over budget, what's farthest from view is dropped, and can be requested again" {
   var list = Letters.new(0, 12, Options { ..small, budget: 5 })
   list.receive(list.ask(0, 2), page("ab"))
@@ -638,6 +669,13 @@ test "with max_open, the rest of a short reply waits for its turn" {
     expect request.span == span
     list.receive(request.id, full_reply(request))
   }
+}
+
+test "a view with no room for any request still decides whose turn is next" {
+  var list = Letters.new(0, 1000, Options { page_size: 10, max_open: 1 })
+  expect list.ask(0, 10) == 1 and list.show(20, 40) == []
+  list.cancel(1)
+  expect list.view([Span(0, 40)]) == [Request { id: 2, span: Span(20, 30), revision: 0 }]
 }
 
 test "no request crosses the position whose turn it is, and edits don't move that" {
@@ -867,6 +905,17 @@ test "supplied items count toward the budget, and the farthest from view go firs
   expect give(edit list, 10, "k") == :applied and list.picture(12) == "...defg....."
 }
 
+test "with a full budget, the rows of a jump are kept only if they're viewed first" {
+  var list = Letters.new(0, 1000, Options { budget: 4 })
+  expect list.ask(0, 2) == 1
+  list.receive(1, page("abcd"))
+  expect give(edit list, 500, "xy") == :applied and list.picture(502)[500..] == ".."
+
+  expect list.ask(500, 502) == 2
+  give(edit list, 500, "xy")
+  expect list.picture(502)[500..] == "xy" and list.picture(4) == "..cd" and list.unwanted() == [2]
+}
+
 test "until there's a view, the budget keeps the lowest positions" {
   var list = Letters.new(0, 12, Options { budget: 4 })
   if each(true, false) {
@@ -902,6 +951,15 @@ test "items that overtake a notice are held until it comes, and then follow the 
   expect list.picture(6) == "..yab#" and list.awaited_revision() == 4
   list.notify(4, [])
   expect list.picture(6) == "z.yab#" and list.awaited_revision() is none
+}
+
+test "a push's own item is too old if its notice releases more than max_reply_lag others" {
+  var list = Letters.new(0, 0, Options { max_reply_lag: 0 })
+  expect list.notify(2, [splice(1, 0, 1)]) == :held and give(edit list, 1, "y", 2) == :held
+  expect list.notify(1, [splice(0, 0, 1)]) == :applied
+  expect give(edit list, 0, "x", 1) fails :too_old
+  expect list.picture(3) == ".y#"
+  expect list.view([Span(0, 2)]) == [Request { id: 1, span: Span(0, 1), revision: 2 }]
 }
 
 test "held items are stored in order, and those past the end are discarded" {
