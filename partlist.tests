@@ -1,11 +1,13 @@
 type Letters = PartList<Char>
 
 const small = Options { page_size: 4, max_hole: 2 }
+const tens = Options { page_size: 10 }
+const scrolling = Options { page_size: 10, look_ahead: 20 }
 
-// Shows an item as its letter, pending as ?, failed as !, missing as . and past the end as #.
-fn PartList.picture<T: Owned + Shown>(self, size: Size) -> Text {
-  symbols: List<Text> = List.filled_by(size, position => match @get(position) {
-    :item(letter) => "{letter}"
+// Shows an item as itself, pending as ?, failed as !, missing as . and past the end as #.
+pub fn picture<T: Owned + Shown>(list: PartList<T>, size: Size) -> Text {
+  symbols: List<Text> = List.filled_by(size, position => match list.get(position) {
+    :item(item) => "{item}"
     :pending => "?"
     :failed => "!"
     :missing => "."
@@ -15,9 +17,13 @@ fn PartList.picture<T: Owned + Shown>(self, size: Size) -> Text {
   symbols.join("")
 }
 
+// Views some ranges, and returns the spans that are requested.
 fn PartList.spans_for(edit self, ranges: [Span]) -> List<Span> {
   @view(ranges).map(request => request.span)
 }
+
+// The same, for one range.
+fn PartList.show(edit self, start: Size, end: Size) -> List<Span> { @spans_for([Span(start, end)]) }
 
 // Views a range that needs just one request, and returns its id.
 fn PartList.ask(edit self, start: Size, end: Size) -> Int {
@@ -29,15 +35,25 @@ fn page(text: Str, revision: Size = 0) -> Reply<Char> {
   Reply { revision, items: text.char_list() }
 }
 
+// Returns a reply with an x for each position of a request.
+fn full_reply(request: Request) -> Reply<Char> {
+  page("x".repeat(request.span.size()), request.revision)
+}
+
 fn splice(at: Size, deleted: Size, inserted: Size) -> Edit { Edit { at, deleted, inserted } }
+
+// Supplies the letters of a text.
+fn give(edit list: Letters, start: Size, text: Str, revision: Size = 0) -> ignorable Outcome {
+  list.supply(start, revision, text.char_list())
+}
 
 test "a position goes from missing to pending to loaded" {
   var list = Letters.new(0, 6, small)
-  expect list.picture(7) == "......#"
+  expect picture(list, 7) == "......#"
   id = list.ask(1, 4)
-  expect list.picture(7) == ".???..#"
+  expect picture(list, 7) == ".???..#"
   expect list.receive(id, page("bcd")) == :applied
-  expect list.picture(7) == ".bcd..#" and list.loaded_count() == 3
+  expect picture(list, 7) == ".bcd..#" and list.loaded_count() == 3
 }
 
 test "what's loaded, pending or past the end isn't requested" {
@@ -56,9 +72,9 @@ test "ranges in any order are joined across a small hole" {
 test "failed positions are requested again only after a retry" {
   var list = Letters.new(0, 4, small)
   list.report_failure(list.ask(0, 2))
-  expect list.picture(4) == "!!.." and list.spans_for([Span(0, 2)]) == []
+  expect picture(list, 4) == "!!.." and list.spans_for([Span(0, 2)]) == []
   list.retry()
-  expect list.picture(4) == "...." and list.spans_for([Span(0, 2)]) == [Span(0, 2)]
+  expect picture(list, 4) == "...." and list.spans_for([Span(0, 2)]) == [Span(0, 2)]
 }
 
 test "a request ends only once" {
@@ -69,7 +85,7 @@ test "a request ends only once" {
   _ = list.ask(0, 2)
   expect list.receive(first, page("ab")) == :ignored
   list.report_failure(first)
-  expect list.picture(2) == "??"
+  expect picture(list, 2) == "??"
 }
 
 test "a cancelled request's positions are missing, and its reply is ignored" {
@@ -78,10 +94,10 @@ test "a cancelled request's positions are missing, and its reply is ignored" {
   second = list.ask(2, 5)
   list.receive(first, page("abc"))
   list.cancel(second)
-  expect list.picture(6) == "abc..." and list.spans_for([Span(0, 5)]) == [Span(3, 5)]
+  expect picture(list, 6) == "abc..." and list.spans_for([Span(0, 5)]) == [Span(3, 5)]
 
   list.cancel(second)
-  expect list.receive(second, page("xyz")) == :ignored and list.picture(6) == "abc??."
+  expect list.receive(second, page("xyz")) == :ignored and picture(list, 6) == "abc??."
 }
 
 test "cancelling discards a held reply, and does nothing for an id that isn't open" {
@@ -93,34 +109,34 @@ test "cancelling discards a held reply, and does nothing for an id that isn't op
 
   for id in [3, 3, 99] {
     list.cancel(id)
-    expect list.awaited_revision() is none and list.picture(15) == "?????.........."
+    expect list.awaited_revision() is none and picture(list, 15) == "?????.........."
   }
 
   list.notify(2, [])
-  expect list.picture(15) == "?????.........."
+  expect picture(list, 15) == "?????.........."
 }
 
 test "a short reply isn't taken for the end, and a long one is kept" {
   var list = Letters.new(0, none, small)
   list.receive(list.ask(0, 4), page("ab"))
-  expect list.picture(6) == "ab...."
+  expect picture(list, 6) == "ab...."
   list.receive(list.ask(0, 4), page("cde"))
-  expect list.picture(6) == "abcde." and list.length() is none and list.min_length() == 5
+  expect picture(list, 6) == "abcde." and list.length() is none and list.min_length() == 5
 }
 
 test "a reply can give the length, or say that it's the last" {
   var list = Letters.new(0, none, small)
   var other = copy list
   list.receive(list.ask(0, 4), Reply { ..page("ab"), length: 3 })
-  expect list.picture(5) == "ab.##"
+  expect picture(list, 5) == "ab.##"
   other.receive(other.ask(0, 4), Reply { ..page("ab"), is_last: true })
-  expect other.picture(5) == "ab###" and other.length() == 2
+  expect picture(other, 5) == "ab###" and other.length() == 2
 }
 
 test "an empty reply says only that the list doesn't reach that far" {
   var list = Letters.new(0, none, small)
   list.receive(list.ask(3, 5), page(""))
-  expect list.picture(5) == "...##" and list.length() is none
+  expect picture(list, 5) == "...##" and list.length() is none
   list.receive(list.ask(0, 5), page("abc"))
   expect list.length() == 3
 }
@@ -136,7 +152,7 @@ test "a reply that contradicts the length stores nothing, and fails its request"
   }
 
   expect list.receive(list.ask(0, 2), reply) fails :wrong_length
-  expect list.picture(4) == "!!.#"
+  expect picture(list, 4) == "!!.#"
 }
 
 test "loaded, pending and failed positions all follow an edit" {
@@ -145,9 +161,9 @@ test "loaded, pending and failed positions all follow an edit" {
   list.report_failure(list.ask(6, 8))
   _ = list.ask(3, 6)
   expect list.notify(1, [Edit { at: 4, inserted: 2 }]) == :applied
-  expect list.picture(11) == "abc?..??!!#"
+  expect picture(list, 11) == "abc?..??!!#"
   list.notify(2, [Edit { at: 1, deleted: 1 }, Edit { at: 6, deleted: 2 }])
-  expect list.picture(8) == "ac?..?!#" and list.length() == 7 and list.revision() == 2
+  expect picture(list, 8) == "ac?..?!#" and list.length() == 7 and list.revision() == 2
   expect list.spans_for([Span(0, 7)]) == [Span(3, 5)]
 }
 
@@ -158,7 +174,7 @@ test "a late reply is shifted, and fills no deleted position" {
   list.notify(2, [Edit { at: 2, inserted: 2 }])
   list.notify(3, [Edit { at: 0, inserted: 1 }])
   list.receive(id, Reply { ..page("bcde"), length: 6 })
-  expect list.picture(9) == "..b..de.#"
+  expect picture(list, 9) == "..b..de.#"
 }
 
 test "a reply whose items have all been deleted fills nothing" {
@@ -166,7 +182,7 @@ test "a reply whose items have all been deleted fills nothing" {
   id = list.ask(0, 2)
   list.notify(1, [Edit { at: 0, deleted: 2 }])
   expect list.receive(id, page("ab")) == :applied
-  expect list.picture(3) == "..#"
+  expect picture(list, 3) == "..#"
 }
 
 test "a reply that was read after an edit isn't shifted through it" {
@@ -174,7 +190,7 @@ test "a reply that was read after an edit isn't shifted through it" {
   id = list.ask(0, 3)
   list.notify(1, [Edit { at: 0, inserted: 1 }])
   list.receive(id, page("Xab", 1))
-  expect list.picture(6) == "Xab..#"
+  expect picture(list, 6) == "Xab..#"
 }
 
 test "a late reply's length is shifted too" {
@@ -182,7 +198,7 @@ test "a late reply's length is shifted too" {
   id = list.ask(0, 4)
   list.notify(1, [Edit { at: 0, inserted: 1 }])
   list.receive(id, Reply { ..page("ab"), is_last: true })
-  expect list.picture(5) == ".ab##"
+  expect picture(list, 5) == ".ab##"
 }
 
 test "a request's failure leaves what another reply has filled" {
@@ -191,49 +207,49 @@ test "a request's failure leaves what another reply has filled" {
   second = list.ask(2, 4)
   list.receive(first, page("abc"))
   list.report_failure(second)
-  expect list.picture(4) == "abc!"
+  expect picture(list, 4) == "abc!"
 }
 
-test "a repeated notice is ignored, and one past the end changes nothing" {
+test "a repeated notice is ignored, and none of the edits of one past the end is applied" {
   var list = Letters.new(0, 2, small)
   list.receive(list.ask(0, 2), page("ab"))
   list.notify(1, [Edit { at: 0, inserted: 1 }])
   expect list.notify(1, [Edit { at: 0, inserted: 1 }]) == :ignored
   too_far = [Edit { at: 1, deleted: 1 }, Edit { at: 2, deleted: 1 }]
   expect list.notify(2, too_far) fails BadNotice { revision: 2, reason: :past_end }
-  expect list.picture(4) == ".ab#" and list.revision() == 1
+  expect picture(list, 4) == ".ab#" and list.revision() == 1
 }
 
 test "a reply that's older than its request is shifted, and what it skips fails" {
   var list = Letters.new(0, 4, Options { ..small, max_reply_lag: 1 })
   list.notify(1, [Edit { at: 0, inserted: 1 }])
   list.receive(list.ask(0, 3), page("abc", 0))
-  expect list.picture(5) == "!abc."
+  expect picture(list, 5) == "!abc."
 
   list.notify(2, [])
   expect list.receive(list.ask(4, 5), page("", 0)) fails :too_old
-  expect list.picture(5) == "!abc!"
+  expect picture(list, 5) == "!abc!"
 }
 
 test "a short reply that lags leaves the rest of its request missing" {
   var list = Letters.new(0, 1000)
   list.notify(1, [splice(900, 1, 1)])
   list.receive(list.ask(0, 10), page("abcd", 0))
-  expect list.picture(10) == "abcd......" and list.spans_for([Span(0, 10)]) == [Span(4, 10)]
+  expect picture(list, 10) == "abcd......" and list.spans_for([Span(0, 10)]) == [Span(4, 10)]
 }
 
 test "a short reply that lags still fails what was inserted among its items" {
   var list = Letters.new(0, 1000)
   list.notify(1, [splice(1, 0, 2)])
   list.receive(list.ask(0, 10), page("abcd", 0))
-  expect list.picture(10) == "a!!bcd...." and list.spans_for([Span(0, 10)]) == [Span(6, 10)]
+  expect picture(list, 10) == "a!!bcd...." and list.spans_for([Span(0, 10)]) == [Span(6, 10)]
 }
 
 test "a lagging reply whose items all land before its request fails all of it" {
   var list = Letters.new(0, 1000)
   list.notify(1, [splice(0, 5, 0)])
   list.receive(list.ask(10, 20), page("abcd", 0))
-  expect list.picture(21) == ".....abcd.!!!!!!!!!!." and list.spans_for([Span(10, 20)]) == []
+  expect picture(list, 21) == ".....abcd.!!!!!!!!!!." and list.spans_for([Span(10, 20)]) == []
 }
 
 test "a lagging reply is compared with where its request has moved to" {
@@ -242,7 +258,7 @@ test "a lagging reply is compared with where its request has moved to" {
   id = list.ask(0, 6)
   list.notify(2, [splice(3, 1, 0), splice(0, 0, 2)])
   list.receive(id, page("abc", 0))
-  expect list.picture(8) == "..a!b..."
+  expect picture(list, 8) == "..a!b..."
 }
 
 test "only a lagging reply's own items count as filling its request" {
@@ -252,7 +268,7 @@ test "only a lagging reply's own items count as filling its request" {
   id = list.ask(1, 4)
   list.receive(other, page("VW", 1))
   list.receive(id, page("b", 0))
-  expect list.picture(8) == "VW!!..b."
+  expect picture(list, 8) == "VW!!..b."
 }
 
 data SmallEdit { at: u8, deleted: u8, inserted: u8 }
@@ -289,14 +305,14 @@ test "a replica that stays behind and caps its pages is asked at most once for e
 test "a reply from before new or reset is too old, however little it lags" {
   var list = Letters.new(7, 10)
   expect list.receive(list.ask(0, 4), page("abcd", 6)) fails :too_old
-  expect list.picture(5) == "!!!!."
+  expect picture(list, 5) == "!!!!."
 
   list.notify(8, [])
   expect list.receive(list.ask(4, 5), page("e", 7)) == :applied
 
   list.reset(8, 10)
   expect list.receive(list.ask(4, 5), page("e", 7)) fails :too_old
-  expect list.picture(5) == "....!"
+  expect picture(list, 5) == "....!"
 }
 
 test "edits are kept for as long as a request needs them, and no longer" {
@@ -316,18 +332,18 @@ test "notices that come out of order are applied in order" {
   expect list.notify(3, [Edit { at: 3, inserted: 1 }]) == :held
   expect list.notify(2, [Edit { at: 2, deleted: 1 }]) == :held
   expect list.notify(2, [Edit { at: 2, deleted: 1 }]) == :ignored
-  expect list.picture(3) == "ab#" and list.awaited_revision() == 1
+  expect picture(list, 3) == "ab#" and list.awaited_revision() == 1
   expect list.notify(1, [Edit { at: 0, inserted: 2 }]) == :applied
-  expect list.picture(5) == "..b.#" and list.awaited_revision() is none
+  expect picture(list, 5) == "..b.#" and list.awaited_revision() is none
 }
 
 test "a reply that overtakes a notice is pending until the notice comes" {
   var list = Letters.new(0, 3, small)
   expect list.receive(list.ask(0, 3), page("Xab", 1)) == :held
-  expect list.picture(4) == "???#" and list.awaited_revision() == 1
+  expect picture(list, 4) == "???#" and list.awaited_revision() == 1
   list.notify(2, [Edit { at: 1, deleted: 1 }])
   list.notify(1, [Edit { at: 0, inserted: 1 }])
-  expect list.picture(4) == "Xb.#" and list.awaited_revision() is none
+  expect picture(list, 4) == "Xb.#" and list.awaited_revision() is none
 }
 
 test "a held reply is forgotten if its request times out" {
@@ -337,7 +353,7 @@ test "a held reply is forgotten if its request times out" {
   list.report_failure(id)
   expect list.awaited_revision() is none
   list.notify(1, [])
-  expect list.picture(2) == "!!"
+  expect picture(list, 2) == "!!"
 }
 
 test "a reply that's far ahead leaves its request open on a busy list, until it times out" {
@@ -346,11 +362,11 @@ test "a reply that's far ahead leaves its request open on a busy list, until it 
   expect list.receive(id, page("xy", 1_000_000)) == :held
   for revision in 1..=100 {
     list.notify(revision, [])
-    expect list.picture(2) == "??" and list.awaited_revision() == revision + 1
+    expect picture(list, 2) == "??" and list.awaited_revision() == revision + 1
   }
 
   list.report_failure(id)
-  expect list.picture(2) == "!!" and list.awaited_revision() is none
+  expect picture(list, 2) == "!!" and list.awaited_revision() is none
   list.notify(101, [])
   expect list.history.oldest == 101
 }
@@ -359,16 +375,16 @@ test "a bad reply that was held fails its request, and not the notice" {
   var list = Letters.new(0, 2, small)
   list.receive(list.ask(0, 2), page("abc", 1))
   expect list.notify(1, []) == :applied
-  expect list.picture(3) == "!!#"
+  expect picture(list, 3) == "!!#"
 }
 
 test "a held reply stays when its revision's notice is refused, and is applied after the true one" {
   var list = Letters.new(0, 3)
   expect list.ask(0, 3) == 1 and list.receive(1, page("xab", 1)) == :held
   expect list.notify(1, [splice(9, 1, 0)]) fails BadNotice { revision: 1, reason: :past_end }
-  expect list.picture(3) == "???" and list.awaited_revision() == 1
+  expect picture(list, 3) == "???" and list.awaited_revision() == 1
   list.notify(1, [splice(0, 0, 1)])
-  expect list.picture(5) == "xab.#" and list.awaited_revision() is none
+  expect picture(list, 5) == "xab.#" and list.awaited_revision() is none
 }
 
 test "a newer held reply replaces an older one's items, whether or not another request has ended" {
@@ -381,7 +397,7 @@ test "a newer held reply replaces an older one's items, whether or not another r
   if has_failed { list.report_failure(3) }
   list.notify(2, [splice(9, 1, 1)])
   list.notify(1, [splice(9, 1, 1)])
-  expect list.picture(6) == if has_failed { "abcd!!" } else { "abcdef" }
+  expect picture(list, 6) == if has_failed { "abcd!!" } else { "abcdef" }
 }
 
 test "of two held replies at one revision, the lower request's length stands" {
@@ -390,7 +406,7 @@ test "of two held replies at one revision, the lower request's length stands" {
   expect list.receive(2, Reply { ..page("cd", 1), length: 20 }) == :held
   expect list.receive(1, Reply { ..page("ab", 1), length: 10 }) == :held
   expect list.notify(1, []) == :applied
-  expect list.length() == 10 and list.picture(4) == "ab!!"
+  expect list.length() == 10 and picture(list, 4) == "ab!!"
 }
 
 test "replies that aren't held are applied as they come, even if the later is older" {
@@ -399,7 +415,7 @@ test "replies that aren't held are applied as they come, even if the later is ol
   list.notify(1, [])
   list.receive(2, page("cd", 1))
   list.receive(1, page("abx", 0))
-  expect list.picture(4) == "abxd"
+  expect picture(list, 4) == "abxd"
 }
 
 data EarlyReply { request: u8, revision: u8, size: u8, total: u8? }
@@ -434,7 +450,7 @@ test "held replies that contradict each other end as if they'd come by revision 
     }
   }
 
-  expect list.picture(16) == in_order.picture(16) and list.bounds == in_order.bounds
+  expect picture(list, 16) == picture(in_order, 16) and list.bounds == in_order.bounds
 }
 
 test "a bad notice that was held stops the list just before it" {
@@ -443,9 +459,9 @@ test "a bad notice that was held stops the list just before it" {
   list.notify(3, [Edit { at: 0, inserted: 1 }])
   list.notify(2, [Edit { at: 5, deleted: 1 }])
   expect list.notify(1, []) fails BadNotice { revision: 2, reason: :past_end }
-  expect list.picture(3) == "ab#" and list.awaited_revision() == 2
+  expect picture(list, 3) == "ab#" and list.awaited_revision() == 2
   list.notify(2, [Edit { at: 0, deleted: 1 }])
-  expect list.picture(3) == ".b#"
+  expect picture(list, 3) == ".b#"
 }
 
 test "a held notice isn't checked until its turn, so a right one conflicts until then" {
@@ -467,7 +483,7 @@ test "a notice that differs from the first for its revision is a conflict, held 
   expect list.notify(1, [splice(5, 0, 1)]) == :applied
   expect list.notify(2, [splice(4, 1, 0)]) fails BadNotice { revision: 2, reason: :conflict }
   expect list.notify(2, [splice(0, 1, 0)]) == :ignored
-  expect list.revision() == 2 and list.picture(6) == "bcde.#"
+  expect list.revision() == 2 and picture(list, 6) == "bcde.#"
 }
 
 test "conflicts are seen for max_reply_lag notices since new or reset, whatever is open" {
@@ -523,7 +539,7 @@ test "another reply to the same request replaces the one that's held" {
   expect list.receive(id, page("xy", 2)) == :held
   expect list.receive(id, page("ab", 1)) == :held
   list.notify(1, [])
-  expect list.picture(2) == "ab" and list.awaited_revision() is none
+  expect picture(list, 2) == "ab" and list.awaited_revision() is none
 }
 
 test "failures say what was wrong, and a span prints as a range" {
@@ -546,10 +562,10 @@ test "a reset forgets everything, and an earlier reply can't answer a new reques
   list.receive(list.ask(2, 4), page("cd"))
   list.notify(5, [])
   list.reset(0, 3)
-  expect list.picture(4) == "...#" and list.awaited_revision() is none
+  expect picture(list, 4) == "...#" and list.awaited_revision() is none
   _ = list.ask(0, 2)
   expect list.receive(stale, page("ab")) == :ignored
-  expect list.picture(4) == "??.#"
+  expect picture(list, 4) == "??.#"
 }
 
 test "a wrong word on the length lasts until a reset" {
@@ -570,8 +586,8 @@ test "a reset forgets held notices, so a later one has to be passed in again" {
   list.reset(2, 3)
   expect list.awaited_revision() is none
   give(edit list, 0, "abc", 2)
-  expect list.picture(3) == "abc"
-  expect list.notify(3, [splice(0, 1, 0)]) == :applied and list.picture(3) == "bc#"
+  expect picture(list, 3) == "abc"
+  expect list.notify(3, [splice(0, 1, 0)]) == :applied and picture(list, 3) == "bc#"
 }
 
 test "over budget, what's farthest from view is dropped, and can be requested again" {
@@ -579,7 +595,7 @@ test "over budget, what's farthest from view is dropped, and can be requested ag
   list.receive(list.ask(0, 2), page("ab"))
   list.receive(list.ask(9, 12), page("jkl"))
   list.receive(list.ask(6, 9), page("ghi"))
-  expect list.picture(12) == "......ghijk." and list.loaded_count() == 5
+  expect picture(list, 12) == "......ghijk." and list.loaded_count() == 5
   expect list.spans_for([Span(0, 2)]) == [Span(0, 2)]
 }
 
@@ -588,16 +604,16 @@ test "a reply for where the view used to be doesn't push out what's near it now"
   slow = list.ask(0, 4)
   list.receive(list.ask(8, 11), page("ijk"))
   list.receive(slow, page("abcd"))
-  expect list.picture(12) == "...d....ijk."
+  expect picture(list, 12) == "...d....ijk."
 }
 
 test "a view that's over budget is kept whole until it shrinks, or an edit moves items out of it" {
   var list = Letters.new(0, 4, Options { ..small, budget: 1 })
   list.receive(list.ask(0, 4), page("abcd"))
-  expect list.picture(4) == "abcd" and list.spans_for([Span(0, 4)]) == []
+  expect picture(list, 4) == "abcd" and list.spans_for([Span(0, 4)]) == []
   list.notify(1, [Edit { at: 0, inserted: 1 }])
-  expect list.picture(5) == ".abc."
-  expect list.spans_for([Span(1, 3)]) == [] and list.picture(5) == ".ab.."
+  expect picture(list, 5) == ".abc."
+  expect list.spans_for([Span(1, 3)]) == [] and picture(list, 5) == ".ab.."
 }
 
 test "hiding the list keeps what was near the last view" {
@@ -606,21 +622,21 @@ test "hiding the list keeps what was near the last view" {
   list.receive(list.ask(4, 7), page("efg"))
   expect list.spans_for([]) == []
   list.receive(slow, page("abcd"))
-  expect list.picture(8) == "...defg."
+  expect picture(list, 8) == "...defg."
 }
 
 test "a position that was filled after it failed is missing once it's dropped" {
   var list = Letters.new(0, 3, Options { ..small, budget: 0 })
   list.report_failure(list.ask(1, 3))
   list.receive(list.ask(0, 1), page("ab"))
-  expect list.picture(3) == "a.!"
+  expect picture(list, 3) == "a.!"
 }
 
 test "with max_open, the rest of a view stays missing until a request ends" {
   var list = Letters.new(0, 20, Options { ..small, max_open: 2 })
   view = [Span(0, 18)]
   expect list.spans_for(view) == [Span(0, 4), Span(4, 8)] and list.spans_for(view) == []
-  expect list.picture(10) == "????????.."
+  expect picture(list, 10) == "????????.."
 
   list.receive(1, page("abcd"))
   expect list.spans_for(view) == [Span(8, 12)]
@@ -702,14 +718,6 @@ test "the lowest go first again after a view that leaves none out, or a reset" {
   expect list.show(0, 30) == [Span(0, 10)]
 }
 
-const scrolling = Options { page_size: 10, look_ahead: 20 }
-
-fn PartList.show(edit self, start: Size, end: Size) -> List<Span> { @spans_for([Span(start, end)]) }
-
-fn full_reply(request: Request) -> Reply<Char> {
-  page("x".repeat(request.span.size()), request.revision)
-}
-
 test "the next page ahead is requested when it comes within half the margin" {
   var list = Letters.new(0, 1000, scrolling)
   requests = list.view([Span(100, 105)])
@@ -744,7 +752,7 @@ test "each range in view loads ahead, and what fails there waits for a retry" {
   expect list.spans_for(view)
     == [Span(10, 12), Span(25, 27), Span(27, 35), Span(15, 25), Span(12, 15), Span(2, 10)]
   list.report_failure(3)
-  expect list.picture(36)[26..] == "?!!!!!!!!." and list.spans_for(view) == []
+  expect picture(list, 36)[26..] == "?!!!!!!!!." and list.spans_for(view) == []
 
   list.retry()
   expect list.spans_for([]) == [] and list.spans_for([Span(26, 26)]) == []
@@ -759,7 +767,7 @@ test "a hole that the view's own request crosses isn't requested again ahead" {
 test "with max_open, nothing is requested ahead until all that's in view is" {
   var list = Letters.new(0, 1000, Options { ..scrolling, max_open: 2 })
   expect list.show(100, 125) == [Span(100, 110), Span(110, 120)]
-  expect list.picture(125)[119..] == "?....." and list.show(100, 125) == []
+  expect picture(list, 125)[119..] == "?....." and list.show(100, 125) == []
   list.receive(1, page("abcdefghij"))
   expect list.show(100, 125) == [Span(120, 125)]
   list.report_failure(2)
@@ -776,7 +784,7 @@ test "requests that the view has left are unwanted, and cancelling one makes roo
   expect list.view([Span(500, 505)]) == [Request { id: 3, span: Span(500, 505), revision: 0 }]
   expect list.unwanted() == [2]
   expect list.receive(1, page("abcdefghij")) == :ignored
-  expect list.picture(20) == "..........??????????"
+  expect picture(list, 20) == "..........??????????"
   expect list.spans_for([]) == [] and list.unwanted() == [2]
 }
 
@@ -806,16 +814,10 @@ test "a request is wanted as far as the margin, wherever edits move it" {
   expect list.unwanted() == []
 }
 
-const tens = Options { page_size: 10 }
-
-fn give(edit list: Letters, start: Size, text: Str, revision: Size = 0) -> ignorable Outcome {
-  list.supply(start, revision, text.char_list())
-}
-
 test "items that are supplied before any view aren't requested" {
   var list = Letters.new(0, 1000, tens)
   expect give(edit list, 0, "abc") == :applied
-  expect list.loaded_count() == 3 and list.picture(4) == "abc."
+  expect list.loaded_count() == 3 and picture(list, 4) == "abc."
   expect list.view([Span(0, 5)]) == [Request { id: 1, span: Span(3, 5), revision: 0 }]
 }
 
@@ -824,14 +826,14 @@ test "an item that's pushed with its notice needs no request" {
   list.receive(list.ask(0, 3), page("abc"))
   list.notify(1, [splice(0, 0, 1)])
   give(edit list, 0, "x", 1)
-  expect list.picture(4) == "xabc" and list.show(0, 4) == []
+  expect picture(list, 4) == "xabc" and list.show(0, 4) == []
 }
 
 test "a position that had failed reads as its supplied item" {
   var list = Letters.new(0, 1000, tens)
   list.report_failure(list.ask(0, 5))
   give(edit list, 1, "xy")
-  expect list.picture(5) == "!xy!!"
+  expect picture(list, 5) == "!xy!!"
   list.retry()
   expect list.show(0, 5) == [Span(0, 1), Span(3, 5)]
 }
@@ -840,18 +842,18 @@ test "a request for supplied positions stays open, and its reply replaces them" 
   var list = Letters.new(0, 1000, tens)
   expect list.ask(0, 3) == 1
   give(edit list, 0, "xyz")
-  expect list.picture(3) == "xyz" and list.unwanted() == [1]
-  expect list.receive(1, page("abc")) == :applied and list.picture(3) == "abc"
+  expect picture(list, 3) == "xyz" and list.unwanted() == [1]
+  expect list.receive(1, page("abc")) == :applied and picture(list, 3) == "abc"
 }
 
 test "supplied items outlast their request's failure or cancelling" {
   var list = Letters.new(0, 1000, tens)
   id = list.ask(0, 4)
   give(edit list, 1, "xy")
-  expect list.picture(4) == "?xy?" and list.unwanted() == []
+  expect picture(list, 4) == "?xy?" and list.unwanted() == []
   has_failed = each(true, false)
   if has_failed { list.report_failure(id) } else { list.cancel(id) }
-  expect list.picture(4) == if has_failed { "!xy!" } else { ".xy." }
+  expect picture(list, 4) == if has_failed { "!xy!" } else { ".xy." }
 }
 
 test "supplied items show how far the list reaches, and follow an edit" {
@@ -859,9 +861,9 @@ test "supplied items show how far the list reaches, and follow an edit" {
   give(edit list, 20, "ab")
   expect list.length() is none and list.min_length() == 22
   expect give(edit list, 5, "") == :ignored
-  expect list.length() is none and list.min_length() == 22 and list.picture(23)[4..7] == "..."
+  expect list.length() is none and list.min_length() == 22 and picture(list, 23)[4..7] == "..."
   list.notify(1, [splice(20, 1, 0)])
-  expect list.picture(22)[19..] == ".b." and list.min_length() == 21
+  expect picture(list, 22)[19..] == ".b." and list.min_length() == 21
 }
 
 test "supplied items are refused past the end, and replace those already there" {
@@ -870,7 +872,7 @@ test "supplied items are refused past the end, and replace those already there" 
   expect list.loaded_count() == 0
   give(edit list, 2, "a")
   give(edit list, 2, "b")
-  expect list.picture(4) == "..b#" and list.loaded_count() == 1
+  expect picture(list, 4) == "..b#" and list.loaded_count() == 1
 }
 
 test "more than a page can be supplied, and isn't loaded ahead" {
@@ -884,7 +886,7 @@ test "items that are supplied late are shifted, and fill no deleted position" {
   list.notify(1, [splice(2, 1, 2)])
   list.notify(2, [splice(0, 0, 1)])
   expect give(edit list, 4, "efg") fails :past_end
-  expect give(edit list, 1, "bcde") == :applied and list.picture(9) == "..b..de.#"
+  expect give(edit list, 1, "bcde") == :applied and picture(list, 9) == "..b..de.#"
 }
 
 test "supplied items are too old once the edits since aren't known" {
@@ -893,7 +895,7 @@ test "supplied items are too old once the edits since aren't known" {
   list.notify(8, [])
   list.notify(9, [])
   expect give(edit list, 0, "a", 7) fails :too_old
-  expect give(edit list, 1, "b", 8) == :applied and list.picture(3) == ".b."
+  expect give(edit list, 1, "b", 8) == :applied and picture(list, 3) == ".b."
   expect give(edit list, 99, "", 0) == :ignored
 }
 
@@ -901,19 +903,19 @@ test "supplied items count toward the budget, and the farthest from view go firs
   var list = Letters.new(0, 12, Options { budget: 4 })
   list.receive(list.ask(5, 7), page("fg"))
   give(edit list, 1, "bcde")
-  expect list.picture(12) == "...defg....."
-  expect give(edit list, 10, "k") == :applied and list.picture(12) == "...defg....."
+  expect picture(list, 12) == "...defg....."
+  expect give(edit list, 10, "k") == :applied and picture(list, 12) == "...defg....."
 }
 
 test "with a full budget, the rows of a jump are kept only if they're viewed first" {
   var list = Letters.new(0, 1000, Options { budget: 4 })
   expect list.ask(0, 2) == 1
   list.receive(1, page("abcd"))
-  expect give(edit list, 500, "xy") == :applied and list.picture(502)[500..] == ".."
+  expect give(edit list, 500, "xy") == :applied and picture(list, 502)[500..] == ".."
 
   expect list.ask(500, 502) == 2
   give(edit list, 500, "xy")
-  expect list.picture(502)[500..] == "xy" and list.picture(4) == "..cd" and list.unwanted() == [2]
+  expect picture(list, 502)[500..] == "xy" and picture(list, 4) == "..cd" and list.unwanted() == [2]
 }
 
 test "until there's a view, the budget keeps the lowest positions" {
@@ -924,12 +926,12 @@ test "until there's a view, the budget keeps the lowest positions" {
   }
 
   give(edit list, 5, "fghijk")
-  expect list.spans_for([]) == [] and list.picture(12) == ".....fghi..."
+  expect list.spans_for([]) == [] and picture(list, 12) == ".....fghi..."
   give(edit list, 1, "b")
-  expect list.picture(12) == ".b...fgh...."
+  expect picture(list, 12) == ".b...fgh...."
 
   list.receive(list.ask(7, 9), page("i"))
-  expect list.picture(12) == ".....fghi..."
+  expect picture(list, 12) == ".....fghi..."
 }
 
 test "with a budget of 0, nothing that's supplied before a view is kept" {
@@ -943,14 +945,14 @@ test "items that overtake a notice are held until it comes, and then follow the 
   give(edit list, 0, "ab")
   expect give(edit list, 1, "y", 2) == :held and list.awaited_revision() == 1
   expect give(edit list, 0, "x", 1) == :held and give(edit list, 0, "z", 4) == :held
-  expect list.picture(3) == "ab#" and list.loaded_count() == 2
+  expect picture(list, 3) == "ab#" and list.loaded_count() == 2
 
   list.notify(3, [splice(0, 1, 0), splice(0, 0, 2)])
   list.notify(2, [splice(1, 0, 1)])
   list.notify(1, [splice(0, 0, 1)])
-  expect list.picture(6) == "..yab#" and list.awaited_revision() == 4
+  expect picture(list, 6) == "..yab#" and list.awaited_revision() == 4
   list.notify(4, [])
-  expect list.picture(6) == "z.yab#" and list.awaited_revision() is none
+  expect picture(list, 6) == "z.yab#" and list.awaited_revision() is none
 }
 
 test "a push's own item is too old if its notice releases more than max_reply_lag others" {
@@ -958,7 +960,7 @@ test "a push's own item is too old if its notice releases more than max_reply_la
   expect list.notify(2, [splice(1, 0, 1)]) == :held and give(edit list, 1, "y", 2) == :held
   expect list.notify(1, [splice(0, 0, 1)]) == :applied
   expect give(edit list, 0, "x", 1) fails :too_old
-  expect list.picture(3) == ".y#"
+  expect picture(list, 3) == ".y#"
   expect list.view([Span(0, 2)]) == [Request { id: 1, span: Span(0, 1), revision: 2 }]
 }
 
@@ -969,7 +971,7 @@ test "held items are stored in order, and those past the end are discarded" {
   give(edit list, 2, "xyz", 1)
   give(edit list, 1, "B", 1)
   expect list.notify(1, []) == :applied
-  expect list.picture(5) == "aB!!#" and list.awaited_revision() is none
+  expect picture(list, 5) == "aB!!#" and list.awaited_revision() is none
 }
 
 test "a held reply replaces the items that are released with it, whichever came first" {
@@ -980,16 +982,16 @@ test "a held reply replaces the items that are released with it, whichever came 
   give(edit list, 1, "xy", 1)
   if not is_reply_first { list.receive(id, page("ab", 1)) }
   list.notify(1, [])
-  expect list.picture(4) == "aby."
+  expect picture(list, 4) == "aby."
 }
 
 test "held items take no room in the budget until they're released" {
   var list = Letters.new(0, none, Options { budget: 2 })
   give(edit list, 4, "ef")
   give(edit list, 0, "abc", 1)
-  expect list.picture(6) == "....ef"
+  expect picture(list, 6) == "....ef"
   list.notify(1, [])
-  expect list.picture(6) == "ab...."
+  expect picture(list, 6) == "ab...."
 }
 
 test "held items outlast a bad notice for another revision, but not a reset" {
@@ -1002,7 +1004,7 @@ test "held items outlast a bad notice for another revision, but not a reset" {
   expect list.awaited_revision() == if is_reset { none } else { 1 }
   list.notify(1, [])
   list.notify(2, [])
-  expect list.picture(2) == if is_reset { ".." } else { ".b" }
+  expect picture(list, 2) == if is_reset { ".." } else { ".b" }
 }
 
 test "held items are discarded with their notice, if that's past the end" {
@@ -1013,14 +1015,14 @@ test "held items are discarded with their notice, if that's past the end" {
   expect list.notify(1, []) fails BadNotice { revision: 2, reason: :past_end }
   expect list.awaited_revision() is none
   list.notify(2, [splice(3, 0, 1)])
-  expect list.picture(4) == "abc."
+  expect picture(list, 4) == "abc."
 }
 
 test "a reply that ends the list before supplied items contradicts the length" {
   var list = Letters.new(0, none)
   id = list.ask(0, 3)
   give(edit list, 4, "e")
-  expect list.picture(6) == "???.e."
+  expect picture(list, 6) == "???.e."
   expect list.receive(id, Reply { ..page("ab"), is_last: true }) fails :wrong_length
-  expect list.picture(6) == "!!!.e."
+  expect picture(list, 6) == "!!!.e."
 }

@@ -1,6 +1,6 @@
 // README.md's examples, word for word, so that other tests can run just what an app would copy.
 
-import partlist { Edit, PartList, Reply, Request, Span }
+import partlist { Edit, PartList, Reply, Request, Span, picture }
 import system { FakeStdout }
 
 // What was in view in the last frame, and whether that has moved since the app last cancelled.
@@ -86,19 +86,6 @@ pub fn frame_commands(
   })
 }
 
-// Shows an item as itself, pending as ?, failed as !, missing as . and past the end as #.
-fn picture(list: PartList<Text>, rows: Span) -> Text {
-  symbols: List<Text> = List.filled_by(rows.size(), n => match list.get(rows.start + n) {
-    :item(item) => item
-    :pending => "?"
-    :failed => "!"
-    :missing => "."
-    :past_end => "#"
-  })
-
-  symbols.join("")
-}
-
 fn letters(text: Str) -> List<Text> { text.char_list().map(letter => "{letter}") }
 
 // Returns a list of unknown length, whose request 1 is for 3..5.
@@ -113,7 +100,7 @@ test "a push from before a reset doesn't replace a true item" {
   list.reset(7, 3)
   list.supply(0, 7, letters("abc"))
   on_push(edit list, 7, 1, "x")
-  expect picture(list, Span(0, 3)) == "abc"
+  expect picture(list, 3) == "abc"
 }
 
 type Small = Int where 0 <= it < 8
@@ -154,7 +141,7 @@ test "a wide reply loads the rows on both sides, even if it's early" {
   revision: Size = each(0, 1)
   on_wide_reply(edit list, 1, Span(3, 5), Reply { revision, items: letters("abcdefg") })
   list.notify(1, [])
-  expect picture(list, Span(0, 8)) == "abcdefg." and list.awaited_revision() is none
+  expect picture(list, 8) == "abcdefg." and list.awaited_revision() is none
 }
 
 test "a wide reply with only rows above its request ends the list only if it says so" {
@@ -168,7 +155,7 @@ test "a wide reply with only rows above its request ends the list only if it say
 
   var list = waiting_list()
   on_wide_reply(edit list, 1, Span(3, 5), reply)
-  expect picture(list, Span(0, 6)) == expected
+  expect picture(list, 6) == expected
 }
 
 test "a wide reply from before a reset loads nothing" {
