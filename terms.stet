@@ -103,22 +103,6 @@ pub spec fn asks_for(requests: [Request], position: Int) -> Bool {
   any request in requests { request.span.has(position) }
 }
 
-// Whether a page could reach from a span to `next`, across a small hole that's all missing.
-pub spec fn PartList.could_join(self, first: Span, next: Int) -> Bool {
-  next - first.start < @options.page_size
-    and next - first.end <= @options.max_hole
-    and every p in first.end..next { @is_missing(p) }
-}
-
-// Whether the turn of `next` comes after a span's, and no page could have had both.
-pub spec fn PartList.ends_before(self, first: Span, next: Int) -> Bool {
-  comes_before(@turn, first.end - 1, next)
-    and (next < @turn <= first.start or not @could_join(first, next))
-}
-
-// Whether `max_open` requests are open.
-pub spec fn PartList.is_full(self) -> Bool { @open.size == @options.max_open }
-
 // Whether one of a request's positions both reads as pending, and is in view or within the margin.
 pub spec fn PartList.wants(self, request: Request) -> Bool {
   any p: Int {
