@@ -51,106 +51,6 @@ pub spec fn PartList.is_caught_up(self) -> Bool {
     and every id: Int { not @is_ready(id) }
 }
 
-// Whether one of the positions that a request asked for has since moved to `position`.
-spec fn Request.is_for(self, history: History, position: Int) -> Bool {
-  origin(history.edits_since(@revision), position) is some(asked) and @span.has(asked)
-}
-
-// Whether `position` is the first of the request's positions that the edits have left.
-spec fn Request.starts_at(self, history: History, position: Int) -> Bool {
-  @is_for(history, position) and every q: Int {
-    if @is_for(history, q) { position <= q }
-  }
-}
-
-// Whether `filled` has some of the request's positions, all of them before `position`.
-spec fn Request.is_filled_before(self, history: History, filled: SpanSet, position: Int) -> Bool {
-  opaque
-
-  (any q: Int { @is_for(history, q) and filled.covers(q) }) and every q: Int {
-    if @is_for(history, q) and filled.covers(q) { q < position }
-  }
-}
-
-spec fn is_pending_for(pending: SpanSet, open: SortedMap<Int, Request>, history: History) -> Bool {
-  every p: Int {
-    pending.covers(p)
-      == any id: Int { open.get(id) is some(request) and request.is_for(history, p) }
-  }
-}
-
-spec fn are_disjoint(open: SortedMap<Int, Request>, history: History) -> Bool {
-  every a: Int, b: Int, p: Int {
-    if a != b and open.get(a) is some(one) and open.get(b) is some(other) {
-      not (one.is_for(history, p) and other.is_for(history, p))
-    }
-  }
-}
-
-// Whether each request is filed under its own id, and a later id never has an earlier revision.
-spec fn are_in_order(open: SortedMap<Int, Request>, next_id: Int) -> Bool {
-  (every id: Int {
-    if open.get(id) is some(request) { request.id == id and id < next_id }
-  })
-    and every a: Int, b: Int {
-      if a < b and open.get(a) is some(earlier) and open.get(b) is some(later) {
-        earlier.revision <= later.revision
-      }
-    }
-}
-
-pub spec fn asks_for(requests: [Request], position: Int) -> Bool {
-  any request in requests { request.span.has(position) }
-}
-
-// Whether one of a request's positions both reads as pending, and is in view or within the margin.
-pub spec fn PartList.wants(self, request: Request) -> Bool {
-  any p: Int {
-    request.is_for(@history, p)
-      and p < @bounds.limit()
-      and @loaded.item(p) is none
-      and is_within(@focus, @margin(), p)
-  }
-}
-
-// Whether these requests are now open, under ids that had never been used, and no other has
-// changed.
-pub spec fn PartList.has_opened(self, before: PartList<T>, requests: [Request]) -> Bool {
-  first = before.next_id
-  @next_id == first + requests.size
-    and @open.size == before.open.size + requests.size
-    and (every at, request in requests {
-      request.id == first + at and request.revision == @revision()
-    })
-    and every id: Int {
-      @open.get(id)
-        == if first <= id < @next_id { requests[id - first] } else { before.open.get(id) }
-    }
-}
-
-// Whether just this request has ended, and just its positions have stopped being pending.
-pub spec fn PartList.has_released(self, before: PartList<T>, request: Request) -> Bool {
-  (every id: Int {
-    if id == request.id {
-      @open.get(id) is none
-    } else {
-      @open.get(id) == before.open.get(id)
-        and identical(@held_replies.get(id), before.held_replies.get(id))
-    }
-  })
-    and every p: Int {
-      @pending.covers(p) == (before.pending.covers(p) and not request.is_for(before.history, p))
-    }
-}
-
-// Whether the positions that have newly failed are just those of this request that have no item.
-pub spec fn PartList.has_marked_failed(self, before: PartList<T>, request: Request) -> Bool {
-  every p: Int {
-    @failed.covers(p)
-      == (before.failed.covers(p) or (request.is_for(@history, p) and @loaded.item(p) is none))
-  }
-}
-
 // Whether a list of this length could have given this reply to a request from `start`.
 pub spec fn Reply.is_true_of(self, start: Int, size: Int) -> Bool {
   end = start + @items.size
