@@ -8,6 +8,7 @@ pub module
 
 part parts/view
 part parts/requests
+part parts/replies
 part terms, proofs/notices, proofs/replies, proofs/requests
 
 import sorted { SortedMap }
@@ -53,33 +54,10 @@ pub data Options {
 // What's at a position.
 pub type Entry<T> = item(read T) | pending | failed | missing | past_end
 
-// The server's answer to a request. The items begin at the start of the request's span. There may
-// be fewer or more than were asked for, and none means that the list doesn't reach that far.
-pub data Reply<T: Owned> {
-  // The revision that the server read the items at. The other fields are as of that revision too.
-  revision: Size,
-  items: List<T>,
-  // The length of the whole list, if the server gave it.
-  length: Size? = none,
-  // Whether the server said that no items follow these.
-  is_last: Bool = false,
-}
-
 // What became of a reply, a notice or supplied items. What has overtaken a notice is held until
 // that comes. A notice that's repeated or too old to compare is ignored, as are a reply whose
 // request has ended and a supply of no items.
 pub type Outcome = applied | held | ignored
-
-pub type BadReply = wrong_length | too_old
-
-BadReply is Shown {
-  fn text(self) -> Text {
-    match self {
-      :wrong_length => "the reply contradicts the list's length"
-      :too_old => "the reply lags by more than max_reply_lag, or is from before new or reset"
-    }
-  }
-}
 
 // Supplied items reach past the end of the list, or the edits since their revision aren't known.
 pub type BadSupply = past_end | too_old
@@ -291,89 +269,6 @@ fn PartList.margin(self) -> Size {
   claim is_margin(result, @focus, @bounds.limit(), @options.look_ahead, @options.budget)
 
   margin(@focus, @bounds.limit(), @options.look_ahead, @options.budget)
-}
-
-// Ends a request with its reply, whose items are shifted through the edits made since its revision.
-// Positions that it leaves unfilled are missing again. If it's older than its request, that's only
-// so for those after the last one that it fills, and the others fail. A reply that can't be used
-// stores nothing, and counts as a failure of its request.
-//
-// A reply that's `:held` leaves its request open until the notices reach its revision, which they
-// may never do. So keep that request's timeout running.
-pub fn PartList.receive(edit self, id: Int, take reply: Reply<T>) -> ignorable Outcome
-    fails BadReply {
-  claim terminates
-  claim if (old self).open.get(id) is some(request) and (old reply).revision <= @revision() {
-    succeeds == (old self).accepts(request, old reply)
-      and (fails :too_old) == ((old reply).revision < @history.oldest)
-  }
-
-  // The reply is stored, and the budget then drops only what it has to.
-  claim if succeeds and result == :applied and (old self).open.get(id) is some(request) {
-    any all: Stretches<T> {
-      @has_stored(old self, request, old reply, all) and @has_trimmed(all)
-    }
-  }
-
-  // A source that stays behind isn't asked the same thing forever, since the first position that's
-  // left of the request isn't missing again, unless the budget has dropped its item.
-  claim if succeeds
-      and (old self).open.get(id) is some(request)
-      and (old reply).revision < request.revision {
-    every p: Int {
-      if request.starts_at(@history, p) and @is_missing(p) {
-        item = @item_from(old reply, request.span.start, p) else (old self).loaded.item(p)
-        item is not none and not @focus.covers(p)
-      }
-    }
-  }
-
-  claim if fails or result != :applied {
-    identical(@loaded, old @loaded) and @bounds == old @bounds
-  }
-
-  claim if fails and (old self).open.get(id) is some(request) {
-    @has_marked_failed(old self, request)
-  }
-
-  // This is the promise of `max_reply_lag`, and its exception.
-  claim if (old self).open.get(id) is some(request) {
-    if (old reply).revision < @first_revision {
-      fails :too_old
-    } else if (old reply).revision >= request.revision - @options.max_reply_lag {
-      never fails :too_old
-    }
-  }
-
-  // A reply is ignored only if its request has ended, and held only if it's early. Otherwise what
-  // was pending for this request no longer is, and the rest still is.
-  claim if (old self).open.get(id) is some(request) {
-    if (old reply).revision > @revision() {
-      succeeds
-        and result == :held
-        and identical(self, PartList { ..old self, held_replies: @held_replies })
-        and every other: Int {
-          identical(
-            @held_replies.get(other),
-            if other == id { some(old reply) } else { (old self).held_replies.get(other) },
-          )
-        }
-    } else {
-      (fails or result == :applied) and @has_released(old self, request)
-    }
-  } else {
-    succeeds and result == :ignored and identical(self, old self)
-  }
-
-  request = @open.get(id) else return :ignored
-  if reply.revision > @revision() {
-    @held_replies[id] = reply
-    return :held
-  }
-
-  @settle(request, reply)
-  @trim()
-  :applied
 }
 
 // Loads items that the app already has, which the server sent as those from `start` on at this
@@ -805,79 +700,6 @@ fn PartList.advance(edit self, changes: [Edit]) fails BadNotice {
   proof pending_follows(@open, old @pending, old @history, @pending, @history, changes)
 }
 
-fn PartList.settle(edit self, request: Request, take reply: Reply<T>) fails BadReply {
-  proved require @open.get(request.id) == request, reply.revision <= @revision()
-
-  claim succeeds == (old self).accepts(request, old reply)
-  claim (fails :too_old) == ((old reply).revision < @history.oldest)
-  claim @has_released(old self, request)
-  claim if succeeds {
-    @has_stored(old self, request, old reply, @loaded)
-  } else {
-    @has_marked_failed(old self, request)
-      and identical(@loaded, old @loaded)
-      and @bounds == old @bounds
-  }
-
-  // A source that lags would leave the same positions unfilled each time that it's asked, so they
-  // fail, and the app chooses when to try again. But those after the last that it filled make a
-  // different request, so `close` leaves them missing.
-  lags = reply.revision < request.revision
-  filled = @fill(request.span.start, reply) catch problem {
-    @close(request, has_failed: true)
-    fail problem
-  }
-
-  // What `close` spares is just what the reply stopped short of.
-  proof spared_where_reply_stops(old self, request, old reply, filled)
-  @close(request, has_failed: lags, filled: filled)
-}
-
-// Stores a reply's items, and returns the positions that they went to.
-fn PartList.fill(edit self, start: Size, take reply: Reply<T>) -> SpanSet fails BadReply {
-  proved require reply.revision <= @revision()
-
-  claim if succeeds {
-    every p: Int {
-      identical(
-        @loaded.item(p),
-        (old self).item_from(old reply, start, p) else (old self).loaded.item(p),
-      )
-    }
-  } else {
-    identical(self, old self)
-  }
-
-  claim if succeeds {
-    every p: Int {
-      result.covers(p) == ((old self).item_from(old reply, start, p) is not none)
-    }
-  }
-
-  if reply.revision < @history.oldest { fail :too_old }
-  changes = @history.since(reply.revision)
-  stated_then = reply.stated_length(start) else fail :wrong_length
-  stated = stated_then.after_all(changes) else fail :wrong_length
-  @bounds = @bounds.combined(stated) else fail :wrong_length
-
-  prove every p: Int {
-    if origin(changes, p) is some(q)
-        and q < start + reply.items.size
-        and not reply.items.is_empty() {
-      p < stated.at_least
-    }
-  } by {
-    items_stay_inside(stated_then, changes, p)
-  }
-
-  var page = Stretches.of(start, take reply.items)
-  page.apply_all(changes, proof_only(stated_then))
-  filled = page.positions
-  @failed.remove_all(filled)
-  @loaded.put_all(page)
-  filled
-}
-
 // Drops what's farthest from view, if the list is over budget. Before the first view, that's taken
 // to be the highest positions.
 fn PartList.trim(edit self) {
@@ -899,21 +721,4 @@ fn PartList.trim(edit self) {
   prove fits(@loaded.positions, @focus, @options.budget)
   prove is_trimmed(@loaded, old @loaded, @focus, @options.budget)
   proof margin_is_kept(@loaded, old @loaded, @focus, @bounds.limit(), @options.budget)
-}
-
-// Returns what a reply says about the length, or none if it contradicts itself.
-fn Reply.stated_length(self, start: Size) -> Length? {
-  claim never panics
-  claim every n: Int {
-    @is_true_of(start, n) == (result is some(stated) and stated.allows(n))
-  }
-
-  end = try Size.of(start + @items.size)
-  implied = if @items.is_empty() {
-    Length { at_most: start }
-  } else {
-    Length { at_least: end, at_most: if @is_last { end } else { none } }
-  }
-
-  if @length is some(stated) { implied.combined(Length.exactly(stated)) } else { implied }
 }

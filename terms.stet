@@ -51,93 +51,6 @@ pub spec fn PartList.is_caught_up(self) -> Bool {
     and every id: Int { not @is_ready(id) }
 }
 
-// Whether a list of this length could have given this reply to a request from `start`.
-pub spec fn Reply.is_true_of(self, start: Int, size: Int) -> Bool {
-  end = start + @items.size
-  0 <= size <= max_length
-    and (@length else size) == size
-    and if @items.is_empty() { size <= start } else if @is_last { size == end } else { size >= end }
-}
-
-// What a reply says of the length, once the edits since its revision are counted.
-spec fn Reply.length_now(self, start: Size, history: History) -> Length? {
-  @stated_length(start)?.through(history.edits_since(@revision))
-}
-
-// Whether the edits since a reply are known, and it doesn't contradict the length.
-pub spec fn PartList.accepts(self, request: Request, reply: Reply<T>) -> Bool {
-  reply.revision >= @history.oldest
-    and reply.length_now(request.span.start, @history) is some(stated)
-    and @bounds.agrees_with(stated)
-}
-
-// A reply that's true of the real list is accepted unless it's too old, and doesn't rule out the
-// real length. That was `was` at the reply's revision.
-pub proof fn true_reply_is_accepted<T: Owned>(
-  list: PartList<T>,
-  request: Request,
-  reply: Reply<T>,
-  was: Size,
-  now: Size,
-) {
-  require reply.revision >= list.history.oldest, reply.is_true_of(request.span.start, was)
-  require length_after(list.history.edits_since(reply.revision), was) == now,
-    list.bounds.allows(now)
-
-  claim list.accepts(request, reply)
-  claim reply.length_now(request.span.start, list.history) is some(stated)
-    and list.bounds.combined(stated) is some(learned)
-    and learned.allows(now)
-
-  if reply.stated_length(request.span.start) is some(stated) {
-    true_length_is_kept(stated, list.history.edits_since(reply.revision), was)
-  }
-}
-
-// The item of a reply that has since moved to `position`, if any has.
-pub spec fn PartList.item_from(self, reply: Reply<T>, start: Int, position: Int) -> T? {
-  was_at = try origin(@history.edits_since(reply.revision), position)
-  reply.items.get(was_at - start)
-}
-
-// Whether `position` is one of a request's, and its reply has an item for it.
-spec fn PartList.is_answered(self, request: Request, reply: Reply<T>, position: Int) -> Bool {
-  request.is_for(@history, position) and @item_from(reply, request.span.start, position) is not none
-}
-
-// Whether a reply has items for some of its request's positions, all of them before `position`.
-spec fn PartList.stops_before(self, request: Request, reply: Reply<T>, position: Int) -> Bool {
-  opaque
-
-  (any q: Int { @is_answered(request, reply, q) }) and every q: Int {
-    if @is_answered(request, reply, q) { q < position }
-  }
-}
-
-// Whether `all` has a reply's surviving items where they've moved to, and all other items as they
-// were. The list has learned just what the reply says of the length, and what the reply left
-// unfilled has failed just if it lags, and didn't merely stop short of it.
-spec fn PartList.has_stored(
-  self,
-  before: PartList<T>,
-  request: Request,
-  reply: Reply<T>,
-  all: Stretches<T>,
-) -> Bool {
-  start = request.span.start
-  lags = reply.revision < request.revision
-  reply.length_now(start, before.history) is some(stated)
-    and before.bounds.combined(stated) == @bounds
-    and (every p: Int {
-      identical(all.item(p), before.item_from(reply, start, p) else before.loaded.item(p))
-    })
-    and every p: Int {
-      is_skipped = request.is_for(before.history, p) and not before.stops_before(request, reply, p)
-      @failed.covers(p)
-        == (all.item(p) is none and (before.failed.covers(p) or (lags and is_skipped)))
-    }
-}
-
 // Whether `all` has supplied items where they've moved to, and all other items as they were. The
 // list has learned just that it reaches that far, and those positions no longer read as failed.
 spec fn PartList.has_supplied(

@@ -1,0 +1,288 @@
+// Ends a request with its reply. parts/held_replies.stet has what becomes of one that comes early.
+
+part of partlist
+
+// The server's answer to a request. The items begin at the start of the request's span. There may
+// be fewer or more than were asked for, and none means that the list doesn't reach that far.
+pub data Reply<T: Owned> {
+  // The revision that the server read the items at. The other fields are as of that revision too.
+  revision: Size,
+  items: List<T>,
+  // The length of the whole list, if the server gave it.
+  length: Size? = none,
+  // Whether the server said that no items follow these.
+  is_last: Bool = false,
+}
+
+pub type BadReply = wrong_length | too_old
+
+BadReply is Shown {
+  fn text(self) -> Text {
+    match self {
+      :wrong_length => "the reply contradicts the list's length"
+      :too_old => "the reply lags by more than max_reply_lag, or is from before new or reset"
+    }
+  }
+}
+
+// Ends a request with its reply, whose items are shifted through the edits made since its revision.
+// Positions that it leaves unfilled are missing again. If it's older than its request, that's only
+// so for those after the last one that it fills, and the others fail. A reply that can't be used
+// stores nothing, and counts as a failure of its request.
+//
+// A reply that's `:held` leaves its request open until the notices reach its revision, which they
+// may never do. So keep that request's timeout running.
+pub fn PartList.receive(edit self, id: Int, take reply: Reply<T>) -> ignorable Outcome
+    fails BadReply {
+  claim terminates
+  claim if (old self).open.get(id) is some(request) and (old reply).revision <= @revision() {
+    succeeds == (old self).accepts(request, old reply)
+      and (fails :too_old) == ((old reply).revision < @history.oldest)
+  }
+
+  // The reply is stored, and the budget then drops only what it has to.
+  claim if succeeds and result == :applied and (old self).open.get(id) is some(request) {
+    any all: Stretches<T> {
+      @has_stored(old self, request, old reply, all) and @has_trimmed(all)
+    }
+  }
+
+  // A source that stays behind isn't asked the same thing forever, since the first position that's
+  // left of the request isn't missing again, unless the budget has dropped its item.
+  claim if succeeds
+      and (old self).open.get(id) is some(request)
+      and (old reply).revision < request.revision {
+    every p: Int {
+      if request.starts_at(@history, p) and @is_missing(p) {
+        item = @item_from(old reply, request.span.start, p) else (old self).loaded.item(p)
+        item is not none and not @focus.covers(p)
+      }
+    }
+  }
+
+  claim if fails or result != :applied {
+    identical(@loaded, old @loaded) and @bounds == old @bounds
+  }
+
+  claim if fails and (old self).open.get(id) is some(request) {
+    @has_marked_failed(old self, request)
+  }
+
+  // This is the promise of `max_reply_lag`, and its exception.
+  claim if (old self).open.get(id) is some(request) {
+    if (old reply).revision < @first_revision {
+      fails :too_old
+    } else if (old reply).revision >= request.revision - @options.max_reply_lag {
+      never fails :too_old
+    }
+  }
+
+  // A reply is ignored only if its request has ended, and held only if it's early. Otherwise what
+  // was pending for this request no longer is, and the rest still is.
+  claim if (old self).open.get(id) is some(request) {
+    if (old reply).revision > @revision() {
+      succeeds
+        and result == :held
+        and identical(self, PartList { ..old self, held_replies: @held_replies })
+        and every other: Int {
+          identical(
+            @held_replies.get(other),
+            if other == id { some(old reply) } else { (old self).held_replies.get(other) },
+          )
+        }
+    } else {
+      (fails or result == :applied) and @has_released(old self, request)
+    }
+  } else {
+    succeeds and result == :ignored and identical(self, old self)
+  }
+
+  request = @open.get(id) else return :ignored
+  if reply.revision > @revision() {
+    @held_replies[id] = reply
+    return :held
+  }
+
+  @settle(request, reply)
+  @trim()
+  :applied
+}
+
+fn PartList.settle(edit self, request: Request, take reply: Reply<T>) fails BadReply {
+  proved require @open.get(request.id) == request, reply.revision <= @revision()
+
+  claim succeeds == (old self).accepts(request, old reply)
+  claim (fails :too_old) == ((old reply).revision < @history.oldest)
+  claim @has_released(old self, request)
+  claim if succeeds {
+    @has_stored(old self, request, old reply, @loaded)
+  } else {
+    @has_marked_failed(old self, request)
+      and identical(@loaded, old @loaded)
+      and @bounds == old @bounds
+  }
+
+  // A source that lags would leave the same positions unfilled each time that it's asked, so they
+  // fail, and the app chooses when to try again. But those after the last that it filled make a
+  // different request, so `close` leaves them missing.
+  lags = reply.revision < request.revision
+  filled = @fill(request.span.start, reply) catch problem {
+    @close(request, has_failed: true)
+    fail problem
+  }
+
+  // What `close` spares is just what the reply stopped short of.
+  proof spared_where_reply_stops(old self, request, old reply, filled)
+  @close(request, has_failed: lags, filled: filled)
+}
+
+// Stores a reply's items, and returns the positions that they went to.
+fn PartList.fill(edit self, start: Size, take reply: Reply<T>) -> SpanSet fails BadReply {
+  proved require reply.revision <= @revision()
+
+  claim if succeeds {
+    every p: Int {
+      identical(
+        @loaded.item(p),
+        (old self).item_from(old reply, start, p) else (old self).loaded.item(p),
+      )
+    }
+  } else {
+    identical(self, old self)
+  }
+
+  claim if succeeds {
+    every p: Int {
+      result.covers(p) == ((old self).item_from(old reply, start, p) is not none)
+    }
+  }
+
+  if reply.revision < @history.oldest { fail :too_old }
+  changes = @history.since(reply.revision)
+  stated_then = reply.stated_length(start) else fail :wrong_length
+  stated = stated_then.after_all(changes) else fail :wrong_length
+  @bounds = @bounds.combined(stated) else fail :wrong_length
+
+  prove every p: Int {
+    if origin(changes, p) is some(q)
+        and q < start + reply.items.size
+        and not reply.items.is_empty() {
+      p < stated.at_least
+    }
+  } by {
+    items_stay_inside(stated_then, changes, p)
+  }
+
+  var page = Stretches.of(start, take reply.items)
+  page.apply_all(changes, proof_only(stated_then))
+  filled = page.positions
+  @failed.remove_all(filled)
+  @loaded.put_all(page)
+  filled
+}
+
+// Returns what a reply says about the length, or none if it contradicts itself.
+fn Reply.stated_length(self, start: Size) -> Length? {
+  claim never panics
+  claim every n: Int {
+    @is_true_of(start, n) == (result is some(stated) and stated.allows(n))
+  }
+
+  end = try Size.of(start + @items.size)
+  implied = if @items.is_empty() {
+    Length { at_most: start }
+  } else {
+    Length { at_least: end, at_most: if @is_last { end } else { none } }
+  }
+
+  if @length is some(stated) { implied.combined(Length.exactly(stated)) } else { implied }
+}
+
+// The rest of this file has the terms that the claims above use. None of it runs.
+
+// Whether a list of this length could have given this reply to a request from `start`.
+pub spec fn Reply.is_true_of(self, start: Int, size: Int) -> Bool {
+  end = start + @items.size
+  0 <= size <= max_length
+    and (@length else size) == size
+    and if @items.is_empty() { size <= start } else if @is_last { size == end } else { size >= end }
+}
+
+// What a reply says of the length, once the edits since its revision are counted.
+spec fn Reply.length_now(self, start: Size, history: History) -> Length? {
+  @stated_length(start)?.through(history.edits_since(@revision))
+}
+
+// Whether the edits since a reply are known, and it doesn't contradict the length.
+pub spec fn PartList.accepts(self, request: Request, reply: Reply<T>) -> Bool {
+  reply.revision >= @history.oldest
+    and reply.length_now(request.span.start, @history) is some(stated)
+    and @bounds.agrees_with(stated)
+}
+
+// A reply that's true of the real list is accepted unless it's too old, and doesn't rule out the
+// real length. That was `was` at the reply's revision.
+pub proof fn true_reply_is_accepted<T: Owned>(
+  list: PartList<T>,
+  request: Request,
+  reply: Reply<T>,
+  was: Size,
+  now: Size,
+) {
+  require reply.revision >= list.history.oldest, reply.is_true_of(request.span.start, was)
+  require length_after(list.history.edits_since(reply.revision), was) == now,
+    list.bounds.allows(now)
+
+  claim list.accepts(request, reply)
+  claim reply.length_now(request.span.start, list.history) is some(stated)
+    and list.bounds.combined(stated) is some(learned)
+    and learned.allows(now)
+
+  if reply.stated_length(request.span.start) is some(stated) {
+    true_length_is_kept(stated, list.history.edits_since(reply.revision), was)
+  }
+}
+
+// The item of a reply that has since moved to `position`, if any has.
+pub spec fn PartList.item_from(self, reply: Reply<T>, start: Int, position: Int) -> T? {
+  was_at = try origin(@history.edits_since(reply.revision), position)
+  reply.items.get(was_at - start)
+}
+
+// Whether `position` is one of a request's, and its reply has an item for it.
+spec fn PartList.is_answered(self, request: Request, reply: Reply<T>, position: Int) -> Bool {
+  request.is_for(@history, position) and @item_from(reply, request.span.start, position) is not none
+}
+
+// Whether a reply has items for some of its request's positions, all of them before `position`.
+spec fn PartList.stops_before(self, request: Request, reply: Reply<T>, position: Int) -> Bool {
+  opaque
+
+  (any q: Int { @is_answered(request, reply, q) }) and every q: Int {
+    if @is_answered(request, reply, q) { q < position }
+  }
+}
+
+// Whether `all` has a reply's surviving items where they've moved to, and all other items as they
+// were. The list has learned just what the reply says of the length, and what the reply left
+// unfilled has failed just if it lags, and didn't merely stop short of it.
+spec fn PartList.has_stored(
+  self,
+  before: PartList<T>,
+  request: Request,
+  reply: Reply<T>,
+  all: Stretches<T>,
+) -> Bool {
+  start = request.span.start
+  lags = reply.revision < request.revision
+  reply.length_now(start, before.history) is some(stated)
+    and before.bounds.combined(stated) == @bounds
+    and (every p: Int {
+      identical(all.item(p), before.item_from(reply, start, p) else before.loaded.item(p))
+    })
+    and every p: Int {
+      is_skipped = request.is_for(before.history, p) and not before.stops_before(request, reply, p)
+      @failed.covers(p)
+        == (all.item(p) is none and (before.failed.covers(p) or (lags and is_skipped)))
+    }
+}
