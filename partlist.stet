@@ -9,6 +9,7 @@ pub module
 part parts/view
 part parts/requests
 part parts/replies
+part parts/held_replies
 part terms, proofs/notices, proofs/replies, proofs/requests
 
 import sorted { SortedMap }
@@ -592,63 +593,6 @@ fn PartList.store_held_supplies(edit self) {
     // Items past the end are no fault of the notice that's being passed in.
     _ = @fill(start, Reply { revision: @revision(), items }) catch _ { continue }
   }
-}
-
-// Settles the held replies whose revisions have now been reached, by revision and then by id.
-fn PartList.settle_held(edit self) {
-  claim every id: Int { @has_ended(old self, id) == (old self).is_ready(id) }
-  claim @has_settled(old self, @loaded)
-
-  ready = @ready_ids()
-  for at, id in ready {
-    invariant every other: Int { @has_ended(old self, other) == ready[..at].has(other) }
-    invariant @has_settled(old self, @loaded)
-
-    spec before = self
-    prove not ready[..at].has(id) and not @has_ended(old self, id)
-    prove ready.has(id) and (old self).is_ready(id)
-    prove @held_replies.has(id) by { unfold @has_settled(old self, @loaded) }
-    request = @open.get(id) else never
-    reply = @held_replies.swap_remove(id) else never
-    spec held = reply
-
-    // This is no fault of the notice that's being passed in. The request has failed, as `get`
-    // shows.
-    @settle(request, reply) catch _ {}
-    proof settled_one_more(old self, before, self, request, held)
-  }
-}
-
-// Returns the requests whose held replies can now be settled, in the order to do that.
-fn PartList.ready_ids(self) -> List<Int> {
-  claim every id: Int { result.has(id) == @is_ready(id) }
-  claim every j in 0..result.size {
-    every i in 0..j { @goes_before(result[i], result[j]) }
-  }
-
-  var ready = @held_replies.filter_map((id, reply) => {
-    if reply.revision <= @revision() { (reply.revision, id) } else { none }
-  })
-
-  // No id is there twice, so the order has no ties. Without these steps, a user's release may not
-  // find this proof for their own item type.
-  prove every j in 0..ready.size {
-    every i in 0..j { ready[i].1 != ready[j].1 }
-  }
-
-  ready.sort()
-
-  // Sorting keeps the ids distinct.
-  prove every j in 0..ready.size {
-    every i in 0..j { ready[i].1 != ready[j].1 and ready[i] < ready[j] }
-  }
-
-  // Each id still has its own reply's revision.
-  prove every pair in ready {
-    @held_replies.get(pair.1) is some(reply) and reply.revision == pair.0
-  }
-
-  ready.map(((_, id)) => id)
 }
 
 // Moves on to the next revision, or discards the items held for it if the edits don't fit.
