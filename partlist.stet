@@ -10,6 +10,7 @@ part parts/view
 part parts/requests
 part parts/replies
 part parts/held_replies
+part parts/budget
 part terms, proofs/notices, proofs/replies, proofs/requests
 
 import sorted { SortedMap }
@@ -263,13 +264,6 @@ pub fn PartList.loaded_count(self) -> Int {
   claim result == range_list(0, max_length).count(p => @loaded.item(p) is not none)
 
   @loaded.positions.size()
-}
-
-// Returns how far from the view the budget has room to load ahead.
-fn PartList.margin(self) -> Size {
-  claim is_margin(result, @focus, @bounds.limit(), @options.look_ahead, @options.budget)
-
-  margin(@focus, @bounds.limit(), @options.look_ahead, @options.budget)
 }
 
 // Loads items that the app already has, which the server sent as those from `start` on at this
@@ -642,27 +636,4 @@ fn PartList.advance(edit self, changes: [Edit]) fails BadNotice {
   proof first_is_earliest(@open, @next_id)
   @history.forget_before(earliest - @options.max_reply_lag)
   proof pending_follows(@open, old @pending, old @history, @pending, @history, changes)
-}
-
-// Drops what's farthest from view, if the list is over budget. Before the first view, that's taken
-// to be the highest positions.
-fn PartList.trim(edit self) {
-  claim @has_trimmed(old @loaded)
-
-  if @loaded_count() <= @options.budget { return }
-  dropped = if @focus.is_empty() {
-    @loaded.positions.after_lowest(@options.budget)
-  } else {
-    to_drop(@loaded.positions, @focus, @options.budget)
-  }
-
-  spec all = @loaded.positions
-  @loaded.remove_all(dropped)
-
-  // Without these steps, a user's release may not find this proof.
-  prove @loaded.positions.is_without(all, dropped)
-  prove @focus.spans.size > 0 or @loaded.positions.is_lowest_of(all, @options.budget)
-  prove fits(@loaded.positions, @focus, @options.budget)
-  prove is_trimmed(@loaded, old @loaded, @focus, @options.budget)
-  proof margin_is_kept(@loaded, old @loaded, @focus, @bounds.limit(), @options.budget)
 }

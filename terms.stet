@@ -28,18 +28,6 @@ pub spec fn PartList.is_missing(self, position: Int) -> Bool {
     and not @failed.covers(position)
 }
 
-pub spec fn PartList.is_within_budget(self) -> Bool {
-  fits(@loaded.positions, @focus, @options.budget)
-}
-
-// Whether the list has just those items of `all` that the budget has room for. That includes all
-// that are in view or within the margin. Before the first view, they're the lowest.
-spec fn PartList.has_trimmed(self, all: Stretches<T>) -> Bool {
-  is_trimmed(@loaded, all, @focus, @options.budget)
-    and keeps_margin(@loaded, all, @focus, @bounds.limit(), @options.budget)
-    and (@focus.spans.size > 0 or @loaded.positions.is_lowest_of(all.positions, @options.budget))
-}
-
 // Whether all that's held is still waiting for a notice.
 pub spec fn PartList.is_caught_up(self) -> Bool {
   (every r: Int {
