@@ -11,6 +11,7 @@ part parts/requests
 part parts/replies
 part parts/held_replies
 part parts/budget
+part parts/supplies
 part terms, proofs/notices, proofs/replies, proofs/requests
 
 import sorted { SortedMap }
@@ -61,18 +62,6 @@ pub type Entry<T> = item(read T) | pending | failed | missing | past_end
 // request has ended and a supply of no items.
 pub type Outcome = applied | held | ignored
 
-// Supplied items reach past the end of the list, or the edits since their revision aren't known.
-pub type BadSupply = past_end | too_old
-
-BadSupply is Shown {
-  fn text(self) -> Text {
-    match self {
-      :past_end => "the items reach past the end of the list"
-      :too_old => "the items lag by more than max_reply_lag, or are from before new or reset"
-    }
-  }
-}
-
 // A notice's edits differ from those that the list already has for its revision, or one of them is
 // past the end of the list.
 pub type NoticeProblem = conflict | past_end
@@ -87,10 +76,6 @@ BadNotice is Shown {
     }
   }
 }
-
-// The items of a call to `supply` that came before its revision's notice.
-type Supply<T: Owned> { start: Size, items: List<T> }
-  claim @items.size > 0
 
 // All positions in here are as of the latest revision in `history`, except in `open` and what's
 // held.
@@ -264,111 +249,6 @@ pub fn PartList.loaded_count(self) -> Int {
   claim result == range_list(0, max_length).count(p => @loaded.item(p) is not none)
 
   @loaded.positions.size()
-}
-
-// Loads items that the app already has, which the server sent as those from `start` on at this
-// revision. They're shifted through the edits made since, and replace any already there. They show
-// that the list reaches that far, but never that it ends there. They count toward the budget, which
-// keeps the lowest positions until there has been a view.
-//
-// A request for the same positions stays open, and its reply replaces them. A call that fails
-// changes nothing.
-//
-// Items that are ahead of the notices are `:held`, and stored once their revision's is applied. If
-// they then turn out to be past the end, or that notice is refused as `:past_end`, they're
-// discarded.
-pub fn PartList.supply(
-  edit self,
-  start: Size,
-  revision: Size,
-  take items: List<T>,
-) -> ignorable Outcome fails BadSupply {
-  spec supplied = Reply { revision, items: old items }
-  spec is_due = (old items).size > 0 and revision <= (old self).revision()
-
-  claim terminates
-
-  // No request is opened, ended or failed, and the list is never taken to end at these items.
-  claim identical(@open, old @open) and identical(@held_replies, old @held_replies)
-  claim @pending == old @pending and @next_id == old @next_id
-  claim every p: Int {
-    if @failed.covers(p) { (old self).failed.covers(p) }
-  }
-
-  claim @bounds.at_most == (old self).bounds.at_most
-
-  claim if fails { identical(self, old self) }
-  claim if (old items).size == 0 {
-    succeeds and result == :ignored and identical(self, old self)
-  }
-
-  // The items are stored unless they're too old or past the end, and the budget then drops only
-  // what it has to.
-  claim if is_due {
-    if revision < @history.oldest {
-      fails :too_old
-    } else if supplied.length_now(start, @history) is some(stated)
-        and (old self).bounds.agrees_with(stated) {
-      succeeds
-        and result == :applied
-        and identical(@held_supplies, old @held_supplies)
-        and any all: Stretches<T> {
-          @has_supplied(old self, start, supplied, all) and @has_trimmed(all)
-        }
-    } else {
-      fails :past_end
-    }
-  }
-
-  // This is the promise of `max_reply_lag`, and its exception.
-  claim if is_due and revision < @first_revision { fails :too_old }
-  claim if revision >= max(@first_revision, @revision() - @options.max_reply_lag) {
-    never fails :too_old
-  }
-
-  // Items that are up to date are refused only past the end, and show at once if they're in view.
-  claim if is_due and revision == @revision() {
-    end = start + (old items).size
-    succeeds == (end <= @bounds.limit())
-      and if succeeds {
-        @min_length() == max((old self).min_length(), end) and every p in start..end {
-          if @focus.covers(p) { identical(@loaded.item(p), (old items).get(p - start)) }
-        }
-      }
-  }
-
-  claim if (old items).size > 0 and revision > @revision() {
-    succeeds
-      and result == :held
-      and identical(self, PartList { ..old self, held_supplies: @held_supplies })
-      and identical(
-        @supplies_for(revision),
-        (old self).supplies_for(revision) + [Supply { start, items: old items }],
-      )
-      and every r: Int {
-        r == revision or identical(@held_supplies.get(r), (old self).held_supplies.get(r))
-      }
-  }
-
-  if items.is_empty() { return :ignored }
-  if revision > @revision() {
-    @held_supplies.get_or_insert(revision, []).push(Supply { start, items })
-    return :held
-  }
-
-  _ = @fill(start, Reply { revision, items }) catch problem {
-    match problem {
-      :wrong_length => fail BadSupply.past_end
-      :too_old => fail BadSupply.too_old
-    }
-  }
-
-  proof open_end_stays_open(
-    Length { at_least: start + (old items).size },
-    @history.edits_since(revision),
-  )
-  @trim()
-  :applied
 }
 
 // Passes in the edits that made a revision. Each edit's position is as of the edit before it.
@@ -548,45 +428,6 @@ fn PartList.advance_through_held(edit self) -> BadNotice? {
   }
 
   none
-}
-
-// Stores the items that were held for the revision that the list has just reached.
-fn PartList.store_held_supplies(edit self) {
-  spec held = (old self).supplies_for((old self).revision())
-
-  claim @has_moved(old self, []) and @bounds == length_with(old @bounds, held)
-  claim if not (old self).held_supplies.has(@revision()) { @has_followed(old self, []) }
-  claim every p: Int {
-    identical(
-      @loaded.item(p),
-      supplied_item(held, @bounds.limit(), p) else (old self).loaded.item(p),
-    )
-  }
-
-  claim every r: Int {
-    identical(
-      @held_supplies.get(r),
-      if r == @revision() { none } else { (old self).held_supplies.get(r) },
-    )
-  }
-
-  supplies = @held_supplies.swap_remove(@revision()) else return
-  for at, Supply { start, items } in take supplies {
-    invariant @bounds == length_with(old @bounds, held[..at])
-    invariant every p: Int {
-      identical(
-        @loaded.item(p),
-        supplied_item(held[..at], @bounds.limit(), p) else (old self).loaded.item(p),
-      )
-    }
-
-    invariant every p: Int {
-      @failed.covers(p) == ((old self).failed.covers(p) and @loaded.item(p) is none)
-    }
-
-    // Items past the end are no fault of the notice that's being passed in.
-    _ = @fill(start, Reply { revision: @revision(), items }) catch _ { continue }
-  }
 }
 
 // Moves on to the next revision, or discards the items held for it if the edits don't fit.

@@ -39,49 +39,6 @@ pub spec fn PartList.is_caught_up(self) -> Bool {
     and every id: Int { not @is_ready(id) }
 }
 
-// Whether `all` has supplied items where they've moved to, and all other items as they were. The
-// list has learned just that it reaches that far, and those positions no longer read as failed.
-spec fn PartList.has_supplied(
-  self,
-  before: PartList<T>,
-  start: Size,
-  supplied: Reply<T>,
-  all: Stretches<T>,
-) -> Bool {
-  supplied.length_now(start, before.history) is some(stated)
-    and before.bounds.combined(stated) == @bounds
-    and (every p: Int {
-      identical(all.item(p), before.item_from(supplied, start, p) else before.loaded.item(p))
-    })
-    and every p: Int {
-      @failed.covers(p) == (before.failed.covers(p) and all.item(p) is none)
-    }
-}
-
-spec fn PartList.supplies_for(self, revision: Int) -> [Supply<T>] {
-  @held_supplies.get(revision) else []
-}
-
-// The item for `position` in the last of these supplies that has one and ends by `limit`.
-spec fn supplied_item<T: Owned>(supplies: [Supply<T>], limit: Int, position: Int) -> T? {
-  last = try supplies.last()
-  if last.start <= position < last.start + last.items.size <= limit {
-    return last.items[position - last.start]
-  }
-
-  supplied_item(supplies[..supplies.size - 1], limit, position)
-}
-
-// What's known of the length once the list reaches as far as each of these supplies that fits.
-spec fn length_with<T: Owned>(bounds: Length, supplies: [Supply<T>]) -> Length {
-  claim result.at_most == bounds.at_most
-
-  last = supplies.last() else return bounds
-  before = length_with(bounds, supplies[..supplies.size - 1])
-  end = Size.of(last.start + last.items.size) else return before
-  before.combined(Length { at_least: end }) else before
-}
-
 // Whether the list has other edits for this revision, in a notice that's held or is among the last
 // `max_reply_lag` applied since `new` or `reset`.
 pub spec fn PartList.conflicts_with(self, revision: Int, changes: [Edit]) -> Bool {
