@@ -39,51 +39,6 @@ pub spec fn PartList.is_caught_up(self) -> Bool {
     and every id: Int { not @is_ready(id) }
 }
 
-// Whether the list has other edits for this revision, in a notice that's held or is among the last
-// `max_reply_lag` applied since `new` or `reset`.
-pub spec fn PartList.conflicts_with(self, revision: Int, changes: [Edit]) -> Bool {
-  if @held_notices.get(revision) is some(held) { return held != changes }
-  max(@first_revision, @history.revision - @options.max_reply_lag) < revision <= @history.revision
-    and not (@history.edits_of(revision) is some(applied) and applied == changes)
-}
-
-// Whether each position is now just as the one that it came from was, and inserted ones are empty.
-// The length has followed too, the edits are recorded for late replies, and no request has ended.
-pub spec fn PartList.has_followed(self, before: PartList<T>, changes: [Edit]) -> Bool {
-  opaque
-
-  @has_moved(before, changes) and before.bounds.through(changes) == @bounds and every p: Int {
-    identical(
-      @loaded.item(p),
-      if origin(changes, p) is some(q) { before.loaded.item(q) } else { none },
-    )
-  }
-}
-
-// The same, except that items may also have been supplied, so it leaves out the length and which
-// item a position has.
-pub spec fn PartList.has_moved(self, before: PartList<T>, changes: [Edit]) -> Bool {
-  opaque
-
-  identical(@open, before.open)
-    and identical(@held_replies, before.held_replies)
-    and @history.oldest >= before.history.oldest
-    and @history.revision >= before.history.revision
-    and @history.keeps_notices_of(before.history)
-    and (every r in @history.oldest..=before.history.revision {
-      @history.edits_since(r) == before.history.edits_since(r) + changes
-    })
-    and every p: Int {
-      if origin(changes, p) is some(q) {
-        (before.loaded.item(q) is none or @loaded.item(p) is not none)
-          and @pending.covers(p) == before.pending.covers(q)
-          and @failed.covers(p) == (before.failed.covers(q) and @loaded.item(p) is none)
-      } else {
-        not @pending.covers(p) and not @failed.covers(p)
-      }
-    }
-}
-
 // The edits that lead from one revision to another, in order.
 pub spec fn held_edits(held: Map<Int, List<Edit>>, first: Int, last: Int) -> [Edit] {
   decreases last - first
