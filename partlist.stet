@@ -3,17 +3,16 @@
 // The app says which positions are in view, sends the requests that it gets back, and passes in
 // replies, failures and notices of remote edits as they come. This package does no input or output
 // of its own.
+//
+// This file has the list's state, and the calls that make it and read it. Each other subject has a
+// file in parts/, with its types, its calls and the terms of their claims, and its tests beside it.
+// core/ has the algorithms and containers that those use, and proofs/ has their lemmas.
 
 pub module
 
-part parts/view
-part parts/requests
-part parts/replies
-part parts/held_replies
-part parts/budget
-part parts/supplies
-part parts/notices
-part terms, proofs/notices, proofs/replies, proofs/requests
+part parts/view, parts/requests, parts/replies, parts/supplies, parts/notices
+part parts/held_notices, parts/held_replies, parts/budget
+part proofs/notices, proofs/replies, proofs/requests
 
 import sorted { SortedMap }
 import ./core/ahead { add_pages_ahead, is_next_ahead }
@@ -201,21 +200,6 @@ pub fn PartList.revision(self) -> Size {
   @history.revision
 }
 
-// Returns the revision whose notice is holding up later notices, replies or supplied items, if
-// there is one. If it doesn't come, fetch it or call `reset`.
-pub fn PartList.awaited_revision(self) -> Int? {
-  claim (result is none) == (@held_notices.size + @held_replies.size + @held_supplies.size == 0)
-  claim if result is some(next) and @is_caught_up() {
-    next == @history.revision + 1 and not @held_notices.has(next)
-  }
-
-  if @held_notices.is_empty() and @held_replies.is_empty() and @held_supplies.is_empty() {
-    return none
-  }
-
-  @revision() + 1
-}
-
 // Returns the length of the remote list, or none if that isn't known yet.
 pub fn PartList.length(self) -> Size? {
   claim result == @bounds.exact()
@@ -237,49 +221,29 @@ pub fn PartList.loaded_count(self) -> Int {
   @loaded.positions.size()
 }
 
-// Applies the held notices that are next in turn, and returns the bad one that stopped it, if any.
-// Held items are stored as their revision is reached, since no request keeps the edits for them.
-fn PartList.advance_through_held(edit self) -> BadNotice? {
-  spec held = old @held_notices
-  spec start = (old self).history.revision
+// The rest of this file has the terms that the claims above use. None of it runs.
 
-  claim @has_moved(old self, held_edits(held, start, @revision())) and @has_stored_held(old self)
-  claim if (old self).held_supplies.is_empty() {
-    @has_followed(old self, held_edits(held, start, @revision()))
-  }
-
-  claim @has_used_up(held, start)
-  claim result?.revision == if held.has(@revision() + 1) { @revision() + 1 } else { none }
-  claim if result is some(bad) { bad.reason == :past_end }
-
-  @store_held_supplies()
-  while @held_notices.swap_remove(@revision() + 1) is some(changes) {
-    invariant @has_moved(old self, held_edits(held, start, @revision()))
-    invariant @has_stored_held(old self)
-    invariant if (old self).held_supplies.is_empty() {
-      @has_followed(old self, held_edits(held, start, @revision()))
+// Whether the list knows nothing but this revision and length.
+pub spec fn PartList.is_fresh(self, revision: Int, known_length: Size?) -> Bool {
+  @first_revision == revision
+    and @history.oldest == revision
+    and @history.revision == revision
+    and @bounds.at_least == (known_length else 0)
+    and @bounds.at_most == known_length
+    and @turn == 0
+    and @held_notices.is_empty()
+    and @held_replies.is_empty()
+    and @held_supplies.is_empty()
+    and (every id: Int { @open.get(id) is none })
+    and every p: Int {
+      @loaded.item(p) is none and not @pending.covers(p) and not @failed.covers(p)
     }
+}
 
-    invariant @has_recorded(held, start)
-    invariant every r: Int {
-      @held_notices.get(r) == if r > @revision() { held.get(r) } else { none }
-    }
-
-    decreases @held_notices.size
-
-    spec before = self
-    @advance(changes) catch problem { return problem }
-    spec reached = self
-    @store_held_supplies()
-    proof followed_twice(before, reached, self, changes, [])
-    proof followed_twice(
-      old self,
-      before,
-      self,
-      held_edits(held, start, before.revision()),
-      changes,
-    )
-  }
-
-  none
+// Whether `get` says that a position is missing.
+pub spec fn PartList.is_missing(self, position: Int) -> Bool {
+  0 <= position < @bounds.limit()
+    and @loaded.item(position) is none
+    and not @pending.covers(position)
+    and not @failed.covers(position)
 }

@@ -1,3 +1,5 @@
+// The helpers here are shared with the tests in parts/.
+
 type Letters = PartList<Char>
 
 const small = Options { page_size: 4, max_hole: 2 }
@@ -47,6 +49,8 @@ fn give(edit list: Letters, start: Size, text: Str, revision: Size = 0) -> ignor
   list.supply(start, revision, text.char_list())
 }
 
+// These tests are about reading the list, and resetting it.
+
 test "a position goes from missing to pending to loaded" {
   var list = Letters.new(0, 6, small)
   expect picture(list, 7) == "......#"
@@ -54,28 +58,6 @@ test "a position goes from missing to pending to loaded" {
   expect picture(list, 7) == ".???..#"
   expect list.receive(id, page("bcd")) == :applied
   expect picture(list, 7) == ".bcd..#" and list.loaded_count() == 3
-}
-
-test "notices that come out of order are applied in order" {
-  var list = Letters.new(0, 2, small)
-  list.receive(list.ask(0, 2), page("ab"))
-  expect list.notify(3, [Edit { at: 3, inserted: 1 }]) == :held
-  expect list.notify(2, [Edit { at: 2, deleted: 1 }]) == :held
-  expect list.notify(2, [Edit { at: 2, deleted: 1 }]) == :ignored
-  expect picture(list, 3) == "ab#" and list.awaited_revision() == 1
-  expect list.notify(1, [Edit { at: 0, inserted: 2 }]) == :applied
-  expect picture(list, 5) == "..b.#" and list.awaited_revision() is none
-}
-
-test "a bad notice that was held stops the list just before it" {
-  var list = Letters.new(0, 2, small)
-  list.receive(list.ask(0, 2), page("ab", 1))
-  list.notify(3, [Edit { at: 0, inserted: 1 }])
-  list.notify(2, [Edit { at: 5, deleted: 1 }])
-  expect list.notify(1, []) fails BadNotice { revision: 2, reason: :past_end }
-  expect picture(list, 3) == "ab#" and list.awaited_revision() == 2
-  list.notify(2, [Edit { at: 0, deleted: 1 }])
-  expect picture(list, 3) == ".b#"
 }
 
 test "failures say what was wrong, and a span prints as a range" {
