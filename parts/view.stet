@@ -20,118 +20,26 @@ pub fn PartList.view(edit self, ranges: [Span]) -> List<Request> {
 
   claim are_separate_pages(result.map(request => request.span), @options.page_size)
 
-  // All that's in view and missing is requested, and is then pending. Only `max_open` leaves any
-  // out, and those come after the last request, which couldn't have reached them.
-  claim every p: Int {
-    if any_covers(ranges, p) and (old self).is_missing(p) and not asks_for(result, p) {
-      @is_full() and if result.last() is some(last) { (old self).ends_before(last.span, p) }
-    }
-  }
-
-  // The next call begins at the first position that's left out, or else at the lowest.
-  claim @turn == 0 or (any_covers(ranges, @turn) and @is_missing(@turn))
-  claim every p: Int {
-    if any_covers(ranges, p) and (old self).is_missing(p) and not asks_for(result, p) {
-      any_covers(ranges, @turn) and @is_missing(@turn) and not comes_before(old @turn, p, @turn)
-    }
-  }
-
-  // Nothing is requested twice while a position waits in view. Whatever is requested was ahead of
-  // it in the order and is now behind it, and whatever was behind it stays there.
-  claim every waiting: Int, p: Int {
-    if any_covers(ranges, waiting) and @is_missing(waiting) {
-      was_behind = comes_before(old @turn, waiting, p)
-      not (was_behind and asks_for(result, p))
-        and if was_behind or asks_for(result, p) { comes_before(@turn, waiting, p) }
-    }
-  }
-
+  // Each request is now open, its positions are pending, and it isn't already unwanted.
+  claim @has_opened(old self, result)
+  claim every request in result { @wants(request) }
   claim every p: Int {
     @pending.covers(p) == ((old self).pending.covers(p) or asks_for(result, p))
   }
 
-  // A request starts and ends in view, and leaves it only to cross a small hole. Or else it loads
-  // ahead, and is all out of view and within the margin.
-  claim every request in result {
-    if any_covers(ranges, request.span.start) {
-      any_covers(ranges, request.span.end - 1) and every p in request.span.start..request.span.end {
-        is_in_or_between(@focus, @options.max_hole, p)
-      }
-    } else {
-      every p in request.span.start..request.span.end {
-        not any_covers(ranges, p) and is_within(@focus, @margin(), p)
-      }
-    }
-  }
+  // What's in view is requested first and in turn, and then what's near it. An empty view requests
+  // nothing.
+  claim @has_requested_view(old self, ranges, result)
+  claim @has_passed_turn(old self, ranges, result)
+  claim @has_requested_ahead(old self, ranges, result)
+  claim has_positions(ranges) or result.size == 0
 
-  // The view's own requests come first and in turn, and are joined across a small hole wherever a
-  // page has room. None crosses the position that they begin at.
-  claim every request in result {
-    if any_covers(ranges, request.span.start) {
-      not (request.span.start < old @turn < request.span.end)
-    }
-  }
-
-  claim every at in 1..result.size {
-    earlier = result[at - 1].span
-    if any_covers(ranges, result[at].span.start) {
-      any_covers(ranges, earlier.start) and (old self).ends_before(earlier, result[at].span.start)
-    }
-  }
-
-  // Each of the others begins at the first position that's still due, and they go on until none is.
-  claim every at, request in result {
-    earlier = result.map(other => other.span)[..at]
-    if not any_covers(ranges, request.span.start) {
-      is_next_ahead(
-        request.span,
-        earlier,
-        @focus,
-        (old self).missing(),
-        @margin(),
-        @options.page_size,
-      )
-    }
-  }
-
-  claim if ranges.any(range => range.start < range.end) {
-    @is_full() or every p: Int {
-      if is_within(@focus, (@margin() + 1) / 2, p) {
-        not (old self).is_missing(p) or asks_for(result, p)
-      }
-    }
-  } else {
-    result.size == 0
-  }
-
-  // Loading ahead never takes the place of what's in view, and no new request is already unwanted.
-  claim if any request in result { not any_covers(ranges, request.span.start) } {
-    every p: Int {
-      if any_covers(ranges, p) { not @is_missing(p) }
-    }
-  }
-
-  claim every request in result { @wants(request) }
-
-  claim @has_opened(old self, result)
+  // The budget now goes by this view, and nothing else changes.
+  claim @has_focused(old self, ranges)
+  claim @has_trimmed(old @loaded)
   claim @bounds == old @bounds
     and @failed == old @failed
     and identical(@held_replies, old @held_replies)
-
-  // Nothing in view is dropped, now or until the next view.
-  claim every p: Int {
-    if any_covers(ranges, p) {
-      @focus.covers(p) and identical(@loaded.item(p), (old self).loaded.item(p))
-    }
-  }
-
-  claim if ranges.any(range => range.start < range.end) {
-    every p: Int { @focus.covers(p) == any_covers(ranges, p) }
-  } else {
-    @focus == old @focus
-  }
-
-  claim @has_trimmed(old @loaded)
 
   in_view = SpanSet.of(ranges)
   missing = @missing()
@@ -144,11 +52,14 @@ pub fn PartList.view(edit self, ranges: [Span]) -> List<Request> {
 
   // So it leaves no two pages that could be joined.
   prove every at in 1..pages.size { @ends_before(pages[at - 1], pages[at].start) }
+
+  // The set `in_view` is empty just if all the ranges are.
   prove every range in ranges {
     if range.start < range.end { in_view.covers(range.start) }
   }
 
-  prove every span in in_view.spans { any_covers(ranges, span.start) }
+  prove if in_view.spans.first() is some(span) { any_covers(ranges, span.start) }
+  prove has_positions(ranges) == (in_view.spans.size > 0)
 
   // A page starts in view, so there's a view to measure its items from.
   prove if pages.size > 0 { in_view.covers(pages[0].start) and in_view.spans.size > 0 }
@@ -160,6 +71,14 @@ pub fn PartList.view(edit self, ranges: [Span]) -> List<Request> {
   @turn = turn
   requests = @open_requests(pages)
   @trim()
+
+  // The requests are for just those pages, so the ones that load ahead were each the next in turn.
+  prove requests.map(request => request.span) == pages
+  prove every at, request in requests {
+    if not any_covers(ranges, request.span.start) {
+      is_next_ahead(request.span, pages[..at], @focus, missing, @margin(), @options.page_size)
+    }
+  }
 
   // Each new request is wanted for its first position.
   prove every request in requests {
@@ -188,12 +107,51 @@ fn PartList.room(self) -> Size? { (try @options.max_open) - @open.size }
 
 // The rest of this file has the terms that the claims above use. None of it runs.
 
-// Whether a page could reach from a span to `next`, across a small hole that's all missing.
-pub spec fn PartList.could_join(self, first: Span, next: Int) -> Bool {
-  next - first.start < @options.page_size
-    and next - first.end <= @options.max_hole
-    and every p in first.end..next { @is_missing(p) }
+// Whether all that was in view and missing has been requested, as far as `max_open` allows. A
+// request that starts in view is one of the view's own.
+spec fn PartList.has_requested_view(
+  self,
+  before: PartList<T>,
+  ranges: [Span],
+  requests: [Request],
+) -> Bool {
+  // Whatever is left out comes after the last request, which couldn't have reached it.
+  only_max_open_leaves_out = every p: Int {
+    if before.is_left_out(ranges, requests, p) {
+      @is_full() and if requests.last() is some(last) { before.ends_before(last.span, p) }
+    }
+  }
+
+  // Each of the view's own requests ends in view too, and leaves it only to cross a small hole.
+  // None crosses the position whose turn it was.
+  each_keeps_to_view = every request in requests {
+    if any_covers(ranges, request.span.start) {
+      any_covers(ranges, request.span.end - 1)
+        and not (request.span.start < before.turn < request.span.end)
+        and every p in request.span.start..request.span.end {
+          is_in_or_between(@focus, @options.max_hole, p)
+        }
+    }
+  }
+
+  // They come first and in turn, and are joined across a small hole wherever a page has room.
+  each_is_next = every at in 1..requests.size {
+    earlier = requests[at - 1].span
+    if any_covers(ranges, requests[at].span.start) {
+      any_covers(ranges, earlier.start) and before.ends_before(earlier, requests[at].span.start)
+    }
+  }
+
+  only_max_open_leaves_out and each_keeps_to_view and each_is_next
 }
+
+// Whether a position is in view and missing, and none of these requests is for it.
+spec fn PartList.is_left_out(self, ranges: [Span], requests: [Request], position: Int) -> Bool {
+  any_covers(ranges, position) and @is_missing(position) and not asks_for(requests, position)
+}
+
+// Whether `max_open` requests are open.
+pub spec fn PartList.is_full(self) -> Bool { @open.size == @options.max_open }
 
 // Whether the turn of `next` comes after a span's, and no page could have had both.
 pub spec fn PartList.ends_before(self, first: Span, next: Int) -> Bool {
@@ -201,5 +159,97 @@ pub spec fn PartList.ends_before(self, first: Span, next: Int) -> Bool {
     and (next < @turn <= first.start or not @could_join(first, next))
 }
 
-// Whether `max_open` requests are open.
-pub spec fn PartList.is_full(self) -> Bool { @open.size == @options.max_open }
+// Whether a page could reach from a span to `next`, across a small hole that's all missing.
+pub spec fn PartList.could_join(self, first: Span, next: Int) -> Bool {
+  next - first.start < @options.page_size
+    and next - first.end <= @options.max_hole
+    and every p in first.end..next { @is_missing(p) }
+}
+
+// Whether the next view will begin at the first position that was left out, or else at the lowest.
+spec fn PartList.has_passed_turn(
+  self,
+  before: PartList<T>,
+  ranges: [Span],
+  requests: [Request],
+) -> Bool {
+  turn_is_waiting = any_covers(ranges, @turn) and @is_missing(@turn)
+  turn_is_first = every p: Int {
+    if before.is_left_out(ranges, requests, p) {
+      turn_is_waiting and not comes_before(before.turn, p, @turn)
+    }
+  }
+
+  // So nothing is requested twice while a position waits in view. Whatever is requested was ahead
+  // of it in the order and is now behind it, and whatever was behind it stays there.
+  none_overtakes = every waiting: Int, p: Int {
+    if any_covers(ranges, waiting) and @is_missing(waiting) {
+      was_behind = comes_before(before.turn, waiting, p)
+      not (was_behind and asks_for(requests, p))
+        and if was_behind or asks_for(requests, p) { comes_before(@turn, waiting, p) }
+    }
+  }
+
+  (@turn == 0 or turn_is_waiting) and turn_is_first and none_overtakes
+}
+
+// Whether all that was due near the view has been requested, as far as `max_open` allows. A request
+// that starts out of view is one that loads ahead.
+spec fn PartList.has_requested_ahead(
+  self,
+  before: PartList<T>,
+  ranges: [Span],
+  requests: [Request],
+) -> Bool {
+  // Loading ahead never takes the place of what's in view.
+  view_goes_first = (every request in requests { any_covers(ranges, request.span.start) })
+    or every p: Int {
+      if any_covers(ranges, p) { not @is_missing(p) }
+    }
+
+  // Each of these requests is all out of view and within the margin.
+  each_keeps_to_margin = every request in requests {
+    if not any_covers(ranges, request.span.start) {
+      every p in request.span.start..request.span.end {
+        not any_covers(ranges, p) and is_within(@focus, @margin(), p)
+      }
+    }
+  }
+
+  // Each begins at the first position that's still due.
+  each_is_next = every at, request in requests {
+    earlier = requests.map(other => other.span)[..at]
+    if not any_covers(ranges, request.span.start) {
+      is_next_ahead(request.span, earlier, @focus, before.missing(), @margin(), @options.page_size)
+    }
+  }
+
+  // They go on until none is due, unless the view is empty.
+  none_is_due = @is_full() or not has_positions(ranges) or every p: Int {
+    if is_within(@focus, (@margin() + 1) / 2, p) {
+      not before.is_missing(p) or asks_for(requests, p)
+    }
+  }
+
+  view_goes_first and each_keeps_to_margin and each_is_next and none_is_due
+}
+
+// Whether these ranges have become the focus, unless they're all empty. Nothing in them is dropped,
+// now or until the next view.
+spec fn PartList.has_focused(self, before: PartList<T>, ranges: [Span]) -> Bool {
+  items_are_kept = every p: Int {
+    if any_covers(ranges, p) {
+      @focus.covers(p) and identical(@loaded.item(p), before.loaded.item(p))
+    }
+  }
+
+  focus_is_set = if has_positions(ranges) {
+    every p: Int { @focus.covers(p) == any_covers(ranges, p) }
+  } else {
+    @focus == before.focus
+  }
+
+  items_are_kept and focus_is_set
+}
+
+spec fn has_positions(ranges: [Span]) -> Bool { ranges.any(range => range.start < range.end) }
