@@ -23,11 +23,13 @@ fn PartList.advance_through_held(edit self) -> BadNotice? {
   spec held = old @held_notices
   spec start = (old self).history.revision
 
+  // Positions follow each notice that's applied, and the items held for its revision are stored.
   claim @has_moved(old self, held_edits(held, start, @revision())) and @has_stored_held(old self)
   claim if (old self).held_supplies.is_empty() {
     @has_followed(old self, held_edits(held, start, @revision()))
   }
 
+  // It stops only at a notice that's absent, or that's refused and returned.
   claim @has_used_up(held, start)
   claim result?.revision == if held.has(@revision() + 1) { @revision() + 1 } else { none }
   claim if result is some(bad) { bad.reason == :past_end }

@@ -33,20 +33,7 @@ pub fn PartList.notify(edit self, revision: Size, changes: [Edit]) -> ignorable 
 
   claim terminates
 
-  // What was held for a refused notice's revision is gone before that's reached, so it's never
-  // shown. What's held for any other revision that's still ahead stays.
-  claim if fails BadNotice { revision: bad, reason: :past_end } {
-    bad == @revision() + 1 and not @held_supplies.has(bad)
-  } else {
-    identical(@held_supplies.get(@revision() + 1), (old self).held_supplies.get(@revision() + 1))
-  }
-
-  claim every r: Int {
-    if r > @revision() + 1 {
-      identical(@held_supplies.get(r), (old self).held_supplies.get(r))
-    }
-  }
-
+  // A notice for a revision that's held or already reached changes nothing.
   claim if not is_new {
     identical(self, old self)
       and if (old self).conflicts_with(revision, changes) {
@@ -56,60 +43,36 @@ pub fn PartList.notify(edit self, revision: Size, changes: [Edit]) -> ignorable 
       }
   }
 
+  // A new one is held if it's early.
   claim if is_new and not is_next {
-    succeeds
-      and result == :held
-      and identical(self, PartList { ..old self, held_notices: @held_notices })
-      and every r: Int {
-        if r == revision {
-          @held_notices.get(r) is some(held) and held == changes
-        } else {
-          @held_notices.get(r) == (old self).held_notices.get(r)
-        }
-      }
+    succeeds and result == :held and @has_held_notice(old self, revision, changes)
   }
 
+  // The next one is refused if its edits don't fit.
   claim if is_next and not is_applied {
     identical(self, PartList { ..old self, held_supplies: @held_supplies })
       and fails BadNotice { revision: bad, reason: :past_end }
       and bad == revision
   }
 
-  // The list follows this notice and the held ones after it, as far as one that's absent or bad.
-  // It stores each revision's held items on the way. It then settles just the held replies that it
-  // has reached, and drops only what it has to.
-  claim if is_applied {
-    applied = changes + held_edits(old @held_notices, revision, @revision())
-    any next: PartList<T>, moved: PartList<T> {
-      next.has_followed(old self, changes)
-        and next.revision() == revision
-        and identical(next.held_notices, old @held_notices)
-        and identical(next.held_supplies, old @held_supplies)
-        and moved.has_stored_held(next)
-        and identical(@held_supplies, moved.held_supplies)
-        and moved.has_moved(old self, applied)
-        and (if (old self).held_supplies.is_empty() { moved.has_followed(old self, applied) })
-        and moved.has_used_up(old @held_notices, revision)
-        and (every id: Int { @has_ended(moved, id) == moved.is_ready(id) })
-        and any all: Stretches<T> { @has_settled(moved, all) and @has_trimmed(all) }
-    }
-  }
-
-  // What later notices are compared with is just what was passed in for each revision.
-  claim if is_applied {
-    @history.keeps_notices_of(old @history)
-      and every r in max(revision, @history.oldest + 1)..=@revision() {
-        @history.edits_of(r) is some(kept)
-          and if r == revision { kept == changes } else { (old self).held_notices.get(r) == kept }
-      }
-  }
-
+  // Otherwise it's applied, with all that it releases. The call fails if a held notice is refused.
+  claim if is_applied { @has_caught_up(old self, revision, changes) }
+  claim if is_applied { @remembers_notices(old self, revision, changes) }
   claim if is_applied {
     if (old self).held_notices.has(@revision() + 1) {
       fails BadNotice { revision: bad, reason: :past_end } and bad == @revision() + 1
     } else {
       succeeds and result == :applied
     }
+  }
+
+  // The items held for a refused notice's revision are gone before that's reached, so they're never
+  // shown. Those held for any other revision that's still ahead stay.
+  claim @keeps_supplies_after(old self, @revision() + 1)
+  claim if fails BadNotice { revision: bad, reason: :past_end } {
+    bad == @revision() + 1 and not @held_supplies.has(bad)
+  } else {
+    identical(@held_supplies.get(@revision() + 1), (old self).held_supplies.get(@revision() + 1))
   }
 
   if revision <= @revision() or @held_notices.has(revision) {
@@ -126,17 +89,25 @@ pub fn PartList.notify(edit self, revision: Size, changes: [Edit]) -> ignorable 
   }
 
   @advance(changes)
-  spec first = self
+  spec next = self
   problem = @advance_through_held()
-  proof followed_twice(
-    old self,
-    first,
-    self,
-    changes,
-    held_edits(first.held_notices, revision, @revision()),
-  )
+  spec moved = self
   @settle_held()
   @trim()
+
+  // These are the three stages of `has_caught_up`.
+  prove next.has_applied_notice(old self, revision, changes)
+  prove moved.has_applied_held(old self, next, changes) by {
+    followed_twice(
+      old self,
+      next,
+      moved,
+      changes,
+      held_edits(next.held_notices, revision, moved.revision()),
+    )
+  }
+
+  prove @has_released_replies(moved)
   if problem is some(bad) { fail bad }
   :applied
 }
@@ -154,25 +125,28 @@ fn PartList.held_or_recent(self, revision: Size) -> [Edit]? {
 fn PartList.advance(edit self, changes: [Edit]) fails BadNotice {
   proved require @revision() < max_length, not @held_notices.has(@revision() + 1)
 
+  // The edits are applied just if they fit the length, and are then recorded as they were given.
   claim succeeds == ((old self).bounds.through(changes) is not none)
   claim if succeeds {
-    @has_followed(old self, changes) and @revision() == (old self).revision() + 1
-  } else {
+    @has_followed(old self, changes)
+      and @revision() == (old self).revision() + 1
+      and identical(@held_supplies, old @held_supplies)
+  }
+
+  claim if succeeds and @history.edits_of(@revision()) is some(kept) { kept == changes }
+
+  // Otherwise the items held for that revision are discarded, and nothing else changes.
+  claim if fails {
     identical(self, PartList { ..old self, held_supplies: @held_supplies })
       and fails BadNotice { revision: bad, reason: :past_end }
       and bad == @revision() + 1
+      and every r: Int {
+        identical(
+          @held_supplies.get(r),
+          if r == bad { none } else { (old self).held_supplies.get(r) },
+        )
+      }
   }
-
-  claim every r: Int {
-    identical(
-      @held_supplies.get(r),
-      if fails and r == @revision() + 1 { none } else { (old self).held_supplies.get(r) },
-    )
-  }
-
-  claim if succeeds { identical(@held_supplies, old @held_supplies) }
-
-  claim if succeeds and @history.edits_of(@revision()) is some(kept) { kept == changes }
 
   spec bounds = @bounds
   @bounds = @bounds.after_all(changes) else {
@@ -207,6 +181,92 @@ pub spec fn PartList.conflicts_with(self, revision: Int, changes: [Edit]) -> Boo
   if @held_notices.get(revision) is some(held) { return held != changes }
   max(@first_revision, @history.revision - @options.max_reply_lag) < revision <= @history.revision
     and not (@history.edits_of(revision) is some(applied) and applied == changes)
+}
+
+// Whether this notice is now held, and nothing else has changed.
+spec fn PartList.has_held_notice(
+  self,
+  before: PartList<T>,
+  revision: Size,
+  changes: [Edit],
+) -> Bool {
+  identical(self, PartList { ..before, held_notices: @held_notices }) and every r: Int {
+    if r == revision {
+      @held_notices.get(r) is some(held) and held == changes
+    } else {
+      @held_notices.get(r) == before.held_notices.get(r)
+    }
+  }
+}
+
+// Whether the list has followed this notice and the held ones after it, and has stored all that was
+// waiting for them. It does that in three stages, and `next` and `moved` are the lists in between.
+spec fn PartList.has_caught_up(self, before: PartList<T>, revision: Size, changes: [Edit]) -> Bool {
+  any next: PartList<T>, moved: PartList<T> {
+    next.has_applied_notice(before, revision, changes)
+      and moved.has_applied_held(before, next, changes)
+      and @has_released_replies(moved)
+  }
+}
+
+// Whether the list has followed just this notice, and still holds all that it did.
+spec fn PartList.has_applied_notice(
+  self,
+  before: PartList<T>,
+  revision: Size,
+  changes: [Edit],
+) -> Bool {
+  @has_followed(before, changes)
+    and @revision() == revision
+    and identical(@held_notices, before.held_notices)
+    and identical(@held_supplies, before.held_supplies)
+}
+
+// Whether the list has gone on from `next` through the held notices, as far as one that's absent or
+// bad, and has stored each revision's held items on the way.
+spec fn PartList.has_applied_held(
+  self,
+  before: PartList<T>,
+  next: PartList<T>,
+  changes: [Edit],
+) -> Bool {
+  applied = changes + held_edits(before.held_notices, next.revision(), @revision())
+  @has_stored_held(next)
+    and @has_moved(before, applied)
+    and (if before.held_supplies.is_empty() { @has_followed(before, applied) })
+    and @has_used_up(before.held_notices, next.revision())
+}
+
+// Whether the list has settled just the held replies that `moved` had reached, and has then dropped
+// only what it had to.
+spec fn PartList.has_released_replies(self, moved: PartList<T>) -> Bool {
+  @revision() == moved.revision()
+    and identical(@held_supplies, moved.held_supplies)
+    and (every id: Int { @has_ended(moved, id) == moved.is_ready(id) })
+    and any all: Stretches<T> { @has_settled(moved, all) and @has_trimmed(all) }
+}
+
+// Whether what later notices will be compared with is just what was passed in for each revision.
+spec fn PartList.remembers_notices(
+  self,
+  before: PartList<T>,
+  revision: Size,
+  changes: [Edit],
+) -> Bool {
+  @history.keeps_notices_of(before.history)
+    and every r in max(revision, @history.oldest + 1)..=@revision() {
+      @history.edits_of(r) is some(kept)
+        and if r == revision { kept == changes } else { before.held_notices.get(r) == kept }
+    }
+}
+
+// Whether the items that are held for each revision after this one are as they were.
+spec fn PartList.keeps_supplies_after(self, before: PartList<T>, revision: Int) -> Bool {
+  every r: Int {
+    if r > revision {
+      identical(@held_supplies.get(r), before.held_supplies.get(r))
+    }
+  }
 }
 
 // Whether each position is now just as the one that it came from was, and inserted ones are empty.
