@@ -10,8 +10,8 @@
 
 pub module
 
-part parts/view, parts/requests, parts/replies, parts/supplies, parts/notices
-part parts/held_notices, parts/held_replies, parts/budget
+part parts/view, parts/requests, parts/replies, parts/supplies, parts/filling
+part parts/notices, parts/held_notices, parts/held_replies, parts/budget
 part proofs/notices, proofs/replies, proofs/requests
 
 import sorted { SortedMap }

@@ -126,7 +126,7 @@ fn PartList.settle(edit self, request: Request, take reply: Reply<T>) fails BadR
   // fail, and the app chooses when to try again. But those after the last that it filled make a
   // different request, so `close` leaves them missing.
   lags = reply.revision < request.revision
-  filled = @fill(request.span.start, reply) catch problem {
+  filled = @store_reply(request.span.start, reply) catch problem {
     @close(request, has_failed: true)
     fail problem
   }
@@ -137,48 +137,12 @@ fn PartList.settle(edit self, request: Request, take reply: Reply<T>) fails BadR
 }
 
 // Stores a reply's items, and returns the positions that they went to.
-fn PartList.fill(edit self, start: Size, take reply: Reply<T>) -> SpanSet fails BadReply {
+fn PartList.store_reply(edit self, start: Size, take reply: Reply<T>) -> SpanSet fails BadReply {
   proved require reply.revision <= @revision()
 
-  claim if succeeds {
-    every p: Int {
-      identical(
-        @loaded.item(p),
-        (old self).item_from(old reply, start, p) else (old self).loaded.item(p),
-      )
-    }
-  } else {
-    identical(self, old self)
-  }
-
-  claim if succeeds {
-    every p: Int {
-      result.covers(p) == ((old self).item_from(old reply, start, p) is not none)
-    }
-  }
-
   if reply.revision < @history.oldest { fail :too_old }
-  changes = @history.since(reply.revision)
-  stated_then = reply.stated_length(start) else fail :wrong_length
-  stated = stated_then.after_all(changes) else fail :wrong_length
-  @bounds = @bounds.combined(stated) else fail :wrong_length
-
-  prove every p: Int {
-    if origin(changes, p) is some(q)
-        and q < start + reply.items.size
-        and not reply.items.is_empty() {
-      p < stated.at_least
-    }
-  } by {
-    items_stay_inside(stated_then, changes, p)
-  }
-
-  var page = Stretches.of(start, take reply.items)
-  page.apply_all(changes, proof_only(stated_then))
-  filled = page.positions
-  @failed.remove_all(filled)
-  @loaded.put_all(page)
-  filled
+  stated = reply.stated_length(start) else fail :wrong_length
+  @fill(start, reply.revision, take reply.items, stated) else fail :wrong_length
 }
 
 // Returns what a reply says about the length, or none if it contradicts itself.
@@ -245,8 +209,7 @@ pub proof fn true_reply_is_accepted<T: Owned>(
 
 // The item of a reply that has since moved to `position`, if any has.
 pub spec fn PartList.item_from(self, reply: Reply<T>, start: Int, position: Int) -> T? {
-  was_at = try origin(@history.edits_since(reply.revision), position)
-  reply.items.get(was_at - start)
+  @shifted_item(start, reply.revision, reply.items, position)
 }
 
 // Whether `position` is one of a request's, and its reply has an item for it.
@@ -263,8 +226,7 @@ spec fn PartList.stops_before(self, request: Request, reply: Reply<T>, position:
   }
 }
 
-// Whether `all` has a reply's surviving items where they've moved to, and all other items as they
-// were. The list has learned just what the reply says of the length, and what the reply left
+// Whether the list has been filled from a reply, leaving the items in `all`. What the reply left
 // unfilled has failed just if it lags, and didn't merely stop short of it.
 spec fn PartList.has_stored(
   self,
@@ -275,14 +237,10 @@ spec fn PartList.has_stored(
 ) -> Bool {
   start = request.span.start
   lags = reply.revision < request.revision
-  reply.length_now(start, before.history) is some(stated)
-    and before.bounds.combined(stated) == @bounds
-    and (every p: Int {
-      identical(all.item(p), before.item_from(reply, start, p) else before.loaded.item(p))
-    })
-    and every p: Int {
-      is_skipped = request.is_for(before.history, p) and not before.stops_before(request, reply, p)
-      @failed.covers(p)
-        == (all.item(p) is none and (before.failed.covers(p) or (lags and is_skipped)))
-    }
+  stated_now = reply.length_now(start, before.history)
+  @has_filled(before, start, reply.revision, reply.items, stated_now, all) and every p: Int {
+    is_skipped = request.is_for(before.history, p) and not before.stops_before(request, reply, p)
+    @failed.covers(p)
+      == (all.item(p) is none and (before.failed.covers(p) or (lags and is_skipped)))
+  }
 }

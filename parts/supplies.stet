@@ -14,7 +14,7 @@ BadSupply is Shown {
   }
 }
 
-// The items of a call to `supply` that came before its revision's notice.
+// The items of one call to `supply`, whether they're stored at once or held.
 type Supply<T: Owned> { start: Size, items: List<T> }
   claim @items.size > 0
 
@@ -35,7 +35,6 @@ pub fn PartList.supply(
   revision: Size,
   take items: List<T>,
 ) -> ignorable Outcome fails BadSupply {
-  spec supplied = Reply { revision, items: old items }
   spec is_due = (old items).size > 0 and revision <= (old self).revision()
 
   claim terminates
@@ -43,29 +42,38 @@ pub fn PartList.supply(
   // No request is opened, ended or failed, and the list is never taken to end at these items.
   claim identical(@open, old @open) and identical(@held_replies, old @held_replies)
   claim @pending == old @pending and @next_id == old @next_id
+  claim @bounds.at_most == (old self).bounds.at_most
   claim every p: Int {
     if @failed.covers(p) { (old self).failed.covers(p) }
   }
 
-  claim @bounds.at_most == (old self).bounds.at_most
-
+  // A call that fails or has no items changes nothing.
   claim if fails { identical(self, old self) }
   claim if (old items).size == 0 {
     succeeds and result == :ignored and identical(self, old self)
   }
 
-  // The items are stored unless they're too old or past the end, and the budget then drops only
+  // Items that are early are held, after any others for their revision.
+  claim if (old items).size > 0 and revision > @revision() {
+    succeeds
+      and result == :held
+      and @has_held_supply(old self, revision, Supply { start, items: old items })
+  }
+
+  // Other items are stored unless they're too old or past the end, and the budget then drops only
   // what it has to.
   claim if is_due {
+    reach = least_length(start + (old items).size, @history.edits_since(revision))
     if revision < @history.oldest {
       fails :too_old
-    } else if supplied.length_now(start, @history) is some(stated)
-        and (old self).bounds.agrees_with(stated) {
+    } else if reach is some(stated) and (old self).bounds.agrees_with(stated) {
       succeeds
         and result == :applied
         and identical(@held_supplies, old @held_supplies)
         and any all: Stretches<T> {
-          @has_supplied(old self, start, supplied, all) and @has_trimmed(all)
+          @has_filled(old self, start, revision, old items, reach, all)
+            and @has_no_new_failures(old self, all)
+            and @has_trimmed(all)
         }
     } else {
       fails :past_end
@@ -89,44 +97,36 @@ pub fn PartList.supply(
       }
   }
 
-  claim if (old items).size > 0 and revision > @revision() {
-    succeeds
-      and result == :held
-      and identical(self, PartList { ..old self, held_supplies: @held_supplies })
-      and identical(
-        @supplies_for(revision),
-        (old self).supplies_for(revision) + [Supply { start, items: old items }],
-      )
-      and every r: Int {
-        r == revision or identical(@held_supplies.get(r), (old self).held_supplies.get(r))
-      }
-  }
-
   if items.is_empty() { return :ignored }
+  supplied = Supply { start, items }
   if revision > @revision() {
-    @held_supplies.get_or_insert(revision, []).push(Supply { start, items })
+    @held_supplies.get_or_insert(revision, []).push(supplied)
     return :held
   }
 
-  _ = @fill(start, Reply { revision, items }) catch problem {
-    match problem {
-      :wrong_length => fail BadSupply.past_end
-      :too_old => fail BadSupply.too_old
-    }
-  }
-
-  proof open_end_stays_open(
-    Length { at_least: start + (old items).size },
-    @history.edits_since(revision),
-  )
+  @store_supply(revision, supplied)
   @trim()
   :applied
+}
+
+// Stores supplied items, whose revision the list has reached.
+fn PartList.store_supply(edit self, revision: Size, take supplied: Supply<T>) fails BadSupply {
+  proved require revision <= @revision()
+
+  if revision < @history.oldest { fail :too_old }
+  end = Size.of(supplied.start + supplied.items.size) else fail :past_end
+
+  // The items show that the list reaches that far, but not that it ends there.
+  stated = Length { at_least: end }
+  proof open_end_stays_open(stated, @history.edits_since(revision))
+  _ = @fill(supplied.start, revision, take supplied.items, stated) else fail :past_end
 }
 
 // Stores the items that were held for the revision that the list has just reached.
 fn PartList.store_held_supplies(edit self) {
   spec held = (old self).supplies_for((old self).revision())
 
+  // They're stored in order, except those that are past the end, and no position moves.
   claim @has_moved(old self, []) and @bounds == length_with(old @bounds, held)
   claim if not (old self).held_supplies.has(@revision()) { @has_followed(old self, []) }
   claim every p: Int {
@@ -136,6 +136,7 @@ fn PartList.store_held_supplies(edit self) {
     )
   }
 
+  // They're then no longer held, and those for other revisions still are.
   claim every r: Int {
     identical(
       @held_supplies.get(r),
@@ -144,7 +145,7 @@ fn PartList.store_held_supplies(edit self) {
   }
 
   supplies = @held_supplies.swap_remove(@revision()) else return
-  for at, Supply { start, items } in take supplies {
+  for at, supplied in take supplies {
     invariant @bounds == length_with(old @bounds, held[..at])
     invariant every p: Int {
       identical(
@@ -153,33 +154,31 @@ fn PartList.store_held_supplies(edit self) {
       )
     }
 
-    invariant every p: Int {
-      @failed.covers(p) == ((old self).failed.covers(p) and @loaded.item(p) is none)
-    }
+    invariant @has_no_new_failures(old self, @loaded)
 
     // Items past the end are no fault of the notice that's being passed in.
-    _ = @fill(start, Reply { revision: @revision(), items }) catch _ { continue }
+    @store_supply(@revision(), supplied) catch _ {}
   }
 }
 
 // The rest of this file has the terms that the claims above use. None of it runs.
 
-// Whether `all` has supplied items where they've moved to, and all other items as they were. The
-// list has learned just that it reaches that far, and those positions no longer read as failed.
-spec fn PartList.has_supplied(
+// What's known of the length of a list that reached at least to `end` before these edits.
+spec fn least_length(end: Int, changes: [Edit]) -> Length? {
+  Length { at_least: try Size.of(end) }.through(changes)
+}
+
+// Whether these items are now the last that are held for a revision, and nothing else has changed.
+spec fn PartList.has_held_supply(
   self,
   before: PartList<T>,
-  start: Size,
-  supplied: Reply<T>,
-  all: Stretches<T>,
+  revision: Int,
+  supplied: Supply<T>,
 ) -> Bool {
-  supplied.length_now(start, before.history) is some(stated)
-    and before.bounds.combined(stated) == @bounds
-    and (every p: Int {
-      identical(all.item(p), before.item_from(supplied, start, p) else before.loaded.item(p))
-    })
-    and every p: Int {
-      @failed.covers(p) == (before.failed.covers(p) and all.item(p) is none)
+  identical(self, PartList { ..before, held_supplies: @held_supplies })
+    and identical(@supplies_for(revision), before.supplies_for(revision) + [supplied])
+    and every r: Int {
+      r == revision or identical(@held_supplies.get(r), before.held_supplies.get(r))
     }
 }
 
