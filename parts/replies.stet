@@ -108,11 +108,15 @@ pub fn PartList.receive(edit self, id: Int, take reply: Reply<T>) -> ignorable O
   :applied
 }
 
+// Ends a request with a reply whose revision the list has reached.
 fn PartList.settle(edit self, request: Request, take reply: Reply<T>) fails BadReply {
   proved require @open.get(request.id) == request, reply.revision <= @revision()
 
+  // The reply is refused just if it's too old or contradicts the length.
   claim succeeds == (old self).accepts(request, old reply)
   claim (fails :too_old) == ((old reply).revision < @history.oldest)
+
+  // The request ends either way, and has failed if the reply is refused.
   claim @has_released(old self, request)
   claim if succeeds {
     @has_stored(old self, request, old reply, @loaded)
@@ -122,18 +126,28 @@ fn PartList.settle(edit self, request: Request, take reply: Reply<T>) fails BadR
       and @bounds == old @bounds
   }
 
-  // A source that lags would leave the same positions unfilled each time that it's asked, so they
-  // fail, and the app chooses when to try again. But those after the last that it filled make a
-  // different request, so `close` leaves them missing.
   lags = reply.revision < request.revision
   filled = @store_reply(request.span.start, reply) catch problem {
-    @close(request, has_failed: true)
+    @close_as_failed(request)
     fail problem
   }
 
-  // What `close` spares is just what the reply stopped short of.
-  proof spared_where_reply_stops(old self, request, old reply, filled)
-  @close(request, has_failed: lags, filled: filled)
+  var positions = @close(request)
+  if not lags { return }
+
+  // A source that lags would leave the same positions unfilled each time that it's asked, so they
+  // fail, and the app chooses when to try again. But those after the last that it filled make a
+  // different request, so they stay missing.
+  prove every p: Int {
+    (positions.covers(p) and filled.covers(p)) == (old self).is_answered(request, old reply, p)
+  }
+
+  prove every p in 0..max_length {
+    positions.is_after_last_shared(filled, p) == (old self).stops_before(request, old reply, p)
+  }
+
+  positions.cut_after_last_shared(filled)
+  @mark_failed(positions)
 }
 
 // Stores a reply's items, and returns the positions that they went to.

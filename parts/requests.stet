@@ -19,7 +19,7 @@ pub fn PartList.report_failure(edit self, id: Int) {
 
   claim identical(@loaded, old @loaded) and @bounds == old @bounds
 
-  if @open.get(id) is some(request) { @close(request, has_failed: true) }
+  if @open.get(id) is some(request) { @close_as_failed(request) }
 }
 
 // Makes all failed positions missing, so that `view` requests them again.
@@ -41,7 +41,7 @@ pub fn PartList.cancel(edit self, id: Int) {
 
   claim identical(@loaded, old @loaded) and @bounds == old @bounds and @failed == old @failed
 
-  if @open.get(id) is some(request) { @close(request, has_failed: false) }
+  if @open.get(id) is some(request) { @close(request) }
 }
 
 // Returns the ids of the open requests that no longer matter, lowest first. Those have no position
@@ -141,31 +141,40 @@ fn PartList.open_requests(edit self, pages: [Span]) -> List<Request> {
   requests
 }
 
-// Ends a request. If it has failed, so have its positions without an item, except those after the
-// last of them that its reply `filled`.
-fn PartList.close(edit self, request: Request, has_failed: Bool, filled: SpanSet = SpanSet()) {
+// Ends a request, and returns its positions, which are no longer pending.
+fn PartList.close(edit self, request: Request) -> ignorable SpanSet {
   proved require @open.get(request.id) == request
 
   claim @has_released(old self, request)
-  claim if has_failed {
-    every p: Int {
-      is_spared = request.is_filled_before(@history, filled, p)
-      is_unfilled = request.is_for(@history, p) and @loaded.item(p) is none
-      @failed.covers(p) == ((old self).failed.covers(p) or (is_unfilled and not is_spared))
-    }
-  } else {
-    @failed == old @failed
-  }
+  claim every p: Int { result.covers(p) == request.is_for(@history, p) }
 
-  var positions = @positions_of(request)
+  positions = @positions_of(request)
   @pending.remove_all(positions)
-  if has_failed {
-    positions.cut_after_last_shared(filled)
-    @failed.add_all(positions.without(@loaded.positions))
-  }
-
   _ = @open.remove(request.id)
   _ = @held_replies.swap_remove(request.id)
+  positions
+}
+
+// Ends a request, and marks those of its positions that have no item as failed.
+fn PartList.close_as_failed(edit self, request: Request) {
+  proved require @open.get(request.id) == request
+
+  claim @has_released(old self, request) and @has_marked_failed(old self, request)
+
+  positions = @close(request)
+  @mark_failed(positions)
+}
+
+// Marks those of these positions that have no item as failed.
+fn PartList.mark_failed(edit self, positions: SpanSet) {
+  proved require every p: Int { not (positions.covers(p) and @pending.covers(p)) }
+
+  claim every p: Int {
+    @failed.covers(p)
+      == ((old self).failed.covers(p) or (positions.covers(p) and @loaded.item(p) is none))
+  }
+
+  @failed.add_all(positions.without(@loaded.positions))
 }
 
 // Returns where an open request's positions are now.
@@ -188,15 +197,6 @@ spec fn Request.is_for(self, history: History, position: Int) -> Bool {
 spec fn Request.starts_at(self, history: History, position: Int) -> Bool {
   @is_for(history, position) and every q: Int {
     if @is_for(history, q) { position <= q }
-  }
-}
-
-// Whether `filled` has some of the request's positions, all of them before `position`.
-spec fn Request.is_filled_before(self, history: History, filled: SpanSet, position: Int) -> Bool {
-  opaque
-
-  (any q: Int { @is_for(history, q) and filled.covers(q) }) and every q: Int {
-    if @is_for(history, q) and filled.covers(q) { q < position }
   }
 }
 

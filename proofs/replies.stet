@@ -1,21 +1,6 @@
-// Lemmas about replies, and the held ones that are settled in one call.
+// Lemmas about the held replies that are settled in one call.
 
 part of partlist
-
-proof fn spared_where_reply_stops<T: Owned>(
-  list: PartList<T>,
-  request: Request,
-  reply: Reply<T>,
-  filled: SpanSet,
-) {
-  require every q: Int {
-    filled.covers(q) == (list.item_from(reply, request.span.start, q) is not none)
-  }
-
-  claim every p: Int {
-    request.is_filled_before(list.history, filled, p) == list.stops_before(request, reply, p)
-  }
-}
 
 // What's known of the length only narrows, so settling one more reply doesn't change which of the
 // earlier ones agree with it.
