@@ -91,7 +91,9 @@ pub type PartList<T: Owned> {
   // A position is pending just while an open request is for it, and no two are for the same one.
   claim is_pending_for(@pending, @open, @history)
   claim are_disjoint(@open, @history)
-  claim @open.is_valid() and are_in_order(@open, @next_id)
+  // The open requests are in the order that they were made.
+  claim @open.is_valid() and are_filed_by_id(@open, @next_id)
+  // No more than `max_open` are open, and without that limit there are no turns.
   claim if @options.max_open is some(most) { @open.size <= most } else { @turn == 0 }
   // The edits are kept from `max_reply_lag` before each open request, and before the next one.
   claim @first_revision
@@ -177,6 +179,7 @@ pub fn PartList.reset(edit self, revision: Size, known_length: Size? = none) {
 }
 
 pub fn PartList.get(self, position: Size) -> Entry<T> {
+  // The answer is the stored item if there is one, and otherwise the true reason why there isn't.
   claim (result is :missing) == @is_missing(position)
   claim (result is :past_end) == (position >= @bounds.limit())
   claim if position < @bounds.limit() {

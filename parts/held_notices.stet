@@ -5,6 +5,7 @@ part of partlist
 // Returns the revision whose notice is holding up later notices, replies or supplied items, if
 // there is one. If it doesn't come, fetch it or call `reset`.
 pub fn PartList.awaited_revision(self) -> Int? {
+  // A revision is awaited just while something is held, and it's the first whose notice is absent.
   claim (result is none) == (@held_notices.size + @held_replies.size + @held_supplies.size == 0)
   claim if result is some(next) and @is_caught_up() {
     next == @history.revision + 1 and not @held_notices.has(next)

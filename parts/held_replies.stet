@@ -5,6 +5,7 @@ part of partlist
 
 // Settles the held replies whose revisions have now been reached, by revision and then by id.
 fn PartList.settle_held(edit self) {
+  // Just those requests end, each by its own reply.
   claim every id: Int { @has_ended(old self, id) == (old self).is_ready(id) }
   claim @has_settled(old self, @loaded)
 
@@ -135,6 +136,7 @@ spec fn PartList.has_settled(self, before: PartList<T>, all: Stretches<T>) -> Bo
     and refusals_are_in_turn
 }
 
+// Whether a request was open before, and isn't now.
 spec fn PartList.has_ended(self, before: PartList<T>, id: Int) -> Bool {
   before.open.get(id) is not none and @open.get(id) is none
 }
@@ -162,10 +164,12 @@ spec fn PartList.allowed_by_then(self, before: PartList<T>, id: Int, size: Int) 
   }
 }
 
+// The item that a request's held reply has for `position`.
 spec fn PartList.held_item(self, id: Int, position: Int) -> T? {
   @item_from(try @held_replies.get(id), (try @open.get(id)).span.start, position)
 }
 
+// What a request's held reply says of the length, as of the list's revision.
 spec fn PartList.held_length(self, id: Int) -> Length? {
   (try @held_replies.get(id)).length_now((try @open.get(id)).span.start, @history)
 }

@@ -35,12 +35,44 @@ BadReply is Shown {
 pub fn PartList.receive(edit self, id: Int, take reply: Reply<T>) -> ignorable Outcome
     fails BadReply {
   claim terminates
+
+  // A reply is ignored only if its request has ended, and held only if it's early. Otherwise what
+  // was pending for this request no longer is, and the rest still is.
+  claim if (old self).open.get(id) is some(request) {
+    if (old reply).revision > @revision() {
+      succeeds and result == :held and @has_held_reply(old self, id, old reply)
+    } else {
+      (fails or result == :applied) and @has_released(old self, request)
+    }
+  } else {
+    succeeds and result == :ignored and identical(self, old self)
+  }
+
+  // It's then refused just if it's too old or contradicts the length.
   claim if (old self).open.get(id) is some(request) and (old reply).revision <= @revision() {
     succeeds == (old self).accepts(request, old reply)
       and (fails :too_old) == ((old reply).revision < @history.oldest)
   }
 
-  // The reply is stored, and the budget then drops only what it has to.
+  // This is the promise of `max_reply_lag`, and its exception.
+  claim if (old self).open.get(id) is some(request) {
+    if (old reply).revision < @first_revision {
+      fails :too_old
+    } else if (old reply).revision >= request.revision - @options.max_reply_lag {
+      never fails :too_old
+    }
+  }
+
+  // A reply that isn't applied stores nothing, and one that's refused fails its request.
+  claim if fails or result != :applied {
+    identical(@loaded, old @loaded) and @bounds == old @bounds
+  }
+
+  claim if fails and (old self).open.get(id) is some(request) {
+    @has_marked_failed(old self, request)
+  }
+
+  // One that's applied is stored, and the budget then drops only what it has to.
   claim if succeeds and result == :applied and (old self).open.get(id) is some(request) {
     any all: Stretches<T> {
       @has_stored(old self, request, old reply, all) and @has_trimmed(all)
@@ -58,43 +90,6 @@ pub fn PartList.receive(edit self, id: Int, take reply: Reply<T>) -> ignorable O
         item is not none and not @focus.covers(p)
       }
     }
-  }
-
-  claim if fails or result != :applied {
-    identical(@loaded, old @loaded) and @bounds == old @bounds
-  }
-
-  claim if fails and (old self).open.get(id) is some(request) {
-    @has_marked_failed(old self, request)
-  }
-
-  // This is the promise of `max_reply_lag`, and its exception.
-  claim if (old self).open.get(id) is some(request) {
-    if (old reply).revision < @first_revision {
-      fails :too_old
-    } else if (old reply).revision >= request.revision - @options.max_reply_lag {
-      never fails :too_old
-    }
-  }
-
-  // A reply is ignored only if its request has ended, and held only if it's early. Otherwise what
-  // was pending for this request no longer is, and the rest still is.
-  claim if (old self).open.get(id) is some(request) {
-    if (old reply).revision > @revision() {
-      succeeds
-        and result == :held
-        and identical(self, PartList { ..old self, held_replies: @held_replies })
-        and every other: Int {
-          identical(
-            @held_replies.get(other),
-            if other == id { some(old reply) } else { (old self).held_replies.get(other) },
-          )
-        }
-    } else {
-      (fails or result == :applied) and @has_released(old self, request)
-    }
-  } else {
-    succeeds and result == :ignored and identical(self, old self)
   }
 
   request = @open.get(id) else return :ignored
@@ -178,6 +173,16 @@ fn Reply.stated_length(self, start: Size) -> Length? {
 
 // The rest of this file has the terms that the claims above use. None of it runs.
 
+// Whether this is now the reply that's held for a request, and nothing else has changed.
+spec fn PartList.has_held_reply(self, before: PartList<T>, id: Int, reply: Reply<T>) -> Bool {
+  identical(self, PartList { ..before, held_replies: @held_replies }) and every other: Int {
+    identical(
+      @held_replies.get(other),
+      if other == id { some(reply) } else { before.held_replies.get(other) },
+    )
+  }
+}
+
 // Whether a list of this length could have given this reply to a request from `start`.
 pub spec fn Reply.is_true_of(self, start: Int, size: Int) -> Bool {
   end = start + @items.size
@@ -224,6 +229,13 @@ pub proof fn true_reply_is_accepted<T: Owned>(
 // The item of a reply that has since moved to `position`, if any has.
 pub spec fn PartList.item_from(self, reply: Reply<T>, start: Int, position: Int) -> T? {
   @shifted_item(start, reply.revision, reply.items, position)
+}
+
+// Whether `position` is the first of the request's positions that the edits have left.
+spec fn Request.starts_at(self, history: History, position: Int) -> Bool {
+  @is_for(history, position) and every q: Int {
+    if @is_for(history, q) { position <= q }
+  }
 }
 
 // Whether `position` is one of a request's, and its reply has an item for it.

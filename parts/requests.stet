@@ -11,12 +11,15 @@ pub data Request { id: Int, span: Span, revision: Size }
 // again until `retry`.
 pub fn PartList.report_failure(edit self, id: Int) {
   claim terminates
+
+  // Just this request ends, if it's open, and its positions that have no item fail.
   claim if (old self).open.get(id) is some(request) {
     @has_released(old self, request) and @has_marked_failed(old self, request)
   } else {
     identical(self, old self)
   }
 
+  // The items and the length stay as they were.
   claim identical(@loaded, old @loaded) and @bounds == old @bounds
 
   if @open.get(id) is some(request) { @close_as_failed(request) }
@@ -33,12 +36,15 @@ pub fn PartList.retry(edit self) {
 // discarded if it's held, or ignored if it comes later.
 pub fn PartList.cancel(edit self, id: Int) {
   claim terminates
+
+  // Just this request ends, if it's open, and its held reply goes with it.
   claim if (old self).open.get(id) is some(request) {
     @has_released(old self, request) and not @held_replies.has(id)
   } else {
     identical(self, old self)
   }
 
+  // The items, the length and the failed positions stay as they were.
   claim identical(@loaded, old @loaded) and @bounds == old @bounds and @failed == old @failed
 
   if @open.get(id) is some(request) { @close(request) }
@@ -49,6 +55,8 @@ pub fn PartList.cancel(edit self, id: Int) {
 // empty, so call `view` first. They stay open until they're ended, as by `cancel`.
 pub fn PartList.unwanted(self) -> List<Int> {
   claim terminates
+
+  // It lists just the open requests that aren't wanted, in order.
   claim every id: Int {
     result.has(id) == (@open.get(id) is some(request) and not @wants(request))
   }
@@ -87,6 +95,7 @@ pub fn PartList.unwanted(self) -> List<Int> {
   ids
 }
 
+// Opens a request for each page, in order, and returns them.
 fn PartList.open_requests(edit self, pages: [Span]) -> List<Request> {
   proved require pages.size <= (@room() else pages.size)
   proved require are_separate_pages(pages, @options.page_size)
@@ -95,6 +104,7 @@ fn PartList.open_requests(edit self, pages: [Span]) -> List<Request> {
     if any_covers(pages, p) { @is_missing(p) }
   }
 
+  // There's a new request for each page, and just their positions become pending.
   claim result.size == pages.size and every at, request in result { request.span == pages[at] }
   claim @has_opened(old self, result)
   claim every p: Int { asks_for(result, p) == any_covers(pages, p) }
@@ -193,17 +203,12 @@ spec fn Request.is_for(self, history: History, position: Int) -> Bool {
   origin(history.edits_since(@revision), position) is some(asked) and @span.has(asked)
 }
 
-// Whether `position` is the first of the request's positions that the edits have left.
-spec fn Request.starts_at(self, history: History, position: Int) -> Bool {
-  @is_for(history, position) and every q: Int {
-    if @is_for(history, q) { position <= q }
-  }
-}
-
+// Whether one of these requests has a position in its span.
 pub spec fn asks_for(requests: [Request], position: Int) -> Bool {
   any request in requests { request.span.has(position) }
 }
 
+// Whether `pending` has just the positions that the open requests are for.
 spec fn is_pending_for(pending: SpanSet, open: SortedMap<Int, Request>, history: History) -> Bool {
   every p: Int {
     pending.covers(p)
@@ -211,6 +216,7 @@ spec fn is_pending_for(pending: SpanSet, open: SortedMap<Int, Request>, history:
   }
 }
 
+// Whether no two open requests are for the same position.
 spec fn are_disjoint(open: SortedMap<Int, Request>, history: History) -> Bool {
   every a: Int, b: Int, p: Int {
     if a != b and open.get(a) is some(one) and open.get(b) is some(other) {
@@ -220,7 +226,7 @@ spec fn are_disjoint(open: SortedMap<Int, Request>, history: History) -> Bool {
 }
 
 // Whether each request is filed under its own id, and a later id never has an earlier revision.
-spec fn are_in_order(open: SortedMap<Int, Request>, next_id: Int) -> Bool {
+spec fn are_filed_by_id(open: SortedMap<Int, Request>, next_id: Int) -> Bool {
   (every id: Int {
     if open.get(id) is some(request) { request.id == id and id < next_id }
   })

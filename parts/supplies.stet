@@ -182,6 +182,7 @@ spec fn PartList.has_held_supply(
     }
 }
 
+// The items that are held for a revision, in the order that they were supplied.
 spec fn PartList.supplies_for(self, revision: Int) -> [Supply<T>] {
   @held_supplies.get(revision) else []
 }

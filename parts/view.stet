@@ -93,6 +93,7 @@ pub fn PartList.view(edit self, ranges: [Span]) -> List<Request> {
   requests
 }
 
+// Returns the positions that read as missing.
 fn PartList.missing(self) -> SpanSet {
   claim every p: Int { result.covers(p) == @is_missing(p) }
 

@@ -37,7 +37,7 @@ proof fn pending_follows(
 }
 
 proof fn first_is_earliest(open: SortedMap<Int, Request>, next_id: Int) {
-  require open.is_valid(), are_in_order(open, next_id)
+  require open.is_valid(), are_filed_by_id(open, next_id)
 
   claim every id: Int {
     if open.get(id) is some(request) {
@@ -51,7 +51,7 @@ proof fn first_is_earliest(open: SortedMap<Int, Request>, next_id: Int) {
 }
 
 proof fn requests_are_listed(open: SortedMap<Int, Request>, next_id: Int, requests: [Request]) {
-  require open.is_valid(), are_in_order(open, next_id)
+  require open.is_valid(), are_filed_by_id(open, next_id)
   require requests == open.entries().map(entry => entry.value)
 
   claim every request in requests { open.get(request.id) == request }
