@@ -24,7 +24,7 @@ import ./core/history { History }
 import ./core/length {
   Length, items_stay_inside, length_after, open_end_stays_open, true_length_is_kept,
 }
-import ./core/planner { are_separate_pages, comes_before, is_in_or_between, plan_in_turn }
+import ./core/planner { are_separate_pages, comes_before, is_in_or_between, plan }
 import ./core/spans { SpanSet, any_covers, max_length }
 import ./core/stretches { Stretches }
 

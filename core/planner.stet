@@ -1,12 +1,16 @@
-// Chooses the ranges to request.
+// Chooses the ranges to request for what's in view.
 
-import ./spans { Span, SpanSet, any_covers, max_length }
+import ./spans { Span, SpanSet, any_covers }
 
 pub type PageSize = Size where it >= 1
 
-// Plans as `plan_from` does, and moves `turn` to the first position that there's no room for, or to
-// 0 if none is left out.
-pub fn plan_in_turn(
+// Returns pages that cover all that's both in view and missing, going upward from `turn` and then
+// starting again from the lowest. A page also crosses holes of up to `max_hole` positions that are
+// missing but out of view, where that joins two ranges.
+//
+// If there's only `room` for so many pages, it returns the first ones, and never makes the others.
+// It moves `turn` to the first position that it leaves out, or to 0 if it leaves out none.
+pub fn plan(
   edit turn: Size,
   view: SpanSet,
   missing: SpanSet,
@@ -14,7 +18,32 @@ pub fn plan_in_turn(
   max_hole: Size,
   room: Size?,
 ) -> List<Span> {
-  claim is_plan(result, old turn, view, missing, page_size, max_hole, room)
+  // The pages are in turn, and there's room for them.
+  claim are_separate_pages(result, page_size) and are_in_turn(result, old turn)
+  claim result.size <= (room else result.size)
+
+  // Each has only missing positions, starts and ends in view, and leaves it only for a small hole.
+  claim every page in result { view.covers(page.start) and view.covers(page.end - 1) }
+  claim every p: Int {
+    if any_covers(result, p) { missing.covers(p) and is_in_or_between(view, max_hole, p) }
+  }
+
+  // Each goes as far toward the next as it can.
+  claim every at in 1..result.size {
+    stops_short(result[at - 1], result[at].start, old turn, missing, page_size, max_hole)
+  }
+
+  // A position is left out only for lack of room, and the last page couldn't have reached it.
+  claim every p: Int {
+    if is_left_out(result, view, missing, p) {
+      result.size == room
+        and if result.last() is some(last) {
+          stops_short(last, p, old turn, missing, page_size, max_hole)
+        }
+    }
+  }
+
+  // The first of those has the next turn.
   claim turn == 0 or is_left_out(result, view, missing, turn)
   claim every p: Int {
     if is_left_out(result, view, missing, p) {
@@ -22,148 +51,38 @@ pub fn plan_in_turn(
     }
   }
 
-  // One more page is planned, just to see where it would start. Room for more pages than a list has
-  // positions is the same as no limit.
-  one_more = Size.of((room else max_length) + 1)
-  var pages = plan_from(turn, view, missing, page_size, max_hole, one_more)
-  turn = 0
-  if pages.size > (room else pages.size) and pages.pop() is some(next) { turn = next.start }
-  pages
-}
-
-// Plans as `plan` does, but from `turn` upward, and then from the lowest. No page crosses `turn`.
-fn plan_from(
-  turn: Size,
-  view: SpanSet,
-  missing: SpanSet,
-  page_size: PageSize,
-  max_hole: Size,
-  room: Size?,
-) -> List<Span> {
-  claim is_plan(result, turn, view, missing, page_size, max_hole, room)
-
-  // This is the usual case, and the view needn't be split for it.
-  if turn == 0 { return plan(view, missing, page_size, max_hole, room) }
-
-  below = view.intersection(SpanSet.of([Span(0, turn)]))
-  first = plan(view.without(below), missing, page_size, max_hole, room)
-  room_left: Size? = if room is some(most) { most - first.size } else { none }
-  first + plan(below, missing, page_size, max_hole, room_left)
-}
-
-// Whether `a` comes before `b`, going upward from `turn` and then starting again from the lowest.
-pub spec fn comes_before(turn: Int, a: Int, b: Int) -> Bool {
-  if (a < turn) == (b < turn) { a < b } else { b < turn }
-}
-
-spec fn is_left_out(pages: [Span], view: SpanSet, missing: SpanSet, position: Int) -> Bool {
-  view.covers(position) and missing.covers(position) and not any_covers(pages, position)
-}
-
-// What `plan` claims, for the order that begins at `turn`.
-spec fn is_plan(
-  pages: [Span],
-  turn: Int,
-  view: SpanSet,
-  missing: SpanSet,
-  page_size: Int,
-  max_hole: Int,
-  room: Size?,
-) -> Bool {
-  are_separate_pages(pages, page_size)
-    and pages.size <= (room else pages.size)
-    and (every page in pages {
-      view.covers(page.start) and view.covers(page.end - 1) and not (page.start < turn < page.end)
-    })
-    and (every p: Int {
-      if any_covers(pages, p) { missing.covers(p) and is_in_or_between(view, max_hole, p) }
-    })
-    and (every j in 0..pages.size {
-      every i in 0..j { comes_before(turn, pages[i].end - 1, pages[j].start) }
-    })
-    and (every at in 1..pages.size {
-      ends_before(pages[at - 1], pages[at].start, turn, missing, page_size, max_hole)
-    })
-    and every p: Int {
-      if is_left_out(pages, view, missing, p) {
-        pages.size == room
-          and if pages.last() is some(last) {
-            ends_before(last, p, turn, missing, page_size, max_hole)
-          }
-      }
-    }
-}
-
-// Whether a page comes before `next`, and has to end before it.
-spec fn ends_before(
-  page: Span,
-  next: Int,
-  turn: Int,
-  missing: SpanSet,
-  page_size: Int,
-  max_hole: Int,
-) -> Bool {
-  comes_before(turn, page.end - 1, next)
-    and (next < turn <= page.start or stops_short(page, next, missing, page_size, max_hole))
-}
-
-// Returns pages that cover all that's both in view and missing, in order. A page also crosses holes
-// of up to `max_hole` positions that are missing but out of view, where that joins two ranges.
-//
-// If there's only `room` for so many pages, it returns the first ones, and never makes the others.
-fn plan(
-  view: SpanSet,
-  missing: SpanSet,
-  page_size: PageSize,
-  max_hole: Size,
-  room: Size?,
-) -> List<Span> {
-  claim are_pages(result, page_size) and result.size <= (room else result.size)
-  claim every p: Int {
-    if any_covers(result, p) { missing.covers(p) }
-  }
-
-  claim every p: Int {
-    if view.covers(p) and missing.covers(p) and not any_covers(result, p) {
-      result.size == room
-        and if result.last() is some(last) { stops_short(last, p, missing, page_size, max_hole) }
-    }
-  }
-
-  claim every page in result { view.covers(page.start) and view.covers(page.end - 1) }
-  claim every p: Int {
-    if any_covers(result, p) { is_in_or_between(view, max_hole, p) }
-  }
-
-  claim are_joined(result, missing, page_size, max_hole)
-
-  wanted = view.intersection(missing)
+  first = replace(edit turn, 0)
+  wanted = spans_in_turn(view.intersection(missing), first)
   var pages = List<Span>()
-  for at, span in wanted.spans {
-    // The pages so far ask only for what's missing.
+  for at, span in wanted {
+    // The pages so far cover the spans before this one, and keep the rules above.
+    invariant turn == 0 and pages.size <= (room else pages.size)
     invariant every p: Int {
-      if any_covers(pages, p) { missing.covers(p) }
+      if any_covers(wanted[..at], p) { any_covers(pages, p) }
     }
 
-    invariant every p: Int {
-      if any_covers(wanted.spans[..at], p) { any_covers(pages, p) }
+    invariant if pages.last() is some(last) {
+      at > 0 and last.end == wanted[at - 1].end
+    } else {
+      at == 0
     }
 
-    // The pages so far leave the view only to cross a small hole, and cross each one that they can.
+    invariant are_pages(pages, page_size) and are_in_turn(pages, first)
     invariant every page in pages { view.covers(page.start) and view.covers(page.end - 1) }
-
-    // So what they have that's out of view is in such a hole.
     invariant every p: Int {
-      if any_covers(pages, p) { is_in_or_between(view, max_hole, p) }
+      if any_covers(pages, p) { missing.covers(p) and is_in_or_between(view, max_hole, p) }
     }
 
-    // No two of them could be joined.
-    invariant are_joined(pages, missing, page_size, max_hole)
+    invariant every i in 1..pages.size {
+      stops_short(pages[i - 1], pages[i].start, first, missing, page_size, max_hole)
+    }
 
-    // All of this span is in view.
-    prove every p in span.start..span.end { view.covers(p) }
+    // All of this span is in view and missing.
+    prove every p in span.start..span.end { view.covers(p) and missing.covers(p) }
+
+    // The last page is cut again along with this span, if it can reach over the hole between them.
     var start = span.start
-    if pages.last() is some(last) and span.start - last.start < page_size {
+    if pages.last() is some(last) and last.end < span.start < last.start + page_size {
       hole = Span(last.end, span.start)
       if hole.size() <= max_hole and missing.has_all(hole) {
         // The hole lies between two positions that are in view.
@@ -176,85 +95,72 @@ fn plan(
       }
     }
 
-    spec first = pages.size
-    reached = add_pages(edit pages, Span(start, span.end), page_size, room)
+    spec added = pages.size
+    reached = add_pages(edit pages, Span(start, span.end), page_size, room, proof_only(first))
 
     // The first page reaches over the hole, so no page starts or ends in it.
-    prove every page in pages[first..] {
+    prove every page in pages[added..] {
       (page.start == start or span.has(page.start)) and span.has(page.end - 1)
     }
 
     // Being out of room isn't enough to stop, since the last page may yet reach the next span.
-    if reached < span.end { break }
+    if reached < span.end {
+      prove span.has(reached) and not any_covers(pages, reached)
+      prove every p: Int {
+        if is_left_out(pages, view, missing, p) { not comes_before(first, p, reached) }
+      }
+
+      turn = reached
+      break
+    }
   }
 
   pages
 }
 
-// Whether a position is in view, or in a hole of at most `max_hole` between two that are.
-pub spec fn is_in_or_between(view: SpanSet, max_hole: Int, position: Int) -> Bool {
-  view.covers(position) or any left in position - max_hole..position {
-    view.covers(left) and any right in position + 1..=left + max_hole + 1 { view.covers(right) }
-  }
-}
+// Returns a set's spans from `turn` upward, and then from the lowest. One that lies across `turn`
+// is cut there.
+fn spans_in_turn(take set: SpanSet, turn: Size) -> List<Span> {
+  claim every p: Int { any_covers(result, p) == (old set).covers(p) }
+  claim are_in_turn(result, turn) and every span in result { span.start < span.end }
 
-// Whether each page goes as far toward the next as it can.
-pub spec fn are_joined(pages: [Span], missing: SpanSet, page_size: Int, max_hole: Int) -> Bool {
-  every at in 1..pages.size {
-    stops_short(pages[at - 1], pages[at].start, missing, page_size, max_hole)
-  }
-}
+  // Two spans touch only where the set is cut.
+  claim every at in 1..result.size { result[at - 1].end != result[at].start }
 
-// Whether a page has to end before `next`, which is out of its reach, or beyond a hole that's too
-// large or isn't all missing.
-spec fn stops_short(
-  page: Span,
-  next: Int,
-  missing: SpanSet,
-  page_size: Int,
-  max_hole: Int,
-) -> Bool {
-  next - page.start >= page_size
-    or next - page.end > max_hole
-    or any p in page.end..next { not missing.covers(p) }
-}
+  // This is the usual case, and the set needn't be split for it.
+  if turn == 0 { return set.spans }
 
-// Whether the spans are in order and don't overlap, and each has from 1 to `page_size` positions.
-pub spec fn are_pages(spans: [Span], page_size: Int) -> Bool {
-  (every span in spans { 1 <= span.end - span.start <= page_size }) and every j in 0..spans.size {
-    every i in 0..j { spans[i].end <= spans[j].start }
-  }
-}
-
-// The same, but in any order.
-pub spec fn are_separate_pages(spans: [Span], page_size: Int) -> Bool {
-  (every span in spans { 1 <= span.end - span.start <= page_size }) and every j in 0..spans.size {
-    every i in 0..j {
-      spans[i].end <= spans[j].start or spans[j].end <= spans[i].start
-    }
-  }
+  below = set.intersection(SpanSet.of([Span(0, turn)]))
+  set.remove(Span(0, turn))
+  prove every span in below.spans { below.covers(span.end - 1) }
+  prove every span in set.spans { set.covers(span.start) }
+  set.spans + below.spans
 }
 
 // Cuts a span into pages while there's room, and returns how far it got.
-fn add_pages(edit pages: List<Span>, span: Span, page_size: PageSize, room: Size?) -> Size {
-  proved require are_pages(pages, page_size), every page in pages { page.end <= span.start }
+fn add_pages(
+  edit pages: List<Span>,
+  span: Span,
+  page_size: PageSize,
+  room: Size?,
+  turn: ProofOnly<Size>,
+) -> Size {
+  proved require are_pages(pages, page_size), are_in_turn(pages, turn)
+  proved require not (span.start < turn < span.end)
+  proved require every page in pages { comes_before(turn, page.end - 1, span.start) }
   proved require pages.size <= (room else pages.size)
 
-  claim are_pages(pages, page_size) and every page in pages { page.end <= result }
+  spec first = old pages.size
+
+  // The new pages cover the span up to the result, which is its end unless there's no more room.
+  claim are_pages(pages, page_size) and are_in_turn(pages, turn)
   claim pages.size <= (room else pages.size)
   claim span.start <= result <= span.end and (result == span.end or pages.size == room)
   claim every p: Int {
     any_covers(pages, p) == (any_covers(old pages, p) or span.start <= p < result)
   }
 
-  spec first = old pages.size
-  claim result
-    == if pages.size == first {
-      span.start
-    } else {
-      min(pages[pages.size - 1].start + page_size, span.end)
-    }
-
+  // They follow the old ones, and each is whole unless it's at the span's end.
   claim pages.size >= first and pages[..first] == old pages
   claim every at in first..pages.size {
     pages[at].start == if at == first { span.start } else { pages[at - 1].start + page_size }
@@ -262,8 +168,11 @@ fn add_pages(edit pages: List<Span>, span: Span, page_size: PageSize, room: Size
 
   claim every page in pages[first..] {
     (page.start == span.start or page.start >= span.start + page_size)
-      and (page.end == span.end or page.end == page.start + page_size)
+      and page.end == min(page.start + page_size, span.end)
+      and page.end <= result
   }
+
+  claim result == if pages.size == first { span.start } else { pages[pages.size - 1].end }
 
   var start = span.start
   while start < span.end and pages.size != room {
@@ -275,4 +184,62 @@ fn add_pages(edit pages: List<Span>, span: Span, page_size: PageSize, room: Size
   }
 
   start
+}
+
+// The rest of this file has the terms that the claims above use. None of it runs.
+
+// Whether each span has from 1 to `page_size` positions.
+spec fn are_pages(spans: [Span], page_size: Int) -> Bool {
+  every span in spans { 1 <= span.end - span.start <= page_size }
+}
+
+// Whether the spans are pages, and no two overlap.
+pub spec fn are_separate_pages(spans: [Span], page_size: Int) -> Bool {
+  are_pages(spans, page_size) and every j in 0..spans.size {
+    every i in 0..j {
+      spans[i].end <= spans[j].start or spans[j].end <= spans[i].start
+    }
+  }
+}
+
+// Whether `a` comes before `b`, going upward from `turn` and then starting again from the lowest.
+pub spec fn comes_before(turn: Int, a: Int, b: Int) -> Bool {
+  if (a < turn) == (b < turn) { a < b } else { b < turn }
+}
+
+// Whether the spans are in that order, and none crosses `turn`.
+spec fn are_in_turn(spans: [Span], turn: Int) -> Bool {
+  (every span in spans { not (span.start < turn < span.end) }) and every j in 0..spans.size {
+    every i in 0..j { comes_before(turn, spans[i].end - 1, spans[j].start) }
+  }
+}
+
+// Whether a position is in view, or in a hole of at most `max_hole` between two that are.
+pub spec fn is_in_or_between(view: SpanSet, max_hole: Int, position: Int) -> Bool {
+  view.covers(position) or any left in position - max_hole..position {
+    view.covers(left) and any right in position + 1..=left + max_hole + 1 { view.covers(right) }
+  }
+}
+
+// Whether a page comes before `next`, and can't be made to reach it. That's so if `next` is where
+// the order starts again, is too far for one page, or is beyond a hole that's too large or isn't
+// all missing.
+spec fn stops_short(
+  page: Span,
+  next: Int,
+  turn: Int,
+  missing: SpanSet,
+  page_size: Int,
+  max_hole: Int,
+) -> Bool {
+  comes_before(turn, page.end - 1, next)
+    and (next < turn <= page.start
+      or next - page.start >= page_size
+      or next - page.end > max_hole
+      or any p in page.end..next { not missing.covers(p) })
+}
+
+// Whether a position is in view and missing, and no page has it.
+spec fn is_left_out(pages: [Span], view: SpanSet, missing: SpanSet, position: Int) -> Bool {
+  view.covers(position) and missing.covers(position) and not any_covers(pages, position)
 }

@@ -1,7 +1,14 @@
-// Plans with pages of 10, and joins across holes of up to 3.
-fn pages(view: [Span], taken: [Span] = [], room: Size? = none) -> List<Span> {
+// Plans with pages of 10, and joins across holes of up to 3. Returns the pages and the next turn.
+fn planned(turn: Size, view: [Span], taken: [Span] = [], room: Size? = none) -> (List<Span>, Size) {
   missing = SpanSet.of([Span(0, 100)]).without(SpanSet.of(taken))
-  plan(SpanSet.of(view), missing, 10, 3, room)
+  var next = turn
+  spans = plan(edit next, SpanSet.of(view), missing, 10, 3, room)
+  (spans, next)
+}
+
+// Returns just the pages, lowest first.
+fn pages(view: [Span], taken: [Span] = [], room: Size? = none) -> List<Span> {
+  planned(0, view, taken, room).0
 }
 
 test "a long range is cut into pages" {
@@ -33,4 +40,23 @@ test "with room for only some pages, the last is still joined across a hole" {
   all = [Span(0, 10), Span(10, 20), Span(20, 25), Span(40, 42)]
   room: Size = each(0..6)
   expect pages(view, room: room) == all.first_items(room)
+}
+
+test "pages go upward from the turn and then from the lowest, and none crosses the turn" {
+  expect planned(8, [Span(5, 20)]) == ([Span(8, 18), Span(18, 20), Span(5, 8)], 0)
+  expect planned(each(2..=4), [Span(0, 2), Span(4, 6)]) == ([Span(4, 6), Span(0, 2)], 0)
+  expect planned(each(0, 6, 200), [Span(0, 2), Span(4, 6)]) == ([Span(0, 6)], 0)
+}
+
+test "the next turn is the first position that there's no room for, or else 0" {
+  view = [Span(0, 2), Span(4, 6), Span(20, 35), Span(37, 38)]
+  all = [Span(22, 32), Span(32, 38), Span(0, 6), Span(20, 22)]
+  (room, next): (Size, Size) = each((0, 22), (1, 32), (2, 0), (3, 20), (4, 0), (5, 0))
+  (spans, turn) = planned(22, view, room: room)
+  expect spans == all.first_items(room) and turn == next
+}
+
+test "the next turn passes over what isn't missing" {
+  expect planned(5, [Span(3, 30)], [Span(5, 7), Span(17, 19)], 1) == ([Span(7, 17)], 19)
+  expect planned(5, [Span(3, 30)], [Span(5, 30)], 0) == ([], 3)
 }

@@ -44,8 +44,7 @@ pub fn PartList.view(edit self, ranges: [Span]) -> List<Request> {
   in_view = SpanSet.of(ranges)
   missing = @missing()
   var turn = @turn
-  var pages =
-    plan_in_turn(edit turn, in_view, missing, @options.page_size, @options.max_hole, @room())
+  var pages = plan(edit turn, in_view, missing, @options.page_size, @options.max_hole, @room())
 
   // The planner joins across the set `missing`, which has just the positions that are missing.
   prove every p: Int { missing.covers(p) == @is_missing(p) }
