@@ -16,14 +16,14 @@ part proofs/notices, proofs/replies, proofs/requests
 
 import sorted { SortedMap }
 import ./core/ahead { add_pages_ahead, is_next_ahead }
-import ./core/budget {
-  fits, is_margin, is_trimmed, is_within, keeps_margin, margin, margin_is_kept, near, to_drop,
-}
+import ./core/budget { fits, is_trimmed, to_drop }
+import ./core/distance { is_within, near }
 import ./core/edits { origin, shifted_through }
 import ./core/history { History }
 import ./core/length {
   Length, items_stay_inside, length_after, open_end_stays_open, true_length_is_kept,
 }
+import ./core/margin { is_margin, keeps_margin, margin, margin_is_kept }
 import ./core/planner { are_separate_pages, comes_before, is_in_or_between, plan }
 import ./core/spans { SpanSet, any_covers, max_length }
 import ./core/stretches { Stretches }

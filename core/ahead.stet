@@ -1,7 +1,7 @@
 // Chooses the ranges to request ahead of the view.
 
 import sorted { SortedMap }
-import ./budget { is_within, near }
+import ./distance { is_within, near }
 import ./planner { PageSize, are_separate_pages }
 import ./spans { Span, SpanSet, any_covers }
 

@@ -1,7 +1,9 @@
-// Chooses which loaded positions to drop when there are too many, and how far ahead there's room to
-// load.
+// Chooses which loaded positions to drop when there are too many.
 
-import ./spans { Span, SpanSet, any_covers, max_length }
+import ./distance {
+  beyond, count_beyond, count_within, gaps_with_items, is_within, near_and_far_add_up,
+}
+import ./spans { SpanSet, max_length }
 import ./stretches { Stretches }
 
 // Returns the loaded positions beyond the greatest distance of the view that the budget allows.
@@ -66,107 +68,6 @@ pub fn to_drop(loaded: SpanSet, view: SpanSet, budget: Size) -> SpanSet {
   dropped
 }
 
-// Returns the positions in some of the view's gaps that are farther than `distance` from it.
-fn beyond(view: ProofOnly<SpanSet>, gaps: [Span], distance: Size) -> SpanSet {
-  proved require every gap in gaps { is_gap(view, gap) }
-
-  claim every p: Int {
-    result.covers(p) == (any_covers(gaps, p) and not is_within(view, distance, p))
-  }
-
-  var far = SpanSet()
-  for gap in gaps {
-    // A gap has the view on each side, except at the ends of the longest list.
-    start = if gap.start == 0 { 0 } else { gap.start + distance }
-    end = if gap.end == max_length { max_length } else { gap.end - distance }
-    if start < end { far.add(Span(start, end)) }
-  }
-
-  far
-}
-
-// Whether a span is out of view, and can't be made any longer.
-spec fn is_gap(view: SpanSet, gap: Span) -> Bool {
-  (gap.start == 0 or view.covers(gap.start - 1))
-    and (gap.end == max_length or view.covers(gap.end))
-    and every span in view.spans { span.end <= gap.start or gap.end <= span.start }
-}
-
-// Returns the gaps between the ranges in view, and on each side of them, that have anything loaded.
-fn gaps_with_items(loaded: SpanSet, view: SpanSet) -> List<Span> {
-  claim every gap in result { is_gap(view, gap) }
-  claim every p: Int {
-    if loaded.covers(p) and not view.covers(p) { any_covers(result, p) }
-  }
-
-  outside = view.complement()
-
-  // If a gap overlapped a range in view, both would have the later start.
-  prove every gap in outside.spans {
-    every span in view.spans { span.end <= gap.start or gap.end <= span.start }
-  } by {
-    spec shared = max(gap.start, span.start)
-    prove not (outside.covers(shared) and view.covers(shared))
-  }
-
-  var gaps = List<Span>(), next = 0
-  for at, gap in outside.spans {
-    invariant every p: Int {
-      if loaded.covers(p) and any_covers(outside.spans[..at], p) { any_covers(gaps, p) }
-    }
-
-    invariant 0 <= next <= loaded.spans.size and every passed in loaded.spans[..next] {
-      every later in outside.spans[at..] { passed.end <= later.start }
-    }
-
-    while next < loaded.spans.size and loaded.spans[next].end <= gap.start { next += 1 }
-    if loaded.spans.get(next) is some(span) and span.start < gap.end { gaps.push(gap) }
-  }
-
-  gaps
-}
-
-// Returns the greatest distance, up to `look_ahead`, at which the view and all that's within that
-// distance of it would fit in the budget, or 0 if there's none. Positions from `limit` on are past
-// the end, and take no room.
-pub fn margin(view: SpanSet, limit: Size, look_ahead: Size, budget: Size) -> Size {
-  claim is_margin(result, view, limit, look_ahead, budget)
-
-  if look_ahead == 0 { return 0 }
-
-  possible = SpanSet.of([Span(0, limit)])
-  if near(possible, view, look_ahead).size() <= budget { return look_ahead }
-
-  var reach: Size = 0, too_far = look_ahead
-  while too_far - reach > 1 {
-    invariant reach == 0 or room_needed(view, limit, reach) <= budget
-    invariant room_needed(view, limit, too_far) > budget
-    decreases too_far - reach
-
-    middle = (reach + too_far) / 2
-    if near(possible, view, middle).size() <= budget { reach = middle } else { too_far = middle }
-  }
-
-  reach
-}
-
-pub spec fn is_margin(
-  distance: Int,
-  view: SpanSet,
-  limit: Int,
-  look_ahead: Int,
-  budget: Int,
-) -> Bool {
-  distance <= look_ahead
-    and (distance == 0 or room_needed(view, limit, distance) <= budget)
-    and every wider in distance + 1..=look_ahead { room_needed(view, limit, wider) > budget }
-}
-
-// The number of positions before `limit` that are in view or within `distance` of it.
-spec fn room_needed(view: SpanSet, limit: Int, distance: Int) -> Int {
-  range_list(0, max_length).count(p => p < limit and is_within(view, distance, p))
-}
-
 // Whether `kept` has just those items of `all` that the budget has room for.
 pub spec fn is_trimmed<T: Owned>(
   kept: Stretches<T>,
@@ -181,41 +82,6 @@ pub spec fn is_trimmed<T: Owned>(
       identical(kept.item(p), all.item(p))
         or (kept.item(p) is none and not view.covers(p) and all.positions.count() > budget)
     }
-}
-
-// Whether `kept` has each item of `all` that's within any margin that the budget has room for.
-pub spec fn keeps_margin<T: Owned>(
-  kept: Stretches<T>,
-  all: Stretches<T>,
-  view: SpanSet,
-  limit: Int,
-  budget: Int,
-) -> Bool {
-  opaque
-
-  every distance: Int, p: Int {
-    if is_within(view, distance, p)
-        and (distance == 0 or room_needed(view, limit, distance) <= budget) {
-      identical(kept.item(p), all.item(p))
-    }
-  }
-}
-
-// What's loaded within a margin needs no more room than the whole of it, so it's never dropped.
-pub proof fn margin_is_kept<T: Owned>(
-  kept: Stretches<T>,
-  all: Stretches<T>,
-  view: SpanSet,
-  limit: Int,
-  budget: Int,
-) {
-  require is_trimmed(kept, all, view, budget), all.ends_by(limit)
-
-  claim keeps_margin(kept, all, view, limit, budget)
-
-  prove every distance: Int {
-    count_within(all.positions, view, distance) <= room_needed(view, limit, distance)
-  }
 }
 
 pub spec fn fits(loaded: SpanSet, view: SpanSet, budget: Int) -> Bool {
@@ -241,49 +107,4 @@ pub spec fn had_no_room(kept: SpanSet, loaded: SpanSet, view: SpanSet, budget: I
       count_within(loaded, view, distance) > budget
     }
   }
-}
-
-spec fn count_within(loaded: SpanSet, view: SpanSet, distance: Int) -> Int {
-  range_list(0, max_length).count(p => loaded.covers(p) and is_within(view, distance, p))
-}
-
-spec fn count_beyond(loaded: SpanSet, view: SpanSet, distance: Int) -> Int {
-  range_list(0, max_length).count(p => loaded.covers(p) and not is_within(view, distance, p))
-}
-
-proof fn near_and_far_add_up(loaded: SpanSet, view: SpanSet, distance: Int, end: Int) {
-  require end >= 0
-  decreases end
-
-  claim range_list(0, end).count(p => loaded.covers(p))
-    == range_list(0, end).count(p => loaded.covers(p) and is_within(view, distance, p))
-      + range_list(0, end).count(p => loaded.covers(p) and not is_within(view, distance, p))
-
-  if end > 0 { near_and_far_add_up(loaded, view, distance, end - 1) }
-}
-
-proof fn wider_holds_more(loaded: SpanSet, view: SpanSet, narrow: Int, wide: Int) {
-  about count_within(loaded, view, narrow), count_within(loaded, view, wide)
-  claim if narrow <= wide {
-    count_within(loaded, view, narrow) <= count_within(loaded, view, wide)
-  }
-}
-
-pub spec fn is_within(view: SpanSet, distance: Int, position: Int) -> Bool {
-  any span in view.spans { span.start - distance <= position < span.end + distance }
-}
-
-// Returns the positions of a set that are in view or within `distance` of it.
-pub fn near(set: SpanSet, view: SpanSet, distance: Size) -> SpanSet {
-  claim every p: Int {
-    result.covers(p) == (set.covers(p) and is_within(view, distance, p))
-  }
-
-  claim result.count() == count_within(set, view, distance)
-
-  widened = view.spans.map(span => {
-    Span(max(span.start - distance, 0), min(span.end + distance, max_length))
-  })
-
-  set.intersection(SpanSet.of(widened))
 }

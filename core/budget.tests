@@ -1,3 +1,5 @@
+import ./spans { Span }
+
 fn kept(loaded: [Span], view: [Span], budget: Size) -> List<Span> {
   all = SpanSet.of(loaded)
   all.without(to_drop(all, SpanSet.of(view), budget)).spans
@@ -29,23 +31,4 @@ test "what's in view is kept, even over budget" {
 test "the far end of the longest list is within reach" {
   far = Span(max_length - 3, max_length)
   expect kept([far], [Span(0, 1)], 2) == [Span(max_length - 3, max_length - 1)]
-}
-
-fn margin_of(view: [Span], limit: Size, look_ahead: Size, budget: Size) -> Size {
-  margin(SpanSet.of(view), limit, look_ahead, budget)
-}
-
-test "the margin is as much of look_ahead as the budget has room for" {
-  expect margin_of([Span(100, 105)], 1000, 20, 45) == 20
-  expect margin_of([Span(100, 105)], 1000, 20, 44) == 19
-  expect margin_of([Span(100, 105)], 1000, 20, 12) == 3
-  expect margin_of([Span(100, 105)], 1000, 20, each(0..=6)) == 0
-}
-
-test "positions outside the list take no room, and those near two ranges count once" {
-  expect margin_of([Span(0, 5)], 1000, 20, 12) == 7
-  expect margin_of([Span(3, 5)], 8, 20, 12) == 20
-  expect margin_of([Span(995, 2000)], 1000, 20, 12) == 7
-  expect margin_of([Span(10, 12), Span(14, 16)], 1000, 20, 12) == 3
-  expect margin_of([Span(0, 10)], max_length, max_length, max_length) == max_length
 }
