@@ -16,7 +16,7 @@ part proofs/notices, proofs/replies, proofs/requests
 
 import sorted { SortedMap }
 import ./core/ahead { add_pages_ahead, is_next_ahead }
-import ./core/budget { fits, is_trimmed, to_drop }
+import ./core/budget { fits, is_trimmed, trim }
 import ./core/distance { is_within, near }
 import ./core/edits { origin, shifted_through }
 import ./core/history { History }

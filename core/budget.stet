@@ -1,62 +1,48 @@
-// Chooses which loaded positions to drop when there are too many.
+// The budget's rule, which says what to drop when too many items are loaded. What's farthest from
+// view goes first, and nothing in view goes at all. Until there's a view, the highest go first.
 
 import ./distance {
-  beyond, count_beyond, count_within, gaps_with_items, is_within, near_and_far_add_up,
+  are_gaps_with_items, beyond, count_beyond, count_within, gaps_with_items, is_within,
+  near_and_far_add_up,
 }
-import ./spans { SpanSet, max_length }
+import ./spans { Span, SpanSet, any_covers, are_apart, count_below, max_length, sizes_add_up }
 import ./stretches { Stretches }
 
-// Returns the loaded positions beyond the greatest distance of the view that the budget allows.
-// Those in view are kept even if they're over it.
-pub fn to_drop(loaded: SpanSet, view: SpanSet, budget: Size) -> SpanSet {
-  proved require view.spans.size > 0
+// Drops the items that the budget has no room for.
+pub fn trim<T: Owned>(edit loaded: Stretches<T>, view: SpanSet, budget: Size) {
+  claim is_trimmed(loaded, old loaded, view, budget)
 
+  dropped = to_drop(loaded.positions, view, budget)
+  loaded.remove_all(dropped)
+}
+
+// Returns the loaded positions that the budget has no room for.
+fn to_drop(loaded: SpanSet, view: SpanSet, budget: Size) -> SpanSet {
+  // Nothing is dropped from the view, or from a list that's within its budget.
   claim every p: Int {
-    if result.covers(p) { loaded.covers(p) and not view.covers(p) }
+    if result.covers(p) {
+      loaded.covers(p) and not view.covers(p) and loaded.count() > budget
+    }
   }
 
+  // What stays is just what the rule keeps.
   claim every kept: SpanSet {
-    if kept.is_without(loaded, result) {
-      fits(kept, view, budget)
-        and are_nearest(kept, loaded, view)
-        and had_no_room(kept, loaded, view, budget)
-    }
+    if kept.is_without(loaded, result) { are_kept(kept, loaded, view, budget) }
   }
 
-  // A full list comes here whenever items arrive. So no step of the search passes over all the
-  // stretches, or over ranges in view that have none of them nearby.
-  excess = Size.of(loaded.size() - budget) else return SpanSet()
+  excess = loaded.size() - budget
+  if excess <= 0 { return SpanSet() }
+  if view.is_empty() { return after_lowest(loaded, budget) }
+
   gaps = gaps_with_items(loaded, view)
-  var reach: Size = 0, too_far: Size = max_length
-  while too_far - reach > 1 {
-    // This is a binary search on the distance, and `reach` is the best answer so far.
-    invariant reach == 0 or count_within(loaded, view, reach) <= budget
-    invariant too_far == max_length or count_within(loaded, view, too_far) > budget
-    decreases too_far - reach
-
-    middle = (reach + too_far) / 2
-    found = loaded.intersection_by_search(beyond(proof_only(view), gaps, middle), enough: excess)
-
-    // Either that's enough to drop, or it's all that there is beyond this distance.
-    proof near_and_far_add_up(loaded, view, middle, max_length)
-    prove found.count() <= count_beyond(loaded, view, middle)
-    prove found.count() >= found.spans.size by { prove found.size() == found.count() }
-    prove if found.count() < excess {
-      every p: Int {
-        found.covers(p) == (loaded.covers(p) and not is_within(view, middle, p))
-      }
-    }
-
-    prove found.count() >= excess or found.count() == count_beyond(loaded, view, middle)
-    if found.size() >= excess { reach = middle } else { too_far = middle }
-  }
-
+  reach = greatest_reach(loaded, proof_only(view), gaps, excess)
   dropped = loaded.intersection_by_search(beyond(proof_only(view), gaps, reach))
+
+  // What stays is just what's within `reach`.
   prove every p: Int {
     dropped.covers(p) == (loaded.covers(p) and not is_within(view, reach, p))
   }
 
-  // What stays is just what's within `reach`.
   prove every kept: SpanSet {
     if kept.is_without(loaded, dropped) {
       kept.count() == count_within(loaded, view, reach) and every p: Int {
@@ -68,6 +54,100 @@ pub fn to_drop(loaded: SpanSet, view: SpanSet, budget: Size) -> SpanSet {
   dropped
 }
 
+// Returns the greatest distance from the view that has at least `excess` loaded positions beyond
+// it, or 0 if there's none. This is a binary search, and `reach` is the best answer so far.
+fn greatest_reach(loaded: SpanSet, view: ProofOnly<SpanSet>, gaps: [Span], excess: Size) -> Size {
+  proved require are_gaps_with_items(gaps, loaded, view)
+
+  spec budget = loaded.count() - excess
+  claim result == 0 or count_within(loaded, view, result) <= budget
+  claim result + 1 == max_length or count_within(loaded, view, result + 1) > budget
+
+  var reach: Size = 0, too_far: Size = max_length
+  while too_far - reach > 1 {
+    invariant reach < too_far
+    invariant reach == 0 or count_within(loaded, view, reach) <= budget
+    invariant too_far == max_length or count_within(loaded, view, too_far) > budget
+    decreases too_far - reach
+
+    middle = (reach + too_far) / 2
+    if has_beyond(loaded, view, gaps, middle, excess) { reach = middle } else { too_far = middle }
+  }
+
+  reach
+}
+
+// Returns whether at least `count` loaded positions are farther than `distance` from the view.
+//
+// A full list comes here whenever items arrive, and at each step of the search. So this doesn't
+// pass over all the stretches, or over ranges in view that have none of them nearby.
+fn has_beyond(
+  loaded: SpanSet,
+  view: ProofOnly<SpanSet>,
+  gaps: [Span],
+  distance: Size,
+  count: Size,
+) -> Bool {
+  proved require are_gaps_with_items(gaps, loaded, view)
+
+  claim result == (loaded.count() - count_within(loaded, view, distance) >= count)
+
+  // `enough` is a number of spans, and not of positions. But no span is empty, so if the search
+  // stops at `count` spans, it has found at least `count` positions. Otherwise it has found all.
+  found = loaded.intersection_by_search(beyond(view, gaps, distance), enough: count)
+
+  proof near_and_far_add_up(loaded, view, distance, max_length)
+  prove found.count() <= count_beyond(loaded, view, distance)
+  prove found.count() >= found.spans.size by { prove found.size() == found.count() }
+  prove if found.count() < count {
+    every p: Int {
+      found.covers(p) == (loaded.covers(p) and not is_within(view, distance, p))
+    }
+  }
+
+  prove found.count() >= count or found.count() == count_beyond(loaded, view, distance)
+  found.size() >= count
+}
+
+// Returns all the loaded positions but the lowest `count`.
+fn after_lowest(loaded: SpanSet, count: Size) -> SpanSet {
+  claim every p: Int {
+    if result.covers(p) { loaded.covers(p) }
+  }
+
+  claim every kept: SpanSet {
+    if kept.is_without(loaded, result) { are_lowest(kept, loaded, count) }
+  }
+
+  var room = count
+  proof sizes_add_up(loaded.spans, max_length)
+  for at, span in loaded.spans {
+    invariant count - room == loaded.spans[..at].sum(part => part.end - part.start)
+
+    if room < span.size() {
+      cut = span.start + room
+
+      // Just `count` positions lie before the cut.
+      proof count_up_to(loaded.spans, at, cut)
+      prove every kept: SpanSet {
+        if every p: Int { kept.covers(p) == (loaded.covers(p) and p < cut) } {
+          kept.count() == count
+        }
+      } by {
+        count_of_cut(kept.spans, loaded.spans, cut, max_length)
+      }
+
+      return loaded.intersection_by_search(SpanSet.of([Span(cut, max_length)]))
+    }
+
+    room -= span.size()
+  }
+
+  SpanSet()
+}
+
+// The rest of this file has the terms that the claims above use, and their lemmas. None of it runs.
+
 // Whether `kept` has just those items of `all` that the budget has room for.
 pub spec fn is_trimmed<T: Owned>(
   kept: Stretches<T>,
@@ -75,15 +155,23 @@ pub spec fn is_trimmed<T: Owned>(
   view: SpanSet,
   budget: Int,
 ) -> Bool {
-  fits(kept.positions, view, budget)
-    and are_nearest(kept.positions, all.positions, view)
-    and had_no_room(kept.positions, all.positions, view, budget)
-    and every p: Int {
-      identical(kept.item(p), all.item(p))
-        or (kept.item(p) is none and not view.covers(p) and all.positions.count() > budget)
+  are_kept(kept.positions, all.positions, view, budget) and every p: Int {
+    identical(kept.item(p), all.item(p))
+      or (kept.item(p) is none and not view.covers(p) and all.positions.count() > budget)
+  }
+}
+
+// Whether these are the loaded positions that the budget's rule keeps.
+spec fn are_kept(kept: SpanSet, loaded: SpanSet, view: SpanSet, budget: Int) -> Bool {
+  fits(kept, view, budget)
+    and if view.spans.size > 0 {
+      are_nearest(kept, loaded, view) and had_no_room(kept, loaded, view, budget)
+    } else {
+      are_lowest(kept, loaded, budget)
     }
 }
 
+// Whether the positions are within the budget, or else all in view.
 pub spec fn fits(loaded: SpanSet, view: SpanSet, budget: Int) -> Bool {
   loaded.count() <= budget or every p: Int {
     if loaded.covers(p) { view.covers(p) }
@@ -91,7 +179,7 @@ pub spec fn fits(loaded: SpanSet, view: SpanSet, budget: Int) -> Bool {
 }
 
 // Whether no position that was dropped is nearer the view than one that was kept.
-pub spec fn are_nearest(kept: SpanSet, loaded: SpanSet, view: SpanSet) -> Bool {
+spec fn are_nearest(kept: SpanSet, loaded: SpanSet, view: SpanSet) -> Bool {
   every dropped: Int, stayed: Int, distance: Int {
     if loaded.covers(dropped) and not kept.covers(dropped) and kept.covers(stayed) {
       if is_within(view, distance, dropped) { is_within(view, distance, stayed) }
@@ -101,10 +189,47 @@ pub spec fn are_nearest(kept: SpanSet, loaded: SpanSet, view: SpanSet) -> Bool {
 
 // Whether each position that was dropped would have been over budget, along with those that are
 // at least as near the view.
-pub spec fn had_no_room(kept: SpanSet, loaded: SpanSet, view: SpanSet, budget: Int) -> Bool {
+spec fn had_no_room(kept: SpanSet, loaded: SpanSet, view: SpanSet, budget: Int) -> Bool {
   every dropped: Int, distance: Int {
     if loaded.covers(dropped) and not kept.covers(dropped) and is_within(view, distance, dropped) {
       count_within(loaded, view, distance) > budget
     }
   }
+}
+
+// Whether as many positions were kept as `count` allows, and only higher ones were dropped.
+spec fn are_lowest(kept: SpanSet, loaded: SpanSet, count: Int) -> Bool {
+  kept.count() == min(count, loaded.count())
+    and (every p: Int {
+      if kept.covers(p) { loaded.covers(p) }
+    })
+    and every dropped: Int, stayed: Int {
+      if loaded.covers(dropped) and not kept.covers(dropped) and kept.covers(stayed) {
+        stayed < dropped
+      }
+    }
+}
+
+proof fn count_up_to(spans: [Span], at: Int, cut: Int) {
+  require are_apart(spans), 0 <= at < spans.size, spans[at].has(cut)
+
+  claim count_below(spans, cut)
+    == spans[..at].sum(span => span.end - span.start) + cut - spans[at].start
+
+  sizes_add_up(spans, cut)
+
+  // The spans before `at` count in full, and those after it don't count at all.
+  prove spans[..at].sum(span => min(span.end, cut) - min(span.start, cut))
+    == spans[..at].sum(span => span.end - span.start)
+  prove spans[at + 1..].sum(span => min(span.end, cut) - min(span.start, cut)) == 0
+}
+
+proof fn count_of_cut(lower: [Span], spans: [Span], cut: Int, end: Int) {
+  require every p: Int { any_covers(lower, p) == (any_covers(spans, p) and p < cut) }
+  require 0 <= cut, 0 <= end <= max_length
+  decreases end
+
+  claim count_below(lower, end) == count_below(spans, min(cut, end))
+
+  if end > 0 { count_of_cut(lower, spans, cut, end - 1) }
 }

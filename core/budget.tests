@@ -1,5 +1,3 @@
-import ./spans { Span }
-
 fn kept(loaded: [Span], view: [Span], budget: Size) -> List<Span> {
   all = SpanSet.of(loaded)
   all.without(to_drop(all, SpanSet.of(view), budget)).spans
@@ -31,4 +29,15 @@ test "what's in view is kept, even over budget" {
 test "the far end of the longest list is within reach" {
   far = Span(max_length - 3, max_length)
   expect kept([far], [Span(0, 1)], 2) == [Span(max_length - 3, max_length - 1)]
+}
+
+test "with no view, the lowest positions are kept" {
+  loaded = [Span(2, 4), Span(7, 10)]
+  expect kept(loaded, [], 3) == [Span(2, 4), Span(7, 8)] and kept(loaded, [], 5) == loaded.list()
+}
+
+test "a set's lowest positions may end inside a span, or be all of it" {
+  set = SpanSet.of([Span(2, 4), Span(7, 10)])
+  expect after_lowest(set, 0) == set and after_lowest(set, 2).spans == [Span(7, 10)]
+  expect after_lowest(set, 3).spans == [Span(8, 10)] and after_lowest(set, each(5, 6)).spans == []
 }

@@ -20,10 +20,7 @@ pub fn near(set: SpanSet, view: SpanSet, distance: Size) -> SpanSet {
 
 // Returns the gaps between the ranges in view, and on each side of them, that have anything loaded.
 pub fn gaps_with_items(loaded: SpanSet, view: SpanSet) -> List<Span> {
-  claim every gap in result { is_gap(view, gap) }
-  claim every p: Int {
-    if loaded.covers(p) and not view.covers(p) { any_covers(result, p) }
-  }
+  claim are_gaps_with_items(result, loaded, view)
 
   outside = view.complement()
 
@@ -78,10 +75,17 @@ pub spec fn is_within(view: SpanSet, distance: Int, position: Int) -> Bool {
 }
 
 // Whether a span is out of view, and can't be made any longer.
-pub spec fn is_gap(view: SpanSet, gap: Span) -> Bool {
+spec fn is_gap(view: SpanSet, gap: Span) -> Bool {
   (gap.start == 0 or view.covers(gap.start - 1))
     and (gap.end == max_length or view.covers(gap.end))
     and every span in view.spans { span.end <= gap.start or gap.end <= span.start }
+}
+
+// Whether these are gaps in the view, and they have all that's loaded outside it.
+pub spec fn are_gaps_with_items(gaps: [Span], loaded: SpanSet, view: SpanSet) -> Bool {
+  (every gap in gaps { is_gap(view, gap) }) and every p: Int {
+    if loaded.covers(p) and not view.covers(p) { any_covers(gaps, p) }
+  }
 }
 
 pub spec fn count_within(loaded: SpanSet, view: SpanSet, distance: Int) -> Int {

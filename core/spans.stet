@@ -67,11 +67,12 @@ pub fn SpanSet.size(self) -> Int {
 // Claims use this in place of `size`, so that they don't rely on its sum.
 pub spec fn SpanSet.count(self) -> Int { count_below(@spans, max_length) }
 
-spec fn count_below(spans: [Span], end: Int) -> Int {
+// The number of positions before `end` that the spans cover.
+pub spec fn count_below(spans: [Span], end: Int) -> Int {
   range_list(0, end).count(p => any_covers(spans, p))
 }
 
-proof fn sizes_add_up(spans: [Span], end: Int) {
+pub proof fn sizes_add_up(spans: [Span], end: Int) {
   require are_apart(spans), end >= 0
   decreases end
 
@@ -250,73 +251,9 @@ pub fn SpanSet.intersection_by_search(self, other: SpanSet, enough: Size? = none
   common
 }
 
-// Returns all the positions but the lowest `count`.
-pub fn SpanSet.after_lowest(self, count: Size) -> SpanSet {
-  claim every rest: SpanSet {
-    if rest.is_without(self, result) { rest.is_lowest_of(self, count) }
-  }
-
-  var room = count
-  proof sizes_add_up(@spans, max_length)
-  for at, span in @spans {
-    invariant count - room == @spans[..at].sum(part => part.end - part.start)
-
-    if room < span.size() {
-      cut = span.start + room
-      proof count_up_to(@spans, at, cut)
-      prove every rest: SpanSet {
-        if every p: Int { rest.covers(p) == (@covers(p) and p < cut) } { rest.count() == count }
-      } by {
-        count_of_cut(rest.spans, @spans, cut, max_length)
-      }
-
-      return @intersection_by_search(SpanSet.of([Span(cut, max_length)]))
-    }
-
-    room -= span.size()
-  }
-
-  SpanSet()
-}
-
-proof fn count_up_to(spans: [Span], at: Int, cut: Int) {
-  require are_apart(spans), 0 <= at < spans.size, spans[at].has(cut)
-
-  claim count_below(spans, cut)
-    == spans[..at].sum(span => span.end - span.start) + cut - spans[at].start
-
-  sizes_add_up(spans, cut)
-
-  // The spans before `at` count in full, and those after it don't count at all.
-  prove spans[..at].sum(span => min(span.end, cut) - min(span.start, cut))
-    == spans[..at].sum(span => span.end - span.start)
-  prove spans[at + 1..].sum(span => min(span.end, cut) - min(span.start, cut)) == 0
-}
-
-proof fn count_of_cut(lower: [Span], spans: [Span], cut: Int, end: Int) {
-  require every p: Int { any_covers(lower, p) == (any_covers(spans, p) and p < cut) }
-  require 0 <= cut, 0 <= end <= max_length
-  decreases end
-
-  claim count_below(lower, end) == count_below(spans, min(cut, end))
-
-  if end > 0 { count_of_cut(lower, spans, cut, end - 1) }
-}
-
 // Whether this has just the positions of `all` that aren't in `dropped`.
 pub spec fn SpanSet.is_without(self, all: SpanSet, dropped: SpanSet) -> Bool {
   every p: Int { @covers(p) == (all.covers(p) and not dropped.covers(p)) }
-}
-
-// Whether this has as many of the positions in `all` as `count` allows, and lacks only higher ones.
-pub spec fn SpanSet.is_lowest_of(self, all: SpanSet, count: Int) -> Bool {
-  @count() == min(count, all.count())
-    and (every p: Int {
-      if @covers(p) { all.covers(p) }
-    })
-    and every dropped: Int, stayed: Int {
-      if all.covers(dropped) and not @covers(dropped) and @covers(stayed) { stayed < dropped }
-    }
 }
 
 // Drops the positions after the last one that's also in `other`. If there's none, all are kept.

@@ -15,12 +15,6 @@ test "a position next to a set is at distance 1" {
   expect List.filled_by(10, p => Int(set.distance_to(p))) == [2, 1, 0, 0, 1, 2, 1, 0, 1, 2]
 }
 
-test "a set's lowest positions may end inside a span, or be all of it" {
-  set = SpanSet.of([Span(2, 4), Span(7, 10)])
-  expect set.after_lowest(0) == set and set.after_lowest(2).spans == [Span(7, 10)]
-  expect set.after_lowest(3).spans == [Span(8, 10)] and set.after_lowest(each(5, 6)).spans == []
-}
-
 fn cut(spans: [Span], other: [Span]) -> List<Span> {
   var set = SpanSet.of(spans)
   set.cut_after_last_shared(SpanSet.of(other))

@@ -1,27 +1,12 @@
-// Keeps the list within its budget. The rules are in core/budget.stet.
+// Keeps the list within its budget. The rules are in core/budget.stet and core/margin.stet.
 
 part of partlist
 
-// Drops what's farthest from view, if the list is over budget. Before the first view, that's taken
-// to be the highest positions.
+// Drops what the budget has no room for, which is never within the margin.
 fn PartList.trim(edit self) {
   claim @has_trimmed(old @loaded)
 
-  if @loaded_count() <= @options.budget { return }
-  dropped = if @focus.is_empty() {
-    @loaded.positions.after_lowest(@options.budget)
-  } else {
-    to_drop(@loaded.positions, @focus, @options.budget)
-  }
-
-  spec all = @loaded.positions
-  @loaded.remove_all(dropped)
-
-  // Without these steps, a user's release may not find this proof.
-  prove @loaded.positions.is_without(all, dropped)
-  prove @focus.spans.size > 0 or @loaded.positions.is_lowest_of(all, @options.budget)
-  prove fits(@loaded.positions, @focus, @options.budget)
-  prove is_trimmed(@loaded, old @loaded, @focus, @options.budget)
+  trim(edit @loaded, @focus, @options.budget)
   proof margin_is_kept(@loaded, old @loaded, @focus, @bounds.limit(), @options.budget)
 }
 
@@ -39,9 +24,8 @@ pub spec fn PartList.is_within_budget(self) -> Bool {
 }
 
 // Whether the list has just those items of `all` that the budget has room for. That includes all
-// that are in view or within the margin. Before the first view, they're the lowest.
+// that are in view or within the margin.
 spec fn PartList.has_trimmed(self, all: Stretches<T>) -> Bool {
   is_trimmed(@loaded, all, @focus, @options.budget)
     and keeps_margin(@loaded, all, @focus, @bounds.limit(), @options.budget)
-    and (@focus.spans.size > 0 or @loaded.positions.is_lowest_of(all.positions, @options.budget))
 }
