@@ -156,3 +156,52 @@ test "with max_open, nothing is requested ahead until all that's in view is" {
   list.report_failure(2)
   expect list.show(100, 125) == [Span(125, 135)]
 }
+
+// This test is about the requests for one view, over many calls.
+
+type Small = Int where 0 <= it < 40
+
+test "a view that stays still stops requesting, whatever the budget, even from a slow replica" (
+  ranges: List<(Small, Small)>,
+  changes: List<(Small, Small, Small)>,
+  options: (Small, Small, Small?),
+  size: Small,
+  is_known: Bool,
+  cap: Small,
+) {
+  (budget, look_ahead, max_open) = options
+  var list = PartList<Int>.new(0, if is_known { size } else { none }, Options {
+    page_size: 4,
+    max_hole: 2,
+    budget,
+    look_ahead,
+    max_open: max_open.map(n => 1 + n % 4),
+  })
+
+  // The replica stays at revision 0.
+  var length: Int = size
+  for (at, deleted, inserted) in changes {
+    change = Edit { at, deleted: deleted % 4, inserted: inserted % 4 }
+    if at + change.deleted <= length {
+      list.notify(list.revision() + 1, [change])
+      length += change.inserted - change.deleted
+    }
+  }
+
+  view = ranges.map(((start, count)) => Span(start, start + count % 6))
+  var starts = Set<Int>()
+  loop {
+    requests = list.view(view)
+    if requests.is_empty() { break }
+    for request in requests {
+      expect not starts.has(request.span.start)
+      starts.add(request.span.start)
+      items = List.filled(min(1 + cap % 6, max(size - request.span.start, 0)), 0)
+      expect list.receive(request.id, Reply { revision: 0, items }) == :applied
+    }
+  }
+
+  for span in view {
+    for position in span.start..span.end { expect list.get(position) is not :missing }
+  }
+}
