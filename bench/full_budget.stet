@@ -1,15 +1,9 @@
 // Times lists whose budget is full, so that each call has to drop something. It exits with 1 if one
 // is too slow, and test/speed.sh runs it.
 
-import partlist { Edit, PartList, Reply, Request, Span }
+import partlist { Edit, PartList, Span }
 import random
-
-fn answer(edit list: PartList<Int>, requests: [Request]) {
-  for request in requests {
-    items = List.filled_by(request.span.size(), n => request.span.start + n)
-    list.receive(request.id, Reply { revision: request.revision, items })
-  }
-}
+import ./server { answer }
 
 fn shows_own_positions(list: PartList<Int>, rows: Span) -> Bool {
   List.filled_by(rows.size(), n => rows.start + n).all(p => list.get(p) is :item(n) and n == p)

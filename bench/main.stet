@@ -1,17 +1,11 @@
 // Times the package on a list of a trillion items, with a million of them loaded.
 
-import partlist { Edit, Options, PartList, Reply, Request, Span }
+import partlist { Edit, Options, PartList, Request, Span }
 import random
+import ./server { answer }
 
 const length = 1_000_000_000_000
 const options = Options { budget: 1_000_000 }
-
-fn answer(edit list: PartList<Int>, requests: [Request]) {
-  for request in requests {
-    items = List.filled_by(request.span.size(), n => request.span.start + n)
-    list.receive(request.id, Reply { revision: request.revision, items })
-  }
-}
 
 fn show(edit list: PartList<Int>, start: Size, size: Size) {
   requests = list.view([Span(start, start + size)])
