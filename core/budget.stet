@@ -43,14 +43,6 @@ fn to_drop(loaded: SpanSet, view: SpanSet, budget: Size) -> SpanSet {
     dropped.covers(p) == (loaded.covers(p) and not is_within(view, reach, p))
   }
 
-  prove every kept: SpanSet {
-    if kept.is_without(loaded, dropped) {
-      kept.count() == count_within(loaded, view, reach) and every p: Int {
-        kept.covers(p) == (loaded.covers(p) and is_within(view, reach, p))
-      }
-    }
-  }
-
   dropped
 }
 
@@ -60,13 +52,17 @@ fn greatest_reach(loaded: SpanSet, view: ProofOnly<SpanSet>, gaps: [Span], exces
   proved require are_gaps_with_items(gaps, loaded, view)
 
   spec budget = loaded.count() - excess
+
+  // So that's the greatest distance whose items fit in the budget.
   claim result == 0 or count_within(loaded, view, result) <= budget
   claim result + 1 == max_length or count_within(loaded, view, result + 1) > budget
 
   var reach: Size = 0, too_far: Size = max_length
   while too_far - reach > 1 {
-    invariant reach < too_far
+    // What's within `reach` fits in the budget, unless that's just the view.
     invariant reach == 0 or count_within(loaded, view, reach) <= budget
+
+    // What's within `too_far` doesn't.
     invariant too_far == max_length or count_within(loaded, view, too_far) > budget
     decreases too_far - reach
 
@@ -105,7 +101,6 @@ fn has_beyond(
     }
   }
 
-  prove found.count() >= count or found.count() == count_beyond(loaded, view, distance)
   found.size() >= count
 }
 
@@ -218,9 +213,11 @@ proof fn count_up_to(spans: [Span], at: Int, cut: Int) {
 
   sizes_add_up(spans, cut)
 
-  // The spans before `at` count in full, and those after it don't count at all.
+  // The spans before `at` count in full.
   prove spans[..at].sum(span => min(span.end, cut) - min(span.start, cut))
     == spans[..at].sum(span => span.end - span.start)
+
+  // Those after it don't count at all.
   prove spans[at + 1..].sum(span => min(span.end, cut) - min(span.start, cut)) == 0
 }
 

@@ -55,7 +55,7 @@ pub fn plan(
   wanted = spans_in_turn(view.intersection(missing), first)
   var pages = List<Span>()
   for at, span in wanted {
-    // The pages so far cover the spans before this one, and keep the rules above.
+    // The pages so far cover the spans before this one, and end where the last of those does.
     invariant turn == 0 and pages.size <= (room else pages.size)
     invariant every p: Int {
       if any_covers(wanted[..at], p) { any_covers(pages, p) }
@@ -67,12 +67,18 @@ pub fn plan(
       at == 0
     }
 
+    // They're in turn.
     invariant are_pages(pages, page_size) and are_in_turn(pages, first)
+
+    // They start and end in view.
     invariant every page in pages { view.covers(page.start) and view.covers(page.end - 1) }
+
+    // They ask only for what's missing, and leave the view only to cross a small hole.
     invariant every p: Int {
       if any_covers(pages, p) { missing.covers(p) and is_in_or_between(view, max_hole, p) }
     }
 
+    // No two of them could be joined.
     invariant every i in 1..pages.size {
       stops_short(pages[i - 1], pages[i].start, first, missing, page_size, max_hole)
     }
@@ -105,11 +111,6 @@ pub fn plan(
 
     // Being out of room isn't enough to stop, since the last page may yet reach the next span.
     if reached < span.end {
-      prove span.has(reached) and not any_covers(pages, reached)
-      prove every p: Int {
-        if is_left_out(pages, view, missing, p) { not comes_before(first, p, reached) }
-      }
-
       turn = reached
       break
     }
@@ -133,7 +134,6 @@ fn spans_in_turn(take set: SpanSet, turn: Size) -> List<Span> {
   below = set.intersection(SpanSet.of([Span(0, turn)]))
   set.remove(Span(0, turn))
   prove every span in below.spans { below.covers(span.end - 1) }
-  prove every span in set.spans { set.covers(span.start) }
   set.spans + below.spans
 }
 

@@ -73,11 +73,6 @@ pub fn PartList.view(edit self, ranges: [Span]) -> List<Request> {
 
   // The requests are for just those pages, so the ones that load ahead were each the next in turn.
   prove requests.map(request => request.span) == pages
-  prove every at, request in requests {
-    if not any_covers(ranges, request.span.start) {
-      is_next_ahead(request.span, pages[..at], @focus, missing, @margin(), @options.page_size)
-    }
-  }
 
   // Each new request is wanted for its first position.
   prove every request in requests {
