@@ -68,6 +68,12 @@ pub fn PartList.view(edit self, ranges: [Span]) -> List<Request> {
   }
 
   @turn = turn
+
+  // The pages have only missing positions. Without this step, a user's release may not find that.
+  prove every p: Int {
+    if any_covers(pages, p) { missing.covers(p) and @is_missing(p) }
+  }
+
   requests = @open_requests(pages)
   @trim()
 
