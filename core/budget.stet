@@ -89,19 +89,24 @@ fn has_beyond(
   claim result == (loaded.count() - count_within(loaded, view, distance) >= count)
 
   // `enough` is a number of spans, and not of positions. But no span is empty, so if the search
-  // stops at `count` spans, it has found at least `count` positions. Otherwise it has found all.
+  // stops at `count` spans, it has found at least `count` positions.
   found = loaded.intersection_by_search(beyond(view, gaps, distance), enough: count)
 
-  proof near_and_far_add_up(loaded, view, distance, max_length)
-  prove found.count() <= count_beyond(loaded, view, distance)
-  prove found.count() >= found.spans.size by { prove found.size() == found.count() }
-  prove if found.count() < count {
+  // This has to come before the steps, since a user's release doesn't know that `size` returns.
+  found_count = found.size()
+
+  // If the search didn't stop early, it has found all that's beyond this distance.
+  prove if found_count < count {
     every p: Int {
       found.covers(p) == (loaded.covers(p) and not is_within(view, distance, p))
     }
   }
 
-  found.size() >= count
+  // So it has found no more than there is, and either enough or all of it.
+  proof near_and_far_add_up(loaded, view, distance, max_length)
+  prove found_count <= count_beyond(loaded, view, distance)
+  prove found_count >= count or found_count == count_beyond(loaded, view, distance)
+  found_count >= count
 }
 
 // Returns all the loaded positions but the lowest `count`.

@@ -69,7 +69,7 @@ pub fn PartList.view(edit self, ranges: [Span]) -> List<Request> {
 
   @turn = turn
 
-  // The pages have only missing positions. Without this step, a user's release may not find that.
+  // The pages have only missing positions, as `open_requests` requires.
   prove every p: Int {
     if any_covers(pages, p) { missing.covers(p) and @is_missing(p) }
   }

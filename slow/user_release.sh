@@ -47,3 +47,28 @@ fn main() {
 STET
 stet release
 test "$(out/main)" = "$(printf '4..6 [3]\nhello, 1 of 2\n2 8 true\n[]\npushed')"
+
+# This has claims of its own, which rest on the package's. If a proof in the package is lost, this
+# also tends to name the step that's at fault, where the others only name `open_requests`.
+cat > src/main.stet <<'STET'
+import local/partlist { PartList, Request, Span, asks_for }
+
+fn show(edit list: PartList<F64>, rows: Span) -> List<Request> {
+  claim every p: Int {
+    if asks_for(result, p) { (old list).is_missing(p) }
+  }
+
+  claim list.is_full() or every p in rows.start..rows.end { not list.is_missing(p) }
+  claim if rows.start == rows.end { result.size == 0 }
+  claim if (old list).is_within_budget() { list.is_within_budget() }
+
+  list.view([rows])
+}
+
+fn main() {
+  var list = PartList<F64>.new(0)
+  for request in show(edit list, Span(0, 3)) { Console.print("{request.span}") }
+}
+STET
+stet release
+test "$(out/main)" = 0..3
