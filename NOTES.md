@@ -45,13 +45,10 @@ These are the package's own choices:
   under its budget.
 - An empty view leaves nothing out, so the order is then lowest first. A view with no room for any
   request leaves out all that's missing, so the first of those positions has the next turn.
-- A reply may have more items than were asked for. They're kept, and replace any already there.
 - Another reply to the same request replaces one that's held. Rule 6 then goes by the new reply's
   revision, even if that's further ahead.
 - If a held reply or held items turn out to be bad, the notice that released them doesn't fail.
 - After a notice is refused as `:past_end`, a right one for that revision is accepted. The app has
   to pass that in, even if `awaited_revision()` is none. A held notice isn't checked against the
   length until its turn, and until then the right one is a conflict.
-- `reset` also forgets held notices and held items, since a server that has started over may reuse
-  their numbers.
 - Supplying no items is `:ignored`, whatever its position and revision.

@@ -22,6 +22,18 @@ test "with look_ahead at twice the page, scrolling brings whole pages before the
   expect app.asked.size == 6 * speed.abs() and app.asked.all(span => span.size() == 100)
 }
 
+test "a low max_open leaves rows blank in a fast scroll, whatever look_ahead is" {
+  max_open: Size? = each(some(4), none)
+  options = Options { look_ahead: each(888, 4000), max_open: max_open }
+  var app = App(length, options), blank = 0
+  for _ in 0..20 { app.frame([Span(0, 30)]) }
+  for n in 1..=500 {
+    if not app.frame([Span(n * 37, n * 37 + 30)]) { blank += 1 }
+  }
+
+  expect (blank > 0) == (max_open is not none)
+}
+
 test "after a drag, the rows where it stopped come in one round trip, and none that it passed" {
   var app = App(length, Options { look_ahead: 200, max_open: 2 }, round_trip: 5)
   for n in 0..=120 { app.frame([Span(n * 800, n * 800 + 30)]) }
