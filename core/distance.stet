@@ -50,7 +50,8 @@ pub fn gaps_with_items(loaded: SpanSet, view: SpanSet) -> List<Span> {
 }
 
 // Returns the positions in some of the view's gaps that are farther than `distance` from it.
-pub fn beyond(view: ProofOnly<SpanSet>, gaps: [Span], distance: Size) -> SpanSet {
+// It's inline because each step of the budget's search calls it.
+pub inline fn beyond(view: ProofOnly<SpanSet>, gaps: [Span], distance: Size) -> SpanSet {
   proved require every gap in gaps { is_gap(view, gap) }
 
   claim every p: Int {

@@ -1,6 +1,6 @@
 // Chooses the ranges to request for what's in view.
 
-import ./spans { Span, SpanSet, any_covers }
+import ./spans { Span, SpanSet, any_covers, are_apart }
 
 pub type PageSize = Size where it >= 1
 
@@ -131,10 +131,22 @@ fn spans_in_turn(take set: SpanSet, turn: Size) -> List<Span> {
   // This is the usual case, and the set needn't be split for it.
   if turn == 0 { return set.spans }
 
-  below = set.intersection(SpanSet.of([Span(0, turn)]))
-  set.remove(Span(0, turn))
-  prove every span in below.spans { below.covers(span.end - 1) }
-  set.spans + below.spans
+  at = set.spans.partition_point(span => span.end <= turn)
+  var below = set.spans
+  var above = below.split_off(at)
+  if above.first() is some(across) and across.start < turn {
+    below.push(Span(across.start, turn))
+    above[0] = Span(turn, across.end)
+  }
+
+  // The two lists have the set's positions on each side of `turn`.
+  prove every p: Int {
+    (any_covers(below, p) or any_covers(above, p)) == (old set).covers(p)
+  }
+
+  prove are_apart(below) and every span in below { span.end <= turn }
+  prove are_apart(above) and every span in above { turn <= span.start }
+  above + below
 }
 
 // Cuts a span into pages while there's room, and returns how far it got.
