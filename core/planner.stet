@@ -139,12 +139,15 @@ fn spans_in_turn(take set: SpanSet, turn: Size) -> List<Span> {
     above[0] = Span(turn, across.end)
   }
 
-  // The two lists have the set's positions on each side of `turn`.
+  // The two lists have just the set's positions.
   prove every p: Int {
     (any_covers(below, p) or any_covers(above, p)) == (old set).covers(p)
   }
 
+  // One ends by `turn`.
   prove are_apart(below) and every span in below { span.end <= turn }
+
+  // The other begins no sooner.
   prove are_apart(above) and every span in above { turn <= span.start }
   above + below
 }
